@@ -1,0 +1,3 @@
+# converge
+
+A Stet package that tests controllers which repair a world toward a declared goal.
