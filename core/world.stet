@@ -1,0 +1,93 @@
+// The records that controllers read and write.
+
+import json
+import ./directory { Directory }
+
+pub type Value = text(Text) | int(Int) | flag(Bool) | list(List<Value>)
+
+Value is Shown {
+  fn text(self) -> Text {
+    match self {
+      :text(text) => json.quote(text)
+      :int(number) => "{number}"
+      :flag(flag) => "{flag}"
+      :list(items) => "[{items.map(item => "{item}").join(", ")}]"
+    }
+  }
+}
+
+// Values by name. These are the contents of an object, or of a controller's memory.
+pub type Fields { values: Directory<Value> = Directory() }
+
+Fields is Equal
+
+// If a name is given twice, its last value is kept.
+pub fn Fields.new(pairs: [(Text, Value)] = []) -> Fields {
+  var fields = Fields {}
+  for (name, value) in pairs { fields.set(name, value) }
+  fields
+}
+
+pub fn Fields.get(self, name: Str) -> Value? { try @values.get(name) }
+
+// These three return none if the field is missing, or holds another kind of value.
+pub fn Fields.text(self, name: Str) -> Text? {
+  if @get(name) is some(:text(text)) { text } else { none }
+}
+
+pub fn Fields.int(self, name: Str) -> Int? {
+  if @get(name) is some(:int(number)) { number } else { none }
+}
+
+pub fn Fields.flag(self, name: Str) -> Bool? {
+  if @get(name) is some(:flag(flag)) { flag } else { none }
+}
+
+// Returns the names in order.
+pub fn Fields.names(self) -> List<Text> { @values.entries.map(entry => entry.name) }
+
+pub fn Fields.set(edit self, name: Str, take value: Value) { @values.put(name, value) }
+
+pub fn Fields.unset(edit self, name: Str) { @values.remove(name) }
+
+pub data Object { id: Text, fields: Fields }
+
+pub fn Object.new(id: Str, fields: [(Text, Value)] = []) -> Object {
+  Object { id, fields: Fields.new(fields) }
+}
+
+// A collection of objects. A run keeps the world of every round, so copies share their fields.
+pub type World { contents: Directory<Frozen<Fields>> = Directory() }
+
+World is Equal
+
+// If an id is given twice, its last object is kept.
+pub fn World.new(objects: [Object] = []) -> World {
+  var world = World {}
+  for object in objects { world.put(object.id, object.fields) }
+  world
+}
+
+pub fn World.get(self, id: Str) -> read Fields? { (try @contents.get(id)).value }
+
+pub fn World.has(self, id: Str) -> Bool { @get(id) is not none }
+
+// Returns none if either the object or its field is missing.
+pub fn World.field(self, id: Str, name: Str) -> Value? { (try @get(id)).get(name) }
+
+// Returns the objects whose ids begin with the prefix, in order of id.
+pub fn World.objects(self, prefix: Str = "") -> List<Object> {
+  @contents.with_prefix(prefix).map(entry => Object { id: entry.name, fields: entry.value.value })
+}
+
+pub fn World.put(edit self, id: Str, take fields: Fields) { @contents.put(id, Frozen.of(fields)) }
+
+pub fn World.remove(edit self, id: Str) { @contents.remove(id) }
+
+// Sets a field, or removes it if the value is none. It does nothing if the object is missing.
+pub fn World.assign(edit self, id: Str, name: Str, value: Value?) {
+  edit shared = @contents.get(id) else return
+  shared.edit_value(fields => {
+    if value is some(new) { fields.set(name, new) } else { fields.unset(name) }
+  })
+}
