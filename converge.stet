@@ -3,8 +3,14 @@
 pub module
 
 import ./core/world
+import ./core/writes
 
 pub type Value = world.Value
 pub type Fields = world.Fields
 pub type Object = world.Object
 pub type World = world.World
+
+pub type Write = writes.Write
+pub type Place = writes.Place
+pub type Content = writes.Content
+pub type Change = writes.Change
