@@ -2,8 +2,15 @@
 
 pub module
 
+import ./core/ownership
 import ./core/world
 import ./core/writes
+
+pub type Scope = ownership.Scope
+
+pub type Label = ownership.Label
+
+pub type Ids = ownership.Ids
 
 pub type Value = world.Value
 pub type Fields = world.Fields
@@ -14,3 +21,5 @@ pub type Write = writes.Write
 pub type Place = writes.Place
 pub type Content = writes.Content
 pub type Change = writes.Change
+
+pub type Rule = ownership.Rule
