@@ -3,14 +3,9 @@
 pub module
 
 import ./core/ownership
+import ./core/rounds
 import ./core/world
 import ./core/writes
-
-pub type Scope = ownership.Scope
-
-pub type Label = ownership.Label
-
-pub type Ids = ownership.Ids
 
 pub type Value = world.Value
 pub type Fields = world.Fields
@@ -23,3 +18,9 @@ pub type Content = writes.Content
 pub type Change = writes.Change
 
 pub type Rule = ownership.Rule
+pub type Ids = ownership.Ids
+pub type Label = ownership.Label
+pub type Scope = ownership.Scope
+
+pub type Controller = rounds.Controller
+pub type Event = rounds.Event
