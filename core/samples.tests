@@ -51,3 +51,13 @@ fn wait(view: World, edit memory: Fields, field: Str, wanted: Int, turns: Int) -
   memory.unset("waited")
   keep(view, field, wanted)
 }
+
+// Never writes, but counts its turns, starting again from 0 at the modulus.
+pub fn ticker(name: Str, modulus: Int) -> Controller {
+  Controller.with_memory(name, [], tick(_, _, modulus))
+}
+
+fn tick(_view: World, edit memory: Fields, modulus: Int) -> List<Write> {
+  memory.set("turns", :int(((memory.int("turns") else 0) + 1) % modulus))
+  []
+}
