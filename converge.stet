@@ -2,25 +2,49 @@
 
 pub module
 
+import ./core/audit
+import ./core/goals
 import ./core/ownership
+import ./core/report
 import ./core/rounds
+import ./core/script
+import ./core/settling
+import ./core/setup
 import ./core/world
 import ./core/writes
 
+// The world.
 pub type Value = world.Value
 pub type Fields = world.Fields
 pub type Object = world.Object
 pub type World = world.World
 
+// Controllers, and what they own.
+pub type Controller = rounds.Controller
 pub type Write = writes.Write
-pub type Place = writes.Place
-pub type Content = writes.Content
-pub type Change = writes.Change
-
 pub type Rule = ownership.Rule
 pub type Ids = ownership.Ids
 pub type Label = ownership.Label
 pub type Scope = ownership.Scope
 
-pub type Controller = rounds.Controller
+// Running them.
+pub type System = setup.System
+pub type Goal = goals.Goal
+pub type RoundLimit = settling.RoundLimit
+pub type Step = script.Step
+pub type SetupError = setup.SetupError
+pub type ScriptError = script.ScriptError
+
+// What came of a run.
+pub type Report = report.Report
+pub type Outcome = report.Outcome
+pub type Problem = report.Problem
+pub type Shortfall = goals.Shortfall
+pub type Trespass = audit.Trespass
+pub type IdleWrites = audit.IdleWrites
+pub type Churn = audit.Churn
+pub type Move = audit.Move
 pub type Event = rounds.Event
+pub type Change = writes.Change
+pub type Place = writes.Place
+pub type Content = writes.Content

@@ -12,7 +12,7 @@ test "it takes a round with no changes to settle" {
   controllers = [follower("f", "b", "a"), keeper("k", "a", 5)]
   expect settled(controllers).log.map(has_changes) == [true, true, false]
   expect settled(controllers, max_rounds: 3).verdict == :settled(1)
-  expect settled(controllers, max_rounds: 2).verdict == :undecided
+  expect settled(controllers, max_rounds: 2).verdict == :undecided([])
 }
 
 test "a round that ends where it began isn't settled if it changed something on the way" {
@@ -32,7 +32,7 @@ test "a controller that is biding its time hasn't settled" {
 
 test "a world that repeats isn't a fight while a memory doesn't" {
   fighters = [keeper("one", "a", 1), keeper("zero", "a", 0), ticker("t", 1000)]
-  expect settled(fighters).verdict == :undecided
+  expect settled(fighters).verdict == :undecided(["t"])
 }
 
 test "a memory that goes round in a still world is settled" {
@@ -41,5 +41,5 @@ test "a memory that goes round in a still world is settled" {
 
 test "numbers that climb for ever are undecided" {
   ending = settled([follower("f", "a", "b", 1), follower("g", "b", "a", 1)])
-  expect ending.verdict == :undecided and ending.log.size == 50
+  expect ending.verdict == :undecided([]) and ending.log.size == 50
 }

@@ -8,7 +8,7 @@ import ./world { World }
 type OutdatedView { world: World, rounds_left: Size }
 
 pub type Trial {
-  max_rounds: RoundLimit,
+  pub readonly max_rounds: RoundLimit,
   pub readonly controllers: List<Controller>,  // In the order of their turns.
   pub readonly state: State,
   outdated: Map<Text, OutdatedView> = Map(),

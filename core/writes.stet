@@ -86,7 +86,7 @@ fn assign(edit world: World, id: Str, field: Str, value: Value?) -> List<Change>
   [change]
 }
 
-fn field_changes(id: Str, before: Fields, after: Fields) -> List<Change> {
+pub fn field_changes(id: Str, before: Fields, after: Fields) -> List<Change> {
   var names = before.names() + after.names()
   names.sort()
   names.dedup()

@@ -1,0 +1,88 @@
+// What came of one run.
+
+import ./audit { Churn, IdleWrites, Trespass }
+import ./goals { Goal, Shortfall }
+import ./rounds { Event }
+import ./script { Step }
+import ./settling
+import ./trial { Trial }
+import ./world { World }
+
+pub type Outcome =
+  // `rounds` runs from when disturbances stopped to the last change. `unmet` is what is still
+  // wrong, by the system's goals.
+  | settled(rounds: Int, unmet: List<Shortfall>)
+  // The last `period` rounds of the log repeat for ever, and `churn` is what changes in them.
+  | endless(period: Int, churn: List<Churn>)
+  // The limit on rounds was reached. These are the places, and the controllers' memories, that
+  // changed in the second half of those rounds.
+  | undecided(churn: List<Churn>, restless: List<Text>)
+
+pub data Report {
+  script: List<Step>,
+  outcome: Outcome,
+  trespasses: List<Trespass>,
+  idle_writes: List<IdleWrites>,
+  world: World,            // As the run left it.
+  log: List<List<Event>>,  // The writes of each round.
+}
+
+// Lets a trial that has followed its script settle, and reports on all of it.
+pub fn conclude(take trial: Trial, script: [Step], goals: [Goal]) -> Report {
+  var ended = take trial
+  verdict = ended.settle()
+  log = ended.log
+  world = ended.state.world
+  outcome: Outcome = match verdict {
+    :settled(_) => {
+      last_change = log[ended.disturbed_rounds..].find_last_where(settling.has_changes)
+      rounds = if last_change is some(index) { index + 1 } else { 0 }
+      :settled(rounds, goals.flat_map(goal => goal.shortfalls(world)))
+    }
+    :endless(period) => :endless(period, audit.churn(log.last_items(period)))
+    :undecided(restless) => {
+      :undecided(audit.churn(log.last_items(settling.recent_rounds(ended.max_rounds))), restless)
+    }
+  }
+
+  repeating = if verdict is :settled(period) | :endless(period) { period } else { 0 }
+  Report {
+    script,
+    outcome,
+    trespasses: audit.trespasses(log),
+    idle_writes: audit.idle_writes(log, repeating),
+    world,
+    log,
+  }
+}
+
+pub type Problem =
+  // These controllers undo each other's changes to some place for ever.
+  | fight(controllers: List<Text>)
+  // It changes some place back and forth for ever, and nobody else changes that place.
+  | endless_rewrite(controller: Text)
+  | endless_idle_write(controller: Text)
+  | trespass(controller: Text)
+  | unmet_goal
+  | undecided
+
+// Lists each problem once. Idle writes that come to an end aren't one, since an outdated view
+// draws them from the best of controllers.
+pub fn Report.problems(self) -> List<Problem> {
+  var found = Set<Problem>()
+  match @outcome {
+    :settled(_, unmet) => if not unmet.is_empty() { found.add(:unmet_goal) }
+    :endless(_, churn) => for place in churn {
+      names = place.controllers()
+      found.add(if names is [only] { :endless_rewrite(only) } else { :fight(names) })
+    }
+    :undecided(_, _) => found.add(:undecided)
+  }
+
+  for trespass in @trespasses { found.add(:trespass(trespass.controller)) }
+  for idle in @idle_writes {
+    if idle.is_endless { found.add(:endless_idle_write(idle.controller)) }
+  }
+
+  found.keys()
+}

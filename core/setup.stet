@@ -1,0 +1,63 @@
+// The system that is being tested.
+
+import json
+import ./goals { Goal }
+import ./report { Report }
+import ./rounds { Controller }
+import ./script { ScriptError, Step }
+import ./settling { RoundLimit }
+import ./trial { Trial }
+import ./world { Object, World }
+
+pub type System {
+  start: World,
+  pub readonly controllers: List<Controller>,
+  pub readonly goals: List<Goal>,
+  max_rounds: RoundLimit,
+}
+
+pub type SetupError = duplicate_object(id: Text) | duplicate_controller(name: Text)
+
+SetupError is Shown {
+  fn text(self) -> Text {
+    match self {
+      :duplicate_object(id) => "two objects have the id {json.quote(id)}"
+      :duplicate_controller(name) => "two controllers are named {json.quote(name)}"
+    }
+  }
+}
+
+// The controllers take their turns in the order given. A run is undecided if its state hasn't
+// repeated in `max_rounds` rounds of settling.
+pub fn System.new(
+  start: [Object],
+  controllers: [Controller],
+  goals: [Goal] = [],
+  max_rounds: RoundLimit = 100,
+) -> System fails SetupError {
+  if first_duplicate(start.map(object => object.id)) is some(id) { fail :duplicate_object(id) }
+  if first_duplicate(controllers.map(controller => controller.name)) is some(name) {
+    fail :duplicate_controller(name)
+  }
+
+  System { start: World(start), controllers, goals, max_rounds }
+}
+
+fn first_duplicate(names: [Text]) -> Text? {
+  var seen = Set<Text>()
+  for name in names {
+    if seen.has(name) { return name }
+    seen.add(name)
+  }
+
+  none
+}
+
+internal fn System.begin(self) -> Trial { Trial(@controllers, @start, @max_rounds) }
+
+// Follows a script from the starting world, and then lets the controllers settle.
+pub fn System.run(self, script: [Step] = []) -> Report fails ScriptError {
+  var trial = @begin()
+  for step in script { trial.perform(step) }
+  report.conclude(trial, script, @goals)
+}
