@@ -6,6 +6,7 @@ import ./rounds { Event }
 import ./script { Step }
 import ./settling
 import ./trial { Trial }
+import ./wording
 import ./world { World }
 
 pub type Outcome =
@@ -25,6 +26,10 @@ pub data Report {
   idle_writes: List<IdleWrites>,
   world: World,            // As the run left it.
   log: List<List<Event>>,  // The writes of each round.
+}
+
+Report is Shown {
+  fn text(self) -> Text { wording.report_text(self) }
 }
 
 // Lets a trial that has followed its script settle, and reports on all of it.
@@ -65,6 +70,10 @@ pub type Problem =
   | trespass(controller: Text)
   | unmet_goal
   | undecided
+
+Problem is Shown {
+  fn text(self) -> Text { wording.problem_text(self) }
+}
 
 // Lists each problem once. Idle writes that come to an end aren't one, since an outdated view
 // draws them from the best of controllers.

@@ -1,0 +1,102 @@
+// A report as text for a person.
+
+import ./audit { Churn, IdleWrites, Trespass }
+import ./report { Problem, Report }
+import ./writes { Place }
+
+// An undecided run has a move or more in each round, and a few are enough to show their pattern.
+const moves_shown = 6
+
+pub fn problem_text(problem: Problem) -> Text {
+  match problem {
+    :fight(controllers) => "{and_list(controllers)} undo each other's work for ever"
+    :endless_rewrite(controller) => "{controller} undoes its own work for ever"
+    :endless_idle_write(controller) => "{controller} never stops making writes that change nothing"
+    :trespass(controller) => "{controller} writes outside its ownership"
+    :unmet_goal => "the world settles short of its goal"
+    :undecided => "the run neither settles nor repeats"
+  }
+}
+
+pub fn report_text(report: Report) -> Text {
+  steps = report.script.map(step => "{step}")
+  lines = ["Script: {if steps.is_empty() { "no disturbances" } else { steps.join("; ") }}"]
+    + outcome_lines(report)
+    + section("Writes outside ownership:", trespass_lines(report.trespasses))
+    + section("Writes that changed nothing:", report.idle_writes.map(idle_line))
+
+  lines.join("\n")
+}
+
+fn outcome_lines(report: Report) -> List<Text> {
+  played = report.log.size
+  match report.outcome {
+    :settled(rounds, unmet) => {
+      ["Settled, after {rounds.with_noun("round", "rounds")} of repair."]
+        + section("Goals not met:", unmet.map(shortfall => "{shortfall}"))
+    }
+    :endless(period, churn) => {
+      repeating = if period == 1 {
+        "round {played} repeats"
+      } else {
+        "rounds {played - period + 1} to {played} repeat"
+      }
+
+      section("Never settles: {repeating} for ever.", churn.map(churn_line))
+    }
+    :undecided(churn, restless) => {
+      ["Undecided: max_rounds was reached in round {played}, and the state hadn't repeated."]
+        + section(
+          "Still changing:",
+          churn.map(churn_line) + restless.map(name => "{name}'s memory"),
+        )
+    }
+  }
+}
+
+fn churn_line(churn: Churn) -> Text {
+  var line = "{churn.place}, by {and_list(churn.controllers())}:"
+  for index, move in churn.moves.first_items(moves_shown) {
+    if index == 0 { line.add(" {move.before}") }
+    line.add(" -> {move.after} ({move.controller})")
+  }
+
+  if churn.moves.size > moves_shown { line.add(", and {churn.moves.size - moves_shown} more") }
+  line
+}
+
+fn trespass_lines(trespasses: [Trespass]) -> List<Text> {
+  var rounds = Map<(Text, Place), List<Int>>()
+  for trespass in trespasses {
+    for place in trespass.places {
+      rounds.get_or_insert((trespass.controller, place), []).push(trespass.round)
+    }
+  }
+
+  rounds.map(((controller, place), when) => {
+    "{controller} wrote {place} {times(when.size)}, starting in round {when[0]}"
+  })
+}
+
+fn idle_line(idle: IdleWrites) -> Text {
+  var line = "{idle.controller} wrote {idle.place} {times(idle.count)}"
+  if idle.from_outdated_views > 0 {
+    line.add(" ({idle.from_outdated_views} on an outdated view)")
+  }
+
+  if idle.is_endless { line.add(", and never stops") }
+  line
+}
+
+fn section(title: Str, lines: [Text]) -> List<Text> {
+  if lines.is_empty() { [] } else { ["{title}"] + lines.map(line => "  {line}") }
+}
+
+fn times(count: Int) -> Text {
+  if count == 1 { "once" } else { "{count} times" }
+}
+
+fn and_list(names: [Text]) -> Text {
+  if names.size < 2 { return names.join("") }
+  "{names[..names.size - 1].join(", ")} and {names[names.size - 1]}"
+}
