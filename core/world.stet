@@ -75,7 +75,11 @@ pub fn World.has(self, id: Str) -> Bool { @get(id) is not none }
 // Returns none if either the object or its field is missing.
 pub fn World.field(self, id: Str, name: Str) -> Value? { (try @get(id)).get(name) }
 
-// Returns the objects whose ids begin with the prefix, in order of id.
+// These two list the objects whose ids begin with the prefix, in order of id.
+pub fn World.ids(self, prefix: Str = "") -> List<Text> {
+  @contents.with_prefix(prefix).map(entry => entry.name)
+}
+
 pub fn World.objects(self, prefix: Str = "") -> List<Object> {
   @contents.with_prefix(prefix).map(entry => Object { id: entry.name, fields: entry.value.value })
 }

@@ -1,0 +1,102 @@
+// Makes up disturbances, to suit the world as a trial finds it.
+
+import random { Rng }
+import ./ownership { Rule }
+import ./script { Step }
+import ./trial { Trial }
+import ./world { Value, World }
+
+pub type Positive = Int where it >= 1
+
+pub data Chaos {
+  max_disturbances: Positive = 6,  // In one run.
+  max_outdated_rounds: Positive = 3,
+  // What may be removed or altered. By default that's what the controllers own, since nobody could
+  // be expected to repair the rest.
+  targets: List<Rule>? = none,
+}
+
+// Takes a trial through a random script, and returns that script.
+pub fn Chaos.disturb(self, edit trial: Trial, edit rng: Rng) -> List<Step> {
+  targets = @targets else trial.controllers.flat_map(controller => controller.owns)
+  var steps = List<Step>()
+  for _ in 0..rng.between(1, @max_disturbances) {
+    if pause(is_first: steps.is_empty(), rng: edit rng) is some(step) {
+      perform(edit trial, step, edit steps)
+    }
+
+    if @disturbance(trial, targets, edit rng) is some(step) {
+      perform(edit trial, step, edit steps)
+    }
+  }
+
+  steps
+}
+
+fn perform(edit trial: Trial, step: Step, edit steps: List<Step>) {
+  trial.perform(step) catch _ { panic("a random step is chosen from what exists") }
+  steps.push(step)
+}
+
+// Half of all runs start from a settled world. After that, most disturbances overlap a repair.
+fn pause(is_first: Bool, edit rng: Rng) -> Step? {
+  if rng.chance(if is_first { 0.5 } else { 0.1 }) { return :settle }
+  if rng.chance(0.5) { :play(rng.between(1, 3)) } else { none }
+}
+
+// Returns none if the kind that it draws has nothing to aim at.
+fn Chaos.disturbance(self, trial: Trial, targets: [Rule], edit rng: Rng) -> Step? {
+  world = trial.state.world
+  names = trial.controllers.map(controller => controller.name)
+  match rng.below(10) {
+    0..=2 => :remove(try rng.choice(removable(world, targets)))
+    3..=5 => {
+      (id, field) = try rng.choice(alterable(world, targets))
+      if rng.chance(0.25) { return :erase(id, field) }
+      :alter(id, field, altered(try world.field(id, field), edit rng))
+    }
+    6..=8 => :outdate(try rng.choice(names), rng.between(1, @max_outdated_rounds))
+    else => :move_first(try rng.choice(names))
+  }
+}
+
+fn removable(world: World, targets: [Rule]) -> List<Text> {
+  world.ids().filter(id => {
+    targets.any(rule => rule.selects(id, world.get(id)) and rule.scope.includes(none))
+  })
+}
+
+// Leaves out the labels that ownership rests on, or an object's owner could lose the right to
+// repair it.
+fn alterable(world: World, targets: [Rule]) -> List<(Text, Text)> {
+  var found = List<(Text, Text)>()
+  for id in world.ids() {
+    fields = world.get(id) else panic("a listed object exists")
+    rules = targets.filter(rule => rule.selects(id, fields))
+    for field in fields.names() {
+      is_label = rules.any(rule => rule.labels.any(label => label.field == field))
+      if not is_label and rules.any(rule => rule.scope.includes(field)) { found.push((id, field)) }
+    }
+  }
+
+  found
+}
+
+// Returns a different value of the same kind.
+fn altered(value: Value, edit rng: Rng) -> Value {
+  match value {
+    :text(text) => :text(if text.is_empty() or rng.chance(0.75) { "{text}~" } else { "" })
+    :int(number) => {
+      nearby = [number.checked_add(1), number.checked_sub(1), some(0)].filter_map(other => other)
+      :int(rng.choice(nearby.filter(other => other != number)) else panic("an Int has a neighbor"))
+    }
+    :flag(flag) => :flag(not flag)
+    :list(items) => {
+      if items.is_empty() { return :list([:text("~")]) }
+      var changed = copy items
+      at = rng.below(items.size)
+      if rng.chance(0.5) { _ = changed.remove(at) } else { changed.push(items[at]) }
+      :list(changed)
+    }
+  }
+}

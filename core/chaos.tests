@@ -1,0 +1,60 @@
+import ./samples { box, repeater }
+import ./world { Object }
+
+fn fresh_trial() -> Trial {
+  pods = ["web", "db"].map(app => Object("pod/{app}", [("app", :text(app)), ("up", :flag(true))]))
+  owns = [Rule.object("box").only(["a"]), Rule.prefix("pod/").labeled("app", :text("web"))]
+  Trial([repeater("r", owns, [])], World(pods.list() + [box([("a", 0), ("b", 0)])]), max_rounds: 9)
+}
+
+// Lists what 200 scripts do, without the values and the pauses.
+fn aims(chaos: Chaos) -> List<Text> {
+  var rng = random.new(1), found = Set<Text>()
+  for _ in 0..200 {
+    var trial = fresh_trial()
+    for step in chaos.disturb(edit trial, edit rng) {
+      match step {
+        :play(_) | :settle => {}
+        :alter(id, field, _) | :erase(id, field) => found.add("{id}.{field}")
+        :remove(_) | :outdate(_, _) | :move_first(_) => found.add("{step}")
+      }
+    }
+  }
+
+  found.keys().sorted()
+}
+
+test "by default it damages all that is owned, apart from labels, and nothing else" {
+  expect aims(Chaos { max_outdated_rounds: 2 }) == [
+    "box.a",
+    "move r first",
+    "outdate r's view for 1 round",
+    "outdate r's view for 2 rounds",
+    "pod/web.up",
+    "remove pod/web",
+  ]
+}
+
+test "targets replace what is owned" {
+  expect aims(Chaos { max_outdated_rounds: 1, targets: [Rule.object("box")] })
+    == ["box.a", "box.b", "move r first", "outdate r's view for 1 round", "remove box"]
+}
+
+test "a script keeps to its limit, and does the same again" (seed: Int) {
+  var rng = random.new(seed), first = fresh_trial(), second = fresh_trial()
+  steps = Chaos { max_disturbances: 3 }.disturb(edit first, edit rng)
+  expect steps.count(step => step is not :play(_) | :settle) <= 3
+  for step in steps { second.perform(step) }
+  expect first == second
+}
+
+test "an altered value is a different one" (value: Value, seed: Int) {
+  var rng = random.new(seed)
+  expect altered(value, edit rng) != value
+}
+
+test "the largest and smallest numbers can be altered" {
+  var rng = random.new(each(0..8))
+  value = Value.int(each(Int.min_value(), Int.max_value()))
+  expect altered(value, edit rng) != value
+}
