@@ -3,11 +3,13 @@
 pub module
 
 import ./core/audit
+import ./core/chaos
 import ./core/goals
 import ./core/ownership
 import ./core/report
 import ./core/rounds
 import ./core/script
+import ./core/search
 import ./core/settling
 import ./core/setup
 import ./core/world
@@ -48,3 +50,11 @@ pub type Event = rounds.Event
 pub type Change = writes.Change
 pub type Place = writes.Place
 pub type Content = writes.Content
+
+// Searching for problems.
+pub type Search = search.Search
+pub type Chaos = chaos.Chaos
+pub type Positive = chaos.Positive
+pub type Survey = search.Survey
+pub type Finding = search.Finding
+pub type Repair = search.Repair

@@ -17,7 +17,7 @@ pub data Chaos {
 }
 
 // Takes a trial through a random script, and returns that script.
-pub fn Chaos.disturb(self, edit trial: Trial, edit rng: Rng) -> List<Step> {
+internal fn Chaos.disturb(self, edit trial: Trial, edit rng: Rng) -> List<Step> {
   targets = @targets else trial.controllers.flat_map(controller => controller.owns)
   var steps = List<Step>()
   for _ in 0..rng.between(1, @max_disturbances) {

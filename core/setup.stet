@@ -5,6 +5,7 @@ import ./goals { Goal }
 import ./report { Report }
 import ./rounds { Controller }
 import ./script { ScriptError, Step }
+import ./search { Search, Survey }
 import ./settling { RoundLimit }
 import ./trial { Trial }
 import ./world { Object, World }
@@ -60,4 +61,14 @@ pub fn System.run(self, script: [Step] = []) -> Report fails ScriptError {
   var trial = @begin()
   for step in script { trial.perform(step) }
   report.conclude(trial, script, @goals)
+}
+
+// Runs the system undisturbed, and then through random scripts. A seed always gives the same
+// survey.
+pub fn System.explore(self, options: Search = Search {}) -> Survey { search.explore(self, options) }
+
+// For a test. It explores, and fails with the survey if that has any finding.
+pub fn System.check(self, options: Search = Search {}) fails Survey {
+  survey = @explore(options)
+  if not survey.findings.is_empty() { fail survey }
 }

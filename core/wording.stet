@@ -1,7 +1,9 @@
-// A report as text for a person.
+// Reports and surveys as text for a person.
 
 import ./audit { Churn, IdleWrites, Trespass }
 import ./report { Problem, Report }
+import ./search { Repair, Survey }
+import ./script { Step }
 import ./writes { Place }
 
 // An undecided run has a move or more in each round, and a few are enough to show their pattern.
@@ -18,14 +20,37 @@ pub fn problem_text(problem: Problem) -> Text {
   }
 }
 
-pub fn report_text(report: Report) -> Text {
-  steps = report.script.map(step => "{step}")
-  lines = ["Script: {if steps.is_empty() { "no disturbances" } else { steps.join("; ") }}"]
+pub fn survey_text(survey: Survey) -> Text {
+  var lines: List<Text> = [
+    "Runs: {survey.runs}. Repaired: {survey.repaired_runs}."
+      + " Writes that changed nothing: {survey.idle_writes}.",
+  ]
+
+  if survey.slowest_repair is some(Repair { rounds, script }) {
+    lines.push(
+      "Slowest repair: {rounds.with_noun("round", "rounds")}, after: {script_text(script)}"
+    )
+  }
+
+  if survey.findings.is_empty() { lines.push("No problems found.") }
+  for finding in survey.findings {
+    lines += section("Problem: {finding.problem}.", report_lines(finding.report))
+  }
+
+  lines.join("\n")
+}
+
+pub fn report_text(report: Report) -> Text { report_lines(report).join("\n") }
+
+fn report_lines(report: Report) -> List<Text> {
+  ["Script: {script_text(report.script)}"]
     + outcome_lines(report)
     + section("Writes outside ownership:", trespass_lines(report.trespasses))
     + section("Writes that changed nothing:", report.idle_writes.map(idle_line))
+}
 
-  lines.join("\n")
+fn script_text(script: [Step]) -> Text {
+  if script.is_empty() { "no disturbances" } else { script.map(step => "{step}").join("; ") }
 }
 
 fn outcome_lines(report: Report) -> List<Text> {

@@ -1,0 +1,74 @@
+import ./ownership { Rule }
+import ./rounds { Controller }
+import ./samples { box, follower, keeper, number, repeater }
+import ./world { Fields, Object, World }
+import ./writes { Write }
+
+fn healthy() -> System {
+  controllers = [follower("f", "b", "a"), keeper("k", "a", 5)]
+  System([box([("a", 5), ("b", 5)])], controllers, [:has(box([("a", 5), ("b", 5)]))])
+}
+
+test "sound controllers are repaired in every run" {
+  healthy().check()
+  survey = healthy().explore()
+  expect survey.runs == 201 and survey.repaired_runs == 201 and survey.idle_writes > 0
+  expect survey.slowest_repair is some(slowest)
+    and slowest.rounds == 2
+    and healthy().run(slowest.script).outcome == :settled(2, [])
+}
+
+test "the seed decides the survey" {
+  surveys = [1, 1, 2].map(seed => healthy().explore(Search { seed }))
+  expect surveys[0] == surveys[1] and surveys[0] != surveys[2]
+}
+
+// Makes a newly named job whenever it sees none, so an outdated view makes it start a second.
+fn start_job(view: World, edit memory: Fields) -> List<Write> {
+  if not view.ids("job/").is_empty() { return [] }
+  started = memory.int("started") else 0
+  memory.set("started", :int(started + 1))
+  [:create(Object("job/{started}"))]
+}
+
+fn has_one_job(world: World) -> Bool { world.ids("job/").size == 1 }
+
+fn careless() -> System {
+  starter = Controller.with_memory("s", [Rule.prefix("job/")], start_job)
+  System([Object("job/first")], [starter], [:passes("one job", has_one_job)])
+}
+
+test "a bug that needs a removal and an outdated view is shrunk to those two" {
+  expect careless().run().problems() == []
+  expect careless().check() fails Survey { .. }
+  expect careless().explore().findings is [finding]
+    and finding.problem == :unmet_goal
+    and finding.report.script == [:remove("job/first"), :outdate("s", 2)]
+}
+
+test "every finding replays, and needs each of its steps" (seed: Int) {
+  system = careless()
+  for Finding { problem, report } in system.explore(Search { seed, runs: 30 }).findings {
+    expect system.run(report.script) == report and report.problems().has(problem)
+    for at in 0..report.script.size {
+      shorter = system.run(report.script[..at] + report.script[at + 1..]) catch _ { continue }
+      expect not shorter.problems().has(problem)
+    }
+  }
+}
+
+fn undo_damage(view: World) -> List<Write> { samples.keep(view, "a", 5) }
+
+test "a problem in every run doesn't hide a rarer one" {
+  idler = repeater("i", [Rule.object("box").only(["a"])], [:unset("box", "c")])
+  system = System([box([("a", 5)])], [idler, Controller("m", [], undo_damage)])
+  expect system.explore().problems() == [:trespass("i"), :endless_idle_write("i"), :trespass("m")]
+}
+
+test "an empty system has nothing to disturb" {
+  expect "{System([], []).explore(Search { runs: 9 })}" == """
+    Runs: 10. Repaired: 10. Writes that changed nothing: 0.
+    Slowest repair: 0 rounds, after: no disturbances
+    No problems found.
+    """
+}
