@@ -1,0 +1,284 @@
+// Compares the package with a slow model, on random controllers and scripts. The model shares no
+// code with it: its world is a flat table, and it looks for a repeat by reading its whole history.
+
+import converge { Controller, Fields, Object, Place, Report, Rule, Step, System, World, Write }
+import random { Rng }
+
+const ids: List<Text> = ["a", "ab", "b"]
+const field_names: List<Text> = ["x", "y"]
+const max_rounds = 12
+
+// An id and a field. The field "" is the object itself, and holds 0 while it exists.
+type Cell = (Text, Text)
+type Table = Map<Cell, Int>
+
+type Verb = create | put | set | unset | delete
+
+// When the cell holds this and the controller's clock is at 0, it writes.
+data Reflex { watched: Cell, holds: Int?, verb: Verb, id: Text, field: Text, number: Int }
+
+data Grant { id: Text, is_prefix: Bool, label_x: Int?, is_only: Bool, fields: List<Text> }
+
+// Its clock counts its turns, and starts again at `cycle`.
+data Robot { name: Text, reflexes: List<Reflex>, grants: List<Grant>, cycle: Int }
+
+type Model {
+  robots: List<Robot>,
+  table: Table,
+  clocks: Map<Text, Int> = Map(),
+  frozen: Map<Text, (Table, Int)> = Map(),  // A view, and the last round that it lasts for.
+  round: Int = 0,
+  last_disturbed: Int = 0,
+  changes: List<(Int, Text, Cell)> = [],  // Each of these three has a round and a controller.
+  trespasses: List<(Int, Text)> = [],
+  idle: List<(Int, Text)> = [],
+}
+
+fn written(table: Table, reflex: Reflex) -> Table {
+  Reflex { verb, id, field, number, .. } = reflex
+  exists = table.has((id, ""))
+  var next = copy table
+  if verb is :delete | :put { next.retain((cell, _) => cell.0 != id) }
+  if verb is :unset { next.swap_remove((id, field)) }
+  if verb is :put or (verb is :create and not exists) or (verb is :set and exists) {
+    next[(id, "")] = 0
+    next[(id, field)] = number
+  }
+
+  next
+}
+
+fn differences(before: Table, after: Table) -> List<Cell> {
+  Set.of(before.keys() + after.keys()).keys().filter(cell => before.get(cell) != after.get(cell))
+}
+
+fn is_allowed(grants: [Grant], reflex: Reflex, before: Table, after: Table) -> Bool {
+  id = reflex.id
+  judged = if before.has((id, "")) { before } else { after }
+  mine = grants.filter(grant => {
+    (grant.id == id or (grant.is_prefix and id.starts_with(grant.id)))
+      and (grant.label_x is none
+        or not judged.has((id, ""))
+        or judged.get((id, "x")) == grant.label_x)
+  })
+
+  changed = differences(before, after).map(cell => cell.1)
+  needed: List<Text> = match reflex.verb {
+    :set | :unset => [reflex.field]
+    :delete => [""]
+    :create => changed + [""]
+    :put => changed
+  }
+
+  not mine.is_empty()
+    and needed.all(field => mine.any(grant => grant.fields.has(field) == grant.is_only))
+}
+
+fn Model.play(edit self) {
+  @round += 1
+  for robot in @robots {
+    var view = copy @table
+    if @frozen.get(robot.name) is some((earlier, until)) and @round <= until {
+      view = earlier
+      @last_disturbed = @round
+    }
+
+    clock = @clocks.get(robot.name) else 0
+    @clocks[robot.name] = (clock + 1) % robot.cycle
+    for reflex in robot.reflexes {
+      if clock != 0 or view.get(reflex.watched) != reflex.holds { continue }
+      next = written(@table, reflex)
+      if not is_allowed(robot.grants, reflex, @table, next) {
+        @trespasses.push((@round, robot.name))
+      }
+
+      if next == @table { @idle.push((@round, robot.name)) }
+      for cell in differences(@table, next) { @changes.push((@round, robot.name, cell)) }
+      @table = next
+    }
+  }
+}
+
+// Returns the period with which the state repeats, if it does in time.
+fn Model.settle(edit self) -> Int? {
+  while @frozen.any((_, view) => view.1 > @round) { @play() }
+  var history = List<(Table, List<Int>)>()
+  loop {
+    now = (copy @table, @robots.map(robot => @clocks.get(robot.name) else 0))
+    if history.find(now) is some(at) { return history.size - at }
+    if history.size == max_rounds { return none }
+    history.push(now)
+    @play()
+  }
+}
+
+// Makes up a step, and takes it. Returns none if the step that it drew would miss.
+fn Model.improvise(edit self, edit rng: Rng) -> Step? {
+  id = pick(ids, edit rng)
+  field = pick(field_names, edit rng)
+  robot = pick(@robots, edit rng)
+  number = rng.below(3)
+  step: Step = match rng.below(7) {
+    0 => {
+      for _ in 0..number { @play() }
+      return :play(number)
+    }
+    1 => {
+      _ = @settle()
+      return :settle
+    }
+    2 if @table.has((id, "")) => {
+      @table.retain((cell, _) => cell.0 != id)
+      :remove(id)
+    }
+    3 if @table.has((id, "")) => {
+      @table[(id, field)] = number
+      :alter(id, field, :int(number))
+    }
+    4 if @table.has((id, field)) => {
+      @table.swap_remove((id, field))
+      :erase(id, field)
+    }
+    5 => {
+      (view, until) = @frozen.get(robot.name) else (Map(), 0)
+      kept = if until > @round { view } else { @table }
+      @frozen[robot.name] = (kept, max(until, @round + number))
+      :outdate(robot.name, number)
+    }
+    6 => {
+      @robots = [robot] + @robots.filter(other => other != robot)
+      :move_first(robot.name)
+    }
+    else => return none
+  }
+
+  @last_disturbed = @round
+  step
+}
+
+fn pick<T: Copy>(items: [T], edit rng: Rng) -> T { items[rng.below(items.size)] }
+
+fn random_robot(name: Str, edit rng: Rng) -> Robot {
+  reflexes = List.filled_by(rng.below(4), _ => Reflex {
+    watched: (pick(ids, edit rng), pick(field_names + [""], edit rng)),
+    holds: pick([none, some(0), some(1)], edit rng),
+    verb: pick(Verb.all, edit rng),
+    id: pick(ids, edit rng),
+    field: pick(field_names, edit rng),
+    number: rng.below(2),
+  })
+
+  grants = List.filled_by(rng.below(4), _ => Grant {
+    id: pick(ids + [""], edit rng),
+    is_prefix: rng.chance(0.7),
+    label_x: pick([none, none, some(0), some(1)], edit rng),
+    is_only: rng.chance(0.3),
+    fields: field_names.filter(_ => rng.chance(0.4)),
+  })
+
+  Robot { name, reflexes, grants, cycle: pick([1, 1, 1, 1, 2, 3, 5], edit rng) }
+}
+
+// The same robots and tables, in the package's terms.
+
+fn Robot.controller(self) -> Controller {
+  owns = @grants.map(grant => {
+    var rule = if grant.is_prefix { Rule.prefix(grant.id) } else { Rule.object(grant.id) }
+    if grant.label_x is some(number) { rule = rule.labeled("x", :int(number)) }
+    if grant.is_only { rule.only(grant.fields) } else { rule.all_but(grant.fields) }
+  })
+
+  Controller.with_memory(@name, owns, react(_, _, self))
+}
+
+fn react(view: World, edit memory: Fields, robot: Robot) -> List<Write> {
+  clock = memory.int("clock") else 0
+  next = (clock + 1) % robot.cycle
+  if next == 0 { memory.unset("clock") } else { memory.set("clock", :int(next)) }
+  table = table_of(view)
+  robot.reflexes
+    .filter(reflex => clock == 0 and table.get(reflex.watched) == reflex.holds)
+    .map(reflex => {
+      Reflex { id, field, number, .. } = reflex
+      match reflex.verb {
+        :create => Write.create(Object(id, [(field, :int(number))]))
+        :put => Write.put(Object(id, [(field, :int(number))]))
+        :set => Write.set(id, field, :int(number))
+        :unset => Write.unset(id, field)
+        :delete => Write.delete(id)
+      }
+    })
+}
+
+fn table_of(world: World) -> Table {
+  var table = Map<Cell, Int>()
+  for Object { id, fields } in world.objects() {
+    table[(id, "")] = 0
+    for name in fields.names() {
+      table[(id, name)] = fields.int(name) else panic("not a number")
+    }
+  }
+
+  table
+}
+
+fn compare(seed: Int) -> Report {
+  var rng = random.new(seed)
+  robots = ["p", "q", "r"].map(name => random_robot(name, edit rng))
+  start = ids.filter(_ => rng.chance(0.7)).map(id => Object(id, [("x", :int(rng.below(2)))]))
+  var model = Model { robots, table: table_of(World(start)) }
+  script = List.filled_by(rng.below(7), _ => model.improvise(edit rng)).filter_map(step => step)
+  report =
+    System(start, robots.map(robot => robot.controller()), max_rounds: max_rounds).run(script)
+  period = model.settle()
+
+  expect table_of(report.world) == model.table and report.log.size == model.round
+  expect report.trespasses.map(found => (found.round, found.controller)) == model.trespasses
+
+  loop_start = model.round - (period else 0)
+  for robot in robots {
+    idle = report.idle_writes.filter(found => found.controller == robot.name)
+    rounds = model.idle.filter(write => write.1 == robot.name).map(write => write.0)
+    expect idle.sum(found => found.count) == rounds.size
+    expect idle.any(found => found.is_endless) == rounds.any(round => round > loop_start)
+  }
+
+  looping = model.changes.filter(change => change.0 > loop_start)
+  match report.outcome {
+    :undecided(_, _) => expect period is none
+    :settled(rounds, _) => {
+      expect period is not none and looping.is_empty()
+      expect rounds == max((model.changes.last()?.0 else 0) - model.last_disturbed, 0)
+    }
+    :endless(reported, churn) => {
+      expect period == reported and not churn.is_empty()
+      for found in churn {
+        cell = (found.place.id, found.place.field else "")
+        expect found.moves.map(move => move.controller)
+          == looping.filter(change => change.2 == cell).map(change => change.1)
+      }
+
+      // A field may only go unnamed if its object is named, along with whoever changed the field.
+      for (_, name, (id, field)) in looping {
+        places = [Place { id }, Place { id, field }]
+        expect churn.any(found => places.has(found.place) and found.controllers().has(name))
+      }
+    }
+  }
+
+  report
+}
+
+test "it agrees with the model" (seed: Int) { _ = compare(seed) }
+
+test "it agrees with the model on runs that have every kind of problem" {
+  set_time_limit(120s)
+  problems = List.filled_by(3000, seed => compare(seed).problems())
+  all = problems.flatten()
+  expect problems.count(found => found.is_empty()) >= 30
+  expect all.count(problem => problem is :fight(_)) >= 30
+  expect all.count(problem => problem is :endless_rewrite(_)) >= 30
+  expect all.count(problem => problem is :endless_idle_write(_)) >= 30
+  expect all.count(problem => problem is :trespass(_)) >= 30
+  expect all.count(problem => problem is :undecided) >= 30
+}
