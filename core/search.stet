@@ -50,28 +50,30 @@ fn Survey.add(edit self, system: System, run: Report) {
   if run.outcome is :settled(rounds, []) {
     @repaired_runs += 1
     if not (@slowest_repair is some(slowest) and slowest.rounds >= rounds) {
-      @slowest_repair = Repair { rounds, script: run.script }
+      shortest = shrink(system, run, other => other.outcome == run.outcome)
+      @slowest_repair = Repair { rounds, script: shortest.script }
     }
   }
 
   for problem in run.problems() {
     if @findings.any(finding => finding.problem == problem) { continue }
-    @findings.push(Finding { problem, report: shrink(system, problem, run) })
+    shortest = shrink(system, run, other => other.problems().has(problem))
+    @findings.push(Finding { problem, report: shortest })
   }
 }
 
-fn shrink(system: System, problem: Problem, found: Report) -> Report {
+fn shrink(system: System, found: Report, still_shows: fn(Report) -> Bool) -> Report {
   var best = copy found
-  while simplify(system, problem, best.script) is some(simpler) { best = simpler }
+  while simplify(system, best.script, still_shows) is some(simpler) { best = simpler }
   best
 }
 
-// Returns the report of a slightly simpler script that still shows the problem, if there is one.
-fn simplify(system: System, problem: Problem, script: [Step]) -> Report? {
+// Returns the report of a slightly simpler script that still shows the same, if there is one.
+fn simplify(system: System, script: [Step], still_shows: fn(Report) -> Bool) -> Report? {
   for candidate in simpler_scripts(script) {
     // Without an earlier step, a later one may have nothing to aim at.
     run = system.run(candidate) catch _ { continue }
-    if run.problems().has(problem) { return run }
+    if still_shows(run) { return run }
   }
 
   none

@@ -15,6 +15,7 @@ test "sound controllers are repaired in every run" {
   expect survey.runs == 201 and survey.repaired_runs == 201 and survey.idle_writes > 0
   expect survey.slowest_repair is some(slowest)
     and slowest.rounds == 2
+    and slowest.script is [:alter("box", "a", _)]
     and healthy().run(slowest.script).outcome == :settled(2, [])
 }
 
