@@ -44,7 +44,11 @@ pub fn Fields.flag(self, name: Str) -> Bool? {
 }
 
 // Returns the names in order.
-pub fn Fields.names(self) -> List<Text> { @values.entries.map(entry => entry.name) }
+pub fn Fields.names(self) -> List<Text> {
+  claim every name: Text { result.has(name) == (@get(name) is not none) }
+
+  @values.entries.map(entry => entry.name)
+}
 
 pub fn Fields.set(edit self, name: Str, take value: Value) { @values.put(name, value) }
 
@@ -84,14 +88,47 @@ pub fn World.objects(self, prefix: Str = "") -> List<Object> {
   @contents.with_prefix(prefix).map(entry => Object { id: entry.name, fields: entry.value.value })
 }
 
-pub fn World.put(edit self, id: Str, take fields: Fields) { @contents.put(id, Frozen.of(fields)) }
+pub fn World.put(edit self, id: Str, take fields: Fields) {
+  claim @get(id) == old fields
+  claim @differs_only_in(id, old self)
 
-pub fn World.remove(edit self, id: Str) { @contents.remove(id) }
+  @contents.put(id, Frozen.of(fields))
+}
+
+pub fn World.remove(edit self, id: Str) {
+  claim @get(id) is none
+  claim @differs_only_in(id, old self)
+
+  @contents.remove(id)
+}
 
 // Sets a field, or removes it if the value is none. It does nothing if the object is missing.
 pub fn World.assign(edit self, id: Str, name: Str, value: Value?) {
+  claim @has(id) == (old self).has(id)
+  claim if @has(id) { @field(id, name) == value }
+  claim every other: Text {
+    other == name or @field(id, other) == (old self).field(id, other)
+  }
+
+  claim @differs_only_in(id, old self)
+
   edit shared = @contents.get(id) else return
   shared.edit_value(fields => {
     if value is some(new) { fields.set(name, new) } else { fields.unset(name) }
   })
+}
+
+pub spec fn World.differs_only_in(self, id: Str, before: World) -> Bool {
+  every other: Text { other == id or @get(other) == before.get(other) }
+}
+
+pub proof fn equal_by_fields(a: Fields, b: Fields) {
+  require every name: Text { a.get(name) == b.get(name) }
+  claim a == b
+
+  prove every name: Text { a.values.get(name) == b.values.get(name) } by {
+    prove a.get(name) == b.get(name)
+  }
+
+  directory.equal_by_contents(a.values, b.values)
 }

@@ -1,6 +1,6 @@
 // What a controller can ask for, and what that does to the world.
 
-import ./world { Fields, Object, Value, World }
+import ./world { Fields, Object, Value, World, equal_by_fields }
 
 // `create` leaves an existing object alone, and `put` replaces all of its fields. The other three
 // do nothing if the object is missing.
@@ -47,6 +47,9 @@ pub fn Write.place(self) -> Place {
 // Applies a write, and returns its changes. An object that comes or goes takes its fields with it,
 // so those are listed too.
 pub fn apply(edit world: World, write: Write) -> List<Change> {
+  claim result.is_empty() == (world == old world)
+  claim lists_changes(result, old world, world)
+
   match write {
     :create(object) => if world.has(object.id) { [] } else { put(edit world, object) }
     :put(object) => put(edit world, object)
@@ -57,6 +60,9 @@ pub fn apply(edit world: World, write: Write) -> List<Change> {
 }
 
 fn put(edit world: World, object: Object) -> List<Change> {
+  claim result.is_empty() == (world == old world)
+  claim lists_changes(result, old world, world)
+
   Object { id, fields } = object
   changes = if world.get(id) is some(before) {
     if before == fields { return [] }
@@ -71,6 +77,9 @@ fn put(edit world: World, object: Object) -> List<Change> {
 }
 
 fn delete(edit world: World, id: Str) -> List<Change> {
+  claim result.is_empty() == (world == old world)
+  claim lists_changes(result, old world, world)
+
   before = world.get(id) else return []
   changes = [Change { place: Place { id }, before: :present, after: :missing }]
     + field_changes(id, before, Fields())
@@ -80,6 +89,9 @@ fn delete(edit world: World, id: Str) -> List<Change> {
 }
 
 fn assign(edit world: World, id: Str, field: Str, value: Value?) -> List<Change> {
+  claim result.is_empty() == (world == old world)
+  claim lists_changes(result, old world, world)
+
   fields = world.get(id) else return []
   change = field_change(id, field, fields.get(field), value) else return []
   world.assign(id, field, value)
@@ -87,10 +99,52 @@ fn assign(edit world: World, id: Str, field: Str, value: Value?) -> List<Change>
 }
 
 pub fn field_changes(id: Str, before: Fields, after: Fields) -> List<Change> {
+  claim every change in result {
+    change.place.id == id
+      and change.place.field is some(name)
+      and before.get(name) != after.get(name)
+  }
+
+  claim every name: Text {
+    if before.get(name) != after.get(name) {
+      result.any(change => change.place == Place { id, field: name })
+    }
+  }
+
+  claim if result.is_empty() { before == after }
+
   var names = before.names() + after.names()
   names.sort()
   names.dedup()
-  names.filter_map(name => field_change(id, name, before.get(name), after.get(name)))
+  prove every name: Text {
+    if before.get(name) != after.get(name) { names.has(name) }
+  }
+
+  var changes = List<Change>()
+  for at, name in names {
+    invariant every change in changes {
+      change.place.id == id
+        and change.place.field is some(field)
+        and before.get(field) != after.get(field)
+    }
+
+    invariant every done in names[..at] {
+      if before.get(done) != after.get(done) {
+        changes.any(change => change.place == Place { id, field: done })
+      }
+    }
+
+    if field_change(id, name, before.get(name), after.get(name)) is some(change) {
+      changes.push(change)
+    }
+  }
+
+  prove if changes.is_empty() { before == after } by {
+    prove every name: Text { before.get(name) == after.get(name) }
+    equal_by_fields(before, after)
+  }
+
+  changes
 }
 
 fn field_change(id: Str, field: Str, before: Value?, after: Value?) -> Change? {
@@ -100,4 +154,19 @@ fn field_change(id: Str, field: Str, before: Value?, after: Value?) -> Change? {
 
 fn content(value: Value?) -> Content {
   if value is some(held) { :holds(held) } else { :missing }
+}
+
+pub spec fn differs_at(place: Place, before: World, after: World) -> Bool {
+  if place.field is some(name) {
+    before.field(place.id, name) != after.field(place.id, name)
+  } else {
+    before.has(place.id) != after.has(place.id)
+  }
+}
+
+// The changes name each place where the worlds differ, and no other.
+pub spec fn lists_changes(changes: [Change], before: World, after: World) -> Bool {
+  (every change in changes { differs_at(change.place, before, after) }) and every place: Place {
+    if differs_at(place, before, after) { changes.any(change => change.place == place) }
+  }
 }
