@@ -12,9 +12,17 @@ pub data Trespass {
 
 // Returns every write that touched something outside its controller's ownership, in order.
 pub fn trespasses(log: [List<Event>]) -> List<Trespass> {
+  claim reports_trespasses(result, log)
+
   var found = List<Trespass>()
   for index, events in log {
-    for event in events {
+    invariant reports_trespasses(found, log[..index])
+
+    for at, event in events {
+      invariant found.size == log[..index].sum(trespass_count) + trespass_count(events[..at])
+      invariant every earlier in 0..index { reports_round(found, earlier + 1, log[earlier]) }
+      invariant reports_round(found, index + 1, events[..at])
+
       if event.trespasses.is_empty() { continue }
       found.push(Trespass {
         round: index + 1,
@@ -26,6 +34,29 @@ pub fn trespasses(log: [List<Event>]) -> List<Trespass> {
   }
 
   found
+}
+
+// Each write that trespassed is there, and there are no more entries than such writes.
+pub spec fn reports_trespasses(found: [Trespass], log: [List<Event>]) -> Bool {
+  found.size == log.sum(trespass_count)
+    and every index, events in log { reports_round(found, index + 1, events) }
+}
+
+pub spec fn trespass_count(events: [Event]) -> Int {
+  events.count(event => event.trespasses.size > 0)
+}
+
+pub spec fn reports_round(found: [Trespass], round: Int, events: [Event]) -> Bool {
+  every event in events {
+    if event.trespasses.size > 0 {
+      any entry in found {
+        entry.round == round
+          and entry.controller == event.controller
+          and entry.write == event.write
+          and entry.places == event.trespasses
+      }
+    }
+  }
 }
 
 // One controller's writes to one place that changed nothing.

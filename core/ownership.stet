@@ -49,15 +49,65 @@ pub fn Scope.includes(self, field: Text?) -> Bool {
 // Applies a write, whoever owns what it touches. Returns its changes, and then the places that it
 // touched without owning them.
 pub fn apply_as(rules: [Rule], edit world: World, write: Write) -> (List<Change>, List<Place>) {
+  spec id = write.place().id
+  spec judged = judged_by(old world, write)
+
+  claim result.0.is_empty() == (world == old world)
+  claim writes.lists_changes(result.0, old world, world)
+
+  // Nobody is accused over what they own.
+  claim every place in result.1 { place.id == id and not owns(rules, place, judged) }
+
+  // A write that is aimed at someone else's is a trespass, even if it changes nothing.
+  claim if not rules.any(rule => is_selected(rule, id, judged)) { not result.1.is_empty() }
+  claim if write is not :put(_) and not owns(rules, write.place(), judged) {
+    not result.1.is_empty()
+  }
+
+  // Nothing that is someone else's changes in silence, unless its object is rightly deleted.
+  claim if result.1.is_empty() and write is not :delete(_) {
+    every place: Place {
+      if writes.differs_at(place, old world, world) {
+        place.id == id and owns(rules, place, judged)
+      }
+    }
+  }
+
   // Labels are read before the write, or a controller could take an object by relabeling it.
   scopes = scopes_for(rules, world, write)
   changes = writes.apply(edit world, write)
+  prove if write is :create(_) and not changes.is_empty() {
+    writes.differs_at(write.place(), old world, world)
+  }
+
+  prove if write is :set(_, _, _) | :unset(_, _) {
+    every change in changes { change.place == write.place() }
+  }
+
+  prove if write is not :put(_) { touched(write, changes).has(write.place()) }
+  prove if write is not :delete(_) {
+    every change in changes {
+      change.place.id == id and touched(write, changes).has(change.place)
+    }
+  }
+
   (changes, trespasses(scopes, write, changes))
 }
 
 // Returns the scope of each rule that selects the write's object. A new object is judged by the
 // labels that it is given.
 fn scopes_for(rules: [Rule], world: World, write: Write) -> List<Scope> {
+  spec target = write.place().id
+  spec judged = judged_by(world, write)
+
+  claim every scope in result {
+    any rule in rules { is_selected(rule, target, judged) and rule.scope == scope }
+  }
+
+  claim every rule in rules {
+    if is_selected(rule, target, judged) { result.has(rule.scope) }
+  }
+
   id = write.place().id
   selecting = if not world.has(id) and write is :create(object) | :put(object) {
     rules.filter(rule => rule.selects(id, object.fields))
@@ -69,6 +119,16 @@ fn scopes_for(rules: [Rule], world: World, write: Write) -> List<Scope> {
 }
 
 fn trespasses(scopes: [Scope], write: Write, changes: [Change]) -> List<Place> {
+  claim every place in result {
+    (place == write.place() or changes.any(change => change.place == place))
+      and not scopes.any(scope => is_in_scope(scope, place.field))
+  }
+
+  claim if result.is_empty() { not scopes.is_empty() }
+  claim if result.is_empty() {
+    every place in touched(write, changes) { scopes.any(scope => is_in_scope(scope, place.field)) }
+  }
+
   if scopes.is_empty() { return [write.place()] }
   touched(write, changes).filter(place => not scopes.any(scope => scope.includes(place.field)))
 }
@@ -79,5 +139,35 @@ fn touched(write: Write, changes: [Change]) -> List<Place> {
     :put(_) => changes.map(change => change.place)
     :create(_) if not changes.is_empty() => changes.map(change => change.place)
     :create(_) | :set(_, _, _) | :unset(_, _) | :delete(_) => [write.place()]
+  }
+}
+
+// The claims' own account of ownership, which shares no code with the rest of this file.
+
+// The fields whose labels count: those of the object as it is, or else as it would be created.
+pub spec fn judged_by(world: World, write: Write) -> Fields? {
+  if world.get(write.place().id) is some(existing) { return existing }
+  if write is :create(object) | :put(object) { object.fields } else { none }
+}
+
+pub spec fn is_selected(rule: Rule, id: Str, fields: Fields?) -> Bool {
+  (rule.ids == :exactly(id) or (rule.ids is :starting_with(prefix) and id.starts_with(prefix)))
+    and every label in rule.labels {
+      if fields is some(existing) { existing.get(label.field) == label.value }
+    }
+}
+
+pub spec fn is_in_scope(scope: Scope, field: Text?) -> Bool {
+  match (scope, field) {
+    (:only(_), none) => false
+    (:all_but(_), none) => true
+    (:only(names), some(name)) => names.has(name)
+    (:all_but(names), some(name)) => not names.has(name)
+  }
+}
+
+pub spec fn owns(rules: [Rule], place: Place, fields: Fields?) -> Bool {
+  any rule in rules {
+    is_selected(rule, place.id, fields) and is_in_scope(rule.scope, place.field)
   }
 }

@@ -34,6 +34,8 @@ Report is Shown {
 
 // Lets a trial that has followed its script settle, and reports on all of it.
 pub fn conclude(take trial: Trial, script: [Step], goals: [Goal]) -> Report {
+  claim audit.reports_trespasses(result.trespasses, result.log)
+
   var ended = take trial
   verdict = ended.settle()
   log = ended.log

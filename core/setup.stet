@@ -1,6 +1,7 @@
 // The system that is being tested.
 
 import json
+import ./audit
 import ./goals { Goal }
 import ./report { Report }
 import ./rounds { Controller }
@@ -58,6 +59,8 @@ internal fn System.begin(self) -> Trial { Trial(@controllers, @start, @max_round
 
 // Follows a script from the starting world, and then lets the controllers settle.
 pub fn System.run(self, script: [Step] = []) -> Report fails ScriptError {
+  claim if succeeds { audit.reports_trespasses(result.trespasses, result.log) }
+
   var trial = @begin()
   for step in script { trial.perform(step) }
   report.conclude(trial, script, @goals)

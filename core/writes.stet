@@ -49,6 +49,7 @@ pub fn Write.place(self) -> Place {
 pub fn apply(edit world: World, write: Write) -> List<Change> {
   claim result.is_empty() == (world == old world)
   claim lists_changes(result, old world, world)
+  claim world.differs_only_in(write.place().id, old world)
 
   match write {
     :create(object) => if world.has(object.id) { [] } else { put(edit world, object) }
