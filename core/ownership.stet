@@ -53,6 +53,7 @@ pub fn apply_as(rules: [Rule], edit world: World, write: Write) -> (List<Change>
   spec judged = judged_by(old world, write)
 
   claim result.0.is_empty() == (world == old world)
+  claim result.0.is_empty() == writes.is_idle(write, old world)
   claim writes.lists_changes(result.0, old world, world)
 
   // Nobody is accused over what they own.

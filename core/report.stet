@@ -2,7 +2,7 @@
 
 import ./audit { Churn, IdleWrites, Trespass }
 import ./goals { Goal, Shortfall }
-import ./rounds { Event }
+import ./rounds { Controller, Event, State, are_distinct, has_changes, is_content }
 import ./script { Step }
 import ./settling
 import ./trial { Trial }
@@ -14,7 +14,7 @@ pub type Outcome =
   // wrong, by the system's goals.
   | settled(rounds: Int, unmet: List<Shortfall>)
   // The last `period` rounds of the log repeat for ever, and `churn` is what changes in them.
-  | endless(period: Int, churn: List<Churn>)
+  | endless(period: Size, churn: List<Churn>)
   // The limit on rounds was reached. These are the places, and the controllers' memories, that
   // changed in the second half of those rounds.
   | undecided(churn: List<Churn>, restless: List<Text>)
@@ -35,14 +35,28 @@ Report is Shown {
 // Lets a trial that has followed its script settle, and reports on all of it.
 pub fn conclude(take trial: Trial, script: [Step], goals: [Goal]) -> Report {
   claim audit.reports_trespasses(result.trespasses, result.log)
+  claim if result.outcome is :settled(_, _) and are_distinct(old trial.controllers) {
+    is_at_rest(old trial.controllers, result.world)
+  }
+
+  claim if result.outcome is :endless(period, _) {
+    any state: State {
+      state.world == result.world
+        and settling.is_justified(:endless(period), old trial.controllers, state, result.log)
+    }
+  }
 
   var ended = take trial
   verdict = ended.settle()
+  proof if verdict is :settled(period) and are_distinct(ended.controllers) {
+    settling.settled_means_content(ended.controllers, ended.state, ended.log, period)
+  }
+
   log = ended.log
   world = ended.state.world
   outcome: Outcome = match verdict {
     :settled(_) => {
-      last_change = log[ended.disturbed_rounds..].find_last_where(settling.has_changes)
+      last_change = log[ended.disturbed_rounds..].find_last_where(has_changes)
       rounds = if last_change is some(index) { index + 1 } else { 0 }
       :settled(rounds, goals.flat_map(goal => goal.shortfalls(world)))
     }
@@ -96,4 +110,11 @@ pub fn Report.problems(self) -> List<Problem> {
   }
 
   found.keys()
+}
+
+// With some memory, which a report leaves out, no controller has anything to change in this world.
+pub spec fn is_at_rest(controllers: [Controller], world: World) -> Bool {
+  any state: State {
+    state.world == world and every controller in controllers { is_content(controller, state) }
+  }
 }

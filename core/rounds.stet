@@ -46,11 +46,37 @@ pub data Round { after: State, events: List<Event> }
 // Gives each controller a turn, in order. One that is named in `outdated` sees that world. The
 // others see the current one, which has the writes of those before them.
 pub fn play(controllers: [Controller], before: State, outdated: Map<Text, World>) -> Round {
+  claim if not has_changes(result.events) { result.after.world == before.world }
+
+  // A round with no changes means that everyone was asked, and nobody had anything to change.
+  claim if outdated.is_empty() and are_distinct(controllers) and not has_changes(result.events) {
+    every controller in controllers { is_content(controller, before) }
+  }
+
   var state = copy before, events = List<Event>()
-  for controller in controllers {
+  for turn, controller in controllers {
+    invariant if not has_changes(events) { state.world == before.world }
+    invariant if are_distinct(controllers) {
+      every later in turn..controllers.size {
+        state.memories.get(controllers[later].name) == before.memories.get(controllers[later].name)
+      }
+    }
+
+    invariant if outdated.is_empty() and are_distinct(controllers) and not has_changes(events) {
+      every done in controllers[..turn] { is_content(done, before) }
+    }
+
     view = outdated.get(controller.name)
     saw_outdated_view = view is some(seen) and seen != state.world
-    for write in controller.reconcile(view else state.world, edit state.memories) {
+    wanted = controller.reconcile(view else state.world, edit state.memories)
+    spec earlier = events
+    for at, write in wanted {
+      invariant if not has_changes(events) {
+        not has_changes(earlier)
+          and state.world == before.world
+          and every done in wanted[..at] { writes.is_idle(done, before.world) }
+      }
+
       (changes, trespasses) = ownership.apply_as(controller.owns, edit state.world, write)
       events.push(Event {
         controller: controller.name,
@@ -66,6 +92,11 @@ pub fn play(controllers: [Controller], before: State, outdated: Map<Text, World>
 }
 
 fn Controller.reconcile(self, view: World, edit memories: Directory<Fields>) -> List<Write> {
+  claim result == wants(self, view, (old memories).get(@name))
+  claim every other: Text {
+    other == @name or memories.get(other) == (old memories).get(other)
+  }
+
   match @logic {
     :stateless(reconcile) => reconcile(view)
     :stateful(reconcile) => {
@@ -77,4 +108,33 @@ fn Controller.reconcile(self, view: World, edit memories: Directory<Fields>) -> 
       wanted
     }
   }
+}
+
+pub fn has_changes(events: [Event]) -> Bool { events.any(event => not event.changes.is_empty()) }
+
+// The rest is for claims.
+
+// Returns the writes that a controller asks for, given this view and this memory.
+pub fn wants(controller: Controller, view: World, memory: Fields?) -> List<Write> {
+  var scratch = memory else Fields()
+  match controller.logic {
+    :stateless(reconcile) => reconcile(view)
+    :stateful(reconcile) => reconcile(view, edit scratch)
+  }
+}
+
+// Shown the current world, the controller asks for nothing that would change it.
+pub spec fn is_content(controller: Controller, state: State) -> Bool {
+  wanted = wants(controller, state.world, state.memories.get(controller.name))
+  every write in wanted { writes.is_idle(write, state.world) }
+}
+
+pub spec fn are_distinct(controllers: [Controller]) -> Bool {
+  every j in 0..controllers.size {
+    every i in 0..j { controllers[i].name != controllers[j].name }
+  }
+}
+
+pub spec fn is_among(controller: Controller, controllers: [Controller]) -> Bool {
+  any other in controllers { identical(other, controller) }
 }

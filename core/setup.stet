@@ -4,7 +4,7 @@ import json
 import ./audit
 import ./goals { Goal }
 import ./report { Report }
-import ./rounds { Controller }
+import ./rounds { Controller, are_distinct, is_among }
 import ./script { ScriptError, Step }
 import ./search { Search, Survey }
 import ./settling { RoundLimit }
@@ -17,6 +17,7 @@ pub type System {
   pub readonly goals: List<Goal>,
   max_rounds: RoundLimit,
 }
+  claim are_distinct(@controllers)
 
 pub type SetupError = duplicate_object(id: Text) | duplicate_controller(name: Text)
 
@@ -46,8 +47,19 @@ pub fn System.new(
 }
 
 fn first_duplicate(names: [Text]) -> Text? {
+  claim if result is none {
+    every j in 0..names.size {
+      every i in 0..j { names[i] != names[j] }
+    }
+  }
+
   var seen = Set<Text>()
-  for name in names {
+  for at, name in names {
+    invariant every earlier in names[..at] { seen.has(earlier) }
+    invariant every j in 0..at {
+      every i in 0..j { names[i] != names[j] }
+    }
+
     if seen.has(name) { return name }
     seen.add(name)
   }
@@ -60,9 +72,18 @@ internal fn System.begin(self) -> Trial { Trial(@controllers, @start, @max_round
 // Follows a script from the starting world, and then lets the controllers settle.
 pub fn System.run(self, script: [Step] = []) -> Report fails ScriptError {
   claim if succeeds { audit.reports_trespasses(result.trespasses, result.log) }
+  claim if succeeds and result.outcome is :settled(_, _) {
+    report.is_at_rest(@controllers, result.world)
+  }
 
   var trial = @begin()
-  for step in script { trial.perform(step) }
+  for step in script {
+    invariant are_distinct(trial.controllers)
+    invariant every controller in @controllers { is_among(controller, trial.controllers) }
+
+    trial.perform(step)
+  }
+
   report.conclude(trial, script, @goals)
 }
 

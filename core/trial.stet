@@ -1,6 +1,6 @@
 // One run: the steps of a script, and then a verdict.
 
-import ./rounds { Controller, Event, State }
+import ./rounds { Controller, Event, State, are_distinct, is_among }
 import ./script { ScriptError, Step }
 import ./settling { RoundLimit, Verdict }
 import ./world { World }
@@ -15,12 +15,16 @@ pub type Trial {
   pub readonly log: List<List<Event>> = [],  // The writes of each round.
   pub readonly disturbed_rounds: Size = 0,   // How many had been played when disturbances stopped.
 }
+  claim @disturbed_rounds <= @log.size
 
 pub fn Trial.new(controllers: [Controller], start: World, max_rounds: RoundLimit) -> Trial {
   Trial { max_rounds, controllers, state: State { world: start } }
 }
 
 pub fn Trial.perform(edit self, step: Step) fails ScriptError {
+  claim every controller in old @controllers { is_among(controller, @controllers) }
+  claim if are_distinct(old @controllers) { are_distinct(@controllers) }
+
   match step {
     :play(count) => for _ in 0..count { @play_round() }
     :settle => _ = @settle()
@@ -49,6 +53,10 @@ pub fn Trial.perform(edit self, step: Step) fails ScriptError {
 
 // Waits for every view to be current, since no verdict can be given before that.
 pub fn Trial.settle(edit self) -> Verdict {
+  claim identical(@controllers, old @controllers) and @outdated.is_empty()
+  claim settling.is_justified(result, @controllers, @state, @log)
+  claim if result is :settled(period) | :endless(period) { @disturbed_rounds <= @log.size - period }
+
   while not @outdated.is_empty() { @play_round() }
   ending = settling.settle(@controllers, @state, @max_rounds)
   @state = ending.last

@@ -49,6 +49,7 @@ pub fn Write.place(self) -> Place {
 pub fn apply(edit world: World, write: Write) -> List<Change> {
   claim result.is_empty() == (world == old world)
   claim lists_changes(result, old world, world)
+  claim result.is_empty() == is_idle(write, old world)
   claim world.differs_only_in(write.place().id, old world)
 
   match write {
@@ -169,5 +170,16 @@ pub spec fn differs_at(place: Place, before: World, after: World) -> Bool {
 pub spec fn lists_changes(changes: [Change], before: World, after: World) -> Bool {
   (every change in changes { differs_at(change.place, before, after) }) and every place: Place {
     if differs_at(place, before, after) { changes.any(change => change.place == place) }
+  }
+}
+
+// The world already is as the write would leave it.
+pub spec fn is_idle(write: Write, world: World) -> Bool {
+  match write {
+    :create(object) => world.has(object.id)
+    :put(object) => world.get(object.id) == object.fields
+    :set(id, field, value) => not world.has(id) or world.field(id, field) == value
+    :unset(id, field) => world.field(id, field) is none
+    :delete(id) => not world.has(id)
   }
 }
