@@ -21,7 +21,6 @@ pub fn trespasses(log: [List<Event>]) -> List<Trespass> {
     for at, event in events {
       invariant found.size == log[..index].sum(trespass_count) + trespass_count(events[..at])
       invariant every earlier in 0..index { reports_round(found, earlier + 1, log[earlier]) }
-      invariant reports_round(found, index + 1, events[..at])
 
       if event.trespasses.is_empty() { continue }
       found.push(Trespass {

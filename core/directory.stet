@@ -68,18 +68,4 @@ pub proof fn equal_by_contents<V: Owned + Equal>(a: Directory<V>, b: Directory<V
   prove every entry in b.entries { a.entries.has(entry) } by {
     prove b.get(entry.name) == entry.value
   }
-
-  same_up_to(a, b, min(a.entries.size, b.entries.size))
-}
-
-proof fn same_up_to<V: Owned + Equal>(a: Directory<V>, b: Directory<V>, count: Int) {
-  require 0 <= count <= min(a.entries.size, b.entries.size)
-  require every entry in a.entries { b.entries.has(entry) }
-  require every entry in b.entries { a.entries.has(entry) }
-  claim every i in 0..count { a.entries[i] == b.entries[i] }
-
-  if count > 0 {
-    same_up_to(a, b, count - 1)
-    prove b.entries.has(a.entries[count - 1]) and a.entries.has(b.entries[count - 1])
-  }
 }

@@ -48,6 +48,8 @@ pub fn conclude(take trial: Trial, script: [Step], goals: [Goal]) -> Report {
 
   var ended = take trial
   verdict = ended.settle()
+
+  // The first round of a quiet loop showed the final world to every controller.
   proof if verdict is :settled(period) and are_distinct(ended.controllers) {
     settling.settled_means_content(ended.controllers, ended.state, ended.log, period)
   }

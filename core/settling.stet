@@ -97,7 +97,6 @@ pub proof fn settled_means_content(
 
   spec cycle = log[log.size - period..]
   first_round(controllers, state, cycle)
-  prove not has_changes(cycle[0])
 }
 
 proof fn first_round(controllers: [Controller], start: State, log: [List<Event>]) {

@@ -54,12 +54,7 @@ fn first_duplicate(names: [Text]) -> Text? {
   }
 
   var seen = Set<Text>()
-  for at, name in names {
-    invariant every earlier in names[..at] { seen.has(earlier) }
-    invariant every j in 0..at {
-      every i in 0..j { names[i] != names[j] }
-    }
-
+  for name in names {
     if seen.has(name) { return name }
     seen.add(name)
   }

@@ -126,9 +126,5 @@ pub proof fn equal_by_fields(a: Fields, b: Fields) {
   require every name: Text { a.get(name) == b.get(name) }
   claim a == b
 
-  prove every name: Text { a.values.get(name) == b.values.get(name) } by {
-    prove a.get(name) == b.get(name)
-  }
-
   directory.equal_by_contents(a.values, b.values)
 }

@@ -141,10 +141,7 @@ pub fn field_changes(id: Str, before: Fields, after: Fields) -> List<Change> {
     }
   }
 
-  prove if changes.is_empty() { before == after } by {
-    prove every name: Text { before.get(name) == after.get(name) }
-    equal_by_fields(before, after)
-  }
+  prove if changes.is_empty() { before == after } by { equal_by_fields(before, after) }
 
   changes
 }
