@@ -39,6 +39,14 @@ pub fn conclude(take trial: Trial, script: [Step], goals: [Goal]) -> Report {
     is_at_rest(old trial.controllers, result.world)
   }
 
+  claim if result.outcome is :settled(_, _) {
+    any state: State {
+      state.world == result.world and any period: Size {
+        settling.is_justified(:settled(period), old trial.controllers, state, result.log)
+      }
+    }
+  }
+
   claim if result.outcome is :endless(period, _) {
     any state: State {
       state.world == result.world

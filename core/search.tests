@@ -1,3 +1,5 @@
+import sim
+import tasks
 import ./ownership { Rule }
 import ./rounds { Controller }
 import ./samples { box, follower, keeper, number, repeater }
@@ -41,10 +43,15 @@ fn careless() -> System {
 
 test "a bug that needs a removal and an outdated view is shrunk to those two" {
   expect careless().run().problems() == []
-  expect careless().check() fails Survey { .. }
   expect careless().explore().findings is [finding]
     and finding.problem == :unmet_goal
     and finding.report.script == [:remove("job/first"), :outdate("s", 2)]
+}
+
+test "check panics if there is a problem" {
+  sim.allow_panics(1)
+  system = careless()
+  expect tasks.isolated(() => system.check()) fails tasks.StopReport { .. }
 }
 
 test "every finding replays, and needs each of its steps" (seed: Int) {

@@ -86,8 +86,9 @@ pub fn System.run(self, script: [Step] = []) -> Report fails ScriptError {
 // survey.
 pub fn System.explore(self, options: Search = Search {}) -> Survey { search.explore(self, options) }
 
-// For a test. It explores, and fails with the survey if that has any finding.
-pub fn System.check(self, options: Search = Search {}) fails Survey {
+// An assertion for a test, which panics if exploring finds a problem. It doesn't fail instead,
+// because a test shows a failure as one long line of fields, and a panic's message as it is.
+pub fn System.check(self, options: Search = Search {}) {
   survey = @explore(options)
-  if not survey.findings.is_empty() { fail survey }
+  if not survey.findings.is_empty() { panic("{survey}") }
 }
