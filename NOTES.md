@@ -22,3 +22,23 @@
 4. A write is counted as changing nothing exactly when it leaves the world as it was.
 5. A report names the controllers and fields that took part in a fight, and no bystander.
 6. Every problem that a search finds comes with a script that shows it again.
+
+## Other rules
+- Two starting objects with one id, or two controllers with one name, are refused.
+- A script's step that names a missing object, field or controller is refused. `:alter` may add a field.
+- An outdated view lacks even its controller's own writes, and never goes back in time. Outdating
+  it again keeps the older view, until the later of the two ends.
+- Rounds with an outdated view count as disturbed, so they aren't rounds of repair, and don't count
+  toward `max_rounds`. `:move_first` counts as a disturbance too.
+- Only the last settling gives the outcome. Trespasses and idle writes come from the whole run.
+- A memory that goes round in a loop while the world is still counts as settled.
+- Labels are read from an object before the write, or from the new object if the write creates it.
+  Any other write to a missing object is judged by its id alone.
+- A `:put` on an existing object needs a rule that selects it, and ownership of just the fields that
+  it changes. Creating an object needs ownership of each field that it is given.
+- A fight doesn't name a field that only comes and goes with its object, always with one value.
+- Controllers that drive each other round through separate fields are each reported as an endless
+  rewrite, in one report. A fight is two or more controllers changing the same place.
+- Idle writes are always listed, but are a problem only if they are known never to stop.
+- An undecided run is a problem. It names what changed in the second half of its rounds of settling.
+- Random scripts never alter a label that a target rule selects the object by.
