@@ -35,3 +35,17 @@ test "a trespass that is undone in the same turn is recorded twice" {
   expect round.events.flat_map(event => event.trespasses).map(place => "{place}")
     == ["box.a", "box.a"]
 }
+
+test "a write's event has every place that it trespassed on" {
+  vandal = repeater("v", [Rule.object("box").only(["c"])], [:put(box([("a", 1), ("c", 1)]))])
+  expect play([vandal], start(), Map()).events is [event]
+    and event.trespasses.map(place => "{place}") == ["box.a", "box.b"]
+}
+
+test "a frozen view is only outdated if it differs from the world when its turn comes" {
+  frozen = Map<Text, World>.of_pairs([("k", start().world)])
+  late = [keeper("j", "b", 5), keeper("k", "a", 5)]
+  expect play(late.reversed(), start(), frozen).events.map(event => event.saw_outdated_view)
+    == [false, false]
+  expect play(late, start(), frozen).events.map(event => event.saw_outdated_view) == [false, true]
+}

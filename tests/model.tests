@@ -1,7 +1,10 @@
 // Compares the package with a slow model, on random controllers and scripts. The model shares no
 // code with it: its world is a flat table, and it looks for a repeat by reading its whole history.
 
-import converge { Controller, Fields, Object, Place, Report, Rule, Step, System, World, Write }
+import converge {
+  Change, Content, Controller, Event, Fields, IdleWrites, Object, Place, Report, Rule, Step, System,
+  Trespass, World, Write,
+}
 import random { Rng }
 
 const ids: List<Text> = ["a", "ab", "b"]
@@ -22,6 +25,17 @@ data Grant { id: Text, is_prefix: Bool, label_x: Int?, is_only: Bool, fields: Li
 // Its clock counts its turns, and starts again at `cycle`.
 data Robot { name: Text, reflexes: List<Reflex>, grants: List<Grant>, cycle: Int }
 
+// One write, and what came of it.
+data Deed {
+  round: Int,
+  robot: Text,
+  write: Write,
+  aim: Cell,
+  changes: Map<Cell, (Int?, Int?)>,  // What each cell held before and after.
+  trespasses: List<Cell>,            // In order.
+  was_misled: Bool,                  // The robot's view wasn't the table at the start of its turn.
+}
+
 type Model {
   robots: List<Robot>,
   table: Table,
@@ -29,9 +43,7 @@ type Model {
   frozen: Map<Text, (Table, Int)> = Map(),  // A view, and the last round that it lasts for.
   round: Int = 0,
   last_disturbed: Int = 0,
-  changes: List<(Int, Text, Cell)> = [],  // Each of these three has a round and a controller.
-  trespasses: List<(Int, Text)> = [],
-  idle: List<(Int, Text)> = [],
+  deeds: List<Deed> = [],
 }
 
 fn written(table: Table, reflex: Reflex) -> Table {
@@ -52,7 +64,11 @@ fn differences(before: Table, after: Table) -> List<Cell> {
   Set.of(before.keys() + after.keys()).keys().filter(cell => before.get(cell) != after.get(cell))
 }
 
-fn is_allowed(grants: [Grant], reflex: Reflex, before: Table, after: Table) -> Bool {
+fn Reflex.aim(self) -> Cell {
+  (@id, if @verb is :set | :unset { @field } else { "" })
+}
+
+fn trespassed(grants: [Grant], reflex: Reflex, before: Table, after: Table) -> List<Cell> {
   id = reflex.id
   judged = if before.has((id, "")) { before } else { after }
   mine = grants.filter(grant => {
@@ -70,8 +86,12 @@ fn is_allowed(grants: [Grant], reflex: Reflex, before: Table, after: Table) -> B
     :put => changed
   }
 
-  not mine.is_empty()
-    and needed.all(field => mine.any(grant => grant.fields.has(field) == grant.is_only))
+  if mine.is_empty() { return [reflex.aim()] }
+  Set.of(needed)
+    .keys()
+    .sorted()
+    .filter(field => not mine.any(grant => grant.fields.has(field) == grant.is_only))
+    .map(field => (id, field))
 }
 
 fn Model.play(edit self) {
@@ -83,17 +103,25 @@ fn Model.play(edit self) {
       @last_disturbed = @round
     }
 
+    was_misled = view != @table
     clock = @clocks.get(robot.name) else 0
     @clocks[robot.name] = (clock + 1) % robot.cycle
     for reflex in robot.reflexes {
       if clock != 0 or view.get(reflex.watched) != reflex.holds { continue }
       next = written(@table, reflex)
-      if not is_allowed(robot.grants, reflex, @table, next) {
-        @trespasses.push((@round, robot.name))
-      }
+      @deeds.push(Deed {
+        round: @round,
+        robot: robot.name,
+        write: reflex.write(),
+        aim: reflex.aim(),
+        changes: Map.of(
+          differences(@table, next),
+          cell => (cell, (@table.get(cell), next.get(cell))),
+        ),
+        trespasses: trespassed(robot.grants, reflex, @table, next),
+        was_misled,
+      })
 
-      if next == @table { @idle.push((@round, robot.name)) }
-      for cell in differences(@table, next) { @changes.push((@round, robot.name, cell)) }
       @table = next
     }
   }
@@ -198,16 +226,43 @@ fn react(view: World, edit memory: Fields, robot: Robot) -> List<Write> {
   table = table_of(view)
   robot.reflexes
     .filter(reflex => clock == 0 and table.get(reflex.watched) == reflex.holds)
-    .map(reflex => {
-      Reflex { id, field, number, .. } = reflex
-      match reflex.verb {
-        :create => Write.create(Object(id, [(field, :int(number))]))
-        :put => Write.put(Object(id, [(field, :int(number))]))
-        :set => Write.set(id, field, :int(number))
-        :unset => Write.unset(id, field)
-        :delete => Write.delete(id)
-      }
-    })
+    .map(reflex => reflex.write())
+}
+
+fn Reflex.write(self) -> Write {
+  match @verb {
+    :create => :create(Object(@id, [(@field, :int(@number))]))
+    :put => :put(Object(@id, [(@field, :int(@number))]))
+    :set => :set(@id, @field, :int(@number))
+    :unset => :unset(@id, @field)
+    :delete => :delete(@id)
+  }
+}
+
+fn place_of(cell: Cell) -> Place {
+  Place { id: cell.0, field: if cell.1 == "" { none } else { cell.1 } }
+}
+
+fn cell_of(place: Place) -> Cell { (place.id, place.field else "") }
+
+fn content_of(cell: Cell, held: Int?) -> Content {
+  number = held else return :missing
+  if cell.1 == "" { :present } else { :holds(:int(number)) }
+}
+
+// The package lists an object before its fields, and those by name.
+fn Deed.event(self) -> Event {
+  Event {
+    controller: @robot,
+    write: @write,
+    changes: @changes.keys().sorted().map(cell => Change {
+      place: place_of(cell),
+      before: content_of(cell, @changes[cell].0),
+      after: content_of(cell, @changes[cell].1),
+    }),
+    trespasses: @trespasses.map(place_of),
+    saw_outdated_view: @was_misled,
+  }
 }
 
 fn table_of(world: World) -> Table {
@@ -233,27 +288,44 @@ fn compare(seed: Int) -> Report {
   period = model.settle()
 
   expect table_of(report.world) == model.table and report.log.size == model.round
-  expect report.trespasses.map(found => (found.round, found.controller)) == model.trespasses
-
-  loop_start = model.round - (period else 0)
-  for robot in robots {
-    idle = report.idle_writes.filter(found => found.controller == robot.name)
-    rounds = model.idle.filter(write => write.1 == robot.name).map(write => write.0)
-    expect idle.sum(found => found.count) == rounds.size
-    expect idle.any(found => found.is_endless) == rounds.any(round => round > loop_start)
+  for index, events in report.log {
+    expect events == model.deeds.filter(deed => deed.round == index + 1).map(deed => deed.event())
   }
 
-  looping = model.changes.filter(change => change.0 > loop_start)
+  expect report.trespasses
+    == model.deeds.filter(deed => not deed.trespasses.is_empty()).map(deed => {
+      Trespass {
+        round: deed.round,
+        controller: deed.robot,
+        write: deed.write,
+        places: deed.trespasses.map(place_of),
+      }
+    })
+
+  loop_start = model.round - (period else 0)
+  idle =
+    model.deeds.filter(deed => deed.changes.is_empty()).group_by(deed => (deed.robot, deed.aim))
+  expect report.idle_writes == idle.map(((controller, aim), deeds) => IdleWrites {
+    controller,
+    place: place_of(aim),
+    count: deeds.size,
+    from_outdated_views: deeds.count(deed => deed.was_misled),
+    is_endless: deeds.any(deed => deed.round > loop_start),
+  })
+
+  changes =
+    model.deeds.flat_map(deed => deed.changes.keys().map(cell => (deed.round, deed.robot, cell)))
+  looping = changes.filter(change => change.0 > loop_start)
   match report.outcome {
     :undecided(_, _) => expect period is none
     :settled(rounds, _) => {
       expect period is not none and looping.is_empty()
-      expect rounds == max((model.changes.last()?.0 else 0) - model.last_disturbed, 0)
+      expect rounds == max((changes.last()?.0 else 0) - model.last_disturbed, 0)
     }
     :endless(reported, churn) => {
       expect period == reported and not churn.is_empty()
       for found in churn {
-        cell = (found.place.id, found.place.field else "")
+        cell = cell_of(found.place)
         expect found.moves.map(move => move.controller)
           == looping.filter(change => change.2 == cell).map(change => change.1)
       }
