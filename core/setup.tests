@@ -57,6 +57,15 @@ test "separate fights are named apart, without the repairs that came before" {
     and churn.map(found => "{found.place}") == ["box.a", "box.b"]
 }
 
+test "a fight names everyone in it once, in order of name, however many they are" {
+  everyone: List<Text> = ["e", "c", "a", "d", "b"]
+  names = everyone.first_items(each(2..=5))
+  fighters = List.filled_by(names.size, at => keeper(names[at], "a", at))
+  echo = repeater("echo", [Rule.object("box")], [:set("box", "a", :int(names.size - 1))])
+  expect run(fighters + [echo, keeper("bystander", "b", 1)]).problems()
+    == [:fight(names.sorted()), :endless_idle_write("echo")]
+}
+
 test "a controller can rewrite its own work for ever" {
   flipper = repeater("f", [Rule.object("box")], [:unset("box", "a"), :set("box", "a", :int(0))])
   expect run([flipper]).problems() == [:endless_rewrite("f")]

@@ -2,14 +2,14 @@
 // code with it: its world is a flat table, and it looks for a repeat by reading its whole history.
 
 import converge {
-  Change, Content, Controller, Event, Fields, IdleWrites, Object, Place, Report, Rule, Step, System,
-  Trespass, World, Write,
+  Change, Churn, Content, Controller, Event, Fields, Goal, IdleWrites, Move, Object, Place, Problem,
+  Report, Rule, Shortfall, Step, System, Trespass, World, Write,
 }
 import random { Rng }
 
 const ids: List<Text> = ["a", "ab", "b"]
 const field_names: List<Text> = ["x", "y"]
-const max_rounds = 12
+const robot_names: List<Text> = ["p", "q", "r"]
 
 // An id and a field. The field "" is the object itself, and holds 0 while it exists.
 type Cell = (Text, Text)
@@ -25,6 +25,9 @@ data Grant { id: Text, is_prefix: Bool, label_x: Int?, is_only: Bool, fields: Li
 // Its clock counts its turns, and starts again at `cycle`.
 data Robot { name: Text, reflexes: List<Reflex>, grants: List<Grant>, cycle: Int }
 
+// The object should have this x or, with none, shouldn't be there.
+data Wish { id: Text, x: Int? }
+
 // One write, and what came of it.
 data Deed {
   round: Int,
@@ -39,6 +42,7 @@ data Deed {
 type Model {
   robots: List<Robot>,
   table: Table,
+  max_rounds: Int,
   clocks: Map<Text, Int> = Map(),
   frozen: Map<Text, (Table, Int)> = Map(),  // A view, and the last round that it lasts for.
   round: Int = 0,
@@ -134,7 +138,7 @@ fn Model.settle(edit self) -> Int? {
   loop {
     now = (copy @table, @robots.map(robot => @clocks.get(robot.name) else 0))
     if history.find(now) is some(at) { return history.size - at }
-    if history.size == max_rounds { return none }
+    if history.size == @max_rounds { return none }
     history.push(now)
     @play()
   }
@@ -277,17 +281,74 @@ fn table_of(world: World) -> Table {
   table
 }
 
+// Lists the cells that these deeds change, in the order that they first do.
+fn churn_of(deeds: [Deed]) -> List<Churn> {
+  Set.of(deeds.flat_map(deed => deed.changes.keys().sorted()))
+    .keys()
+    .filter(cell => not is_passenger(cell, deeds))
+    .map(cell => Churn {
+      place: place_of(cell),
+      moves: deeds.filter_map(deed => {
+        (before, after) = try deed.changes.get(cell)
+        Move {
+          controller: deed.robot,
+          before: content_of(cell, before),
+          after: content_of(cell, after),
+        }
+      }),
+    })
+}
+
+// Whether a field only comes and goes with its object, always with one value.
+fn is_passenger(cell: Cell, deeds: [Deed]) -> Bool {
+  held = deeds.filter_map(deed => deed.changes.get(cell)).filter_map(pair => pair.0 else pair.1)
+  cell.1 != ""
+    and deeds.all(deed => deed.changes.has(cell) == deed.changes.has((cell.0, "")))
+    and Set.of(held).size == 1
+}
+
+fn Wish.goal(self) -> Goal {
+  number = @x else return :lacks(@id)
+  :has(Object(@id, [("x", :int(number))]))
+}
+
+fn Wish.shortfall(self, table: Table) -> Shortfall? {
+  (cell, wanted): (Cell, Int?) = if @x is none {
+    ((@id, ""), none)
+  } else if table.has((@id, "")) {
+    ((@id, "x"), @x)
+  } else {
+    ((@id, ""), 0)
+  }
+
+  if table.get(cell) == wanted { return none }
+  :wrong(place_of(cell), content_of(cell, table.get(cell)), content_of(cell, wanted))
+}
+
 fn compare(seed: Int) -> Report {
   var rng = random.new(seed)
-  robots = ["p", "q", "r"].map(name => random_robot(name, edit rng))
+  robots = robot_names.map(name => random_robot(name, edit rng))
   start = ids.filter(_ => rng.chance(0.7)).map(id => Object(id, [("x", :int(rng.below(2)))]))
-  var model = Model { robots, table: table_of(World(start)) }
+  max_rounds = pick([1, 5, 12, 12, 12, 12], edit rng)
+  var model = Model { robots, table: table_of(World(start)), max_rounds }
   script = List.filled_by(rng.below(7), _ => model.improvise(edit rng)).filter_map(step => step)
-  report =
-    System(start, robots.map(robot => robot.controller()), max_rounds: max_rounds).run(script)
+  wishes = List.filled_by(rng.below(3), _ => Wish {
+    id: pick(ids, edit rng),
+    x: pick([none, some(0), some(1)], edit rng),
+  })
+
+  controllers = robots.map(robot => robot.controller())
+  report = System(start, controllers, wishes.map(wish => wish.goal()), max_rounds).run(script)
   period = model.settle()
 
-  expect table_of(report.world) == model.table and report.log.size == model.round
+  expect report.script == script and table_of(report.world) == model.table
+  compare_writes(report, model, loop_start: model.round - (period else 0))
+  compare_outcome(report, model, period, wishes)
+  report
+}
+
+fn compare_writes(report: Report, model: Model, loop_start: Int) {
+  expect report.log.size == model.round
   for index, events in report.log {
     expect events == model.deeds.filter(deed => deed.round == index + 1).map(deed => deed.event())
   }
@@ -302,7 +363,6 @@ fn compare(seed: Int) -> Report {
       }
     })
 
-  loop_start = model.round - (period else 0)
   idle =
     model.deeds.filter(deed => deed.changes.is_empty()).group_by(deed => (deed.robot, deed.aim))
   expect report.idle_writes == idle.map(((controller, aim), deeds) => IdleWrites {
@@ -312,33 +372,49 @@ fn compare(seed: Int) -> Report {
     from_outdated_views: deeds.count(deed => deed.was_misled),
     is_endless: deeds.any(deed => deed.round > loop_start),
   })
+}
 
-  changes =
-    model.deeds.flat_map(deed => deed.changes.keys().map(cell => (deed.round, deed.robot, cell)))
-  looping = changes.filter(change => change.0 > loop_start)
-  match report.outcome {
-    :undecided(_, _) => expect period is none
-    :settled(rounds, _) => {
-      expect period is not none and looping.is_empty()
-      expect rounds == max((changes.last()?.0 else 0) - model.last_disturbed, 0)
-    }
-    :endless(reported, churn) => {
-      expect period == reported and not churn.is_empty()
-      for found in churn {
-        cell = cell_of(found.place)
-        expect found.moves.map(move => move.controller)
-          == looping.filter(change => change.2 == cell).map(change => change.1)
-      }
+fn compare_outcome(report: Report, model: Model, period: Int?, wishes: [Wish]) {
+  last_rounds = period else (model.max_rounds - model.max_rounds / 2)
+  last_deeds = model.deeds.filter(deed => deed.round > model.round - last_rounds)
+  churn = churn_of(last_deeds)
+  var problems = List<Problem>()
+  if period is none {
+    restless = model.robots.filter(robot => robot.cycle > 1).map(robot => robot.name)
+    expect report.outcome == :undecided(churn, restless)
+    problems.push(:undecided)
+  } else if last_deeds.all(deed => deed.changes.is_empty()) {
+    last_change = model.deeds.last_where(deed => not deed.changes.is_empty())?.round else 0
+    unmet = wishes.filter_map(wish => wish.shortfall(model.table))
+    expect report.outcome == :settled(max(last_change - model.last_disturbed, 0), unmet)
+    if not unmet.is_empty() { problems.push(:unmet_goal) }
+  } else {
+    expect period is some(rounds) and report.outcome == :endless(rounds, churn)
+    for deed in last_deeds {
+      for cell, _ in deed.changes {
+        changers = last_deeds.filter(other => other.changes.has(cell)).map(other => other.robot)
+        names = robot_names.filter(name => changers.has(name))
 
-      // A field may only go unnamed if its object is named, along with whoever changed the field.
-      for (_, name, (id, field)) in looping {
-        places = [Place { id }, Place { id, field }]
-        expect churn.any(found => places.has(found.place) and found.controllers().has(name))
+        // A field may only go unnamed if its object is named, along with whoever changed the field.
+        places = [place_of(cell), Place { id: cell.0 }]
+        expect churn.any(found => places.has(found.place) and found.controllers() == names)
+        problems.push(if names.size == 1 { :endless_rewrite(deed.robot) } else { :fight(names) })
       }
     }
   }
 
-  report
+  for deed in model.deeds {
+    if not deed.trespasses.is_empty() { problems.push(:trespass(deed.robot)) }
+  }
+
+  for deed in last_deeds {
+    if period is not none and deed.changes.is_empty() {
+      problems.push(:endless_idle_write(deed.robot))
+    }
+  }
+
+  expect Set.of(report.problems()) == Set.of(problems)
+  expect report.problems().size == Set.of(problems).size
 }
 
 test "it agrees with the model" (seed: Int) { _ = compare(seed) }
@@ -349,6 +425,8 @@ test "it agrees with the model on runs that have every kind of problem" {
   all = problems.flatten()
   expect problems.count(found => found.is_empty()) >= 30
   expect all.count(problem => problem is :fight(_)) >= 30
+  expect all.count(problem => problem is :fight([_, _, _])) >= 3
+  expect all.count(problem => problem is :unmet_goal) >= 30
   expect all.count(problem => problem is :endless_rewrite(_)) >= 30
   expect all.count(problem => problem is :endless_idle_write(_)) >= 30
   expect all.count(problem => problem is :trespass(_)) >= 30
