@@ -2,31 +2,14 @@
 // code with it: its world is a flat table, and it looks for a repeat by reading its whole history.
 
 import converge {
-  Change, Churn, Content, Controller, Event, Fields, Goal, IdleWrites, Move, Object, Place, Problem,
-  Report, Rule, Shortfall, Step, System, Trespass, World, Write,
+  Change, Churn, Content, Event, IdleWrites, Move, Place, Problem, Report, Shortfall, Step,
+  Trespass, World, Write,
 }
 import random { Rng }
-
-const ids: List<Text> = ["a", "ab", "b"]
-const field_names: List<Text> = ["x", "y"]
-const robot_names: List<Text> = ["p", "q", "r"]
-
-// An id and a field. The field "" is the object itself, and holds 0 while it exists.
-type Cell = (Text, Text)
-type Table = Map<Cell, Int>
-
-type Verb = create | put | set | unset | delete
-
-// When the cell holds this and the controller's clock is at 0, it writes.
-data Reflex { watched: Cell, holds: Int?, verb: Verb, id: Text, field: Text, number: Int }
-
-data Grant { id: Text, is_prefix: Bool, label_x: Int?, is_only: Bool, fields: List<Text> }
-
-// Its clock counts its turns, and starts again at `cycle`.
-data Robot { name: Text, reflexes: List<Reflex>, grants: List<Grant>, cycle: Int }
-
-// The object should have this x or, with none, shouldn't be there.
-data Wish { id: Text, x: Int? }
+import ./robots {
+  Cell, Grant, Reflex, Robot, Table, Wish, field_names, ids, pick, random_design, robot_names,
+  table_of,
+}
 
 // One write, and what came of it.
 data Deed {
@@ -77,9 +60,8 @@ fn trespassed(grants: [Grant], reflex: Reflex, before: Table, after: Table) -> L
   judged = if before.has((id, "")) { before } else { after }
   mine = grants.filter(grant => {
     (grant.id == id or (grant.is_prefix and id.starts_with(grant.id)))
-      and (grant.label_x is none
-        or not judged.has((id, ""))
-        or judged.get((id, "x")) == grant.label_x)
+      and (not judged.has((id, ""))
+        or grant.labels.all(((field, number)) => judged.get((id, field)) == number))
   })
 
   changed = differences(before, after).map(cell => cell.1)
@@ -188,66 +170,11 @@ fn Model.improvise(edit self, edit rng: Rng) -> Step? {
   step
 }
 
-fn pick<T: Copy>(items: [T], edit rng: Rng) -> T { items[rng.below(items.size)] }
-
-fn random_robot(name: Str, edit rng: Rng) -> Robot {
-  reflexes = List.filled_by(rng.below(4), _ => Reflex {
-    watched: (pick(ids, edit rng), pick(field_names + [""], edit rng)),
-    holds: pick([none, some(0), some(1)], edit rng),
-    verb: pick(Verb.all, edit rng),
-    id: pick(ids, edit rng),
-    field: pick(field_names, edit rng),
-    number: rng.below(2),
-  })
-
-  grants = List.filled_by(rng.below(4), _ => Grant {
-    id: pick(ids + [""], edit rng),
-    is_prefix: rng.chance(0.7),
-    label_x: pick([none, none, some(0), some(1)], edit rng),
-    is_only: rng.chance(0.3),
-    fields: field_names.filter(_ => rng.chance(0.4)),
-  })
-
-  Robot { name, reflexes, grants, cycle: pick([1, 1, 1, 1, 2, 3, 5], edit rng) }
-}
-
-// The same robots and tables, in the package's terms.
-
-fn Robot.controller(self) -> Controller {
-  owns = @grants.map(grant => {
-    var rule = if grant.is_prefix { Rule.prefix(grant.id) } else { Rule.object(grant.id) }
-    if grant.label_x is some(number) { rule = rule.labeled("x", :int(number)) }
-    if grant.is_only { rule.only(grant.fields) } else { rule.all_but(grant.fields) }
-  })
-
-  Controller.with_memory(@name, owns, react(_, _, self))
-}
-
-fn react(view: World, edit memory: Fields, robot: Robot) -> List<Write> {
-  clock = memory.int("clock") else 0
-  next = (clock + 1) % robot.cycle
-  if next == 0 { memory.unset("clock") } else { memory.set("clock", :int(next)) }
-  table = table_of(view)
-  robot.reflexes
-    .filter(reflex => clock == 0 and table.get(reflex.watched) == reflex.holds)
-    .map(reflex => reflex.write())
-}
-
-fn Reflex.write(self) -> Write {
-  match @verb {
-    :create => :create(Object(@id, [(@field, :int(@number))]))
-    :put => :put(Object(@id, [(@field, :int(@number))]))
-    :set => :set(@id, @field, :int(@number))
-    :unset => :unset(@id, @field)
-    :delete => :delete(@id)
-  }
-}
+// The model's findings, in the package's terms.
 
 fn place_of(cell: Cell) -> Place {
   Place { id: cell.0, field: if cell.1 == "" { none } else { cell.1 } }
 }
-
-fn cell_of(place: Place) -> Cell { (place.id, place.field else "") }
 
 fn content_of(cell: Cell, held: Int?) -> Content {
   number = held else return :missing
@@ -267,18 +194,6 @@ fn Deed.event(self) -> Event {
     trespasses: @trespasses.map(place_of),
     saw_outdated_view: @was_misled,
   }
-}
-
-fn table_of(world: World) -> Table {
-  var table = Map<Cell, Int>()
-  for Object { id, fields } in world.objects() {
-    table[(id, "")] = 0
-    for name in fields.names() {
-      table[(id, name)] = fields.int(name) else panic("not a number")
-    }
-  }
-
-  table
 }
 
 // Lists the cells that these deeds change, in the order that they first do.
@@ -307,11 +222,6 @@ fn is_passenger(cell: Cell, deeds: [Deed]) -> Bool {
     and Set.of(held).size == 1
 }
 
-fn Wish.goal(self) -> Goal {
-  number = @x else return :lacks(@id)
-  :has(Object(@id, [("x", :int(number))]))
-}
-
 fn Wish.shortfall(self, table: Table) -> Shortfall? {
   (cell, wanted): (Cell, Int?) = if @x is none {
     ((@id, ""), none)
@@ -327,23 +237,20 @@ fn Wish.shortfall(self, table: Table) -> Shortfall? {
 
 fn compare(seed: Int) -> Report {
   var rng = random.new(seed)
-  robots = robot_names.map(name => random_robot(name, edit rng))
-  start = ids.filter(_ => rng.chance(0.7)).map(id => Object(id, [("x", :int(rng.below(2)))]))
-  max_rounds = pick([1, 5, 12, 12, 12, 12], edit rng)
-  var model = Model { robots, table: table_of(World(start)), max_rounds }
-  script = List.filled_by(rng.below(7), _ => model.improvise(edit rng)).filter_map(step => step)
-  wishes = List.filled_by(rng.below(3), _ => Wish {
-    id: pick(ids, edit rng),
-    x: pick([none, some(0), some(1)], edit rng),
-  })
+  design = random_design(edit rng)
+  var model = Model {
+    robots: design.robots,
+    table: table_of(World(design.start)),
+    max_rounds: design.max_rounds,
+  }
 
-  controllers = robots.map(robot => robot.controller())
-  report = System(start, controllers, wishes.map(wish => wish.goal()), max_rounds).run(script)
+  script = List.filled_by(rng.below(7), _ => model.improvise(edit rng)).filter_map(step => step)
+  report = design.system().run(script)
   period = model.settle()
 
   expect report.script == script and table_of(report.world) == model.table
   compare_writes(report, model, loop_start: model.round - (period else 0))
-  compare_outcome(report, model, period, wishes)
+  compare_outcome(report, model, period, design.wishes)
   report
 }
 

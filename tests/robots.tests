@@ -1,0 +1,124 @@
+// Makes up small systems. Their controllers are data, so that a model can run them too.
+
+import converge { Controller, Fields, Goal, Object, Rule, System, World, Write }
+import random { Rng }
+
+pub const ids: List<Text> = ["a", "ab", "b"]
+pub const field_names: List<Text> = ["x", "y"]
+pub const robot_names: List<Text> = ["p", "q", "r"]
+
+// An id and a field. The field "" is the object itself, and holds 0 while it exists.
+pub type Cell = (Text, Text)
+pub type Table = Map<Cell, Int>
+
+pub type Verb = create | put | set | unset | delete
+
+// When the cell holds this and the controller's clock is at 0, it writes.
+pub data Reflex { watched: Cell, holds: Int?, verb: Verb, id: Text, field: Text, number: Int }
+
+pub data Grant {
+  id: Text,
+  is_prefix: Bool,
+  labels: List<(Text, Int)>,
+  is_only: Bool,
+  fields: List<Text>,
+}
+
+// Its clock counts its turns, and starts again at `cycle`.
+pub data Robot { name: Text, reflexes: List<Reflex>, grants: List<Grant>, cycle: Int }
+
+// The object should have this x or, with none, shouldn't be there.
+pub data Wish { id: Text, x: Int? }
+
+pub data Design { robots: List<Robot>, start: List<Object>, wishes: List<Wish>, max_rounds: Int }
+
+pub fn random_design(edit rng: Rng) -> Design {
+  Design {
+    robots: robot_names.map(name => random_robot(name, edit rng)),
+    start: ids.filter(_ => rng.chance(0.7)).map(id => {
+      Object(id, field_names.filter(_ => rng.chance(0.7)).map(field => (field, :int(rng.below(2)))))
+    }),
+    wishes: List.filled_by(rng.below(3), _ => Wish {
+      id: pick(ids, edit rng),
+      x: pick([none, some(0), some(1)], edit rng),
+    }),
+    max_rounds: pick([1, 5, 12, 12, 12, 12], edit rng),
+  }
+}
+
+pub fn pick<T: Copy>(items: [T], edit rng: Rng) -> T { items[rng.below(items.size)] }
+
+fn random_robot(name: Str, edit rng: Rng) -> Robot {
+  reflexes = List.filled_by(rng.below(4), _ => Reflex {
+    watched: (pick(ids, edit rng), pick(field_names + [""], edit rng)),
+    holds: pick([none, some(0), some(1)], edit rng),
+    verb: pick(Verb.all, edit rng),
+    id: pick(ids, edit rng),
+    field: pick(field_names, edit rng),
+    number: rng.below(2),
+  })
+
+  grants = List.filled_by(rng.below(4), _ => Grant {
+    id: pick(ids + [""], edit rng),
+    is_prefix: rng.chance(0.7),
+    labels: field_names.filter(_ => rng.chance(0.4)).map(field => (field, rng.below(2))),
+    is_only: rng.chance(0.3),
+    fields: field_names.filter(_ => rng.chance(0.4)),
+  })
+
+  Robot { name, reflexes, grants, cycle: pick([1, 1, 1, 1, 2, 3, 5], edit rng) }
+}
+
+// The same robots and tables, in the package's terms.
+
+pub fn Design.system(self) -> System {
+  controllers = @robots.map(robot => robot.controller())
+  System(@start, controllers, @wishes.map(wish => wish.goal()), @max_rounds)
+}
+
+fn Wish.goal(self) -> Goal {
+  number = @x else return :lacks(@id)
+  :has(Object(@id, [("x", :int(number))]))
+}
+
+fn Robot.controller(self) -> Controller {
+  owns = @grants.map(grant => {
+    var rule = if grant.is_prefix { Rule.prefix(grant.id) } else { Rule.object(grant.id) }
+    for (field, number) in grant.labels { rule = rule.labeled(field, :int(number)) }
+    if grant.is_only { rule.only(grant.fields) } else { rule.all_but(grant.fields) }
+  })
+
+  Controller.with_memory(@name, owns, react(_, _, self))
+}
+
+fn react(view: World, edit memory: Fields, robot: Robot) -> List<Write> {
+  clock = memory.int("clock") else 0
+  next = (clock + 1) % robot.cycle
+  if next == 0 { memory.unset("clock") } else { memory.set("clock", :int(next)) }
+  table = table_of(view)
+  robot.reflexes
+    .filter(reflex => clock == 0 and table.get(reflex.watched) == reflex.holds)
+    .map(reflex => reflex.write())
+}
+
+pub fn Reflex.write(self) -> Write {
+  match @verb {
+    :create => :create(Object(@id, [(@field, :int(@number))]))
+    :put => :put(Object(@id, [(@field, :int(@number))]))
+    :set => :set(@id, @field, :int(@number))
+    :unset => :unset(@id, @field)
+    :delete => :delete(@id)
+  }
+}
+
+pub fn table_of(world: World) -> Table {
+  var table = Map<Cell, Int>()
+  for Object { id, fields } in world.objects() {
+    table[(id, "")] = 0
+    for name in fields.names() {
+      table[(id, name)] = fields.int(name) else panic("not a number")
+    }
+  }
+
+  table
+}
