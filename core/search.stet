@@ -35,13 +35,14 @@ pub fn Survey.problems(self) -> List<Problem> { @findings.map(finding => finding
 pub fn explore(system: System, search: Search) -> Survey {
   var survey = Survey {}
   survey.add(system, report.conclude(system.begin(), [], system.goals))
-  for index in 0..search.runs {
-    var rng = random.stream(search.seed, index), trial = system.begin()
-    script = search.chaos.disturb(edit trial, edit rng)
-    survey.add(system, report.conclude(trial, script, system.goals))
-  }
-
+  for index in 0..search.runs { survey.add(system, random_run(system, search, index)) }
   survey
+}
+
+pub fn random_run(system: System, search: Search, index: Size) -> Report {
+  var rng = random.stream(search.seed, index), trial = system.begin()
+  script = search.chaos.disturb(edit trial, edit rng)
+  report.conclude(trial, script, system.goals)
 }
 
 fn Survey.add(edit self, system: System, run: Report) {

@@ -54,6 +54,36 @@ test "check panics if there is a problem" {
   expect tasks.isolated(() => system.check()) fails tasks.StopReport { .. }
 }
 
+fn passes_check(system: System, search: Search) -> Bool {
+  sim.allow_panics(1)
+  tasks.isolated(() => system.check(search)) catch tasks.StopReport { .. } { return false }
+  true
+}
+
+test "check searches as it is told to" {
+  // Nobody owns b, so it is only damaged on request.
+  system = System([box([("a", 5), ("b", 5)])], [keeper("k", "a", 5)], [:has(box([("b", 5)]))])
+  expect passes_check(system, Search {})
+  expect not passes_check(system, Search { chaos: Chaos { targets: [Rule.object("box")] } })
+
+  // This bug needs two disturbances, and one of them is a removal.
+  expect passes_check(
+    careless(),
+    each(
+      Search { runs: 0 },
+      Search { chaos: Chaos { max_disturbances: 1 } },
+      Search { chaos: Chaos { targets: [] } },
+    ),
+  )
+}
+
+test "check uses its seed" {
+  searches = List.filled_by(20, seed => Search { seed, runs: 10 })
+  verdicts = searches.map(search => careless().explore(search).findings.is_empty())
+  expect verdicts.has(true) and verdicts.has(false)
+  expect searches.map(search => passes_check(careless(), search)) == verdicts
+}
+
 test "every finding replays, and needs each of its steps" (seed: Int) {
   system = careless()
   for Finding { problem, report } in system.explore(Search { seed, runs: 30 }).findings {
