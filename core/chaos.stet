@@ -1,7 +1,7 @@
 // Makes up disturbances, to suit the world as a trial finds it.
 
 import random { Rng }
-import ./ownership { Rule }
+import ./ownership { Rule, is_in_scope, is_selected }
 import ./script { Step }
 import ./trial { Trial }
 import ./world { Value, World }
@@ -46,6 +46,11 @@ fn pause(is_first: Bool, edit rng: Rng) -> Step? {
 
 // Returns none if the kind that it draws has nothing to aim at.
 fn Chaos.disturbance(self, trial: Trial, targets: [Rule], edit rng: Rng) -> Step? {
+  claim if result is some(:remove(id)) { is_target(targets, trial.state.world, id, none) }
+  claim if result is some(:alter(id, field, _) | :erase(id, field)) {
+    may_alter(targets, trial.state.world, id, field)
+  }
+
   world = trial.state.world
   names = trial.controllers.map(controller => controller.name)
   match rng.below(10) {
@@ -61,6 +66,8 @@ fn Chaos.disturbance(self, trial: Trial, targets: [Rule], edit rng: Rng) -> Step
 }
 
 fn removable(world: World, targets: [Rule]) -> List<Text> {
+  claim every id in result { is_target(targets, world, id, none) }
+
   world.ids().filter(id => {
     targets.any(rule => rule.selects(id, world.get(id)) and rule.scope.includes(none))
   })
@@ -69,6 +76,8 @@ fn removable(world: World, targets: [Rule]) -> List<Text> {
 // Leaves out the labels that ownership rests on, or an object's owner could lose the right to
 // repair it.
 fn alterable(world: World, targets: [Rule]) -> List<(Text, Text)> {
+  claim every pair in result { may_alter(targets, world, pair.0, pair.1) }
+
   var found = List<(Text, Text)>()
   for id in world.ids() {
     fields = world.get(id) else panic("a listed object exists")
@@ -97,6 +106,21 @@ fn altered(value: Value, edit rng: Rng) -> Value {
       at = rng.below(items.size)
       if rng.chance(0.5) { _ = changed.remove(at) } else { changed.push(items[at]) }
       :list(changed)
+    }
+  }
+}
+
+spec fn is_target(targets: [Rule], world: World, id: Str, field: Text?) -> Bool {
+  any rule in targets {
+    is_selected(rule, id, world.get(id)) and is_in_scope(rule.scope, field)
+  }
+}
+
+// The field is a target, and no rule selects its object by it.
+spec fn may_alter(targets: [Rule], world: World, id: Str, field: Text) -> Bool {
+  is_target(targets, world, id, field) and every rule in targets {
+    if is_selected(rule, id, world.get(id)) {
+      every label in rule.labels { label.field != field }
     }
   }
 }

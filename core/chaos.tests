@@ -40,6 +40,40 @@ test "targets replace what is owned" {
     == ["box.a", "box.b", "move r first", "outdate r's view for 1 round", "remove box"]
 }
 
+test "no label of any rule that selects an object is altered" {
+  web = Rule.prefix("pod/").labeled("app", :text("web"))
+  targets: List<Rule> = each(
+    [web.labeled("up", :flag(true))],
+    [web, Rule.object("pod/web").labeled("up", :flag(true))],
+    [Rule.object("pod/web"), web.labeled("up", :flag(true)).only([])],
+  )
+
+  expect aims(Chaos { targets }).filter(aim => aim.contains("pod/")) == ["remove pod/web"]
+}
+
+test "a label of a rule that doesn't select the object is a field like any other" {
+  targets: List<Rule> = [
+    Rule.object("pod/db").only(["app"]),
+    Rule.prefix("").labeled("app", :int(0)),
+  ]
+  expect aims(Chaos { targets }).filter(aim => aim.contains("pod/")) == ["pod/db.app"]
+}
+
+test "scripts have every kind of step, and reach their limit" {
+  scripts = List.filled_by(200, seed => {
+    var rng = random.new(seed), trial = fresh_trial()
+    Chaos {}.disturb(edit trial, edit rng)
+  })
+
+  steps = scripts.flatten()
+  expect steps.any(step => step is :alter(_, _, _)) and steps.any(step => step is :erase(_, _))
+  expect steps.any(step => step is :play(_)) and steps.any(step => step is :outdate(_, 3))
+  expect scripts.any(script => script is [:settle, ..])
+  expect scripts.any(script => script is [:remove(_), ..])
+  expect scripts.any(script => script is [_, _, :settle, ..])
+  expect scripts.map(script => script.count(step => step is not :play(_) | :settle)).max() == 6
+}
+
 test "a script keeps to its limit, and does the same again" (seed: Int) {
   var rng = random.new(seed), first = fresh_trial(), second = fresh_trial()
   steps = Chaos { max_disturbances: 3 }.disturb(edit first, edit rng)
