@@ -55,6 +55,8 @@ pub fn apply_as(rules: [Rule], edit world: World, write: Write) -> (List<Change>
   claim result.0.is_empty() == (world == old world)
   claim result.0.is_empty() == writes.is_idle(write, old world)
   claim writes.lists_changes(result.0, old world, world)
+  claim writes.is_carried_out(write, old world, world)
+  claim lists_trespasses(result.1, rules, write, old world, world)
 
   // Nobody is accused over what they own.
   claim every place in result.1 { place.id == id and not owns(rules, place, judged) }
@@ -125,6 +127,16 @@ fn trespasses(scopes: [Scope], write: Write, changes: [Change]) -> List<Place> {
       and not scopes.any(scope => is_in_scope(scope, place.field))
   }
 
+  claim every place: Place {
+    result.has(place)
+      == if scopes.is_empty() {
+        place == write.place()
+      } else {
+        touched(write, changes).has(place)
+          and not scopes.any(scope => is_in_scope(scope, place.field))
+      }
+  }
+
   claim if result.is_empty() { not scopes.is_empty() }
   claim if result.is_empty() {
     every place in touched(write, changes) { scopes.any(scope => is_in_scope(scope, place.field)) }
@@ -170,5 +182,33 @@ pub spec fn is_in_scope(scope: Scope, field: Text?) -> Bool {
 pub spec fn owns(rules: [Rule], place: Place, fields: Fields?) -> Bool {
   any rule in rules {
     is_selected(rule, place.id, fields) and is_in_scope(rule.scope, place.field)
+  }
+}
+
+// Whether a write that led from one world to the other has to own this place.
+pub spec fn needs(write: Write, place: Place, before: World, after: World) -> Bool {
+  match write {
+    :put(_) => writes.differs_at(place, before, after)
+    :create(_) => place == write.place() or writes.differs_at(place, before, after)
+    :set(_, _, _) | :unset(_, _) | :delete(_) => place == write.place()
+  }
+}
+
+// These are all the places that the write needs and doesn't own. If no rule selects its object,
+// the place that it names stands for them.
+pub spec fn lists_trespasses(
+  places: [Place],
+  rules: [Rule],
+  write: Write,
+  before: World,
+  after: World,
+) -> Bool {
+  judged = judged_by(before, write)
+  if not rules.any(rule => is_selected(rule, write.place().id, judged)) {
+    return places == [write.place()]
+  }
+
+  every place: Place {
+    places.has(place) == (needs(write, place, before, after) and not owns(rules, place, judged))
   }
 }

@@ -51,6 +51,7 @@ pub fn apply(edit world: World, write: Write) -> List<Change> {
   claim lists_changes(result, old world, world)
   claim result.is_empty() == is_idle(write, old world)
   claim world.differs_only_in(write.place().id, old world)
+  claim is_carried_out(write, old world, world)
 
   match write {
     :create(object) => if world.has(object.id) { [] } else { put(edit world, object) }
@@ -105,6 +106,8 @@ pub fn field_changes(id: Str, before: Fields, after: Fields) -> List<Change> {
     change.place.id == id
       and change.place.field is some(name)
       and before.get(name) != after.get(name)
+      and shows(change.before, before.get(name))
+      and shows(change.after, after.get(name))
   }
 
   claim every name: Text {
@@ -128,6 +131,8 @@ pub fn field_changes(id: Str, before: Fields, after: Fields) -> List<Change> {
       change.place.id == id
         and change.place.field is some(field)
         and before.get(field) != after.get(field)
+        and shows(change.before, before.get(field))
+        and shows(change.after, after.get(field))
     }
 
     invariant every done in names[..at] {
@@ -163,10 +168,42 @@ pub spec fn differs_at(place: Place, before: World, after: World) -> Bool {
   }
 }
 
-// The changes name each place where the worlds differ, and no other.
+pub spec fn shows(found: Content, value: Value?) -> Bool {
+  if value is some(held) { found == :holds(held) } else { found == :missing }
+}
+
+pub spec fn is_at(place: Place, world: World, found: Content) -> Bool {
+  if place.field is some(name) { return shows(found, world.field(place.id, name)) }
+  if world.has(place.id) { found == :present } else { found == :missing }
+}
+
+// The changes name each place where the worlds differ, and no other, with what each has there.
 pub spec fn lists_changes(changes: [Change], before: World, after: World) -> Bool {
-  (every change in changes { differs_at(change.place, before, after) }) and every place: Place {
-    if differs_at(place, before, after) { changes.any(change => change.place == place) }
+  (every change in changes {
+    differs_at(change.place, before, after)
+      and is_at(change.place, before, change.before)
+      and is_at(change.place, after, change.after)
+  })
+    and every place: Place {
+      if differs_at(place, before, after) { changes.any(change => change.place == place) }
+    }
+}
+
+// The write has done what it asks for, and nothing else.
+pub spec fn is_carried_out(write: Write, before: World, after: World) -> Bool {
+  after.differs_only_in(write.place().id, before) and match write {
+    :create(object) => after.get(object.id) == (before.get(object.id) else object.fields)
+    :put(object) => after.get(object.id) == object.fields
+    :set(id, field, value) => is_assigned(id, field, value, before, after)
+    :unset(id, field) => is_assigned(id, field, none, before, after)
+    :delete(id) => not after.has(id)
+  }
+}
+
+pub spec fn is_assigned(id: Text, field: Text, value: Value?, before: World, after: World) -> Bool {
+  after.has(id) == before.has(id) and every name: Text {
+    after.field(id, name)
+      == if name == field and before.has(id) { value } else { before.field(id, name) }
   }
 }
 
