@@ -46,6 +46,12 @@ pub data Round { after: State, events: List<Event> }
 // Gives each controller a turn, in order. One that is named in `outdated` sees that world. The
 // others see the current one, which has the writes of those before them.
 pub fn play(controllers: [Controller], before: State, outdated: Map<Text, World>) -> Round {
+  spec seats =
+    controllers.map(controller => Seat { controller, view: outdated.get(controller.name) })
+
+  // Every write is applied and logged, in order, with all that was found about it.
+  claim after_turns(before, seats) == Progress { state: result.after, events: result.events }
+
   claim if not has_changes(result.events) { result.after.world == before.world }
 
   // A round with no changes means that everyone was asked, and nobody had anything to change.
@@ -55,6 +61,7 @@ pub fn play(controllers: [Controller], before: State, outdated: Map<Text, World>
 
   var state = copy before, events = List<Event>()
   for turn, controller in controllers {
+    invariant after_turns(before, seats[..turn]) == Progress { state, events }
     invariant if not has_changes(events) { state.world == before.world }
     invariant if are_distinct(controllers) {
       every later in turn..controllers.size {
@@ -70,7 +77,10 @@ pub fn play(controllers: [Controller], before: State, outdated: Map<Text, World>
     saw_outdated_view = view is some(seen) and seen != state.world
     wanted = controller.reconcile(view else state.world, edit state.memories)
     spec earlier = events
+    spec asked = Progress { state, events }
     for at, write in wanted {
+      invariant after_writes(asked, controller, wanted[..at], saw_outdated_view)
+        == Progress { state, events }
       invariant if not has_changes(events) {
         not has_changes(earlier)
           and state.world == before.world
@@ -93,6 +103,7 @@ pub fn play(controllers: [Controller], before: State, outdated: Map<Text, World>
 
 fn Controller.reconcile(self, view: World, edit memories: Directory<Fields>) -> List<Write> {
   claim result == wants(self, view, (old memories).get(@name))
+  claim (memories.get(@name) else Fields()) == remembers(self, view, (old memories).get(@name))
   claim every other: Text {
     other == @name or memories.get(other) == (old memories).get(other)
   }
@@ -121,6 +132,60 @@ pub fn wants(controller: Controller, view: World, memory: Fields?) -> List<Write
     :stateless(reconcile) => reconcile(view)
     :stateful(reconcile) => reconcile(view, edit scratch)
   }
+}
+
+// Returns the memory that it is left with.
+fn remembers(controller: Controller, view: World, memory: Fields?) -> Fields {
+  var kept = memory else Fields()
+  if controller.logic is :stateful(reconcile) { _ = reconcile(view, edit kept) }
+  kept
+}
+
+// A controller's part in a round. With no view of its own, it sees the current world.
+pub spec data Seat { controller: Controller, view: World? }
+
+// Some or all of a round. The functions that give one return none if a controller would panic.
+pub spec data Progress { state: State, events: List<Event> }
+
+pub spec fn after_turns(start: State, seats: [Seat]) -> Progress? {
+  seat = seats.last() else return Progress { state: start, events: [] }
+  Progress { state, events } = try after_turns(start, seats[..seats.size - 1])
+  view = seat.view else state.world
+  (wanted, memories) = try answer(seat.controller, view, state.memories)
+  asked = Progress { state: State { ..state, memories }, events }
+  after_writes(asked, seat.controller, wanted, view != state.world)
+}
+
+spec fn after_writes(
+  start: Progress,
+  author: Controller,
+  wanted: [Write],
+  saw_outdated_view: Bool,
+) -> Progress? {
+  write = wanted.last() else return start
+  Progress { state, events } =
+    try after_writes(start, author, wanted[..wanted.size - 1], saw_outdated_view)
+  (world, changes, trespasses) = try applied(author.owns, state.world, write)
+  event = Event { controller: author.name, write, changes, trespasses, saw_outdated_view }
+  Progress { state: State { ..state, world }, events: events + [event] }
+}
+
+// A claim can't call a function that edits its argument, so these two call it on a copy. To a
+// proof, their result is none if the call doesn't return.
+fn answer(
+  controller: Controller,
+  view: World,
+  memories: Directory<Fields>,
+) -> (List<Write>, Directory<Fields>)? {
+  var kept = copy memories
+  wanted = controller.reconcile(view, edit kept)
+  (wanted, kept)
+}
+
+fn applied(rules: [Rule], world: World, write: Write) -> (World, List<Change>, List<Place>)? {
+  var after = copy world
+  (changes, trespasses) = ownership.apply_as(rules, edit after, write)
+  (after, changes, trespasses)
 }
 
 // Shown the current world, the controller asks for nothing that would change it.
