@@ -59,7 +59,10 @@ pub fn conclude(take trial: Trial, script: [Step], goals: [Goal]) -> Report {
 
   // The first round of a quiet loop showed the final world to every controller.
   proof if verdict is :settled(period) and are_distinct(ended.controllers) {
-    settling.settled_means_content(ended.controllers, ended.state, ended.log, period)
+    spec cycle = ended.log[ended.log.size - period..]
+    settling.a_repeat_goes_on(ended.controllers, ended.state, cycle)
+    settling.a_quiet_repeat_is_rest(ended.controllers, ended.state, cycle)
+    prove settling.state_after(ended.controllers, ended.state, 0) == ended.state
   }
 
   log = ended.log

@@ -1,6 +1,6 @@
 // Leaves controllers alone until they have settled, or are sure never to.
 
-import ./rounds { Controller, Event, State, are_distinct, has_changes, is_content }
+import ./rounds { Controller, Event, Round, State, are_distinct, has_changes, is_content }
 
 pub type RoundLimit = Int where it >= 1
 
@@ -13,20 +13,34 @@ pub data Settling { verdict: Verdict, last: State, log: List<List<Event>> }
 
 // One quiet round isn't enough to stop at, because a controller may be counting down to a write.
 pub fn settle(controllers: [Controller], start: State, max_rounds: RoundLimit) -> Settling {
+  claim leads_to(controllers, start, result.log, result.last)
   claim is_justified(result.verdict, controllers, result.last, result.log)
   claim if result.verdict is :undecided(_) { result.log.size == max_rounds }
 
+  // It stops at the first repeat, and is only undecided if there is none.
+  claim stops_after(controllers, start, max_rounds, result.log.size)
+  claim (result.verdict is :undecided(_)) == not is_repeat(controllers, start, result.log.size)
+
   var state = copy start, log = List<List<Event>>(), first_seen = Map<State, Size>()
-  for _ in 0..max_rounds {
+  for played in 0..max_rounds {
+    invariant log.size == played and leads_to(controllers, start, log, state)
     invariant every past, at in first_seen {
-      at < log.size and replayed(controllers, past, log[at..]) == state
+      at < log.size and state_after(controllers, start, at) == past
     }
 
+    invariant every at in 0..log.size {
+      state_after(controllers, start, at) is some(past) and first_seen.has(past)
+    }
+
+    invariant every count in 0..log.size + 1 { not is_repeat(controllers, start, count) }
+
     round = rounds.play(controllers, state, Map())
+    prove next_round(controllers, state) == round
     first_seen.put(state, log.size)
     state = round.after
     log.push(round.events)
     if first_seen.get(state) is some(first) {
+      proof leads_on(controllers, start, log, first, state)
       period = log.size - first
       verdict: Verdict = if log[first..].any(has_changes) {
         :endless(period)
@@ -51,14 +65,50 @@ pub fn settle(controllers: [Controller], start: State, max_rounds: RoundLimit) -
 // How many of an undecided run's last rounds describe it. The earlier ones may be honest repairs.
 pub fn recent_rounds(max_rounds: RoundLimit) -> Int { max_rounds.ceil_div(2) }
 
-// Returns the state after these rounds, with every view current, or none if the controllers
-// wouldn't make just those writes.
-pub spec fn replayed(controllers: [Controller], start: State, log: [List<Event>]) -> State? {
-  events = log.last() else return start
-  before = try replayed(controllers, start, log[..log.size - 1])
-  if not (rounds.play(controllers, before, Map()) returns _) { return none }
-  round = rounds.play(controllers, before, Map())
-  if round.events == events { round.after } else { none }
+// The rest is for claims. It describes what controllers do when left alone, with current views.
+
+// To a proof, this is none if a controller would panic.
+pub fn next_round(controllers: [Controller], state: State) -> Round? {
+  rounds.play(controllers, state, Map())
+}
+
+pub spec fn state_after(controllers: [Controller], start: State, count: Int) -> State? {
+  if count <= 0 { return start }
+  (try next_round(controllers, try state_after(controllers, start, count - 1))).after
+}
+
+// Returns the writes of the round that follows that many others.
+pub spec fn events_after(controllers: [Controller], start: State, count: Int) -> List<Event>? {
+  (try next_round(controllers, try state_after(controllers, start, count))).events
+}
+
+// From the start, the controllers make just the writes in the log, and reach the end.
+pub spec fn leads_to(
+  controllers: [Controller],
+  start: State,
+  log: [List<Event>],
+  end: State,
+) -> Bool {
+  state_after(controllers, start, log.size) == end
+    and every at, events in log { events_after(controllers, start, at) == events }
+}
+
+pub spec fn is_repeat(controllers: [Controller], start: State, count: Int) -> Bool {
+  any earlier in 0..count {
+    state_after(controllers, start, earlier) == state_after(controllers, start, count)
+  }
+}
+
+// That many rounds bring the first repeat, or else reach the limit.
+pub spec fn stops_after(
+  controllers: [Controller],
+  start: State,
+  max_rounds: Int,
+  count: Int,
+) -> Bool {
+  1 <= count <= max_rounds
+    and (count == max_rounds or is_repeat(controllers, start, count))
+    and every fewer in 0..count { not is_repeat(controllers, start, fewer) }
 }
 
 // The log's last rounds lead from the state back to itself.
@@ -68,7 +118,7 @@ pub spec fn repeats(
   log: [List<Event>],
   period: Int,
 ) -> Bool {
-  1 <= period <= log.size and replayed(controllers, state, log[log.size - period..]) == state
+  1 <= period <= log.size and leads_to(controllers, state, log[log.size - period..], state)
 }
 
 pub spec fn is_justified(
@@ -86,23 +136,96 @@ pub spec fn is_justified(
   }
 }
 
-pub proof fn settled_means_content(
-  controllers: [Controller],
-  state: State,
-  log: [List<Event>],
-  period: Size,
-) {
-  require are_distinct(controllers), is_justified(:settled(period), controllers, state, log)
-  claim every controller in controllers { is_content(controller, state) }
-
-  spec cycle = log[log.size - period..]
-  first_round(controllers, state, cycle)
+// From this state on, the rounds are those of the cycle, again and again.
+pub spec fn goes_round(controllers: [Controller], state: State, cycle: [List<Event>]) -> Bool {
+  cycle.size >= 1 and every count: Size {
+    events_after(controllers, state, count) == cycle[count % cycle.size]
+  }
 }
 
-proof fn first_round(controllers: [Controller], start: State, log: [List<Event>]) {
-  require log.size >= 1, replayed(controllers, start, log) is not none
-  claim rounds.play(controllers, start, Map()) returns _
-  claim rounds.play(controllers, start, Map()).events == log[0]
+// In this round and every later one, the world is the same, and each controller that is shown it,
+// with the memory that it then has, asks for nothing that would change it.
+pub spec fn stays_at_rest(controllers: [Controller], state: State) -> Bool {
+  every count: Size {
+    state_after(controllers, state, count) is some(later)
+      and later.world == state.world
+      and every controller in controllers { is_content(controller, later) }
+  }
+}
 
-  if log.size > 1 { first_round(controllers, start, log[..log.size - 1]) }
+pub proof fn a_repeat_goes_on(controllers: [Controller], state: State, cycle: [List<Event>]) {
+  require cycle.size >= 1, leads_to(controllers, state, cycle, state)
+  claim goes_round(controllers, state, cycle)
+
+  prove every count: Size {
+    events_after(controllers, state, count) == cycle[count % cycle.size]
+  } by {
+    wraps(controllers, state, cycle.size, count)
+  }
+}
+
+pub proof fn a_quiet_repeat_is_rest(controllers: [Controller], state: State, cycle: [List<Event>]) {
+  require are_distinct(controllers), goes_round(controllers, state, cycle)
+  require not cycle.any(has_changes)
+  claim stays_at_rest(controllers, state)
+
+  prove every count: Size {
+    state_after(controllers, state, count) is some(later)
+      and later.world == state.world
+      and every controller in controllers { is_content(controller, later) }
+  } by {
+    rests(controllers, state, cycle, count)
+  }
+}
+
+proof fn rests(controllers: [Controller], state: State, cycle: [List<Event>], count: Size) {
+  require are_distinct(controllers), goes_round(controllers, state, cycle)
+  require not cycle.any(has_changes)
+  claim state_after(controllers, state, count) is some(later)
+    and later.world == state.world
+    and every controller in controllers { is_content(controller, later) }
+
+  prove events_after(controllers, state, count) == cycle[count % cycle.size]
+
+  if count > 0 {
+    rests(controllers, state, cycle, count - 1)
+    prove events_after(controllers, state, count - 1) == cycle[(count - 1) % cycle.size]
+  }
+}
+
+proof fn wraps(controllers: [Controller], state: State, period: Int, count: Int) {
+  require period >= 1, count >= 0, state_after(controllers, state, period) == state
+  claim state_after(controllers, state, count) == state_after(controllers, state, count % period)
+  decreases count
+
+  if count >= period {
+    wraps(controllers, state, period, count - period)
+    adds_up(controllers, state, period, state, count - period)
+    prove (count - period) % period == count % period
+  }
+}
+
+proof fn leads_on(
+  controllers: [Controller],
+  start: State,
+  log: [List<Event>],
+  at: Int,
+  end: State,
+) {
+  require 0 <= at <= log.size, leads_to(controllers, start, log, end)
+  require state_after(controllers, start, at) == end
+  claim leads_to(controllers, end, log[at..], end)
+
+  prove every count in 0..log.size - at + 1 {
+    state_after(controllers, end, count) == state_after(controllers, start, at + count)
+  } by {
+    adds_up(controllers, start, at, end, count)
+  }
+}
+
+proof fn adds_up(controllers: [Controller], start: State, first: Int, middle: State, more: Int) {
+  require first >= 0, more >= 0, state_after(controllers, start, first) == middle
+  claim state_after(controllers, start, first + more) == state_after(controllers, middle, more)
+
+  if more > 0 { adds_up(controllers, start, first, middle, more - 1) }
 }
