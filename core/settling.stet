@@ -18,7 +18,7 @@ pub fn settle(controllers: [Controller], start: State, max_rounds: RoundLimit) -
   claim if result.verdict is :undecided(_) { result.log.size == max_rounds }
 
   // It stops at the first repeat, and is only undecided if there is none.
-  claim stops_after(controllers, start, max_rounds, result.log.size)
+  claim result.log.size == rounds_to_verdict(controllers, start, max_rounds)
   claim (result.verdict is :undecided(_)) == not is_repeat(controllers, start, result.log.size)
 
   var state = copy start, log = List<List<Event>>(), first_seen = Map<State, Size>()
@@ -99,16 +99,17 @@ pub spec fn is_repeat(controllers: [Controller], start: State, count: Int) -> Bo
   }
 }
 
-// That many rounds bring the first repeat, or else reach the limit.
-pub spec fn stops_after(
-  controllers: [Controller],
-  start: State,
-  max_rounds: Int,
-  count: Int,
-) -> Bool {
-  1 <= count <= max_rounds
-    and (count == max_rounds or is_repeat(controllers, start, count))
-    and every fewer in 0..count { not is_repeat(controllers, start, fewer) }
+// Returns how many rounds it takes to reach the first repeat, or else the limit.
+pub spec fn rounds_to_verdict(controllers: [Controller], start: State, max_rounds: Int) -> Int {
+  claim if max_rounds >= 0 {
+    0 <= result <= max_rounds
+      and (result == max_rounds or is_repeat(controllers, start, result))
+      and every fewer in 0..result { not is_repeat(controllers, start, fewer) }
+  }
+
+  if max_rounds <= 0 { return 0 }
+  count = rounds_to_verdict(controllers, start, max_rounds - 1)
+  if is_repeat(controllers, start, count) { count } else { max_rounds }
 }
 
 // The log's last rounds lead from the state back to itself.

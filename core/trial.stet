@@ -1,6 +1,7 @@
 // One run: the steps of a script, and then a verdict.
 
-import ./rounds { Controller, Event, State, are_distinct, is_among }
+import ./meaning { Scene }
+import ./rounds { Controller, Event, Seat, State, are_distinct, is_among }
 import ./script { ScriptError, Step }
 import ./settling { RoundLimit, Verdict }
 import ./world { World }
@@ -16,17 +17,38 @@ pub type Trial {
   pub readonly disturbed_rounds: Size = 0,   // How many had been played when disturbances stopped.
 }
   claim @disturbed_rounds <= @log.size
+  claim every _, view in @outdated { view.rounds_left > 0 }
 
 pub fn Trial.new(controllers: [Controller], start: World, max_rounds: RoundLimit) -> Trial {
+  claim result.is_at(Scene { controllers, state: State { world: start } })
+  claim result.max_rounds == max_rounds
+
   Trial { max_rounds, controllers, state: State { world: start } }
 }
 
 pub fn Trial.perform(edit self, step: Step) fails ScriptError {
   claim every controller in old @controllers { is_among(controller, @controllers) }
   claim if are_distinct(old @controllers) { are_distinct(@controllers) }
+  claim @max_rounds == old @max_rounds
+  claim every scene: Scene {
+    if (old self).is_at(scene) {
+      if succeeds {
+        @is_at(scene.after_step(step, @max_rounds))
+      } else {
+        scene.after_step(step, @max_rounds) is none
+      }
+    }
+  }
 
   match step {
-    :play(count) => for _ in 0..count { @play_round() }
+    :play(count) => for played in 0..count {
+      invariant identical(@controllers, old @controllers) and @max_rounds == old @max_rounds
+      invariant every scene: Scene {
+        if (old self).is_at(scene) { @is_at(scene.after_rounds(played)) }
+      }
+
+      @play_round()
+    }
     :settle => _ = @settle()
     :remove(id) => {
       @check_object(id)
@@ -56,15 +78,61 @@ pub fn Trial.settle(edit self) -> Verdict {
   claim identical(@controllers, old @controllers) and @outdated.is_empty()
   claim settling.is_justified(result, @controllers, @state, @log)
   claim if result is :settled(period) | :endless(period) { @disturbed_rounds <= @log.size - period }
+  claim @max_rounds == old @max_rounds
+  claim every scene: Scene {
+    if (old self).is_at(scene) {
+      scene.after_settling(@max_rounds) is some(end)
+        and @is_at(end)
+        and end.has_repeated == (result is not :undecided(_))
+    }
+  }
 
-  while not @outdated.is_empty() { @play_round() }
+  while not @outdated.is_empty() {
+    invariant identical(@controllers, old @controllers) and @max_rounds == old @max_rounds
+    invariant @log.size >= old @log.size
+    invariant every scene: Scene {
+      if (old self).is_at(scene) {
+        @is_at(scene.after_rounds(@log.size - scene.log.size))
+          and @log.size <= max(scene.calm_from, scene.log.size)
+      }
+    }
+
+    @play_round()
+  }
+
+  spec waited = self
   ending = settling.settle(@controllers, @state, @max_rounds)
+  prove every scene: Scene {
+    if (old self).is_at(scene) {
+      scene.after_settling(@max_rounds) is some(end)
+        and scene.after_rounds(scene.calm_from - scene.log.size) is some(calm)
+        and waited.is_at(calm)
+        and identical(end, Scene {
+          ..calm,
+          state: ending.last,
+          log: calm.log + ending.log,
+          has_repeated: ending.verdict is not :undecided(_),
+        })
+    }
+  } by {
+    prove waited.is_at(scene.after_rounds(scene.calm_from - scene.log.size))
+    if scene.after_rounds(scene.calm_from - scene.log.size) is some(calm) {
+      meaning.left_alone(calm, ending.log, ending.last)
+    }
+  }
+
   @state = ending.last
   @log.append(ending.log)
   ending.verdict
 }
 
 fn Trial.play_round(edit self) {
+  claim identical(@controllers, old @controllers) and @max_rounds == old @max_rounds
+  claim @log.size == old @log.size + 1
+  claim every scene: Scene {
+    if (old self).is_at(scene) { @is_at(scene.after_round()) }
+  }
+
   var views = Map<Text, World>()
   for name, edit view in @outdated {
     views[name] = view.world
@@ -72,6 +140,26 @@ fn Trial.play_round(edit self) {
   }
 
   @outdated.retain((_, view) => view.rounds_left > 0)
+  prove every name: Text { views.get(name) == (old @outdated).get(name)?.world }
+  prove every name: Text {
+    if (old @outdated).get(name) is some(view) and view.rounds_left > 1 {
+      @outdated.get(name) is some(now)
+        and now.world == view.world
+        and now.rounds_left == view.rounds_left - 1
+    } else {
+      not @outdated.has(name)
+    }
+  }
+
+  prove every scene: Scene {
+    if (old self).is_at(scene) {
+      identical(
+        scene.seats(),
+        @controllers.map(controller => Seat { controller, view: views.get(controller.name) }),
+      )
+    }
+  }
+
   round = rounds.play(@controllers, @state, views)
   @state = round.after
   @log.push(round.events)
@@ -91,4 +179,20 @@ fn Trial.turn_of(self, name: Str) -> Size fails ScriptError {
 
 fn Trial.check_object(self, id: Str) fails ScriptError {
   if not @state.world.has(id) { fail :no_such_object(id) }
+}
+
+// The trial has reached this point.
+pub spec fn Trial.is_at(self, point: Scene?) -> Bool {
+  scene = point else return false
+  identical(@controllers, scene.controllers)
+    and @state == scene.state
+    and @log == scene.log
+    and @disturbed_rounds == min(scene.calm_from, @log.size)
+    and (every name: Text { @outdated.get(name)?.world == scene.outdated_view(name) })
+    and (every name, view in @outdated {
+      scene.freezes.get(name)?.until == @log.size + view.rounds_left
+    })
+    and (every _, freeze in scene.freezes { freeze.until <= scene.calm_from })
+    and (scene.calm_from <= @log.size
+      or any _, view in @outdated { @log.size + view.rounds_left == scene.calm_from })
 }
