@@ -18,7 +18,7 @@ pub spec data Scene {
   // The rounds before the last disturbance, or the end of the last outdated view.
   calm_from: Int = 0,
   has_repeated: Bool = false,  // Whether the last settling found a repeat.
-} where controllers.size <= Size.max_items()
+}
 
 pub spec fn Scene.outdated_view(self, name: Text) -> World? {
   freeze = try @freezes.get(name)
@@ -122,5 +122,16 @@ pub proof fn left_alone(scene: Scene, log: [List<Event>], end: State) {
       before.seats(),
       scene.controllers.map(controller => Seat { controller, view: none }),
     )
+  }
+}
+
+pub proof fn a_miss_is_final(scene: Scene, script: [Step], count: Int, max_rounds: Int) {
+  require 0 <= count <= script.size
+  claim if scene.after_script(script[..count], max_rounds) is none {
+    scene.after_script(script, max_rounds) is none
+  }
+
+  if count < script.size {
+    a_miss_is_final(scene, script[..script.size - 1], count, max_rounds)
   }
 }

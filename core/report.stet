@@ -2,7 +2,8 @@
 
 import ./audit { Churn, IdleWrites, Trespass }
 import ./goals { Goal, Shortfall }
-import ./rounds { Controller, Event, State, are_distinct, has_changes, is_content }
+import ./meaning { Scene }
+import ./rounds { Controller, Event, State, are_distinct, has_changes }
 import ./script { Step }
 import ./settling
 import ./trial { Trial }
@@ -35,34 +36,26 @@ Report is Shown {
 // Lets a trial that has followed its script settle, and reports on all of it.
 pub fn conclude(take trial: Trial, script: [Step], goals: [Goal]) -> Report {
   claim audit.reports_trespasses(result.trespasses, result.log)
-  claim if result.outcome is :settled(_, _) and are_distinct(old trial.controllers) {
-    is_at_rest(old trial.controllers, result.world)
-  }
-
-  claim if result.outcome is :settled(_, _) {
-    any state: State {
-      state.world == result.world and any period: Size {
-        settling.is_justified(:settled(period), old trial.controllers, state, result.log)
-      }
-    }
-  }
-
-  claim if result.outcome is :endless(period, _) {
-    any state: State {
-      state.world == result.world
-        and settling.is_justified(:endless(period), old trial.controllers, state, result.log)
+  claim result.script == script
+  claim every scene: Scene {
+    if (old trial).is_at(scene) and are_distinct(scene.controllers) {
+      scene.after_settling(old trial.max_rounds) is some(end)
+        and identical(end.controllers, scene.controllers)
+        and result.log == end.log
+        and result.world == end.state.world
+        and is_earned(result.outcome, end)
     }
   }
 
   var ended = take trial
   verdict = ended.settle()
 
-  // The first round of a quiet loop showed the final world to every controller.
-  proof if verdict is :settled(period) and are_distinct(ended.controllers) {
+  proof if verdict is :settled(period) | :endless(period) {
     spec cycle = ended.log[ended.log.size - period..]
     settling.a_repeat_goes_on(ended.controllers, ended.state, cycle)
-    settling.a_quiet_repeat_is_rest(ended.controllers, ended.state, cycle)
-    prove settling.state_after(ended.controllers, ended.state, 0) == ended.state
+    if verdict is :settled(_) and are_distinct(ended.controllers) {
+      settling.a_quiet_repeat_is_rest(ended.controllers, ended.state, cycle)
+    }
   }
 
   log = ended.log
@@ -125,9 +118,38 @@ pub fn Report.problems(self) -> List<Problem> {
   found.keys()
 }
 
-// With some memory, which a report leaves out, no controller has anything to change in this world.
-pub spec fn is_at_rest(controllers: [Controller], world: World) -> Bool {
-  any state: State {
-    state.world == world and every controller in controllers { is_content(controller, state) }
+// The outcome is true of a run that ended at this point.
+pub spec fn is_earned(outcome: Outcome, end: Scene) -> Bool {
+  match outcome {
+    :settled(rounds, _) => settling.stays_at_rest(end.controllers, end.state)
+      and took_to_repair(end, rounds)
+      and any period: Size {
+        has_come_round(end, period) and is_quiet(end.log[end.log.size - period..])
+      }
+    :endless(period, _) =>
+      has_come_round(end, period) and not is_quiet(end.log[end.log.size - period..])
+    :undecided(_, _) => not end.has_repeated
+  }
+}
+
+// The last rounds, which all came after disturbances stopped, lead from the final world and
+// memories back to the same ones, and would go on doing so for ever.
+pub spec fn has_come_round(end: Scene, period: Int) -> Bool {
+  0 <= end.calm_from <= end.log.size - period
+    and settling.repeats(end.controllers, end.state, end.log, period)
+    and settling.goes_round(end.controllers, end.state, end.log[end.log.size - period..])
+}
+
+// The last change was this many rounds after disturbances stopped. With 0, there was none.
+pub spec fn took_to_repair(end: Scene, rounds: Int) -> Bool {
+  repaired = end.calm_from + rounds
+  0 <= end.calm_from <= repaired <= end.log.size
+    and (rounds == 0 or any event in end.log[repaired - 1] { event.changes.size > 0 })
+    and is_quiet(end.log[repaired..])
+}
+
+pub spec fn is_quiet(log: [List<Event>]) -> Bool {
+  every events in log {
+    every event in events { event.changes.size == 0 }
   }
 }

@@ -67,8 +67,13 @@ pub fn recent_rounds(max_rounds: RoundLimit) -> Int { max_rounds.ceil_div(2) }
 
 // The rest is for claims. It describes what controllers do when left alone, with current views.
 
+// A proof's lists can be longer than any that code could be given.
+pub spec fn next_round(controllers: [Controller], state: State) -> Round? {
+  if controllers.size <= Size.max_items() { played_round(controllers, state) } else { none }
+}
+
 // To a proof, this is none if a controller would panic.
-pub fn next_round(controllers: [Controller], state: State) -> Round? {
+fn played_round(controllers: [Controller], state: State) -> Round? {
   rounds.play(controllers, state, Map())
 }
 

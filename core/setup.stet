@@ -3,8 +3,9 @@
 import json
 import ./audit
 import ./goals { Goal }
+import ./meaning { Scene }
 import ./report { Report }
-import ./rounds { Controller, are_distinct, is_among }
+import ./rounds { Controller, State, are_distinct, is_among }
 import ./script { ScriptError, Step }
 import ./search { Search, Survey }
 import ./settling { RoundLimit }
@@ -66,16 +67,30 @@ internal fn System.begin(self) -> Trial { Trial(@controllers, @start, @max_round
 
 // Follows a script from the starting world, and then lets the controllers settle.
 pub fn System.run(self, script: [Step] = []) -> Report fails ScriptError {
+  // The log and the final world are just what the script leads to. Only one that misses is refused.
+  claim if fails { @ending(script) is none }
+  claim if succeeds {
+    @ending(script) is some(end) and result.log == end.log and result.world == end.state.world
+  }
+
+  claim if succeeds { result.script == script }
   claim if succeeds { audit.reports_trespasses(result.trespasses, result.log) }
-  claim if succeeds and result.outcome is :settled(_, _) {
-    report.is_at_rest(@controllers, result.world)
+
+  // The outcome is true of the state that the run ended in, and no controller is left out of that.
+  claim if succeeds {
+    @ending(script) is some(end)
+      and report.is_earned(result.outcome, end)
+      and every controller in @controllers { is_among(controller, end.controllers) }
   }
 
   var trial = @begin()
-  for step in script {
+  for at, step in script {
+    invariant trial.max_rounds == @max_rounds
+    invariant trial.is_at(@opening().after_script(script[..at], @max_rounds))
     invariant are_distinct(trial.controllers)
     invariant every controller in @controllers { is_among(controller, trial.controllers) }
 
+    proof meaning.a_miss_is_final(@opening(), script, at + 1, @max_rounds)
     trial.perform(step)
   }
 
@@ -91,4 +106,13 @@ pub fn System.explore(self, options: Search = Search {}) -> Survey { search.expl
 pub fn System.check(self, options: Search = Search {}) {
   survey = @explore(options)
   if not survey.findings.is_empty() { panic("{survey}") }
+}
+
+spec fn System.opening(self) -> Scene {
+  Scene { controllers: @controllers, state: State { world: @start } }
+}
+
+// Returns the point where a run of the script ends.
+spec fn System.ending(self, script: [Step]) -> Scene? {
+  (try @opening().after_script(script, @max_rounds)).after_settling(@max_rounds)
 }
