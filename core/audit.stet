@@ -1,7 +1,7 @@
 // What a log of writes shows. A log has a list of events for each round.
 
 import ./rounds { Event }
-import ./writes { Content, Place, Write }
+import ./writes { Change, Content, Place, Write }
 
 pub data Trespass {
   round: Int,  // The first is 1.
@@ -92,16 +92,56 @@ pub data Move { controller: Text, before: Content, after: Content }
 
 // Returns the names in order, once each.
 pub fn Churn.controllers(self) -> List<Text> {
+  claim is_roll_of(result, self)
+
   Set.of(@moves.map(move => move.controller)).keys().sorted()
 }
 
 // Returns each place that was changed, apart from fields that just came and went with their object.
 pub fn churn(log: [List<Event>]) -> List<Churn> {
+  claim reports_churn(result, log)
+
   var moves = Map<Place, List<Move>>(), edited = Set<Place>()
-  for events in log {
-    for event in events {
+  for index, events in log {
+    invariant every _, own in moves { own.size > 0 }
+    invariant every place: Place { (moves.get(place) else []) == moves_at(place, log[..index]) }
+    invariant every past in log[..index] {
+      every event in past { is_noted(event, event.changes, moves, edited) }
+    }
+
+    for at, event in events {
+      invariant every _, own in moves { own.size > 0 }
+      invariant every place: Place {
+        (moves.get(place) else [])
+          == moves_at(place, log[..index]) + moves_in_round(place, events[..at])
+      }
+
+      invariant every past in log[..index] {
+        every earlier in past { is_noted(earlier, earlier.changes, moves, edited) }
+      }
+
+      invariant every earlier in events[..at] { is_noted(earlier, earlier.changes, moves, edited) }
+
       is_edit = event.changes.all(change => change.place.field is not none)
-      for change in event.changes {
+      for done, change in event.changes {
+        invariant every _, own in moves { own.size > 0 }
+        invariant every place: Place {
+          (moves.get(place) else [])
+            == moves_at(place, log[..index])
+              + moves_in_round(place, events[..at])
+              + moves_by(event.controller, place, event.changes[..done])
+        }
+
+        invariant every past in log[..index] {
+          every earlier in past { is_noted(earlier, earlier.changes, moves, edited) }
+        }
+
+        invariant every earlier in events[..at] {
+          is_noted(earlier, earlier.changes, moves, edited)
+        }
+
+        invariant is_noted(event, event.changes[..done], moves, edited)
+
         move = Move { controller: event.controller, before: change.before, after: change.after }
         moves.get_or_insert(change.place, []).push(move)
         if is_edit { edited.add(change.place) }
@@ -120,4 +160,66 @@ fn follows_its_object(place: Place, moves: Map<Place, List<Move>>) -> Bool {
   if place.field is none { return false }
   values = moves[place].map(move => if move.after is :missing { move.before } else { move.after })
   values.size == moves[Place { id: place.id }].size and values.all(value => value == values[0])
+}
+
+// Each place that is named has just the moves that were made there, and some. A change is only
+// left out if it is to a field, by a write that also created or deleted an object.
+pub spec fn reports_churn(found: [Churn], log: [List<Event>]) -> Bool {
+  (every entry in found {
+    entry.moves.size > 0 and entry.moves == moves_at(entry.place, log)
+  })
+    and every events in log {
+      every event in events {
+        every change in event.changes {
+          found.any(entry => entry.place == change.place)
+            or (change.place.field is not none and moves_an_object(event))
+        }
+      }
+    }
+}
+
+pub spec fn moves_an_object(event: Event) -> Bool {
+  any change in event.changes { change.place.field is none }
+}
+
+pub spec fn moves_at(place: Place, log: [List<Event>]) -> List<Move> {
+  log.flat_map(events => moves_in_round(place, events))
+}
+
+spec fn moves_in_round(place: Place, events: [Event]) -> List<Move> {
+  events.flat_map(event => moves_by(event.controller, place, event.changes))
+}
+
+spec fn moves_by(controller: Text, place: Place, changes: [Change]) -> List<Move> {
+  changes
+    .filter(change => change.place == place)
+    .map(change => Move { controller, before: change.before, after: change.after })
+}
+
+spec fn is_noted(
+  event: Event,
+  changes: [Change],
+  moves: Map<Place, List<Move>>,
+  edited: Set<Place>,
+) -> Bool {
+  every change in changes {
+    moves.has(change.place) and (edited.has(change.place) or moves_an_object(event))
+  }
+}
+
+// The names are of everyone who changed the place, and nobody else, in order and once each.
+pub spec fn is_roll_of(names: [Text], found: Churn) -> Bool {
+  (every name in names { found.moves.any(move => move.controller == name) })
+    and (every move in found.moves { names.has(move.controller) })
+    and every j in 0..names.size {
+      every i in 0..j { names[i] < names[j] }
+    }
+}
+
+pub proof fn one_roll(a: [Text], b: [Text], found: Churn) {
+  require is_roll_of(a, found), is_roll_of(b, found)
+  claim a == b
+
+  prove every name in a { b.has(name) }
+  prove every name in b { a.has(name) }
 }

@@ -37,6 +37,7 @@ Report is Shown {
 pub fn conclude(take trial: Trial, script: [Step], goals: [Goal]) -> Report {
   claim audit.reports_trespasses(result.trespasses, result.log)
   claim result.script == script
+  claim names_its_churn(result, old trial.max_rounds)
   claim every scene: Scene {
     if (old trial).is_at(scene) and are_distinct(scene.controllers) {
       scene.after_settling(old trial.max_rounds) is some(end)
@@ -100,22 +101,103 @@ Problem is Shown {
 // Lists each problem once. Idle writes that come to an end aren't one, since an outdated view
 // draws them from the best of controllers.
 pub fn Report.problems(self) -> List<Problem> {
+  claim every problem: Problem { result.has(problem) == @shows(problem) }
+
   var found = Set<Problem>()
   match @outcome {
     :settled(_, unmet) => if not unmet.is_empty() { found.add(:unmet_goal) }
-    :endless(_, churn) => for place in churn {
+    :endless(_, churn) => for at, place in churn {
+      invariant every problem in found { @shows(problem) }
+      invariant every done in churn[..at] {
+        every roll: List<Text> {
+          if audit.is_roll_of(roll, done) {
+            if roll.size == 1 {
+              found.has(:endless_rewrite(roll[0]))
+            } else {
+              found.has(:fight(roll))
+            }
+          }
+        }
+      }
+
       names = place.controllers()
+      prove every roll: List<Text> {
+        if audit.is_roll_of(roll, place) { roll == names }
+      } by {
+        audit.one_roll(roll, names, place)
+      }
+
       found.add(if names is [only] { :endless_rewrite(only) } else { :fight(names) })
     }
     :undecided(_, _) => found.add(:undecided)
   }
 
-  for trespass in @trespasses { found.add(:trespass(trespass.controller)) }
-  for idle in @idle_writes {
+  prove every names: List<Text> {
+    if @shows(:fight(names)) { found.has(:fight(names)) }
+  }
+
+  prove every name: Text {
+    if @shows(:endless_rewrite(name)) { found.has(:endless_rewrite(name)) }
+  }
+
+  spec earlier = found
+  for at, trespass in @trespasses {
+    invariant every problem in found { @shows(problem) }
+    invariant every problem in earlier { found.has(problem) }
+    invariant every done in @trespasses[..at] { found.has(:trespass(done.controller)) }
+
+    found.add(:trespass(trespass.controller))
+  }
+
+  spec so_far = found
+  for at, idle in @idle_writes {
+    invariant every problem in found { @shows(problem) }
+    invariant every problem in so_far { found.has(problem) }
+    invariant every done in @idle_writes[..at] {
+      if done.is_endless { found.has(:endless_idle_write(done.controller)) }
+    }
+
     if idle.is_endless { found.add(:endless_idle_write(idle.controller)) }
   }
 
+  prove every problem: Problem {
+    if @shows(problem) { found.has(problem) }
+  } by {
+    cases problem
+  }
+
   found.keys()
+}
+
+// The rest is for claims.
+
+pub spec fn Report.shows(self, problem: Problem) -> Bool {
+  match problem {
+    :fight(names) => names.size != 1 and @has_endless_churn_by(names)
+    :endless_rewrite(name) => @has_endless_churn_by([name])
+    :endless_idle_write(name) =>
+      @idle_writes.any(idle => idle.controller == name and idle.is_endless)
+    :trespass(name) => @trespasses.any(found => found.controller == name)
+    :unmet_goal => @outcome is :settled(_, unmet) and unmet.size > 0
+    :undecided => @outcome is :undecided(_, _)
+  }
+}
+
+spec fn Report.has_endless_churn_by(self, names: [Text]) -> Bool {
+  @outcome is :endless(_, churn) and any found in churn { audit.is_roll_of(names, found) }
+}
+
+// A run that didn't settle names what changed in its loop, or else in the second half of its
+// settling.
+pub spec fn names_its_churn(report: Report, max_rounds: Int) -> Bool {
+  (count, churn) = match report.outcome {
+    :settled(_, _) => return true
+    :endless(period, found) => (Int(period), found)
+    :undecided(found, _) => (max_rounds - max_rounds / 2, found)
+  }
+
+  0 <= count <= report.log.size
+    and audit.reports_churn(churn, report.log[report.log.size - count..])
 }
 
 // The outcome is true of a run that ended at this point.

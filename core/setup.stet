@@ -75,6 +75,7 @@ pub fn System.run(self, script: [Step] = []) -> Report fails ScriptError {
 
   claim if succeeds { result.script == script }
   claim if succeeds { audit.reports_trespasses(result.trespasses, result.log) }
+  claim if succeeds { report.names_its_churn(result, @max_rounds) }
 
   // The outcome is true of the state that the run ended in, and no controller is left out of that.
   claim if succeeds {

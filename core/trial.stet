@@ -78,6 +78,7 @@ pub fn Trial.settle(edit self) -> Verdict {
   claim identical(@controllers, old @controllers) and @outdated.is_empty()
   claim settling.is_justified(result, @controllers, @state, @log)
   claim if result is :settled(period) | :endless(period) { @disturbed_rounds <= @log.size - period }
+  claim if result is :undecided(_) { @log.size >= @max_rounds }
   claim @max_rounds == old @max_rounds
   claim every scene: Scene {
     if (old self).is_at(scene) {
