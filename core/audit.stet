@@ -13,6 +13,7 @@ pub data Trespass {
 // Returns every write that touched something outside its controller's ownership, in order.
 pub fn trespasses(log: [List<Event>]) -> List<Trespass> {
   claim reports_trespasses(result, log)
+  claim accuses_fairly(result, log)
 
   var found = List<Trespass>()
   for index, events in log {
@@ -39,6 +40,17 @@ pub fn trespasses(log: [List<Event>]) -> List<Trespass> {
 pub spec fn reports_trespasses(found: [Trespass], log: [List<Event>]) -> Bool {
   found.size == log.sum(trespass_count)
     and every index, events in log { reports_round(found, index + 1, events) }
+}
+
+// Each entry is a write of that round, by that controller, that trespassed on those places.
+pub spec fn accuses_fairly(found: [Trespass], log: [List<Event>]) -> Bool {
+  every entry in found {
+    1 <= entry.round <= log.size and entry.places.size > 0 and any event in log[entry.round - 1] {
+      event.controller == entry.controller
+        and event.write == entry.write
+        and event.trespasses == entry.places
+    }
+  }
 }
 
 pub spec fn trespass_count(events: [Event]) -> Int {
@@ -69,9 +81,26 @@ pub data IdleWrites {
 
 // `period` is the number of rounds at the end of the log that are known to repeat for ever.
 pub fn idle_writes(log: [List<Event>], period: Size) -> List<IdleWrites> {
+  claim reports_idle_writes(result, log, period)
+
   var found = Map<(Text, Place), IdleWrites>()
+  spec first = max(log.size - period, 0)
   for index, events in log {
-    for event in events {
+    spec past = log[..index].flat_map(round => round)
+    spec looping = log[min(first, index)..index].flat_map(round => round)
+
+    invariant every key: (Text, Place) { is_tally(found.get(key), key, past, looping) }
+
+    for at, event in events {
+      invariant every key: (Text, Place) {
+        is_tally(
+          found.get(key),
+          key,
+          past + events[..at],
+          if index >= first { looping + events[..at] } else { [] },
+        )
+      }
+
       if not event.changes.is_empty() { continue }
       controller = event.controller
       place = event.write.place()
@@ -83,6 +112,46 @@ pub fn idle_writes(log: [List<Event>], period: Size) -> List<IdleWrites> {
   }
 
   found.values()
+}
+
+// There is one entry for each controller and place that had idle writes, with their number.
+pub spec fn reports_idle_writes(found: [IdleWrites], log: [List<Event>], period: Int) -> Bool {
+  events = log.flat_map(round => round)
+  looping = log[log.size - period.clamp(0, log.size)..].flat_map(round => round)
+  (every idle in found {
+    is_tally(idle, (idle.controller, idle.place), events, looping)
+  })
+    and (every key: (Text, Place) {
+      if events.any(event => is_idle_at(event, key)) {
+        found.any(idle => (idle.controller, idle.place) == key)
+      }
+    })
+    and every j in 0..found.size {
+      every i in 0..j {
+        found[i].controller != found[j].controller or found[i].place != found[j].place
+      }
+    }
+}
+
+spec fn is_tally(
+  entry: IdleWrites?,
+  key: (Text, Place),
+  events: [Event],
+  looping: [Event],
+) -> Bool {
+  count = events.count(event => is_idle_at(event, key))
+  endless_count = looping.count(event => is_idle_at(event, key))
+  outdated_count = events.count(event => is_idle_at(event, key) and event.saw_outdated_view)
+  idle = entry else return count == 0 and endless_count == 0 and outdated_count == 0
+  (idle.controller, idle.place) == key
+    and idle.count == count
+    and count > 0
+    and idle.from_outdated_views == outdated_count
+    and idle.is_endless == (endless_count > 0)
+}
+
+spec fn is_idle_at(event: Event, key: (Text, Place)) -> Bool {
+  event.changes.size == 0 and (event.controller, event.write.place()) == key
 }
 
 // The changes that were made to one place, in order.

@@ -22,6 +22,8 @@ Shortfall is Shown {
 
 // Returns an empty list if the goal is met.
 pub fn Goal.shortfalls(self, world: World) -> List<Shortfall> {
+  claim result.is_empty() == @is_met_in(world)
+
   match self {
     :has(Object { id, fields }) => {
       actual = world.get(id) else return [:wrong(Place { id }, :missing, :present)]
@@ -31,5 +33,15 @@ pub fn Goal.shortfalls(self, world: World) -> List<Shortfall> {
     }
     :lacks(id) => if world.has(id) { [:wrong(Place { id }, :present, :missing)] } else { [] }
     :passes(name, check) => if check(world) { [] } else { [:failed(name)] }
+  }
+}
+
+pub spec fn Goal.is_met_in(self, world: World) -> Bool {
+  match self {
+    :has(object) => world.has(object.id) and every name: Text {
+      if object.fields.get(name) is some(value) { world.field(object.id, name) == value }
+    }
+    :lacks(id) => not world.has(id)
+    :passes(_, check) => check(world)
   }
 }

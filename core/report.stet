@@ -36,7 +36,12 @@ Report is Shown {
 // Lets a trial that has followed its script settle, and reports on all of it.
 pub fn conclude(take trial: Trial, script: [Step], goals: [Goal]) -> Report {
   claim audit.reports_trespasses(result.trespasses, result.log)
+  claim audit.accuses_fairly(result.trespasses, result.log)
   claim result.script == script
+  claim if result.outcome is :settled(_, unmet) {
+    unmet.is_empty() == every goal in goals { goal.is_met_in(result.world) }
+  }
+
   claim names_its_churn(result, old trial.max_rounds)
   claim every scene: Scene {
     if (old trial).is_at(scene) and are_distinct(scene.controllers) {
@@ -45,6 +50,7 @@ pub fn conclude(take trial: Trial, script: [Step], goals: [Goal]) -> Report {
         and result.log == end.log
         and result.world == end.state.world
         and is_earned(result.outcome, end)
+        and counts_idle_writes(result, end)
     }
   }
 
@@ -211,6 +217,17 @@ pub spec fn is_earned(outcome: Outcome, end: Scene) -> Bool {
     :endless(period, _) =>
       has_come_round(end, period) and not is_quiet(end.log[end.log.size - period..])
     :undecided(_, _) => not end.has_repeated
+  }
+}
+
+// Idle writes are only called endless if they are in a loop that the run has really gone round.
+pub spec fn counts_idle_writes(report: Report, end: Scene) -> Bool {
+  if report.outcome is :undecided(_, _) {
+    return audit.reports_idle_writes(report.idle_writes, end.log, 0)
+  }
+
+  any period: Size {
+    has_come_round(end, period) and audit.reports_idle_writes(report.idle_writes, end.log, period)
   }
 }
 

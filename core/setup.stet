@@ -75,7 +75,15 @@ pub fn System.run(self, script: [Step] = []) -> Report fails ScriptError {
 
   claim if succeeds { result.script == script }
   claim if succeeds { audit.reports_trespasses(result.trespasses, result.log) }
+  claim if succeeds { audit.accuses_fairly(result.trespasses, result.log) }
   claim if succeeds { report.names_its_churn(result, @max_rounds) }
+  claim if succeeds {
+    @ending(script) is some(end) and report.counts_idle_writes(result, end)
+  }
+
+  claim if succeeds and result.outcome is :settled(_, unmet) {
+    unmet.is_empty() == every goal in @goals { goal.is_met_in(result.world) }
+  }
 
   // The outcome is true of the state that the run ended in, and no controller is left out of that.
   claim if succeeds {
