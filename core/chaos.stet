@@ -18,9 +18,13 @@ pub data Chaos {
 
 // Takes a trial through a random script, and returns that script.
 internal fn Chaos.disturb(self, edit trial: Trial, edit rng: Rng) -> List<Step> {
+  claim identical((old trial).after(result), trial)
+
   targets = @targets else trial.controllers.flat_map(controller => controller.owns)
   var steps = List<Step>()
   for _ in 0..rng.between(1, @max_disturbances) {
+    invariant identical((old trial).after(steps), trial)
+
     if pause(is_first: steps.is_empty(), rng: edit rng) is some(step) {
       perform(edit trial, step, edit steps)
     }

@@ -33,19 +33,36 @@ Survey is Shown {
 pub fn Survey.problems(self) -> List<Problem> { @findings.map(finding => finding.problem) }
 
 pub fn explore(system: System, search: Search) -> Survey {
+  claim result.is_backed_by(system) and result.sums_up(system, search, search.runs)
+
   var survey = Survey {}
   survey.add(system, report.conclude(system.begin(), [], system.goals))
-  for index in 0..search.runs { survey.add(system, random_run(system, search, index)) }
+  for index in 0..search.runs {
+    invariant survey.is_backed_by(system) and survey.sums_up(system, search, index)
+
+    survey.add(system, random_run(system, search, index))
+  }
+
   survey
 }
 
 pub fn random_run(system: System, search: Search, index: Size) -> Report {
+  claim replays(system, result)
+
   var rng = random.stream(search.seed, index), trial = system.begin()
   script = search.chaos.disturb(edit trial, edit rng)
   report.conclude(trial, script, system.goals)
 }
 
 fn Survey.add(edit self, system: System, run: Report) {
+  claim @runs == old @runs + 1 and @repaired_runs == old @repaired_runs + repair_count(run)
+  claim @covers(run)
+  claim every earlier: Report {
+    if (old self).covers(earlier) { @covers(earlier) }
+  }
+
+  claim if (old self).is_backed_by(system) and replays(system, run) { @is_backed_by(system) }
+
   @runs += 1
   @idle_writes += run.idle_writes.sum(idle => idle.count)
   if run.outcome is :settled(rounds, []) {
@@ -56,7 +73,14 @@ fn Survey.add(edit self, system: System, run: Report) {
     }
   }
 
-  for problem in run.problems() {
+  spec counted = self
+  problems = run.problems()
+  for at, problem in problems {
+    invariant identical(self, Survey { ..counted, findings: @findings })
+    invariant every finding in counted.findings { @findings.has(finding) }
+    invariant every done in problems[..at] { @findings.any(finding => finding.problem == done) }
+    invariant if (old self).is_backed_by(system) and replays(system, run) { @is_backed_by(system) }
+
     if @findings.any(finding => finding.problem == problem) { continue }
     shortest = shrink(system, run, other => other.problems().has(problem))
     @findings.push(Finding { problem, report: shortest })
@@ -64,13 +88,22 @@ fn Survey.add(edit self, system: System, run: Report) {
 }
 
 fn shrink(system: System, found: Report, still_shows: fn(Report) -> Bool) -> Report {
+  claim result == found or (replays(system, result) and still_shows(result))
+
   var best = copy found
-  while simplify(system, best.script, still_shows) is some(simpler) { best = simpler }
+  while simplify(system, best.script, still_shows) is some(simpler) {
+    invariant best == found or (replays(system, best) and still_shows(best))
+
+    best = simpler
+  }
+
   best
 }
 
 // Returns the report of a slightly simpler script that still shows the same, if there is one.
 fn simplify(system: System, script: [Step], still_shows: fn(Report) -> Bool) -> Report? {
+  claim if result is some(run) { replays(system, run) and still_shows(run) }
+
   for candidate in simpler_scripts(script) {
     // Without an earlier step, a later one may have nothing to aim at.
     run = system.run(candidate) catch _ { continue }
@@ -95,4 +128,49 @@ fn simpler_scripts(script: [Step]) -> List<List<Step>> {
   }
 
   scripts
+}
+
+// The rest is for claims.
+
+// Running the report's script gives the same report.
+pub spec fn replays(system: System, run: Report) -> Bool { system.report_of(run.script) == run }
+
+// Each finding, and the slowest repair, has a script that shows it again.
+pub spec fn Survey.is_backed_by(self, system: System) -> Bool {
+  (every finding in @findings {
+    replays(system, finding.report) and finding.report.shows(finding.problem)
+  })
+    and if @slowest_repair is some(slowest) {
+      system.report_of(slowest.script) is some(run) and run.outcome == :settled(slowest.rounds, [])
+    }
+}
+
+// It counts and covers the undisturbed run, and that many of the search's random ones.
+pub spec fn Survey.sums_up(self, system: System, search: Search, count: Size) -> Bool {
+  undisturbed = system.report_of([]) else return false
+  @runs == count + 1
+    and @repaired_runs
+      == repair_count(undisturbed)
+        + range_list(0, count).sum(index => repair_count(drawn(system, search, index)))
+    and @covers(undisturbed)
+    and every index in 0..count { drawn(system, search, index) is some(run) and @covers(run) }
+}
+
+// Each of the run's problems was found, and its repair is no slower than the slowest.
+pub spec fn Survey.covers(self, run: Report) -> Bool {
+  (every problem: Problem {
+    if run.shows(problem) { @findings.any(finding => finding.problem == problem) }
+  })
+    and if run.outcome is :settled(rounds, []) {
+      @slowest_repair is some(slowest) and slowest.rounds >= rounds
+    }
+}
+
+spec fn repair_count(run: Report?) -> Int {
+  if run?.outcome is some(:settled(_, unmet)) and unmet.size == 0 { 1 } else { 0 }
+}
+
+// To a proof, this is none if a controller would panic.
+fn drawn(system: System, search: Search, index: Size) -> Report? {
+  random_run(system, search, index)
 }

@@ -9,7 +9,7 @@ import ./rounds { Controller, State, are_distinct, is_among }
 import ./script { ScriptError, Step }
 import ./search { Search, Survey }
 import ./settling { RoundLimit }
-import ./trial { Trial }
+import ./trial { Trial, a_refusal_is_final }
 import ./world { Object, World }
 
 pub type System {
@@ -92,14 +92,19 @@ pub fn System.run(self, script: [Step] = []) -> Report fails ScriptError {
       and every controller in @controllers { is_among(controller, end.controllers) }
   }
 
+  // A script that a search has kept gives its report again.
+  claim if succeeds { @report_of(script) == result } else { @report_of(script) is none }
+
   var trial = @begin()
   for at, step in script {
+    invariant identical(@begin().after(script[..at]), trial)
     invariant trial.max_rounds == @max_rounds
     invariant trial.is_at(@opening().after_script(script[..at], @max_rounds))
     invariant are_distinct(trial.controllers)
     invariant every controller in @controllers { is_among(controller, trial.controllers) }
 
     proof meaning.a_miss_is_final(@opening(), script, at + 1, @max_rounds)
+    proof a_refusal_is_final(@begin(), script, at + 1)
     trial.perform(step)
   }
 
@@ -108,11 +113,22 @@ pub fn System.run(self, script: [Step] = []) -> Report fails ScriptError {
 
 // Runs the system undisturbed, and then through random scripts. A seed always gives the same
 // survey.
-pub fn System.explore(self, options: Search = Search {}) -> Survey { search.explore(self, options) }
+pub fn System.explore(self, options: Search = Search {}) -> Survey {
+  // No problem of any run is dropped, and each comes with a script that shows it again.
+  claim result.sums_up(self, options, options.runs)
+  claim result.is_backed_by(self)
+  claim every finding in result.findings {
+    if @run(finding.report.script) returns again { again == finding.report }
+  }
+
+  search.explore(self, options)
+}
 
 // An assertion for a test, which panics if exploring finds a problem. It doesn't fail instead,
 // because a test shows a failure as one long line of fields, and a panic's message as it is.
 pub fn System.check(self, options: Search = Search {}) {
+  claim @explore(options).findings.is_empty()
+
   survey = @explore(options)
   if not survey.findings.is_empty() { panic("{survey}") }
 }
@@ -124,4 +140,14 @@ spec fn System.opening(self) -> Scene {
 // Returns the point where a run of the script ends.
 spec fn System.ending(self, script: [Step]) -> Scene? {
   (try @opening().after_script(script, @max_rounds)).after_settling(@max_rounds)
+}
+
+// Returns the report of a trial that has taken these steps, however they were chosen.
+internal spec fn System.report_of(self, script: [Step]) -> Report? {
+  concluded(try @begin().after(script), script, @goals)
+}
+
+// To a proof, this is none if a controller would panic.
+fn concluded(trial: Trial, script: [Step], goals: [Goal]) -> Report? {
+  report.conclude(trial, script, goals)
 }

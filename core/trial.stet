@@ -197,3 +197,22 @@ pub spec fn Trial.is_at(self, point: Scene?) -> Bool {
     and (scene.calm_from <= @log.size
       or any _, view in @outdated { @log.size + view.rounds_left == scene.calm_from })
 }
+
+// Returns the trial once it has taken these steps, or none if one of them misses.
+pub spec fn Trial.after(self, script: [Step]) -> Trial? {
+  step = script.last() else return self
+  performed(try @after(script[..script.size - 1]), step)
+}
+
+pub fn performed(trial: Trial, step: Step) -> Trial? {
+  var after = copy trial
+  after.perform(step) catch _ { return none }
+  after
+}
+
+pub proof fn a_refusal_is_final(trial: Trial, script: [Step], count: Int) {
+  require 0 <= count <= script.size
+  claim if trial.after(script[..count]) is none { trial.after(script) is none }
+
+  if count < script.size { a_refusal_is_final(trial, script[..script.size - 1], count) }
+}
