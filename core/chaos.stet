@@ -18,12 +18,16 @@ pub data Chaos {
 
 // Takes a trial through a random script, and returns that script.
 internal fn Chaos.disturb(self, edit trial: Trial, edit rng: Rng) -> List<Step> {
+  spec allowed = @targets else (old trial).controllers.flat_map(controller => controller.owns)
+
   claim identical((old trial).after(result), trial)
+  claim is_fair_script(result, old trial, allowed)
 
   targets = @targets else trial.controllers.flat_map(controller => controller.owns)
   var steps = List<Step>()
   for _ in 0..rng.between(1, @max_disturbances) {
     invariant identical((old trial).after(steps), trial)
+    invariant is_fair_script(steps, old trial, targets)
 
     if pause(is_first: steps.is_empty(), rng: edit rng) is some(step) {
       perform(edit trial, step, edit steps)
@@ -50,10 +54,7 @@ fn pause(is_first: Bool, edit rng: Rng) -> Step? {
 
 // Returns none if the kind that it draws has nothing to aim at.
 fn Chaos.disturbance(self, trial: Trial, targets: [Rule], edit rng: Rng) -> Step? {
-  claim if result is some(:remove(id)) { is_target(targets, trial.state.world, id, none) }
-  claim if result is some(:alter(id, field, _) | :erase(id, field)) {
-    may_alter(targets, trial.state.world, id, field)
-  }
+  claim if result is some(step) { is_fair(step, trial.state.world, targets) }
 
   world = trial.state.world
   names = trial.controllers.map(controller => controller.name)
@@ -111,6 +112,25 @@ fn altered(value: Value, edit rng: Rng) -> Value {
       if rng.chance(0.5) { _ = changed.remove(at) } else { changed.push(items[at]) }
       :list(changed)
     }
+  }
+}
+
+// The rest is for claims.
+
+// Each step is fair in the world that the earlier ones leave.
+spec fn is_fair_script(script: [Step], start: Trial, targets: [Rule]) -> Bool {
+  step = script.last() else return true
+  earlier = script[..script.size - 1]
+  is_fair_script(earlier, start, targets)
+    and start.after(earlier) is some(trial)
+    and is_fair(step, trial.state.world, targets)
+}
+
+spec fn is_fair(step: Step, world: World, targets: [Rule]) -> Bool {
+  match step {
+    :remove(id) => is_target(targets, world, id, none)
+    :alter(id, field, _) | :erase(id, field) => may_alter(targets, world, id, field)
+    :play(_) | :settle | :outdate(_, _) | :move_first(_) => true
   }
 }
 

@@ -39,6 +39,25 @@ pub fn System.new(
   goals: [Goal] = [],
   max_rounds: RoundLimit = 100,
 ) -> System fails SetupError {
+  claim succeeds
+    == (are_distinct(controllers) and every j in 0..start.size {
+      every i in 0..j { start[i].id != start[j].id }
+    })
+
+  claim if succeeds {
+    identical(result.controllers, controllers)
+      and identical(result.goals, goals)
+      and result.max_rounds == max_rounds
+  }
+
+  claim if succeeds {
+    every object in start { result.start.get(object.id) == object.fields }
+  }
+
+  claim if succeeds {
+    every id: Text { result.start.has(id) == start.any(object => object.id == id) }
+  }
+
   if first_duplicate(start.map(object => object.id)) is some(id) { fail :duplicate_object(id) }
   if first_duplicate(controllers.map(controller => controller.name)) is some(name) {
     fail :duplicate_controller(name)
@@ -48,14 +67,14 @@ pub fn System.new(
 }
 
 fn first_duplicate(names: [Text]) -> Text? {
-  claim if result is none {
-    every j in 0..names.size {
-      every i in 0..j { names[i] != names[j] }
-    }
+  claim (result is none) == every j in 0..names.size {
+    every i in 0..j { names[i] != names[j] }
   }
 
   var seen = Set<Text>()
-  for name in names {
+  for at, name in names {
+    invariant every earlier in seen { names[..at].has(earlier) }
+
     if seen.has(name) { return name }
     seen.add(name)
   }

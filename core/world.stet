@@ -67,6 +67,10 @@ World is Equal
 
 // If an id is given twice, its last object is kept.
 pub fn World.new(objects: [Object] = []) -> World {
+  claim every id: Text {
+    result.get(id) == objects.last_where(object => object.id == id)?.fields
+  }
+
   var world = World {}
   for object in objects { world.put(object.id, object.fields) }
   world
