@@ -1,6 +1,8 @@
 import ./ownership { Rule }
 import ./samples { box, follower, keeper, repeater, ticker, waiter }
-import ./setup { System }
+import ./script { ScriptError }
+import ./search { Search }
+import ./setup { SetupError, System }
 
 test "a settled run shows its script, its idle writes and its unmet goals" {
   system = System([box([("a", 0), ("b", 0)])], [keeper("k", "a", 0)], [:has(box([("b", 0)]))])
@@ -41,3 +43,42 @@ test "an undecided run names the limit, and what was still changing" {
 }
 
 expect "{Problem.fight(["a", "b", "c"])}" == "a, b and c undo each other's work for ever"
+expect "{Problem.endless_rewrite("a")}" == "a undoes its own work for ever"
+expect "{Problem.undecided}" == "the run neither settles nor repeats"
+expect "{Step.settle}" == "settle"
+
+test "a refusal names what is wrong" {
+  expect "{ScriptError.no_such_object("a")}" == `there is no object "a" to disturb`
+  expect "{ScriptError.no_such_field("a", "b")}" == `"a" has no field "b" to erase`
+  expect "{ScriptError.no_such_controller("k")}" == `there is no controller "k"`
+  expect "{SetupError.duplicate_object("a")}" == `two objects have the id "a"`
+  expect "{SetupError.duplicate_controller("k")}" == `two controllers are named "k"`
+}
+
+test "a survey shows its counts, its slowest repair and each finding" {
+  system = System([box([("a", 0)])], [keeper("k", "a", 1), repeater("v", [], [:delete("gone")])])
+  expect "{system.explore(Search { runs: 0 })}" == """
+    Runs: 1. Repaired: 1. Writes that changed nothing: 2.
+    Slowest repair: 1 round, after: no disturbances
+    Problem: v writes outside its ownership.
+      Script: no disturbances
+      Settled, after 1 round of repair.
+      Writes outside ownership:
+        v wrote gone 2 times, starting in round 1
+      Writes that changed nothing:
+        v wrote gone 2 times, and never stops
+    Problem: v never stops making writes that change nothing.
+      Script: no disturbances
+      Settled, after 1 round of repair.
+      Writes outside ownership:
+        v wrote gone 2 times, starting in round 1
+      Writes that changed nothing:
+        v wrote gone 2 times, and never stops
+    """
+}
+
+test "a trespass shows each of its places" {
+  vandal = repeater("v", [Rule.object("box").only([])], [:put(box([("a", 1), ("b", 1)]))])
+  expect "{System([box()], [vandal]).run()}".lines().filter(line => line.contains("starting in"))
+    == ["  v wrote box.a once, starting in round 1", "  v wrote box.b once, starting in round 1"]
+}
