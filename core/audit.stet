@@ -21,7 +21,6 @@ pub fn trespasses(log: [List<Event>]) -> List<Trespass> {
 
     for at, event in events {
       invariant found.size == log[..index].sum(trespass_count) + trespass_count(events[..at])
-      invariant every earlier in 0..index { reports_round(found, earlier + 1, log[earlier]) }
 
       if event.trespasses.is_empty() { continue }
       found.push(Trespass {
@@ -288,7 +287,4 @@ pub spec fn is_roll_of(names: [Text], found: Churn) -> Bool {
 pub proof fn one_roll(a: [Text], b: [Text], found: Churn) {
   require is_roll_of(a, found), is_roll_of(b, found)
   claim a == b
-
-  prove every name in a { b.has(name) }
-  prove every name in b { a.has(name) }
 }

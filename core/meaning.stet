@@ -1,4 +1,5 @@
-// What a script means, for claims. None of this is built, and it shares no code with a Trial.
+// What a script means, for claims. It counts rounds up where a Trial counts them down, and calls
+// none of a Trial's code.
 
 import ./rounds { Controller, Event, Progress, Seat, State }
 import ./script { Step }

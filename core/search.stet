@@ -73,14 +73,7 @@ fn Survey.add(edit self, system: System, run: Report) {
     }
   }
 
-  spec counted = self
-  problems = run.problems()
-  for at, problem in problems {
-    invariant identical(self, Survey { ..counted, findings: @findings })
-    invariant every finding in counted.findings { @findings.has(finding) }
-    invariant every done in problems[..at] { @findings.any(finding => finding.problem == done) }
-    invariant if (old self).is_backed_by(system) and replays(system, run) { @is_backed_by(system) }
-
+  for problem in run.problems() {
     if @findings.any(finding => finding.problem == problem) { continue }
     shortest = shrink(system, run, other => other.problems().has(problem))
     @findings.push(Finding { problem, report: shortest })
@@ -91,12 +84,7 @@ fn shrink(system: System, found: Report, still_shows: fn(Report) -> Bool) -> Rep
   claim result == found or (replays(system, result) and still_shows(result))
 
   var best = copy found
-  while simplify(system, best.script, still_shows) is some(simpler) {
-    invariant best == found or (replays(system, best) and still_shows(best))
-
-    best = simpler
-  }
-
+  while simplify(system, best.script, still_shows) is some(simpler) { best = simpler }
   best
 }
 

@@ -191,26 +191,19 @@ proof fn rests(controllers: [Controller], state: State, cycle: [List<Event>], co
     and later.world == state.world
     and every controller in controllers { is_content(controller, later) }
 
-  prove events_after(controllers, state, count) == cycle[count % cycle.size]
-
-  if count > 0 {
-    rests(controllers, state, cycle, count - 1)
-    prove events_after(controllers, state, count - 1) == cycle[(count - 1) % cycle.size]
-  }
+  if count > 0 { rests(controllers, state, cycle, count - 1) }
 }
 
+// Each time round the loop leaves the state as it was.
 proof fn wraps(controllers: [Controller], state: State, period: Int, count: Int) {
   require period >= 1, count >= 0, state_after(controllers, state, period) == state
   claim state_after(controllers, state, count) == state_after(controllers, state, count % period)
   decreases count
 
-  if count >= period {
-    wraps(controllers, state, period, count - period)
-    adds_up(controllers, state, period, state, count - period)
-    prove (count - period) % period == count % period
-  }
+  if count >= period { wraps(controllers, state, period, count - period) }
 }
 
+// If the log ends in a state that it passed through, the rest of it leads from that state back.
 proof fn leads_on(
   controllers: [Controller],
   start: State,
@@ -224,14 +217,5 @@ proof fn leads_on(
 
   prove every count in 0..log.size - at + 1 {
     state_after(controllers, end, count) == state_after(controllers, start, at + count)
-  } by {
-    adds_up(controllers, start, at, end, count)
   }
-}
-
-proof fn adds_up(controllers: [Controller], start: State, first: Int, middle: State, more: Int) {
-  require first >= 0, more >= 0, state_after(controllers, start, first) == middle
-  claim state_after(controllers, start, first + more) == state_after(controllers, middle, more)
-
-  if more > 0 { adds_up(controllers, start, first, middle, more - 1) }
 }

@@ -152,6 +152,8 @@ pub fn System.check(self, options: Search = Search {}) {
   if not survey.findings.is_empty() { panic("{survey}") }
 }
 
+// The rest is for claims.
+
 spec fn System.opening(self) -> Scene {
   Scene { controllers: @controllers, state: State { world: @start } }
 }

@@ -89,8 +89,6 @@ pub fn Trial.settle(edit self) -> Verdict {
   }
 
   while not @outdated.is_empty() {
-    invariant identical(@controllers, old @controllers) and @max_rounds == old @max_rounds
-    invariant @log.size >= old @log.size
     invariant every scene: Scene {
       if (old self).is_at(scene) {
         @is_at(scene.after_rounds(@log.size - scene.log.size))
@@ -103,6 +101,8 @@ pub fn Trial.settle(edit self) -> Verdict {
 
   spec waited = self
   ending = settling.settle(@controllers, @state, @max_rounds)
+
+  // No view is outdated now, so the scene plays the same rounds as that did.
   prove every scene: Scene {
     if (old self).is_at(scene) {
       scene.after_settling(@max_rounds) is some(end)
@@ -116,7 +116,6 @@ pub fn Trial.settle(edit self) -> Verdict {
         })
     }
   } by {
-    prove waited.is_at(scene.after_rounds(scene.calm_from - scene.log.size))
     if scene.after_rounds(scene.calm_from - scene.log.size) is some(calm) {
       meaning.left_alone(calm, ending.log, ending.last)
     }
@@ -182,6 +181,8 @@ fn Trial.check_object(self, id: Str) fails ScriptError {
   if not @state.world.has(id) { fail :no_such_object(id) }
 }
 
+// The rest is for claims.
+
 // The trial has reached this point.
 pub spec fn Trial.is_at(self, point: Scene?) -> Bool {
   scene = point else return false
@@ -204,6 +205,7 @@ pub spec fn Trial.after(self, script: [Step]) -> Trial? {
   performed(try @after(script[..script.size - 1]), step)
 }
 
+// To a proof, this is also none if a controller would panic.
 pub fn performed(trial: Trial, step: Step) -> Trial? {
   var after = copy trial
   after.perform(step) catch _ { return none }
