@@ -29,7 +29,10 @@
 - An outdated view lacks even its controller's own writes, and never goes back in time. Outdating
   it again keeps the older view, until the later of the two ends.
 - Rounds with an outdated view count as disturbed, so they aren't rounds of repair, and don't count
-  toward `max_rounds`. `:move_first` counts as a disturbance too.
+  toward `max_rounds`. `:move_first` counts as a disturbance too, and so does a step that changes
+  nothing, such as outdating a view for 0 rounds.
+- A write is only put down to an outdated view if that view differed from the world when its
+  controller's turn began.
 - Only the last settling gives the outcome. Trespasses and idle writes come from the whole run.
 - A memory that goes round in a loop while the world is still counts as settled.
 - Labels are read from an object before the write, or from the new object if the write creates it.

@@ -98,25 +98,68 @@ runs on 2,000 objects take about a second, and 100 rounds on 100,000 take 8 seco
 
 ## What's proved
 
-These hold for any controllers, in runs that finish.
+These hold in runs that finish, and say nothing of one in which a controller or a goal panics or
+never returns. No claim or proof step assumes anything else about a controller. But Stet proves a
+claim for the functions that a program stores, which here are those of demo/ and bench/, and proves
+it again for yours if a claim of your own relies on it. Most are on `System.run` and
+`System.explore`, in core/setup.stet.
 
-- A run is called settled or endless only once no view is outdated, and only if its last rounds,
-  all after the last disturbance, lead from the final world and memories back to the same ones. It
-  is settled if those rounds have no changes, and endless if they have some.
-- When a run is settled, no controller that is shown the final world asks for a write that would
-  change it.
-- A write is found to change nothing exactly when it leaves the world as it was. Otherwise its
-  changes name just the places that differ.
-- A write that changes something outside its controller's rules is found to be a trespass, except
-  that an object's owner may delete it, whoever owns its fields. So is one that is aimed outside
-  them and changes nothing, where a `:put` only needs some rule that selects its object. Nothing
-  that the rules give is ever named in a trespass.
-- A report lists every trespass that is in its log, and no more.
+**A run.** Its log and final world are just what the script leads to, as core/meaning.stet defines
+each step. Each controller has its turn, with its own memory and the right view, and every write is
+applied and logged with what was found about it. A script is refused only if a step misses.
+
+**An outcome.**
+- A run is called settled or endless only if its last rounds lead from the final world and memories
+  back to the same ones, and came after the last disturbance and the last outdated view. It is
+  settled if those rounds have no changes, and endless if they have some. They would repeat for
+  ever.
+- When a run is settled, no controller would ask for a change in any later round, going on from the
+  memory that it really ended with.
+- Settling stops at the first repeat, so a run is undecided only if there was none in `max_rounds`.
+- The rounds of repair run from when disturbances stopped to the last change. `unmet` is empty
+  exactly when every goal is met.
+
+**A write.**
+- It does what the table of writes says, and nothing else. Its changes name just the places that
+  differ, with their contents before and after, and it has none exactly when the world is as it was.
+- Its trespasses are just the places that it needs and its controller doesn't own. A `:set`,
+  `:unset` or `:delete` needs the place that it names, a `:put` those that it changes, and a
+  `:create` both. If no rule selects its object, it is a trespass on the place that it names.
+
+**A report.**
+- It lists every trespass that is in its log, and no other.
+- It counts the idle writes of each controller and place, and calls them endless just if one is in
+  the rounds that repeat.
+- Each place that an endless or undecided outcome names has just the changes that were made to it in
+  those last rounds. No change is left out, unless it is to a field and its write also created or
+  deleted the object.
+- `problems()` has just the problems that the report shows. A fight names everyone who changed one
+  of those places, and nobody else.
+
+**A survey.**
+- It has a finding for every problem of every run, and running a finding's script gives its report
+  again, with that problem in it.
+- Its counts of runs and of repaired runs are right. No repair was slower than `slowest_repair`,
+  whose script takes that many rounds.
+- `check` returns only if the search that it was given finds nothing.
+- A random script only damages its targets, and never alters or erases a label that a target rule
+  selects the object by.
+
+A `System` keeps the objects, controllers, goals and limit that it is given, and is refused exactly
+when an id or a controller's name is used twice.
 
 ## What's only tested
 
-A separate model is compared with the package on random controllers and scripts. That covers what
-the steps do and when they end, that every write reaches the log with what was found about it, that
-a repeat is noticed at once, the count of repair rounds, the counts of idle writes, and who and what
-a fight names. Goals, `problems()`, random scripts, shrinking, what an undecided run names, and the
-text of reports have tests of their own.
+A separate model is compared with the package on random controllers and scripts (tests/model.tests),
+and surveys with their own runs on random systems (tests/survey.tests). They check most of the above
+again, and these, which no proof covers:
+- Which fields a fight leaves out for only coming and going with their object, and which memories an
+  undecided run names.
+- What an unmet goal says is wrong, and the order of a report's lists.
+- That a shrunk script needs each of its steps and rounds, and a survey's count of idle writes.
+- That `Rule`'s and `Controller`'s functions build what they are asked to.
+
+Other tests cover that random scripts are varied, follow their seed, keep to their limits and reach
+every target; that `check` passes sound controllers; which error a refusal gives; building `Fields`
+and reading a view; and the text of reports. The claims read a world through `get`, `has` and
+`field`, as the code does.
