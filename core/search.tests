@@ -103,6 +103,33 @@ test "a problem in every run doesn't hide a rarer one" {
   expect system.explore().problems() == [:trespass("i"), :endless_idle_write("i"), :trespass("m")]
 }
 
+// Adopts the box, and from then on keeps the number that it found there.
+fn adopt(view: World, edit memory: Fields, restores_erased: Bool) -> List<Write> {
+  found = number(view, "a")
+  if number(view, "owner") is none {
+    memory.set("a", :int(found else 0))
+    return [:set("box", "owner", :int(1))]
+  }
+
+  if found is none and not restores_erased { return [] }
+  samples.keep(view, "a", memory.int("a") else 0)
+}
+
+fn adoption(restores_erased: Bool) -> System {
+  rule = Rule.object("box")
+  owns: List<Rule> = [rule.only(["owner"]), rule.labeled("owner", :int(1)).only(["a"])]
+  adopter = Controller.with_memory("adopter", owns, adopt(_, _, restores_erased))
+  System([box([("a", 5)])], [adopter], [:has(box([("a", 5)]))])
+}
+
+test "a shrunk script doesn't damage a field before anyone owns it" {
+  mended = adoption(restores_erased: true)
+  mended.check()
+  expect adoption(restores_erased: false).explore().findings is [finding]
+    and mended.run(finding.report.script).problems() == []
+    and finding.report.script is [:settle | :play(1), :erase("box", "a")]
+}
+
 test "an empty system has nothing to disturb" {
   expect "{System([], []).explore(Search { runs: 9 })}" == """
     Runs: 10. Repaired: 10. Writes that changed nothing: 0.
