@@ -18,10 +18,8 @@ pub data Chaos {
 
 // Takes a trial through a random script, and returns that script.
 internal fn Chaos.disturb(self, edit trial: Trial, edit rng: Rng) -> List<Step> {
-  spec allowed = @targets else (old trial).controllers.flat_map(controller => controller.owns)
-
   claim identical((old trial).after(result), trial)
-  claim is_fair_script(result, old trial, allowed)
+  claim @permits(result, old trial)
 
   targets = @targets else trial.controllers.flat_map(controller => controller.owns)
   var steps = List<Step>()
@@ -116,6 +114,12 @@ fn altered(value: Value, edit rng: Rng) -> Value {
 }
 
 // The rest is for claims.
+
+// From this start, the script does nothing that these options rule out.
+internal spec fn Chaos.permits(self, script: [Step], start: Trial) -> Bool {
+  targets = @targets else start.controllers.flat_map(controller => controller.owns)
+  is_fair_script(script, start, targets)
+}
 
 // Each step is fair in the world that the earlier ones leave.
 spec fn is_fair_script(script: [Step], start: Trial, targets: [Rule]) -> Bool {

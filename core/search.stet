@@ -34,11 +34,13 @@ pub fn Survey.problems(self) -> List<Problem> { @findings.map(finding => finding
 
 pub fn explore(system: System, search: Search) -> Survey {
   claim result.is_backed_by(system) and result.sums_up(system, search, search.runs)
+  claim result.keeps_to(search.chaos, system)
 
   var survey = Survey {}
   survey.add(system, report.conclude(system.begin(), [], system.goals))
   for index in 0..search.runs {
     invariant survey.is_backed_by(system) and survey.sums_up(system, search, index)
+    invariant survey.keeps_to(search.chaos, system)
 
     survey.add(system, random_run(system, search, index))
   }
@@ -47,7 +49,7 @@ pub fn explore(system: System, search: Search) -> Survey {
 }
 
 pub fn random_run(system: System, search: Search, index: Size) -> Report {
-  claim replays(system, result)
+  claim replays(system, result) and search.chaos.permits(result.script, system.begin())
 
   var rng = random.stream(search.seed, index), trial = system.begin()
   script = search.chaos.disturb(edit trial, edit rng)
@@ -131,6 +133,12 @@ pub spec fn Survey.is_backed_by(self, system: System) -> Bool {
     and if @slowest_repair is some(slowest) {
       system.report_of(slowest.script) is some(run) and run.outcome == :settled(slowest.rounds, [])
     }
+}
+
+// Each script that it shows is one that the options permit.
+internal spec fn Survey.keeps_to(self, options: Chaos, system: System) -> Bool {
+  (every finding in @findings { options.permits(finding.report.script, system.begin()) })
+    and if @slowest_repair is some(slowest) { options.permits(slowest.script, system.begin()) }
 }
 
 // It counts and covers the undisturbed run, and that many of the search's random ones.

@@ -140,6 +140,9 @@ pub fn System.explore(self, options: Search = Search {}) -> Survey {
     if @run(finding.report.script) returns again { again == finding.report }
   }
 
+  // Nobody is shown a script that the search's options rule out.
+  claim result.keeps_to(options.chaos, self)
+
   search.explore(self, options)
 }
 

@@ -1,18 +1,20 @@
 // Compares a survey with the runs that it sums up, on random systems.
 
-import converge { Chaos, Finding, Report, Search, Step, Survey, System }
+import converge { Chaos, Finding, Report, Search, Step, Survey, System, World }
 import random
 import ../core/search { random_run }
-import ./robots { random_design }
+import ../core/trial { Trial }
+import ./robots { Design, Table, random_design, table_of }
 
 fn compare(seed: Int) -> Survey {
   var rng = random.new(seed)
-  system = random_design(edit rng).system()
+  design = random_design(edit rng)
+  system = design.system()
   chaos = Chaos { max_disturbances: rng.between(1, 6), max_outdated_rounds: rng.between(1, 4) }
   search = Search { seed, runs: rng.below(20), chaos }
   runs = [system.run()] + List.filled_by(search.runs, index => random_run(system, search, index))
   for run in runs {
-    expect system.run(run.script) == run
+    expect system.run(run.script) == run and is_fair(design, run.script)
     expect run.script.count(step => step is not :play(_) | :settle) <= chaos.max_disturbances
     expect not run.script.any(
       step => step is :outdate(_, rounds) and rounds > chaos.max_outdated_rounds
@@ -28,12 +30,14 @@ fn compare(seed: Int) -> Survey {
   expect survey.repaired_runs == repairs.size and survey.slowest_repair?.rounds == repairs.max()
   if survey.slowest_repair is some(slowest) {
     expect repair_rounds(system.run(slowest.script)) == slowest.rounds
+    expect is_fair(design, slowest.script)
     expect not neighbors(system, slowest.script).any(run => repair_rounds(run) == slowest.rounds)
   }
 
   expect survey.problems() == Set.of(runs.flat_map(run => run.problems())).keys()
   for Finding { problem, report } in survey.findings {
     expect system.run(report.script) == report and report.problems().has(problem)
+    expect is_fair(design, report.script)
     expect not neighbors(system, report.script).any(run => run.problems().has(problem))
   }
 
@@ -42,6 +46,35 @@ fn compare(seed: Int) -> Survey {
 
 fn repair_rounds(run: Report) -> Int? {
   if run.outcome is :settled(rounds, unmet) and unmet.is_empty() { rounds } else { none }
+}
+
+// Each step that does damage hits something that is there, that a robot owns, and that isn't a
+// label.
+fn is_fair(design: Design, script: [Step]) -> Bool {
+  var trial = Trial(design.system().controllers, World(design.start), design.max_rounds)
+  for step in script {
+    table = table_of(trial.state.world)
+    if step is :remove(id) and not is_target(design, table, id, "") { return false }
+    if step is :alter(id, field, _) | :erase(id, field)
+        and not is_target(design, table, id, field) {
+      return false
+    }
+
+    trial.perform(step)
+  }
+
+  true
+}
+
+fn is_target(design: Design, table: Table, id: Text, field: Text) -> Bool {
+  grants = design.robots.flat_map(robot => robot.grants).filter(grant => {
+    (grant.id == id or (grant.is_prefix and id.starts_with(grant.id)))
+      and grant.labels.all(((label, number)) => table.get((id, label)) == number)
+  })
+
+  table.has((id, field))
+    and grants.any(grant => grant.fields.has(field) == grant.is_only)
+    and not grants.any(grant => grant.labels.any(((label, _)) => label == field))
 }
 
 // Runs the script with each step left out, and with each step one round shorter.
