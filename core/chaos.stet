@@ -21,7 +21,7 @@ internal fn Chaos.disturb(self, edit trial: Trial, edit rng: Rng) -> List<Step> 
   claim identical((old trial).after(result), trial)
   claim @permits(result, old trial)
 
-  targets = @targets else trial.controllers.flat_map(controller => controller.owns)
+  targets = @targets_in(trial)
   var steps = List<Step>()
   for _ in 0..rng.between(1, @max_disturbances) {
     invariant identical((old trial).after(steps), trial)
@@ -37,6 +37,28 @@ internal fn Chaos.disturb(self, edit trial: Trial, edit rng: Rng) -> List<Step> 
   }
 
   steps
+}
+
+// Takes a trial through a given script. Returns false at a step that couldn't have been drawn.
+internal fn Chaos.follow(self, edit trial: Trial, script: [Step]) -> Bool {
+  claim if result {
+    identical((old trial).after(script), trial) and @permits(script, old trial)
+  }
+
+  targets = @targets_in(trial)
+  for at, step in script {
+    invariant identical((old trial).after(script[..at]), trial)
+    invariant is_fair_script(script[..at], old trial, targets)
+
+    if not could_draw(step, trial, targets) { return false }
+    trial.perform(step) catch _ { panic("a shrunk script names the same controllers") }
+  }
+
+  true
+}
+
+fn Chaos.targets_in(self, trial: Trial) -> List<Rule> {
+  @targets else trial.controllers.flat_map(controller => controller.owns)
 }
 
 fn perform(edit trial: Trial, step: Step, edit steps: List<Step>) {
@@ -65,6 +87,17 @@ fn Chaos.disturbance(self, trial: Trial, targets: [Rule], edit rng: Rng) -> Step
     }
     6..=8 => :outdate(try rng.choice(names), rng.between(1, @max_outdated_rounds))
     else => :move_first(try rng.choice(names))
+  }
+}
+
+fn could_draw(step: Step, trial: Trial, targets: [Rule]) -> Bool {
+  claim if result { is_fair(step, trial.state.world, targets) }
+
+  world = trial.state.world
+  match step {
+    :remove(id) => removable(world, targets).has(id)
+    :alter(id, field, _) | :erase(id, field) => alterable(world, targets).has((id, field))
+    :play(_) | :settle | :outdate(_, _) | :move_first(_) => true
   }
 }
 

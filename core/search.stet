@@ -13,7 +13,8 @@ pub data Search {
   chaos: Chaos = Chaos {},
 }
 
-// The report's script shows the problem, and wouldn't with any one of its steps left out.
+// The report's script shows the problem. With any one of its steps left out, it either wouldn't, or
+// would do something that the search's options rule out.
 pub data Finding { problem: Problem, report: Report }
 
 pub data Repair { rounds: Int, script: List<Step> }
@@ -37,12 +38,12 @@ pub fn explore(system: System, search: Search) -> Survey {
   claim result.keeps_to(search.chaos, system)
 
   var survey = Survey {}
-  survey.add(system, report.conclude(system.begin(), [], system.goals))
+  survey.add(system, search.chaos, report.conclude(system.begin(), [], system.goals))
   for index in 0..search.runs {
     invariant survey.is_backed_by(system) and survey.sums_up(system, search, index)
     invariant survey.keeps_to(search.chaos, system)
 
-    survey.add(system, random_run(system, search, index))
+    survey.add(system, search.chaos, random_run(system, search, index))
   }
 
   survey
@@ -56,7 +57,7 @@ pub fn random_run(system: System, search: Search, index: Size) -> Report {
   report.conclude(trial, script, system.goals)
 }
 
-fn Survey.add(edit self, system: System, run: Report) {
+fn Survey.add(edit self, system: System, options: Chaos, run: Report) {
   claim @runs == old @runs + 1 and @repaired_runs == old @repaired_runs + repair_count(run)
   claim @covers(run)
   claim every earlier: Report {
@@ -64,39 +65,56 @@ fn Survey.add(edit self, system: System, run: Report) {
   }
 
   claim if (old self).is_backed_by(system) and replays(system, run) { @is_backed_by(system) }
+  claim if (old self).keeps_to(options, system) and options.permits(run.script, system.begin()) {
+    @keeps_to(options, system)
+  }
 
   @runs += 1
   @idle_writes += run.idle_writes.sum(idle => idle.count)
   if run.outcome is :settled(rounds, []) {
     @repaired_runs += 1
     if not (@slowest_repair is some(slowest) and slowest.rounds >= rounds) {
-      shortest = shrink(system, run, other => other.outcome == run.outcome)
+      shortest = shrink(system, options, run, other => other.outcome == run.outcome)
       @slowest_repair = Repair { rounds, script: shortest.script }
     }
   }
 
   for problem in run.problems() {
     if @findings.any(finding => finding.problem == problem) { continue }
-    shortest = shrink(system, run, other => other.problems().has(problem))
+    shortest = shrink(system, options, run, other => other.problems().has(problem))
     @findings.push(Finding { problem, report: shortest })
   }
 }
 
-fn shrink(system: System, found: Report, still_shows: fn(Report) -> Bool) -> Report {
+fn shrink(
+  system: System,
+  options: Chaos,
+  found: Report,
+  still_shows: fn(Report) -> Bool,
+) -> Report {
   claim result == found or (replays(system, result) and still_shows(result))
+  claim result == found or options.permits(result.script, system.begin())
 
   var best = copy found
-  while simplify(system, best.script, still_shows) is some(simpler) { best = simpler }
+  while simplify(system, options, best.script, still_shows) is some(simpler) { best = simpler }
   best
 }
 
 // Returns the report of a slightly simpler script that still shows the same, if there is one.
-fn simplify(system: System, script: [Step], still_shows: fn(Report) -> Bool) -> Report? {
+fn simplify(
+  system: System,
+  options: Chaos,
+  script: [Step],
+  still_shows: fn(Report) -> Bool,
+) -> Report? {
   claim if result is some(run) { replays(system, run) and still_shows(run) }
+  claim if result is some(run) { options.permits(run.script, system.begin()) }
 
   for candidate in simpler_scripts(script) {
-    // Without an earlier step, a later one may have nothing to aim at.
-    run = system.run(candidate) catch _ { continue }
+    // Without an earlier step, a later one may miss, or hit something that isn't yet a target.
+    var trial = system.begin()
+    if not options.follow(edit trial, candidate) { continue }
+    run = report.conclude(trial, candidate, system.goals)
     if still_shows(run) { return run }
   }
 

@@ -1,6 +1,6 @@
 // Compares a survey with the runs that it sums up, on random systems.
 
-import converge { Chaos, Finding, Report, Search, Step, Survey, System, World }
+import converge { Chaos, Finding, Report, Search, Step, Survey, World }
 import random
 import ../core/search { random_run }
 import ../core/trial { Trial }
@@ -31,14 +31,14 @@ fn compare(seed: Int) -> Survey {
   if survey.slowest_repair is some(slowest) {
     expect repair_rounds(system.run(slowest.script)) == slowest.rounds
     expect is_fair(design, slowest.script)
-    expect not neighbors(system, slowest.script).any(run => repair_rounds(run) == slowest.rounds)
+    expect not neighbors(design, slowest.script).any(run => repair_rounds(run) == slowest.rounds)
   }
 
   expect survey.problems() == Set.of(runs.flat_map(run => run.problems())).keys()
   for Finding { problem, report } in survey.findings {
     expect system.run(report.script) == report and report.problems().has(problem)
     expect is_fair(design, report.script)
-    expect not neighbors(system, report.script).any(run => run.problems().has(problem))
+    expect not neighbors(design, report.script).any(run => run.problems().has(problem))
   }
 
   survey
@@ -77,8 +77,8 @@ fn is_target(design: Design, table: Table, id: Text, field: Text) -> Bool {
     and not grants.any(grant => grant.labels.any(((label, _)) => label == field))
 }
 
-// Runs the script with each step left out, and with each step one round shorter.
-fn neighbors(system: System, script: [Step]) -> List<Report> {
+// Runs the script with each step left out, and with each step one round shorter, if it stays fair.
+fn neighbors(design: Design, script: [Step]) -> List<Report> {
   var scripts = List<List<Step>>()
   for at, step in script {
     (before, after) = (script[..at], script[at + 1..])
@@ -89,7 +89,8 @@ fn neighbors(system: System, script: [Step]) -> List<Report> {
     }
   }
 
-  scripts.filter_map(shorter => system.run(shorter) catch _ { none })
+  system = design.system()
+  scripts.filter(shorter => is_fair(design, shorter)).map(shorter => system.run(shorter))
 }
 
 test "a survey agrees with its runs" (seed: Int) { _ = compare(seed) }
