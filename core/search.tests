@@ -130,6 +130,31 @@ test "a shrunk script doesn't damage a field before anyone owns it" {
     and finding.report.script is [:settle | :play(1), :erase("box", "a")]
 }
 
+// Like start_job, but then gives its view two more turns to catch up.
+fn start_job_patiently(view: World, edit memory: Fields) -> List<Write> {
+  left = memory.int("patience") else 0
+  if left > 0 {
+    memory.set("patience", :int(left - 1))
+    return []
+  }
+
+  wanted = start_job(view, edit memory)
+  if not wanted.is_empty() { memory.set("patience", :int(2)) }
+  wanted
+}
+
+test "a controller that copes with views as old as the limit isn't accused" {
+  starter = Controller.with_memory("s", [Rule.prefix("job/")], start_job_patiently)
+  system = System([], [starter], [:passes("one job", has_one_job)])
+  expect system.run([:outdate("s", 3)]).problems() == []
+  expect system.run([:outdate("s", 4)]).problems() == [:unmet_goal]
+
+  expect system.explore(Search { runs: 2000, chaos: Chaos { max_outdated_rounds: 3 } }).findings
+    == []
+  expect system.explore(Search { chaos: Chaos { max_outdated_rounds: 4 } }).problems()
+    == [:unmet_goal]
+}
+
 test "an empty system has nothing to disturb" {
   expect "{System([], []).explore(Search { runs: 9 })}" == """
     Runs: 10. Repaired: 10. Writes that changed nothing: 0.
