@@ -25,7 +25,7 @@ internal fn Chaos.disturb(self, edit trial: Trial, edit rng: Rng) -> List<Step> 
   var steps = List<Step>()
   for _ in 0..rng.between(1, @max_disturbances) {
     invariant identical((old trial).after(steps), trial)
-    invariant is_fair_script(steps, old trial, targets)
+    invariant @is_fair_script(steps, old trial, targets)
 
     if pause(is_first: steps.is_empty(), rng: edit rng) is some(step) {
       perform(edit trial, step, edit steps)
@@ -48,9 +48,9 @@ internal fn Chaos.follow(self, edit trial: Trial, script: [Step]) -> Bool {
   targets = @targets_in(trial)
   for at, step in script {
     invariant identical((old trial).after(script[..at]), trial)
-    invariant is_fair_script(script[..at], old trial, targets)
+    invariant @is_fair_script(script[..at], old trial, targets)
 
-    if not could_draw(step, trial, targets) { return false }
+    if not @could_draw(step, trial, targets) { return false }
     trial.perform(step) catch _ { panic("a shrunk script names the same controllers") }
   }
 
@@ -74,7 +74,7 @@ fn pause(is_first: Bool, edit rng: Rng) -> Step? {
 
 // Returns none if the kind that it draws has nothing to aim at.
 fn Chaos.disturbance(self, trial: Trial, targets: [Rule], edit rng: Rng) -> Step? {
-  claim if result is some(step) { is_fair(step, trial.state.world, targets) }
+  claim if result is some(step) { @is_fair(step, trial, targets) }
 
   world = trial.state.world
   names = trial.controllers.map(controller => controller.name)
@@ -90,8 +90,8 @@ fn Chaos.disturbance(self, trial: Trial, targets: [Rule], edit rng: Rng) -> Step
   }
 }
 
-fn could_draw(step: Step, trial: Trial, targets: [Rule]) -> Bool {
-  claim if result { is_fair(step, trial.state.world, targets) }
+fn Chaos.could_draw(self, step: Step, trial: Trial, targets: [Rule]) -> Bool {
+  claim if result { @is_fair(step, trial, targets) }
 
   world = trial.state.world
   match step {
@@ -151,23 +151,25 @@ fn altered(value: Value, edit rng: Rng) -> Value {
 // From this start, the script does nothing that these options rule out.
 internal spec fn Chaos.permits(self, script: [Step], start: Trial) -> Bool {
   targets = @targets else start.controllers.flat_map(controller => controller.owns)
-  is_fair_script(script, start, targets)
+  @is_fair_script(script, start, targets)
 }
 
 // Each step is fair in the world that the earlier ones leave.
-spec fn is_fair_script(script: [Step], start: Trial, targets: [Rule]) -> Bool {
+spec fn Chaos.is_fair_script(self, script: [Step], start: Trial, targets: [Rule]) -> Bool {
   step = script.last() else return true
   earlier = script[..script.size - 1]
-  is_fair_script(earlier, start, targets)
+  @is_fair_script(earlier, start, targets)
     and start.after(earlier) is some(trial)
-    and is_fair(step, trial.state.world, targets)
+    and @is_fair(step, trial, targets)
 }
 
-spec fn is_fair(step: Step, world: World, targets: [Rule]) -> Bool {
+spec fn Chaos.is_fair(self, step: Step, trial: Trial, targets: [Rule]) -> Bool {
+  world = trial.state.world
   match step {
     :remove(id) => is_target(targets, world, id, none)
     :alter(id, field, _) | :erase(id, field) => may_alter(targets, world, id, field)
-    :play(_) | :settle | :outdate(_, _) | :move_first(_) => true
+    :outdate(name, rounds) => trial.sees_current_world(name) and rounds <= @max_outdated_rounds
+    :play(_) | :settle | :move_first(_) => true
   }
 }
 

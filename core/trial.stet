@@ -183,6 +183,8 @@ fn Trial.check_object(self, id: Str) fails ScriptError {
 
 // The rest is for claims.
 
+pub spec fn Trial.sees_current_world(self, name: Text) -> Bool { not @outdated.has(name) }
+
 // The trial has reached this point.
 pub spec fn Trial.is_at(self, point: Scene?) -> Bool {
   scene = point else return false

@@ -14,7 +14,7 @@ fn compare(seed: Int) -> Survey {
   search = Search { seed, runs: rng.below(20), chaos }
   runs = [system.run()] + List.filled_by(search.runs, index => random_run(system, search, index))
   for run in runs {
-    expect system.run(run.script) == run and is_fair(design, run.script)
+    expect system.run(run.script) == run and is_fair(design, chaos, run.script)
     expect run.script.count(step => step is not :play(_) | :settle) <= chaos.max_disturbances
     expect not run.script.any(
       step => step is :outdate(_, rounds) and rounds > chaos.max_outdated_rounds
@@ -30,15 +30,16 @@ fn compare(seed: Int) -> Survey {
   expect survey.repaired_runs == repairs.size and survey.slowest_repair?.rounds == repairs.max()
   if survey.slowest_repair is some(slowest) {
     expect repair_rounds(system.run(slowest.script)) == slowest.rounds
-    expect is_fair(design, slowest.script)
-    expect not neighbors(design, slowest.script).any(run => repair_rounds(run) == slowest.rounds)
+    expect is_fair(design, chaos, slowest.script)
+    expect not neighbors(design, chaos, slowest.script)
+      .any(run => repair_rounds(run) == slowest.rounds)
   }
 
   expect survey.problems() == Set.of(runs.flat_map(run => run.problems())).keys()
   for Finding { problem, report } in survey.findings {
     expect system.run(report.script) == report and report.problems().has(problem)
-    expect is_fair(design, report.script)
-    expect not neighbors(design, report.script).any(run => run.problems().has(problem))
+    expect is_fair(design, chaos, report.script)
+    expect not neighbors(design, chaos, report.script).any(run => run.problems().has(problem))
   }
 
   survey
@@ -49,8 +50,9 @@ fn repair_rounds(run: Report) -> Int? {
 }
 
 // Each step that does damage hits something that is there, that a robot owns, and that isn't a
-// label.
-fn is_fair(design: Design, script: [Step]) -> Bool {
+// label. No robot is shown one view for more rounds than the limit.
+fn is_fair(design: Design, chaos: Chaos, script: [Step]) -> Bool {
+  var frozen = Map<Text, (Int, Int)>()  // The rounds after which a view was taken, and is given up.
   var trial = Trial(design.system().controllers, World(design.start), design.max_rounds)
   for step in script {
     table = table_of(trial.state.world)
@@ -60,6 +62,13 @@ fn is_fair(design: Design, script: [Step]) -> Bool {
       return false
     }
 
+    if step is :outdate(name, rounds) {
+      now = trial.log.size
+      (taken, until) = frozen.get(name) else (0, 0)
+      frozen[name] = (if until > now { taken } else { now }, max(until, now + rounds))
+    }
+
+    if frozen.any((_, span) => span.1 - span.0 > chaos.max_outdated_rounds) { return false }
     trial.perform(step)
   }
 
@@ -78,7 +87,7 @@ fn is_target(design: Design, table: Table, id: Text, field: Text) -> Bool {
 }
 
 // Runs the script with each step left out, and with each step one round shorter, if it stays fair.
-fn neighbors(design: Design, script: [Step]) -> List<Report> {
+fn neighbors(design: Design, chaos: Chaos, script: [Step]) -> List<Report> {
   var scripts = List<List<Step>>()
   for at, step in script {
     (before, after) = (script[..at], script[at + 1..])
@@ -90,7 +99,7 @@ fn neighbors(design: Design, script: [Step]) -> List<Report> {
   }
 
   system = design.system()
-  scripts.filter(shorter => is_fair(design, shorter)).map(shorter => system.run(shorter))
+  scripts.filter(shorter => is_fair(design, chaos, shorter)).map(shorter => system.run(shorter))
 }
 
 test "a survey agrees with its runs" (seed: Int) { _ = compare(seed) }
