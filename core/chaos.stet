@@ -9,8 +9,8 @@ import ./world { Value, World }
 pub type Positive = Int where it >= 1
 
 pub data Chaos {
-  max_disturbances: Positive = 6,  // In one run.
-  max_outdated_rounds: Positive = 3,
+  max_disturbances: Positive = 6,     // In one run.
+  max_outdated_rounds: Positive = 3,  // For how long a controller may be shown one view.
   // What may be removed or altered. By default that's what the controllers own, since nobody could
   // be expected to repair the rest.
   targets: List<Rule>? = none,
@@ -85,7 +85,11 @@ fn Chaos.disturbance(self, trial: Trial, targets: [Rule], edit rng: Rng) -> Step
       if rng.chance(0.25) { return :erase(id, field) }
       :alter(id, field, altered(try world.field(id, field), edit rng))
     }
-    6..=8 => :outdate(try rng.choice(names), rng.between(1, @max_outdated_rounds))
+    6..=8 => {
+      // Outdating a view again would keep the older one, and take its age past the limit.
+      name = try rng.choice(names.filter(other => not trial.is_outdated(other)))
+      :outdate(name, rng.between(1, @max_outdated_rounds))
+    }
     else => :move_first(try rng.choice(names))
   }
 }
@@ -97,7 +101,8 @@ fn Chaos.could_draw(self, step: Step, trial: Trial, targets: [Rule]) -> Bool {
   match step {
     :remove(id) => removable(world, targets).has(id)
     :alter(id, field, _) | :erase(id, field) => alterable(world, targets).has((id, field))
-    :play(_) | :settle | :outdate(_, _) | :move_first(_) => true
+    :outdate(name, rounds) => not trial.is_outdated(name) and rounds <= @max_outdated_rounds
+    :play(_) | :settle | :move_first(_) => true
   }
 }
 

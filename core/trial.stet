@@ -173,6 +173,8 @@ fn Trial.outdate(edit self, name: Str, count: Size) fails ScriptError {
   view.rounds_left = max(view.rounds_left, count)
 }
 
+pub fn Trial.is_outdated(self, name: Str) -> Bool { @outdated.has(name) }
+
 fn Trial.turn_of(self, name: Str) -> Size fails ScriptError {
   @controllers.find_where(controller => controller.name == name) else fail :no_such_controller(name)
 }
