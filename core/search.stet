@@ -143,13 +143,14 @@ fn simpler_scripts(script: [Step]) -> List<List<Step>> {
 // Running the report's script gives the same report.
 pub spec fn replays(system: System, run: Report) -> Bool { system.report_of(run.script) == run }
 
-// Each finding, and the slowest repair, has a script that shows it again.
+// Each finding, and the slowest repair, has a script that shows it again, and that shows no problem
+// which the survey lacks.
 pub spec fn Survey.is_backed_by(self, system: System) -> Bool {
   (every finding in @findings {
-    replays(system, finding.report) and finding.report.shows(finding.problem)
+    replays(system, finding.report) and finding.report.shows(finding.problem) and @has_problems_of(finding.report)
   })
     and if @slowest_repair is some(slowest) {
-      system.report_of(slowest.script) is some(run) and run.outcome == :settled(slowest.rounds, [])
+      system.report_of(slowest.script) is some(run) and run.outcome == :settled(slowest.rounds, []) and @has_problems_of(run)
     }
 }
 
@@ -172,12 +173,16 @@ pub spec fn Survey.sums_up(self, system: System, search: Search, count: Size) ->
 
 // Each of the run's problems was found, and its repair is no slower than the slowest.
 pub spec fn Survey.covers(self, run: Report) -> Bool {
-  (every problem: Problem {
-    if run.shows(problem) { @findings.any(finding => finding.problem == problem) }
-  })
+  @has_problems_of(run)
     and if run.outcome is :settled(rounds, []) {
       @slowest_repair is some(slowest) and slowest.rounds >= rounds
     }
+}
+
+spec fn Survey.has_problems_of(self, run: Report) -> Bool {
+  every problem: Problem {
+    if run.shows(problem) { @findings.any(finding => finding.problem == problem) }
+  }
 }
 
 spec fn repair_count(run: Report?) -> Int {

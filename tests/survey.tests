@@ -42,6 +42,14 @@ fn compare(seed: Int) -> Survey {
     expect not neighbors(design, chaos, report.script).any(run => run.problems().has(problem))
   }
 
+  // Shrinking has run each script that is shown, and its neighbors, so their problems count too.
+  for script in survey.findings.map(finding => finding.report.script)
+      + [survey.slowest_repair?.script else []] {
+    for run in [system.run(script)] + neighbors(design, chaos, script) {
+      expect run.problems().all(problem => survey.problems().has(problem))
+    }
+  }
+
   survey
 }
 
