@@ -34,87 +34,124 @@ Survey is Shown {
 pub fn Survey.problems(self) -> List<Problem> { @findings.map(finding => finding.problem) }
 
 pub fn explore(system: System, search: Search) -> Survey {
-  claim result.is_backed_by(system) and result.sums_up(system, search, search.runs)
-  claim result.keeps_to(search.chaos, system)
+  claim result.is_sound(system, search.chaos) and result.sums_up(system, search, search.runs)
 
   var survey = Survey {}
-  survey.add(system, search.chaos, report.conclude(system.begin(), [], system.goals))
+  survey.add(report.conclude(system.begin(), [], system.goals))
   for index in 0..search.runs {
-    invariant survey.is_backed_by(system) and survey.sums_up(system, search, index)
-    invariant survey.keeps_to(search.chaos, system)
+    invariant survey.is_sound(system, search.chaos) and survey.sums_up(system, search, index)
 
-    survey.add(system, search.chaos, random_run(system, search, index))
+    survey.add(random_run(system, search, index))
   }
 
+  survey.shrink_slowest_repair(system, search.chaos)
+  survey.shrink_findings(system, search.chaos)
   survey
 }
 
 pub fn random_run(system: System, search: Search, index: Size) -> Report {
-  claim replays(system, result) and search.chaos.permits(result.script, system.begin())
+  claim is_fair_run(system, search.chaos, result)
 
   var rng = random.stream(search.seed, index), trial = system.begin()
   script = search.chaos.disturb(edit trial, edit rng)
   report.conclude(trial, script, system.goals)
 }
 
-fn Survey.add(edit self, system: System, options: Chaos, run: Report) {
+fn Survey.add(edit self, run: Report) {
   claim @runs == old @runs + 1 and @repaired_runs == old @repaired_runs + repair_count(run)
   claim @covers(run)
   claim every earlier: Report {
     if (old self).covers(earlier) { @covers(earlier) }
   }
 
-  claim if (old self).is_backed_by(system) and replays(system, run) { @is_backed_by(system) }
-  claim if (old self).keeps_to(options, system) and options.permits(run.script, system.begin()) {
-    @keeps_to(options, system)
-  }
+  claim @stays_sound(old self, run)
 
+  @note_problems(run)
   @runs += 1
   @idle_writes += run.idle_writes.sum(idle => idle.count)
   if run.outcome is :settled(rounds, []) {
     @repaired_runs += 1
     if not (@slowest_repair is some(slowest) and slowest.rounds >= rounds) {
-      shortest = shrink(system, options, run, other => other.outcome == run.outcome)
-      @slowest_repair = Repair { rounds, script: shortest.script }
+      @slowest_repair = Repair { rounds, script: run.script }
     }
+  }
+}
+
+// Adds a finding for each of the run's problems that is new.
+fn Survey.note_problems(edit self, run: Report) {
+  claim @has_problems_of(run)
+  claim identical(self, Survey { ..old self, findings: @findings })
+  claim (old @findings).size <= @findings.size
+    and @findings[..(old @findings).size] == old @findings
+  claim every finding in @findings[(old @findings).size..] {
+    finding.report == run and run.shows(finding.problem)
   }
 
   for problem in run.problems() {
     if @findings.any(finding => finding.problem == problem) { continue }
-    shortest = shrink(system, options, run, other => other.problems().has(problem))
-    @findings.push(Finding { problem, report: shortest })
+    @findings.push(Finding { problem, report: run })
   }
 }
 
-fn shrink(
-  system: System,
-  options: Chaos,
-  found: Report,
-  still_shows: fn(Report) -> Bool,
-) -> Report {
-  claim result == found or (replays(system, result) and still_shows(result))
-  claim result == found or options.permits(result.script, system.begin())
+fn Survey.shrink_slowest_repair(edit self, system: System, options: Chaos) {
+  claim @builds_on(old self)
+  claim if (old self).is_sound(system, options) { @is_sound(system, options) }
 
-  var best = copy found
-  while simplify(system, options, best.script, still_shows) is some(simpler) { best = simpler }
-  best
+  while @slowest_repair is some(Repair { rounds, script }) {
+    invariant @builds_on(old self)
+    invariant if (old self).is_sound(system, options) { @is_sound(system, options) }
+
+    simpler = @simplify(system, options, copy script, run => run.outcome == :settled(rounds, []))
+      else return
+    @slowest_repair = Repair { rounds, script: simpler.script }
+  }
 }
 
-// Returns the report of a slightly simpler script that still shows the same, if there is one.
-fn simplify(
+// Shrinking one finding may turn up others, which are shrunk in their turn.
+fn Survey.shrink_findings(edit self, system: System, options: Chaos) {
+  claim @builds_on(old self)
+  claim if (old self).is_sound(system, options) { @is_sound(system, options) }
+
+  var at = 0
+  while at < @findings.size {
+    invariant @builds_on(old self)
+    invariant if (old self).is_sound(system, options) { @is_sound(system, options) }
+
+    problem = @findings[at].problem
+    script = @findings[at].report.script
+    if @simplify(system, options, script, run => run.problems().has(problem)) is some(simpler) {
+      @findings[at].report = simpler
+    } else {
+      at += 1
+    }
+  }
+}
+
+// Returns the report of a slightly simpler script that still shows the same, if there is one. The
+// problems of every script that it tries are noted.
+fn Survey.simplify(
+  edit self,
   system: System,
   options: Chaos,
   script: [Step],
   still_shows: fn(Report) -> Bool,
 ) -> Report? {
-  claim if result is some(run) { replays(system, run) and still_shows(run) }
-  claim if result is some(run) { options.permits(run.script, system.begin()) }
+  claim if result is some(run) {
+    is_fair_run(system, options, run) and still_shows(run) and @has_problems_of(run)
+  }
+
+  claim @builds_on(old self)
+  claim if (old self).is_sound(system, options) { @is_sound(system, options) }
 
   for candidate in simpler_scripts(script) {
+    invariant @builds_on(old self)
+    invariant if (old self).is_sound(system, options) { @is_sound(system, options) }
+
     // Without an earlier step, a later one may miss, or hit something that isn't yet a target.
     var trial = system.begin()
     if not options.follow(edit trial, candidate) { continue }
     run = report.conclude(trial, candidate, system.goals)
+    @note_problems(run)
     if still_shows(run) { return run }
   }
 
@@ -143,14 +180,44 @@ fn simpler_scripts(script: [Step]) -> List<List<Step>> {
 // Running the report's script gives the same report.
 pub spec fn replays(system: System, run: Report) -> Bool { system.report_of(run.script) == run }
 
+pub spec fn is_fair_run(system: System, options: Chaos, run: Report) -> Bool {
+  replays(system, run) and options.permits(run.script, system.begin())
+}
+
+internal spec fn Survey.is_sound(self, system: System, options: Chaos) -> Bool {
+  @is_backed_by(system) and @keeps_to(options, system)
+}
+
+// Adding this run hasn't spoiled the survey, if the run was a fair one.
+spec fn Survey.stays_sound(self, earlier: Survey, run: Report) -> Bool {
+  every system: System, options: Chaos {
+    if earlier.is_sound(system, options) and is_fair_run(system, options, run) {
+      @is_sound(system, options)
+    }
+  }
+}
+
+// It has the earlier survey's numbers, and begins with the same problems.
+spec fn Survey.builds_on(self, earlier: Survey) -> Bool {
+  @runs == earlier.runs
+    and @repaired_runs == earlier.repaired_runs
+    and @slowest_repair?.rounds == earlier.slowest_repair?.rounds
+    and @findings.size >= earlier.findings.size
+    and every at, finding in earlier.findings { @findings[at].problem == finding.problem }
+}
+
 // Each finding, and the slowest repair, has a script that shows it again, and that shows no problem
 // which the survey lacks.
 pub spec fn Survey.is_backed_by(self, system: System) -> Bool {
   (every finding in @findings {
-    replays(system, finding.report) and finding.report.shows(finding.problem) and @has_problems_of(finding.report)
+    replays(system, finding.report)
+      and finding.report.shows(finding.problem)
+      and @has_problems_of(finding.report)
   })
     and if @slowest_repair is some(slowest) {
-      system.report_of(slowest.script) is some(run) and run.outcome == :settled(slowest.rounds, []) and @has_problems_of(run)
+      system.report_of(slowest.script) is some(run)
+        and run.outcome == :settled(slowest.rounds, [])
+        and @has_problems_of(run)
     }
 }
 

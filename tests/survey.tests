@@ -35,7 +35,10 @@ fn compare(seed: Int) -> Survey {
       .any(run => repair_rounds(run) == slowest.rounds)
   }
 
-  expect survey.problems() == Set.of(runs.flat_map(run => run.problems())).keys()
+  // Any that only shrinking found come after those of the runs.
+  drawn = Set.of(runs.flat_map(run => run.problems())).keys()
+  expect survey.problems().first_items(drawn.size) == drawn
+  expect Set.of(survey.problems()).size == survey.findings.size
   for Finding { problem, report } in survey.findings {
     expect system.run(report.script) == report and report.problems().has(problem)
     expect is_fair(design, chaos, report.script)
