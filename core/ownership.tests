@@ -61,3 +61,14 @@ test "a trespass is still applied" {
   _ = apply_as([], edit world, :delete("pod/1"))
   expect world == World()
 }
+
+test "leaving out a second field doesn't give back the first" {
+  rules = [Rule.prefix("pod/").all_but(["status"]).all_but(["app"])]
+  expect trespassed(rules, :set("pod/1", "app", :text("db"))) == ["pod/1.app"]
+  expect trespassed(rules, :set("pod/1", "status", :text("down"))) == ["pod/1.status"]
+}
+
+test "narrowing a rule for one field doesn't give the right to delete" {
+  rules = [Rule.prefix("pod/").only(["status"]).all_but(["app"])]
+  expect trespassed(rules, :delete("pod/1")) == ["pod/1"]
+}
