@@ -19,13 +19,27 @@ pub fn Rule.prefix(prefix: Str) -> Rule { Rule { ids: :starting_with(prefix) } }
 
 // Narrows the rule to the objects whose field has this value.
 pub fn Rule.labeled(self, field: Str, value: Value) -> Rule {
+  claim result.scope == @scope
+  claim every id: Text, fields: Fields {
+    is_selected(result, id, fields)
+      == (is_selected(self, id, fields) and fields.get(field) == value)
+  }
+
   Rule { ..self, labels: @labels + [Label { field, value }] }
 }
 
 // These two choose the rule's fields, in place of any earlier choice.
-pub fn Rule.only(self, fields: [Text]) -> Rule { Rule { ..self, scope: :only(fields) } }
+pub fn Rule.only(self, fields: [Text]) -> Rule {
+  claim is_narrowed(result, self, :only(fields))
 
-pub fn Rule.all_but(self, fields: [Text]) -> Rule { Rule { ..self, scope: :all_but(fields) } }
+  Rule { ..self, scope: :only(fields) }
+}
+
+pub fn Rule.all_but(self, fields: [Text]) -> Rule {
+  claim is_narrowed(result, self, :all_but(fields))
+
+  Rule { ..self, scope: :all_but(fields) }
+}
 
 // An object that doesn't exist has no labels to say that it is someone else's, so its id decides.
 pub fn Rule.selects(self, id: Str, fields: read Fields?) -> Bool {
@@ -176,6 +190,14 @@ pub spec fn is_in_scope(scope: Scope, field: Text?) -> Bool {
     (:all_but(_), none) => true
     (:only(names), some(name)) => names.has(name)
     (:all_but(names), some(name)) => not names.has(name)
+  }
+}
+
+// The rule is for the same objects as the wider one, and gives what both that and the limit do.
+spec fn is_narrowed(rule: Rule, wider: Rule, limit: Scope) -> Bool {
+  rule.ids == wider.ids and rule.labels == wider.labels and every field: Text? {
+    is_in_scope(rule.scope, field)
+      == (is_in_scope(wider.scope, field) and is_in_scope(limit, field))
   }
 }
 
