@@ -28,17 +28,23 @@ pub fn Rule.labeled(self, field: Str, value: Value) -> Rule {
   Rule { ..self, labels: @labels + [Label { field, value }] }
 }
 
-// These two choose the rule's fields, in place of any earlier choice.
+// Narrows the rule to those of its fields that are listed.
 pub fn Rule.only(self, fields: [Text]) -> Rule {
   claim is_narrowed(result, self, :only(fields))
 
-  Rule { ..self, scope: :only(fields) }
+  Rule { ..self, scope: :only(fields.filter(field => @scope.includes(field))) }
 }
 
+// Narrows the rule to those of its fields that aren't listed.
 pub fn Rule.all_but(self, fields: [Text]) -> Rule {
   claim is_narrowed(result, self, :all_but(fields))
 
-  Rule { ..self, scope: :all_but(fields) }
+  scope: Scope = match @scope {
+    :only(names) => :only(names.filter(name => not fields.has(name)))
+    :all_but(names) => :all_but(names + fields)
+  }
+
+  Rule { ..self, scope }
 }
 
 // An object that doesn't exist has no labels to say that it is someone else's, so its id decides.
