@@ -82,3 +82,12 @@ test "a trespass shows each of its places" {
   expect "{System([box()], [vandal]).run()}".lines().filter(line => line.contains("starting in"))
     == ["  v wrote box.a once, starting in round 1", "  v wrote box.b once, starting in round 1"]
 }
+
+test "a long report doesn't push a later problem out of what a failed test shows" {
+  sweeper = repeater("s", [], List.filled_by(50, index => :delete("stale/{index}")))
+  vandal = repeater("vandal", [], [:delete("box")])
+  survey = System([box()], [sweeper, vandal]).explore(Search { runs: 0 })
+
+  // `stet test` shows about this much of the text that `check` panics with.
+  expect "{survey}".first_bytes(2000).contains("vandal writes outside its ownership")
+}
