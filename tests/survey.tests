@@ -115,6 +115,15 @@ fn neighbors(design: Design, chaos: Chaos, script: [Step]) -> List<Report> {
 
 test "a survey agrees with its runs" (seed: Int) { _ = compare(seed) }
 
+// A script or a report can be of any length, and a failed test only shows the start of the text.
+test "a survey's text names every problem before any script" (seed: Int) {
+  var rng = random.new(seed)
+  survey = random_design(edit rng).system().explore(Search { seed, runs: 5 })
+  text = "{survey}"
+  opening = text.cut_text("Script:").0.cut_text("after:").0
+  for problem in survey.problems() { expect opening.contains("{problem}") }
+}
+
 test "surveys of every kind agree with their runs" {
   set_time_limit(120s)
   surveys = List.filled_by(500, seed => compare(seed))
