@@ -26,6 +26,9 @@ pub fn survey_text(survey: Survey) -> Text {
       + " Writes that changed nothing: {survey.idle_writes}.",
   ]
 
+  // A failed test only shows the start of a long text, so every problem is named before the
+  // details.
+  lines += section("Found:", survey.problems().map(problem_text))
   if survey.slowest_repair is some(Repair { rounds, script }) {
     lines.push(
       "Slowest repair: {rounds.with_noun("round", "rounds")}, after: {script_text(script)}"

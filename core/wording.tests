@@ -59,6 +59,9 @@ test "a survey shows its counts, its slowest repair and each finding" {
   system = System([box([("a", 0)])], [keeper("k", "a", 1), repeater("v", [], [:delete("gone")])])
   expect "{system.explore(Search { runs: 0 })}" == """
     Runs: 1. Repaired: 1. Writes that changed nothing: 2.
+    Found:
+      v writes outside its ownership
+      v never stops making writes that change nothing
     Slowest repair: 1 round, after: no disturbances
     Problem: v writes outside its ownership.
       Script: no disturbances
