@@ -11,6 +11,19 @@
 - **Is a write outside ownership applied?** We say yes, so that its damage can be seen.
 - **Where is the goal declared?** The spec's author supplies no goal apart from the controllers, so
   goals are optional. Without them, a world that settles broken can't be told from a repaired one.
+- **Does the owner of an object own the loss of all its fields?** We say yes, since most objects have
+  a field that someone else writes. So a controller that owns all but `status` can wipe it by
+  deleting and creating the object, and isn't reported. A random script can also remove such an
+  object, and then fail a goal on a field that nobody may restore. The alternative is that deleting
+  or removing an object needs every field in it.
+- **Is a controller at fault if it only copies a field that others fight over?** It isn't named in
+  their fight, but its copy never stops changing, so it is reported as an endless rewrite. To clear
+  it, we would have to find out what causes each write.
+- **Does a fight count if a later disturbance ends it?** We say no: only the last settling gives the
+  outcome. So a fight or an unmet goal at a `:settle` in the middle of a script isn't reported. The
+  alternative is an outcome for each settling.
+- **Should a search be refused if its targets select nothing?** We say no, since an object may only
+  appear during a run. So with a misspelled target, `check` does no damage, and may pass.
 
 ## Rules that must always hold
 1. A run is called settled only if every controller has seen the current world and changed nothing,
@@ -21,7 +34,10 @@
    nothing, and no other write is.
 4. A write is counted as changing nothing exactly when it leaves the world as it was.
 5. A report names the controllers and fields that took part in a fight, and no bystander.
-6. Every problem that a search finds comes with a script that shows it again.
+6. Every problem of any run that a search makes, even while shrinking, is reported, with a script
+   that shows it again.
+7. No script that a search runs or shows aims at anything but its targets, or keeps a view for longer
+   than its limit.
 
 ## Other rules
 - Two starting objects with one id, or two controllers with one name, are refused.
@@ -33,7 +49,7 @@
   nothing, such as outdating a view for 0 rounds.
 - A write is only put down to an outdated view if that view differed from the world when its
   controller's turn began.
-- Only the last settling gives the outcome. Trespasses and idle writes come from the whole run.
+- Trespasses and idle writes come from the whole run.
 - A memory that goes round in a loop while the world is still counts as settled.
 - Labels are read from an object before the write, or from the new object if the write creates it.
   Any other write to a missing object is judged by its id alone.
@@ -44,4 +60,6 @@
   rewrite, in one report. A fight is two or more controllers changing the same place.
 - Idle writes are always listed, but are a problem only if they are known never to stop.
 - An undecided run is a problem. It names what changed in the second half of its rounds of settling.
-- Random scripts never alter a label that a target rule selects the object by.
+- Random scripts never add a field, alter a label that a target rule selects the object by, or outdate
+  a view that is still outdated.
+- A survey's counts and its slowest repair leave out the runs that shrinking makes.

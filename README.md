@@ -64,7 +64,8 @@ missing objects and fields, since a panic in it ends the test.
 
 **Ownership** is a list of rules. Start from `Rule.object(id)` or `Rule.prefix("pod/")`, and narrow
 it with `.labeled(field, value)`, and with `.only(fields)` or `.all_but(fields)`. A rule with `only`
-gives no right to create or delete. A write outside ownership is reported, and is still applied.
+gives no right to create or delete. Any other lets its controller delete the object, along with
+every field in it. A write outside ownership is reported, and is still applied.
 
 **Goals** are checked once a run has settled: `:has(object)`, `:lacks(id)` or
 `:passes(name, function)`. Give some, because a controller that does nothing settles too.
@@ -85,7 +86,12 @@ gives no right to create or delete. A write outside ownership is reported, and i
 | `check(search)` | Nothing. If that survey has a problem, it panics with the survey's text, which fails a test. |
 
 A `Search` sets the `seed`, the number of `runs` and the `chaos`. By default, random scripts only
-damage what some controller owns. To choose, write `Search { chaos: Chaos { targets: rules } }`.
+aim at what some controller owns, though an object that is removed loses all of its fields. To
+choose, write `Search { chaos: Chaos { targets: rules } }`. A `Chaos` also has `max_disturbances`, 6
+by default, and `max_outdated_rounds`, 3 by default, which is how long one view may be shown for.
+
+A failed test shows only the first 2,000 bytes or so of a survey, which begins with a list of its
+problems. To read the rest, print what `explore` returns.
 
 | Outcome | Means |
 |-|-|
@@ -95,6 +101,8 @@ damage what some controller owns. To choose, write `Search { chaos: Chaos { targ
 
 A run keeps every write, and the state of every round of settling. In bench/main.stet, 200 random
 runs on 2,000 objects take about a second, and 100 rounds on 100,000 take 8 seconds and 600 MB.
+Adding or deleting an object moves all those with later ids, so adding 100,000 in reverse order, or
+deleting them in order, takes 4 seconds, and twice as many take over 20.
 
 ## What's proved
 
@@ -119,6 +127,8 @@ applied and logged with what was found about it. A script is refused only if a s
 - The rounds of repair run from when disturbances stopped to the last change. `unmet` is empty
   exactly when every goal is met.
 
+**A rule.** `labeled`, `only` and `all_but` each narrow it by just what they say, and never widen it.
+
 **A write.**
 - It does what the table of writes says, and nothing else. Its changes name just the places that
   differ, with their contents before and after, and it has none exactly when the world is as it was.
@@ -137,13 +147,14 @@ applied and logged with what was found about it. A script is refused only if a s
   of those places, and nobody else.
 
 **A survey.**
-- It has a finding for every problem of every run, and running a finding's script gives its report
-  again, with that problem in it.
-- Its counts of runs and of repaired runs are right. No repair was slower than `slowest_repair`,
-  whose script takes that many rounds.
+- It has a finding for every problem of every run that it counts, and of every script that it shows.
+  Running a finding's script gives its report again, with that problem in it.
+- Its counts of runs and of repaired runs are right. None of those repairs was slower than
+  `slowest_repair`, whose script takes that many rounds.
 - `check` returns only if the search that it was given finds nothing.
-- A random script only damages its targets, and never alters or erases a label that a target rule
-  selects the object by.
+- A random script, as it is drawn and as it is shown, only removes, alters or erases its targets, and
+  never alters or erases a label that a target rule selects the object by. It only outdates a view
+  that is current, and for no more than `max_outdated_rounds`.
 
 A `System` keeps the objects, controllers, goals and limit that it is given, and is refused exactly
 when an id or a controller's name is used twice.
@@ -156,10 +167,13 @@ again, and these, which no proof covers:
 - Which fields a fight leaves out for only coming and going with their object, and which memories an
   undecided run names.
 - What an unmet goal says is wrong, and the order of a report's lists.
-- That a shrunk script needs each of its steps and rounds, and a survey's count of idle writes.
-- That `Rule`'s and `Controller`'s functions build what they are asked to.
+- That a shrunk script needs each of its steps and rounds, to show what it does or to keep to the
+  `Chaos`.
+- That a survey has the problems of the scripts that shrinking tried and didn't keep, and its count
+  of idle writes.
+- That `Rule.object`, `Rule.prefix` and `Controller`'s functions build what they are asked to.
 
-Other tests cover that random scripts are varied, follow their seed, keep to their limits and reach
-every target; that `check` passes sound controllers; which error a refusal gives; building `Fields`
-and reading a view; and the text of reports. The claims read a world through `get`, `has` and
-`field`, as the code does.
+Other tests cover that random scripts are varied, follow their seed, keep to `max_disturbances` and
+reach every target; that `check` passes sound controllers; which error a refusal gives; building
+`Fields` and reading a view; and the text of reports. The claims read a world through `get`, `has`
+and `field`, as the code does.
