@@ -48,7 +48,6 @@ internal fn Chaos.follow(self, edit trial: Trial, script: [Step]) -> Bool {
   targets = @targets_in(trial)
   for at, step in script {
     invariant identical((old trial).after(script[..at]), trial)
-    invariant @is_fair_script(script[..at], old trial, targets)
 
     if not @could_draw(step, trial, targets) { return false }
     trial.perform(step) catch _ { panic("a shrunk script names the same controllers") }

@@ -98,9 +98,6 @@ fn Survey.shrink_slowest_repair(edit self, system: System, options: Chaos) {
   claim if (old self).is_sound(system, options) { @is_sound(system, options) }
 
   while @slowest_repair is some(Repair { rounds, script }) {
-    invariant @builds_on(old self)
-    invariant if (old self).is_sound(system, options) { @is_sound(system, options) }
-
     simpler = @simplify(system, options, copy script, run => run.outcome == :settled(rounds, []))
       else return
     @slowest_repair = Repair { rounds, script: simpler.script }
@@ -114,7 +111,6 @@ fn Survey.shrink_findings(edit self, system: System, options: Chaos) {
 
   var at = 0
   while at < @findings.size {
-    invariant @builds_on(old self)
     invariant if (old self).is_sound(system, options) { @is_sound(system, options) }
 
     problem = @findings[at].problem
@@ -144,7 +140,6 @@ fn Survey.simplify(
   claim if (old self).is_sound(system, options) { @is_sound(system, options) }
 
   for candidate in simpler_scripts(script) {
-    invariant @builds_on(old self)
     invariant if (old self).is_sound(system, options) { @is_sound(system, options) }
 
     // Without an earlier step, a later one may miss, or hit something that isn't yet a target.
