@@ -41,7 +41,8 @@
 
 ## Other rules
 - Two starting objects with one id, or two controllers with one name, are refused.
-- A script's step that names a missing object, field or controller is refused. `:alter` may add a field.
+- A script's step that names a missing object, field or controller is refused. `:alter` may add a
+  field.
 - An outdated view lacks even its controller's own writes, and never goes back in time. Outdating
   it again keeps the older view, until the later of the two ends.
 - Rounds with an outdated view count as disturbed, so they aren't rounds of repair, and don't count
@@ -60,6 +61,6 @@
   rewrite, in one report. A fight is two or more controllers changing the same place.
 - Idle writes are always listed, but are a problem only if they are known never to stop.
 - An undecided run is a problem. It names what changed in the second half of its rounds of settling.
-- Random scripts never add a field, alter a label that a target rule selects the object by, or outdate
-  a view that is still outdated.
+- Random scripts never add a field, alter a label that a target rule selects the object by, or
+  outdate a view that is still outdated.
 - A survey's counts and its slowest repair leave out the runs that shrinking makes.
