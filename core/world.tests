@@ -20,6 +20,17 @@ test "assigning to a missing object doesn't create it" {
   expect not world.has("web")
 }
 
+test "a view lists just the objects with a prefix, in order of id" {
+  pods = [1, 2].map(number => Object("pod/{number}", [("port", :int(number))]))
+  world = World([Object("web"), pods[1], Object("pod"), pods[0], Object("pods")])
+  expect world.ids("pod/") == ["pod/1", "pod/2"] and world.objects("pod/") == pods
+  expect world.ids("db") == [] and world.objects("db") == []
+}
+
+test "a field that is given twice keeps its last value" {
+  expect Fields([("port", :int(80)), ("port", :int(443))]) == Fields([("port", :int(443))])
+}
+
 test "a field is only read as the kind that it is" {
   fields = Fields([("port", :int(80)), ("host", :text("a")), ("up", :flag(false))])
   expect fields.int("port") == 80 and fields.text("host") == "a" and fields.flag("up") == false
