@@ -275,6 +275,16 @@ spec fn is_noted(
   }
 }
 
+pub spec fn has_fight(found: [Churn]) -> Bool {
+  any entry in found { has_rivals(entry) }
+}
+
+spec fn has_rivals(entry: Churn) -> Bool {
+  any one in entry.moves {
+    any other in entry.moves { one.controller != other.controller }
+  }
+}
+
 // The names are of everyone who changed the place, and nobody else, in order and once each.
 pub spec fn is_roll_of(names: [Text], found: Churn) -> Bool {
   (every name in names { found.moves.any(move => move.controller == name) })

@@ -109,6 +109,11 @@ Problem is Shown {
 pub fn Report.problems(self) -> List<Problem> {
   claim every problem: Problem { result.has(problem) == @shows(problem) }
 
+  // Nobody is said to undo its own work when a fight may be what drives it.
+  claim if @outcome is :endless(_, churn) and audit.has_fight(churn) {
+    every problem in result { problem is not :endless_rewrite(_) }
+  }
+
   var found = Set<Problem>()
   match @outcome {
     :settled(_, unmet) => if not unmet.is_empty() { found.add(:unmet_goal) }

@@ -308,6 +308,11 @@ fn compare_outcome(report: Report, model: Model, period: Int?, wishes: [Wish]) {
         problems.push(if names.size == 1 { :endless_rewrite(deed.robot) } else { :fight(names) })
       }
     }
+
+    // Beside a fight, a cell that only one robot changes isn't a problem of its own.
+    if problems.any(problem => problem is :fight(_)) {
+      problems.retain(problem => problem is :fight(_))
+    }
   }
 
   for deed in model.deeds {
@@ -322,6 +327,7 @@ fn compare_outcome(report: Report, model: Model, period: Int?, wishes: [Wish]) {
 
   expect Set.of(report.problems()) == Set.of(problems)
   expect report.problems().size == Set.of(problems).size
+  expect report.outcome is :settled(_, _) or not report.problems().is_empty()
 }
 
 test "it agrees with the model" (seed: Int) { _ = compare(seed) }
