@@ -16,9 +16,6 @@
   deleting and creating the object, and isn't reported. A random script can also remove such an
   object, and then fail a goal on a field that nobody may restore. The alternative is that deleting
   or removing an object needs every field in it.
-- **Is a controller at fault if it only copies a field that others fight over?** It isn't named in
-  their fight, but its copy never stops changing, so it is reported as an endless rewrite. To clear
-  it, we would have to find out what causes each write.
 - **Does a fight count if a later disturbance ends it?** We say no: only the last settling gives the
   outcome. So a fight or an unmet goal at a `:settle` in the middle of a script isn't reported. The
   alternative is an outcome for each settling.
@@ -38,6 +35,8 @@
    that shows it again.
 7. No script that a search runs or shows aims at anything but its targets, or keeps a view for longer
    than its limit.
+8. Where the repeating rounds have a fight, nobody is said to undo its own work.
+9. A run that never settles always has a problem, and its report shows every place in its `churn`.
 
 ## Other rules
 - Two starting objects with one id, or two controllers with one name, are refused.
@@ -58,7 +57,9 @@
   it changes. Creating an object needs ownership of each field that it is given.
 - A fight doesn't name a field that only comes and goes with its object, always with one value.
 - Controllers that drive each other round through separate fields are each reported as an endless
-  rewrite, in one report. A fight is two or more controllers changing the same place.
+  rewrite, in one report, unless those rounds also have a fight.
+- A fight excuses nothing but endless rewrites. Trespasses, idle writes and undecided runs are
+  reported whoever is behind them.
 - Idle writes are always listed, but are a problem only if they are known never to stop.
 - An undecided run is a problem. It names what changed in the second half of its rounds of settling.
 - Random scripts never add a field, alter a label that a target rule selects the object by, or

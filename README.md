@@ -99,6 +99,14 @@ problems. To read the rest, print what `explore` returns.
 | `:endless(period, churn)` | The world and all memories have repeated, with changes in between. `churn` says who changes what. |
 | `:undecided(churn, restless)` | Nothing repeated within the system's `max_rounds`, which is 100 by default. Either raise that, or look for a field or a memory that grows for ever. |
 
+In the rounds that repeat, a place that two or more controllers change is a **fight**, and one that
+a single controller changes is an **endless rewrite**. But a run can't show why a controller wrote,
+and it may only be following a fight. So if those rounds have a fight, the other places aren't
+problems. They stay in `churn`, and the text lists them under "Also changing, perhaps because of the
+fight". The limit is that a real endless rewrite only becomes a problem in a run without a fight,
+and that a follower is still named if it follows an endless rewrite, or shares a changing place with
+another controller.
+
 A run keeps every write, and the state of every round of settling. In bench/main.stet, 200 random
 runs on 2,000 objects take about a second, and 100 rounds on 100,000 take 8 seconds and 600 MB.
 Adding or deleting an object moves all those with later ids, so adding 100,000 in reverse order, or
@@ -145,6 +153,8 @@ applied and logged with what was found about it. A script is refused only if a s
   deleted the object.
 - `problems()` has just the problems that the report shows. A fight names everyone who changed one
   of those places, and nobody else.
+- If two controllers change one of the places that an endless outcome names, nobody is said to undo
+  its own work. If none is shared, everyone who changes one is.
 
 **A survey.**
 - It has a finding for every problem of every run that it counts, and of every script that it shows.

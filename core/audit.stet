@@ -165,6 +165,13 @@ pub fn Churn.controllers(self) -> List<Text> {
   Set.of(@moves.map(move => move.controller)).keys().sorted()
 }
 
+// Whether two or more controllers changed the place.
+internal fn Churn.is_fought_over(self) -> Bool {
+  claim result == has_rivals(self)
+
+  @moves.any(move => move.controller != @moves[0].controller)
+}
+
 // Returns each place that was changed, apart from fields that just came and went with their object.
 pub fn churn(log: [List<Event>]) -> List<Churn> {
   claim reports_churn(result, log)

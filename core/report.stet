@@ -93,7 +93,7 @@ pub fn conclude(take trial: Trial, script: [Step], goals: [Goal]) -> Report {
 pub type Problem =
   // These controllers undo each other's changes to some place for ever.
   | fight(controllers: List<Text>)
-  // It changes some place back and forth for ever, and nobody else changes that place.
+  // It changes some place back and forth for ever, and there is no fight that could be driving it.
   | endless_rewrite(controller: Text)
   | endless_idle_write(controller: Text)
   | trespass(controller: Text)
@@ -110,35 +110,42 @@ pub fn Report.problems(self) -> List<Problem> {
   claim every problem: Problem { result.has(problem) == @shows(problem) }
 
   // Nobody is said to undo its own work when a fight may be what drives it.
-  claim if @outcome is :endless(_, churn) and audit.has_fight(churn) {
+  claim if @has_endless_fight() {
     every problem in result { problem is not :endless_rewrite(_) }
   }
 
   var found = Set<Problem>()
   match @outcome {
     :settled(_, unmet) => if not unmet.is_empty() { found.add(:unmet_goal) }
-    :endless(_, churn) => for at, place in churn {
-      invariant every problem in found { @shows(problem) }
-      invariant every done in churn[..at] {
-        every roll: List<Text> {
-          if audit.is_roll_of(roll, done) {
-            if roll.size == 1 {
-              found.has(:endless_rewrite(roll[0]))
-            } else {
-              found.has(:fight(roll))
+    :endless(_, churn) => {
+      // A run can't show why a controller wrote, so beside a fight it may only be following that.
+      has_fight = churn.any(place => place.is_fought_over())
+      for at, place in churn {
+        invariant every problem in found { @shows(problem) }
+        invariant every done in churn[..at] {
+          every roll: List<Text> {
+            if audit.is_roll_of(roll, done) {
+              if roll.size == 1 {
+                has_fight or found.has(:endless_rewrite(roll[0]))
+              } else {
+                found.has(:fight(roll))
+              }
             }
           }
         }
-      }
 
-      names = place.controllers()
-      prove every roll: List<Text> {
-        if audit.is_roll_of(roll, place) { roll == names }
-      } by {
-        audit.one_roll(roll, names, place)
-      }
+        names = place.controllers()
+        prove every roll: List<Text> {
+          if audit.is_roll_of(roll, place) { roll == names }
+        } by {
+          audit.one_roll(roll, names, place)
+        }
 
-      found.add(if names is [only] { :endless_rewrite(only) } else { :fight(names) })
+        match names {
+          [only] => if not has_fight { found.add(:endless_rewrite(only)) }
+          else => found.add(:fight(names))
+        }
+      }
     }
     :undecided(_, _) => found.add(:undecided)
   }
@@ -185,7 +192,7 @@ pub fn Report.problems(self) -> List<Problem> {
 pub spec fn Report.shows(self, problem: Problem) -> Bool {
   match problem {
     :fight(names) => names.size != 1 and @has_endless_churn_by(names)
-    :endless_rewrite(name) => @has_endless_churn_by([name])
+    :endless_rewrite(name) => @has_endless_churn_by([name]) and not @has_endless_fight()
     :endless_idle_write(name) =>
       @idle_writes.any(idle => idle.controller == name and idle.is_endless)
     :trespass(name) => @trespasses.any(found => found.controller == name)
@@ -196,6 +203,10 @@ pub spec fn Report.shows(self, problem: Problem) -> Bool {
 
 spec fn Report.has_endless_churn_by(self, names: [Text]) -> Bool {
   @outcome is :endless(_, churn) and any found in churn { audit.is_roll_of(names, found) }
+}
+
+spec fn Report.has_endless_fight(self) -> Bool {
+  @outcome is :endless(_, churn) and audit.has_fight(churn)
 }
 
 // A run that didn't settle names what changed in its loop, or else in the second half of its

@@ -70,7 +70,11 @@ fn outcome_lines(report: Report) -> List<Text> {
         "rounds {played - period + 1} to {played} repeat"
       }
 
-      section("Never settles: {repeating} for ever.", churn.map(churn_line))
+      title = "Never settles: {repeating} for ever."
+      fought = churn.filter(place => place.is_fought_over()).map(churn_line)
+      others = churn.filter(place => not place.is_fought_over()).map(churn_line)
+      if fought.is_empty() { return section(title, others) }
+      section(title, fought) + section("Also changing, perhaps because of the fight:", others)
     }
     :undecided(churn, restless) => {
       ["Undecided: max_rounds was reached in round {played}, and the state hadn't repeated."]

@@ -1,6 +1,6 @@
 // Who is blamed in a run that never settles.
 
-import converge { Controller, Fields, Object, Report, Rule, System, World, Write }
+import converge { Controller, Fields, Object, Rule, System, World, Write }
 
 fn keep_replicas(view: World, wanted: Int) -> List<Write> {
   if view.field("web", "replicas") == :int(wanted) { return [] }
@@ -9,13 +9,9 @@ fn keep_replicas(view: World, wanted: Int) -> List<Write> {
 
 // Acts on its first turn, its third, and so on.
 fn sync_replicas(view: World, edit memory: Fields) -> List<Write> {
-  if memory.flag("is_even") is not none {
-    memory.unset("is_even")
-    return []
-  }
-
-  memory.set("is_even", :flag(true))
-  keep_replicas(view, 2)
+  is_odd = not (memory.flag("was_odd") else false)
+  memory.set("was_odd", :flag(is_odd))
+  if is_odd { keep_replicas(view, 2) } else { [] }
 }
 
 fn show_replicas(view: World) -> List<Write> {
@@ -39,6 +35,7 @@ fn service(controllers: [Controller]) -> System {
   start: List<Object> = [
     Object("web", [("replicas", :int(3))]),
     Object("dash", [("shown", :int(3))]),
+    Object("lamp", [("on", :flag(false))]),
   ]
 
   System(start, controllers)
@@ -47,4 +44,61 @@ fn service(controllers: [Controller]) -> System {
 test "a controller that only copies a fought-over field isn't blamed" {
   service([scaler(), mirror()]).check()
   expect service([scaler(), sync(), mirror()]).explore().problems() == [:fight(["scaler", "sync"])]
+}
+
+test "a follower's place is still shown, after the fight" {
+  report = service([scaler(), sync(), mirror()]).run()
+  expect "{report}" == """
+    Script: no disturbances
+    Never settles: rounds 2 to 3 repeat for ever.
+      web.replicas, by scaler and sync: 2 -> 3 (scaler) -> 2 (sync)
+    Also changing, perhaps because of the fight:
+      dash.shown, by mirror: 2 -> 3 (mirror) -> 2 (mirror)
+    """
+  expect report.outcome is :endless(2, churn)
+    and churn.map(found => ("{found.place}", found.moves.size))
+      == [("web.replicas", 2), ("dash.shown", 2)]
+}
+
+test "a follower still answers for its trespasses" {
+  expect service([scaler(), sync(), Controller("mirror", [], show_replicas)]).run().problems()
+    == [:fight(["scaler", "sync"]), :trespass("mirror")]
+}
+
+fn is_on(view: World, id: Str) -> Bool { view.field(id, "on") == :flag(true) }
+
+fn flip(view: World, id: Str) -> List<Write> { [:set(id, "on", :flag(not is_on(view, id)))] }
+
+test "a real endless rewrite is a problem only once there is no fight" {
+  blinker = Controller("blinker", just("lamp", "on"), flip(_, "lamp"))
+  beside_a_fight = service([scaler(), sync(), blinker]).run()
+  expect beside_a_fight.problems() == [:fight(["scaler", "sync"])]
+  expect "{beside_a_fight}".lines().last_items(2) == [
+    "Also changing, perhaps because of the fight:",
+    "  lamp.on, by blinker: true -> false (blinker) -> true (blinker)",
+  ]
+
+  alone = service([scaler(), blinker]).run()
+  expect alone.problems() == [:endless_rewrite("blinker")]
+  expect "{alone}" == """
+    Script: no disturbances
+    Never settles: rounds 1 to 2 repeat for ever.
+      lamp.on, by blinker: false -> true (blinker) -> false (blinker)
+    """
+}
+
+fn chase(view: World) -> List<Write> {
+  if is_on(view, "a") == is_on(view, "b") { [] } else { flip(view, "a") }
+}
+
+fn flee(view: World) -> List<Write> {
+  if is_on(view, "a") == is_on(view, "b") { flip(view, "b") } else { [] }
+}
+
+test "controllers that drive each other round through separate fields are each named" {
+  start = ["a", "b"].map(id => Object(id, [("on", :flag(false))]))
+  chaser = Controller("chaser", just("a", "on"), chase)
+  fleer = Controller("fleer", just("b", "on"), flee)
+  expect System(start, [chaser, fleer]).run().problems()
+    == [:endless_rewrite("chaser"), :endless_rewrite("fleer")]
 }

@@ -235,9 +235,21 @@ fn Wish.shortfall(self, table: Table) -> Shortfall? {
   :wrong(place_of(cell), content_of(cell, table.get(cell)), content_of(cell, wanted))
 }
 
-fn compare(seed: Int) -> Report {
-  var rng = random.new(seed)
-  design = random_design(edit rng)
+// Turns a field's other number into this one.
+fn turn_to(number: Int, id: Text, field: Text) -> Reflex {
+  Reflex { watched: (id, field), holds: 1 - number, verb: :set, id, field, number }
+}
+
+// With `is_stirred_up`, two robots also fight over b.y, and the third flips a.x.
+fn compare(seed: Int, is_stirred_up: Bool = false) -> Report {
+  var rng = random.new(seed), design = random_design(edit rng)
+  if is_stirred_up {
+    for number in 0..2 {
+      design.robots[number].reflexes.push(turn_to(number, "b", "y"))
+      design.robots[2].reflexes.push(turn_to(number, "a", "x"))
+    }
+  }
+
   var model = Model {
     robots: design.robots,
     table: table_of(World(design.start)),
@@ -289,6 +301,7 @@ fn compare_outcome(report: Report, model: Model, period: Int?, wishes: [Wish]) {
   if period is none {
     restless = model.robots.filter(robot => robot.cycle > 1).map(robot => robot.name)
     expect report.outcome == :undecided(churn, restless)
+    expect not "{report}".contains(also_changing)
     problems.push(:undecided)
   } else if last_deeds.all(deed => deed.changes.is_empty()) {
     last_change = model.deeds.last_where(deed => not deed.changes.is_empty())?.round else 0
@@ -297,6 +310,7 @@ fn compare_outcome(report: Report, model: Model, period: Int?, wishes: [Wish]) {
     if not unmet.is_empty() { problems.push(:unmet_goal) }
   } else {
     expect period is some(rounds) and report.outcome == :endless(rounds, churn)
+    compare_endless_text(report, churn)
     for deed in last_deeds {
       for cell, _ in deed.changes {
         changers = last_deeds.filter(other => other.changes.has(cell)).map(other => other.robot)
@@ -330,6 +344,21 @@ fn compare_outcome(report: Report, model: Model, period: Int?, wishes: [Wish]) {
   expect report.outcome is :settled(_, _) or not report.problems().is_empty()
 }
 
+const also_changing = "Also changing, perhaps because of the fight:"
+
+// Every place has its line. Those that are fought over come first, and the rest keep their order.
+fn compare_endless_text(report: Report, churn: [Churn]) {
+  var fought = List<Text>(), others = List<Text>()
+  for found in churn {
+    is_shared = Set.of(found.moves.map(move => move.controller)).size > 1
+    if is_shared { fought.push("  {found.place}") } else { others.push("  {found.place}") }
+  }
+
+  if not fought.is_empty() and not others.is_empty() { fought.push(also_changing) }
+  lines = "{report}".cut_text("\nWrites ").0.lines().map(line => "{line.cut_text(", by ").0}")
+  expect lines[2..] == fought + others
+}
+
 test "it agrees with the model" (seed: Int) { _ = compare(seed) }
 
 test "it agrees with the model on runs that have every kind of problem" {
@@ -344,4 +373,10 @@ test "it agrees with the model on runs that have every kind of problem" {
   expect all.count(problem => problem is :endless_idle_write(_)) >= 30
   expect all.count(problem => problem is :trespass(_)) >= 30
   expect all.count(problem => problem is :undecided) >= 30
+}
+
+test "it agrees with the model on runs where something else changes beside a fight" {
+  set_time_limit(120s)
+  reports = List.filled_by(1500, seed => compare(seed, is_stirred_up: true))
+  expect reports.count(report => "{report}".contains(also_changing)) >= 30
 }
