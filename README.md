@@ -155,6 +155,7 @@ applied and logged with what was found about it. A script is refused only if a s
   of those places, and nobody else.
 - If two controllers change one of the places that an endless outcome names, nobody is said to undo
   its own work. If none is shared, everyone who changes one is.
+- A run that doesn't settle always has a problem.
 
 **A survey.**
 - It has a finding for every problem of every run that it counts, and of every script that it shows.

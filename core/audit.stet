@@ -175,6 +175,7 @@ internal fn Churn.is_fought_over(self) -> Bool {
 // Returns each place that was changed, apart from fields that just came and went with their object.
 pub fn churn(log: [List<Event>]) -> List<Churn> {
   claim reports_churn(result, log)
+  claim if log.any(rounds.has_changes) { result.size > 0 } by { a_change_is_named(result, log) }
 
   var moves = Map<Place, List<Move>>(), edited = Set<Place>()
   for index, events in log {
@@ -286,7 +287,7 @@ pub spec fn has_fight(found: [Churn]) -> Bool {
   any entry in found { has_rivals(entry) }
 }
 
-spec fn has_rivals(entry: Churn) -> Bool {
+pub spec fn has_rivals(entry: Churn) -> Bool {
   any one in entry.moves {
     any other in entry.moves { one.controller != other.controller }
   }
@@ -304,4 +305,22 @@ pub spec fn is_roll_of(names: [Text], found: Churn) -> Bool {
 pub proof fn one_roll(a: [Text], b: [Text], found: Churn) {
   require is_roll_of(a, found), is_roll_of(b, found)
   claim a == b
+}
+
+// A field is only left out in favor of its object.
+proof fn a_change_is_named(found: [Churn], log: [List<Event>]) {
+  require reports_churn(found, log)
+  claim every events in log {
+    every event in events {
+      if event.changes.size > 0 { found.size > 0 }
+    }
+  }
+
+  prove every events in log {
+    every event in events {
+      if event.changes.size > 0 {
+        moves_an_object(event) or found.any(entry => entry.place == event.changes[0].place)
+      }
+    }
+  }
 }

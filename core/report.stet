@@ -43,6 +43,7 @@ pub fn conclude(take trial: Trial, script: [Step], goals: [Goal]) -> Report {
   }
 
   claim names_its_churn(result, old trial.max_rounds)
+  claim if result.outcome is :endless(_, churn) { churn.size > 0 }
   claim every scene: Scene {
     if (old trial).is_at(scene) and are_distinct(scene.controllers) {
       scene.after_settling(old trial.max_rounds) is some(end)
@@ -114,6 +115,11 @@ pub fn Report.problems(self) -> List<Problem> {
     every problem in result { problem is not :endless_rewrite(_) }
   }
 
+  // That never leaves a run that didn't settle without a problem.
+  claim if @outcome is :undecided(_, _) or (@outcome is :endless(_, churn) and churn.size > 0) {
+    result.size > 0
+  }
+
   var found = Set<Problem>()
   match @outcome {
     :settled(_, unmet) => if not unmet.is_empty() { found.add(:unmet_goal) }
@@ -122,6 +128,10 @@ pub fn Report.problems(self) -> List<Problem> {
       has_fight = churn.any(place => place.is_fought_over())
       for at, place in churn {
         invariant every problem in found { @shows(problem) }
+        invariant every done in churn[..at] {
+          if audit.has_rivals(done) or not has_fight { found.size > 0 }
+        }
+
         invariant every done in churn[..at] {
           every roll: List<Text> {
             if audit.is_roll_of(roll, done) {
@@ -157,6 +167,8 @@ pub fn Report.problems(self) -> List<Problem> {
   prove every name: Text {
     if @shows(:endless_rewrite(name)) { found.has(:endless_rewrite(name)) }
   }
+
+  prove if @outcome is :endless(_, churn) and churn.size > 0 { found.size > 0 }
 
   spec earlier = found
   for at, trespass in @trespasses {

@@ -111,6 +111,9 @@ pub fn System.run(self, script: [Step] = []) -> Report fails ScriptError {
       and every controller in @controllers { is_among(controller, end.controllers) }
   }
 
+  // Whoever is spared the blame, a run that doesn't settle never looks sound.
+  claim if succeeds and result.outcome is not :settled(_, _) { result.problems().size > 0 }
+
   // A script that a search has kept gives its report again.
   claim if succeeds { @report_of(script) == result } else { @report_of(script) is none }
 
