@@ -191,3 +191,11 @@ spec fn may_alter(targets: [Rule], world: World, id: Str, field: Text) -> Bool {
     }
   }
 }
+
+// Taken by itself, the rule offers an object to remove or a field to alter.
+pub spec fn offers_damage(rule: Rule, world: World) -> Bool {
+  (any id: Text { world.has(id) and is_target([rule], world, id, none) })
+    or any id: Text, field: Text {
+      world.field(id, field) is not none and may_alter([rule], world, id, field)
+    }
+}

@@ -2,6 +2,7 @@
 
 import random
 import ./chaos { Chaos }
+import ./ownership { Rule }
 import ./report { Problem, Report }
 import ./script { Step }
 import ./setup { System }
@@ -244,6 +245,22 @@ pub spec fn Survey.covers(self, run: Report) -> Bool {
 spec fn Survey.has_problems_of(self, run: Report) -> Bool {
   every problem: Problem {
     if run.shows(problem) { @findings.any(finding => finding.problem == problem) }
+  }
+}
+
+// The rule offers some damage in the undisturbed run, or in that many of the search's random ones.
+pub spec fn is_used(rule: Rule, system: System, search: Search, count: Size) -> Bool {
+  (system.report_of([]) is some(undisturbed) and is_used_in(undisturbed, rule, system))
+    or any index in 0..count {
+      drawn(system, search, index) is some(run) and is_used_in(run, rule, system)
+    }
+}
+
+// It does so at the run's start, after one of its steps, or at its end.
+spec fn is_used_in(run: Report, rule: Rule, system: System) -> Bool {
+  chaos.offers_damage(rule, run.world) or any taken in 0..run.script.size + 1 {
+    system.begin().after(run.script[..taken]) is some(trial)
+      and chaos.offers_damage(rule, trial.state.world)
   }
 }
 

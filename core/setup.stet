@@ -154,6 +154,11 @@ pub fn System.explore(self, options: Search = Search {}) -> Survey {
 pub fn System.check(self, options: Search = Search {}) {
   claim @explore(options).findings.is_empty()
 
+  // Nobody is left believing that a target was tested, if it never offered anything to damage.
+  claim if options.chaos.targets is some(targets) {
+    every rule in targets { search.is_used(rule, self, options, options.runs) }
+  }
+
   survey = @explore(options)
   if not survey.findings.is_empty() { panic("{survey}") }
 }

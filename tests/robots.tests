@@ -58,15 +58,18 @@ fn random_robot(name: Str, edit rng: Rng) -> Robot {
     number: rng.below(2),
   })
 
-  grants = List.filled_by(rng.below(4), _ => Grant {
+  grants = List.filled_by(rng.below(4), _ => random_grant(edit rng))
+  Robot { name, reflexes, grants, cycle: pick([1, 1, 1, 1, 2, 3, 5], edit rng) }
+}
+
+pub fn random_grant(edit rng: Rng) -> Grant {
+  Grant {
     id: pick(ids + [""], edit rng),
     is_prefix: rng.chance(0.7),
     labels: field_names.filter(_ => rng.chance(0.4)).map(field => (field, rng.below(2))),
     is_only: rng.chance(0.3),
     fields: field_names.filter(_ => rng.chance(0.4)),
-  })
-
-  Robot { name, reflexes, grants, cycle: pick([1, 1, 1, 1, 2, 3, 5], edit rng) }
+  }
 }
 
 // The same robots and tables, in the package's terms.
@@ -82,13 +85,13 @@ fn Wish.goal(self) -> Goal {
 }
 
 fn Robot.controller(self) -> Controller {
-  owns = @grants.map(grant => {
-    var rule = if grant.is_prefix { Rule.prefix(grant.id) } else { Rule.object(grant.id) }
-    for (field, number) in grant.labels { rule = rule.labeled(field, :int(number)) }
-    if grant.is_only { rule.only(grant.fields) } else { rule.all_but(grant.fields) }
-  })
+  Controller.with_memory(@name, @grants.map(grant => grant.rule()), react(_, _, self))
+}
 
-  Controller.with_memory(@name, owns, react(_, _, self))
+pub fn Grant.rule(self) -> Rule {
+  var rule = if @is_prefix { Rule.prefix(@id) } else { Rule.object(@id) }
+  for (field, number) in @labels { rule = rule.labeled(field, :int(number)) }
+  if @is_only { rule.only(@fields) } else { rule.all_but(@fields) }
 }
 
 fn react(view: World, edit memory: Fields, robot: Robot) -> List<Write> {
