@@ -19,8 +19,6 @@
 - **Does a fight count if a later disturbance ends it?** We say no: only the last settling gives the
   outcome. So a fight or an unmet goal at a `:settle` in the middle of a script isn't reported. The
   alternative is an outcome for each settling.
-- **Should a search be refused if its targets select nothing?** We say no, since an object may only
-  appear during a run. So with a misspelled target, `check` does no damage, and may pass.
 
 ## Rules that must always hold
 1. A run is called settled only if every controller has seen the current world and changed nothing,
@@ -37,6 +35,7 @@
    than its limit.
 8. Where the repeating rounds have a fight, nobody is said to undo its own work.
 9. A run that never settles always has a problem, and its report shows every place in its `churn`.
+10. `check` never passes if a target that the caller gave is unused.
 
 ## Other rules
 - Two starting objects with one id, or two controllers with one name, are refused.
@@ -64,4 +63,9 @@
 - An undecided run is a problem. It names what changed in the second half of its rounds of settling.
 - Random scripts never add a field, alter a label that a target rule selects the object by, or
   outdate a view that is still outdated.
-- A survey's counts and its slowest repair leave out the runs that shrinking makes.
+- A survey's counts, its slowest repair and its unused targets leave out the runs that shrinking
+  makes.
+- An unused target that was given twice is listed twice.
+- A survey's text lists unused targets straight after its list of problems, or else after its first
+  line, with their names quoted, as in `object "web", only "replica"`. It then doesn't say "No
+  problems found."

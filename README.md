@@ -82,16 +82,23 @@ every field in it. A write outside ownership is reported, and is still applied.
 | On a `System` | Gives |
 |-|-|
 | `run(script)` | A `Report`: the outcome, `trespasses`, `idle_writes`, the final `world`, the `log` of every write, and `problems()`. |
-| `explore(search)` | A `Survey` of random scripts: the slowest repair, and a shrunk script for each problem. Pass that to `run` to see it again. |
-| `check(search)` | Nothing. If that survey has a problem, it panics with the survey's text, which fails a test. |
+| `explore(search)` | A `Survey` of random scripts: the slowest repair, any `unused_targets`, and a shrunk script for each problem. Pass that to `run` to see it again. |
+| `check(search)` | Nothing. If that survey has a problem or an unused target, it panics with the survey's text, which fails a test. |
 
 A `Search` sets the `seed`, the number of `runs` and the `chaos`. By default, random scripts only
 aim at what some controller owns, though an object that is removed loses all of its fields. To
 choose, write `Search { chaos: Chaos { targets: rules } }`. A `Chaos` also has `max_disturbances`, 6
 by default, and `max_outdated_rounds`, 3 by default, which is how long one view may be shown for.
 
+A target that you give is **unused** if, by itself, it offers no object to remove and no field to
+alter: not in the starting world, nor after any step or at the end of any run that the survey
+counts. That is usually a misspelling, so `check` fails, though the search still runs in full. The
+default targets are never called unused, and an empty list means "do no damage". One misspelled field
+in a rule that also has a good one isn't noticed. Nor does a target that is used have to be hit: it
+may only appear as a run ends, or its one field may be another target's label.
+
 A failed test shows only the first 2,000 bytes or so of a survey, which begins with a list of its
-problems. To read the rest, print what `explore` returns.
+problems and its unused targets. To read the rest, print what `explore` returns.
 
 | Outcome | Means |
 |-|-|
@@ -162,7 +169,8 @@ applied and logged with what was found about it. A script is refused only if a s
   Running a finding's script gives its report again, with that problem in it.
 - Its counts of runs and of repaired runs are right. None of those repairs was slower than
   `slowest_repair`, whose script takes that many rounds.
-- `check` returns only if the search that it was given finds nothing.
+- Its unused targets are just those that you gave and that are unused, as defined above.
+- `check` returns only if the search that it was given finds nothing, and has no unused target.
 - A random script, as it is drawn and as it is shown, only removes, alters or erases its targets, and
   never alters or erases a label that a target rule selects the object by. It only outdates a view
   that is current, and for no more than `max_outdated_rounds`.
@@ -177,7 +185,7 @@ and surveys with their own runs on random systems (tests/survey.tests). They che
 again, and these, which no proof covers:
 - Which fields a fight leaves out for only coming and going with their object, and which memories an
   undecided run names.
-- What an unmet goal says is wrong, and the order of a report's lists.
+- What an unmet goal says is wrong, and the order of a report's lists and of unused targets.
 - That a shrunk script needs each of its steps and rounds, to show what it does or to keep to the
   `Chaos`.
 - That a survey has the problems of the scripts that shrinking tried and didn't keep, and its count
@@ -186,5 +194,5 @@ again, and these, which no proof covers:
 
 Other tests cover that random scripts are varied, follow their seed, keep to `max_disturbances` and
 reach every target; that `check` passes sound controllers; which error a refusal gives; building
-`Fields` and reading a view; and the text of reports. The claims read a world through `get`, `has`
+`Fields` and reading a view; and the text of reports and surveys. The claims read a world through `get`, `has`
 and `field`, as the code does.

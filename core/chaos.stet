@@ -105,24 +105,59 @@ fn Chaos.could_draw(self, step: Step, trial: Trial, targets: [Rule]) -> Bool {
   }
 }
 
-fn removable(world: World, targets: [Rule]) -> List<Text> {
-  claim every id in result { is_target(targets, world, id, none) }
+// Whether the rule would offer anything to remove or alter, if it were the only target.
+internal fn has_aim(rule: Rule, world: World) -> Bool {
+  claim result == offers_damage(rule, world)
 
-  world.ids().filter(id => {
+  // A search may ask this after every step, so the objects that can't be selected are skipped.
+  prefix = match rule.ids {
+    :exactly(text) | :starting_with(text) => text
+  }
+
+  not removable(world, [rule], prefix).is_empty() or not alterable(world, [rule], prefix).is_empty()
+}
+
+// These two only look at the objects whose ids begin with the prefix.
+fn removable(world: World, targets: [Rule], prefix: Str = "") -> List<Text> {
+  claim every id: Text {
+    result.has(id)
+      == (world.has(id) and id.starts_with(prefix) and is_target(targets, world, id, none))
+  }
+
+  world.ids(prefix).filter(id => {
     targets.any(rule => rule.selects(id, world.get(id)) and rule.scope.includes(none))
   })
 }
 
 // Leaves out the labels that ownership rests on, or an object's owner could lose the right to
 // repair it.
-fn alterable(world: World, targets: [Rule]) -> List<(Text, Text)> {
-  claim every pair in result { may_alter(targets, world, pair.0, pair.1) }
+fn alterable(world: World, targets: [Rule], prefix: Str = "") -> List<(Text, Text)> {
+  claim every pair in result { is_alterable(targets, world, pair.0, pair.1) }
+  claim every id: Text, field: Text {
+    if id.starts_with(prefix) and is_alterable(targets, world, id, field) {
+      result.has((id, field))
+    }
+  }
 
   var found = List<(Text, Text)>()
-  for id in world.ids() {
+  ids = world.ids(prefix)
+  for at, id in ids {
+    invariant every done in ids[..at] {
+      every name: Text {
+        if is_alterable(targets, world, done, name) { found.has((done, name)) }
+      }
+    }
+
     fields = world.get(id) else panic("a listed object exists")
     rules = targets.filter(rule => rule.selects(id, fields))
-    for field in fields.names() {
+    names = fields.names()
+    spec earlier = found
+    for index, field in names {
+      invariant every pair in earlier { found.has(pair) }
+      invariant every name in names[..index] {
+        if may_alter(targets, world, id, name) { found.has((id, name)) }
+      }
+
       is_label = rules.any(rule => rule.labels.any(label => label.field == field))
       if not is_label and rules.any(rule => rule.scope.includes(field)) { found.push((id, field)) }
     }
@@ -192,10 +227,12 @@ spec fn may_alter(targets: [Rule], world: World, id: Str, field: Text) -> Bool {
   }
 }
 
+spec fn is_alterable(targets: [Rule], world: World, id: Str, field: Text) -> Bool {
+  world.field(id, field) is not none and may_alter(targets, world, id, field)
+}
+
 // Taken by itself, the rule offers an object to remove or a field to alter.
 pub spec fn offers_damage(rule: Rule, world: World) -> Bool {
   (any id: Text { world.has(id) and is_target([rule], world, id, none) })
-    or any id: Text, field: Text {
-      world.field(id, field) is not none and may_alter([rule], world, id, field)
-    }
+    or any id: Text, field: Text { is_alterable([rule], world, id, field) }
 }

@@ -26,6 +26,8 @@ pub data Survey {
   slowest_repair: Repair? = none,
   idle_writes: Int = 0,  // In all the runs together.
   findings: List<Finding> = [],
+  // The caller's targets that offered nothing to remove or alter in any of the runs, in order.
+  unused_targets: List<Rule> = [],
 }
 
 Survey is Shown {
@@ -34,15 +36,20 @@ Survey is Shown {
 
 pub fn Survey.problems(self) -> List<Problem> { @findings.map(finding => finding.problem) }
 
+internal fn Survey.is_clean(self) -> Bool { @findings.is_empty() and @unused_targets.is_empty() }
+
 pub fn explore(system: System, search: Search) -> Survey {
   claim result.is_sound(system, search.chaos) and result.sums_up(system, search, search.runs)
+  claim result.lists_unused_targets(system, search, search.runs)
 
-  var survey = Survey {}
-  survey.add(report.conclude(system.begin(), [], system.goals))
+  // The default targets aren't judged, since a controller may own things that never appear.
+  var survey = Survey { unused_targets: search.chaos.targets else [] }
+  survey.add(system, report.conclude(system.begin(), [], system.goals))
   for index in 0..search.runs {
     invariant survey.is_sound(system, search.chaos) and survey.sums_up(system, search, index)
+    invariant survey.lists_unused_targets(system, search, index)
 
-    survey.add(random_run(system, search, index))
+    survey.add(system, random_run(system, search, index))
   }
 
   survey.shrink_slowest_repair(system, search.chaos)
@@ -58,7 +65,7 @@ pub fn random_run(system: System, search: Search, index: Size) -> Report {
   report.conclude(trial, script, system.goals)
 }
 
-fn Survey.add(edit self, run: Report) {
+fn Survey.add(edit self, system: System, run: Report) {
   claim @runs == old @runs + 1 and @repaired_runs == old @repaired_runs + repair_count(run)
   claim @covers(run)
   claim every earlier: Report {
@@ -66,8 +73,10 @@ fn Survey.add(edit self, run: Report) {
   }
 
   claim @stays_sound(old self, run)
+  claim are_unused_in(run, @unused_targets, old @unused_targets, system)
 
   @note_problems(run)
+  @unused_targets = unused_in(run, @unused_targets, system)
   @runs += 1
   @idle_writes += run.idle_writes.sum(idle => idle.count)
   if run.outcome is :settled(rounds, []) {
@@ -76,6 +85,32 @@ fn Survey.add(edit self, run: Report) {
       @slowest_repair = Repair { rounds, script: run.script }
     }
   }
+}
+
+// Returns the targets that offer no damage at the run's start, after any of its steps, or at its
+// end. A report only has the last of those worlds, so the script is played again for the others.
+fn unused_in(run: Report, targets: [Rule], system: System) -> List<Rule> {
+  claim are_unused_in(run, result, targets, system)
+
+  var unused = targets.filter(rule => not chaos.has_aim(rule, run.world))
+  if unused.is_empty() { return unused }
+
+  var trial = system.begin()
+  unused.retain(rule => not chaos.has_aim(rule, trial.state.world))
+  for at, step in run.script {
+    invariant identical(system.begin().after(run.script[..at]), trial)
+    invariant every rule: Rule {
+      unused.has(rule)
+        == (targets.has(rule)
+          and not chaos.offers_damage(rule, run.world)
+          and not is_used_along(run.script[..at], rule, system))
+    }
+
+    trial.perform(step) catch _ { panic("a script that has run once runs again") }
+    unused.retain(rule => not chaos.has_aim(rule, trial.state.world))
+  }
+
+  unused
 }
 
 // Adds a finding for each of the run's problems that is new.
@@ -193,11 +228,12 @@ spec fn Survey.stays_sound(self, earlier: Survey, run: Report) -> Bool {
   }
 }
 
-// It has the earlier survey's numbers, and begins with the same problems.
+// It has the earlier survey's numbers and unused targets, and begins with the same problems.
 spec fn Survey.builds_on(self, earlier: Survey) -> Bool {
   @runs == earlier.runs
     and @repaired_runs == earlier.repaired_runs
     and @slowest_repair?.rounds == earlier.slowest_repair?.rounds
+    and @unused_targets == earlier.unused_targets
     and @findings.size >= earlier.findings.size
     and every at, finding in earlier.findings { @findings[at].problem == finding.problem }
 }
@@ -256,11 +292,27 @@ pub spec fn is_used(rule: Rule, system: System, search: Search, count: Size) -> 
     }
 }
 
-// It does so at the run's start, after one of its steps, or at its end.
 spec fn is_used_in(run: Report, rule: Rule, system: System) -> Bool {
-  chaos.offers_damage(rule, run.world) or any taken in 0..run.script.size + 1 {
-    system.begin().after(run.script[..taken]) is some(trial)
-      and chaos.offers_damage(rule, trial.state.world)
+  chaos.offers_damage(rule, run.world) or is_used_along(run.script, rule, system)
+}
+
+// It does so in the starting world, or after one of these steps.
+spec fn is_used_along(script: [Step], rule: Rule, system: System) -> Bool {
+  (system.begin().after(script) is some(trial) and chaos.offers_damage(rule, trial.state.world))
+    or (script.size > 0 and is_used_along(script[..script.size - 1], rule, system))
+}
+
+spec fn are_unused_in(run: Report, unused: [Rule], targets: [Rule], system: System) -> Bool {
+  every rule: Rule {
+    unused.has(rule) == (targets.has(rule) and not is_used_in(run, rule, system))
+  }
+}
+
+// It lists just those of the caller's targets that aren't used.
+pub spec fn Survey.lists_unused_targets(self, system: System, search: Search, count: Size) -> Bool {
+  targets = search.chaos.targets else []
+  every rule: Rule {
+    @unused_targets.has(rule) == (targets.has(rule) and not is_used(rule, system, search, count))
   }
 }
 

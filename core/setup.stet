@@ -146,11 +146,15 @@ pub fn System.explore(self, options: Search = Search {}) -> Survey {
   // Nobody is shown a script that the search's options rule out.
   claim result.keeps_to(options.chaos, self)
 
+  // A target is called unused exactly when the caller gave it, and no counted run could use it.
+  claim result.lists_unused_targets(self, options, options.runs)
+
   search.explore(self, options)
 }
 
-// An assertion for a test, which panics if exploring finds a problem. It doesn't fail instead,
-// because a test shows a failure as one long line of fields, and a panic's message as it is.
+// An assertion for a test, which panics if exploring finds a problem or an unused target. It
+// doesn't fail instead, because a test shows a failure as one long line of fields, and a panic's
+// message as it is.
 pub fn System.check(self, options: Search = Search {}) {
   claim @explore(options).findings.is_empty()
 
@@ -160,7 +164,7 @@ pub fn System.check(self, options: Search = Search {}) {
   }
 
   survey = @explore(options)
-  if not survey.findings.is_empty() { panic("{survey}") }
+  if not survey.is_clean() { panic("{survey}") }
 }
 
 // The rest is for claims.

@@ -1,6 +1,8 @@
 // Reports and surveys as text for a person.
 
+import json
 import ./audit { Churn, IdleWrites, Trespass }
+import ./ownership { Rule }
 import ./report { Problem, Report }
 import ./search { Repair, Survey }
 import ./script { Step }
@@ -29,13 +31,14 @@ pub fn survey_text(survey: Survey) -> Text {
   // A failed test only shows the start of a long text, so every problem is named before the
   // details.
   lines += section("Found:", survey.problems().map(problem_text))
+  lines += section("Targets that matched nothing:", survey.unused_targets.map(rule_line))
   if survey.slowest_repair is some(Repair { rounds, script }) {
     lines.push(
       "Slowest repair: {rounds.with_noun("round", "rounds")}, after: {script_text(script)}"
     )
   }
 
-  if survey.findings.is_empty() { lines.push("No problems found.") }
+  if survey.is_clean() { lines.push("No problems found.") }
   for finding in survey.findings {
     lines += section("Problem: {finding.problem}.", report_lines(finding.report))
   }
@@ -50,6 +53,25 @@ fn report_lines(report: Report) -> List<Text> {
     + outcome_lines(report)
     + section("Writes outside ownership:", trespass_lines(report.trespasses))
     + section("Writes that changed nothing:", report.idle_writes.map(idle_line))
+}
+
+// Names are quoted, so that a stray space or an empty prefix can be seen.
+fn rule_line(rule: Rule) -> Text {
+  var line = match rule.ids {
+    :exactly(id) => "object {json.quote(id)}"
+    :starting_with(prefix) => "prefix {json.quote(prefix)}"
+  }
+
+  for label in rule.labels {
+    line.add(", labeled {json.quote(label.field)} = {label.value}")
+  }
+
+  match rule.scope {
+    :all_but([]) => line
+    :all_but(fields) => "{line}, all but {quoted_list(fields)}"
+    :only([]) => "{line}, no fields"
+    :only(fields) => "{line}, only {quoted_list(fields)}"
+  }
 }
 
 fn script_text(script: [Step]) -> Text {
@@ -127,6 +149,8 @@ fn section(title: Str, lines: [Text]) -> List<Text> {
 fn times(count: Int) -> Text {
   if count == 1 { "once" } else { "{count} times" }
 }
+
+fn quoted_list(names: [Text]) -> Text { and_list(names.map(name => json.quote(name))) }
 
 fn and_list(names: [Text]) -> Text {
   if names.size < 2 { return names.join("") }

@@ -85,6 +85,8 @@ pub fn World.field(self, id: Str, name: Str) -> Value? { (try @get(id)).get(name
 
 // These two list the objects whose ids begin with the prefix, in order of id.
 pub fn World.ids(self, prefix: Str = "") -> List<Text> {
+  claim every id: Text { result.has(id) == (@has(id) and id.starts_with(prefix)) }
+
   @contents.with_prefix(prefix).map(entry => entry.name)
 }
 

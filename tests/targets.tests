@@ -1,6 +1,6 @@
 // Targets that never offer a search anything to damage.
 
-import converge { Chaos, Controller, Object, Rule, Search, System, World, Write }
+import converge { Chaos, Controller, Object, Rule, Search, Survey, System, World, Write }
 import random
 import sim
 import tasks
@@ -28,6 +28,98 @@ fn passes_check(system: System, search: Search) -> Bool {
 test "check fails on a misspelled id or field" {
   target = each(Rule.object("wbe"), Rule.object("web").only(["replica"]))
   expect not passes_check(neglected(), aimed_at([target]))
+}
+
+test "a misspelled target is named, and the search still runs in full" {
+  target = each(Rule.object("wbe"), Rule.object("web").only(["replica"]))
+  survey = neglected().explore(aimed_at([target]))
+  expect survey.runs == 201 and survey.repaired_runs == 201
+  expect survey.findings == [] and survey.unused_targets == [target]
+}
+
+test "a survey with an unused target doesn't say that it found no problems" {
+  expect "{neglected().explore(aimed_at([Rule.object("wbe")]))}" == """
+    Runs: 201. Repaired: 201. Writes that changed nothing: 0.
+    Targets that matched nothing:
+      object "wbe"
+    Slowest repair: 0 rounds, after: no disturbances
+    """
+}
+
+test "an unused target is listed after the problems that the others find" {
+  search = aimed_at([Rule.object("web").only(["replicas"]), Rule.prefix("pods/")])
+  survey = neglected().explore(search)
+  expect survey.problems() == [:unmet_goal] and survey.unused_targets == [Rule.prefix("pods/")]
+  expect "{survey}".lines()[1..5] == [
+    "Found:",
+    "  the world settles short of its goal",
+    "Targets that matched nothing:",
+    `  prefix "pods/"`,
+  ]
+}
+
+test "an empty list of targets does no damage, and passes" {
+  neglected().check(aimed_at([]))
+  expect "{neglected().explore(aimed_at([]))}".ends_with("No problems found.")
+}
+
+test "each unused target has a line, with its labels and fields" {
+  targets: List<Rule> = [
+    Rule.prefix("").labeled("app", :text("web")).labeled("up", :flag(true)),
+    Rule.object("web").only(["replica", "size"]),
+    Rule.object("web").only([]),
+    Rule.object("web\n").all_but(["status"]),
+    Rule.object("we"),
+    Rule.object("we"),
+  ]
+
+  expect "{neglected().explore(aimed_at(targets))}".lines()[2..8] == [
+    `  prefix "", labeled "app" = "web", labeled "up" = true`,
+    `  object "web", only "replica" and "size"`,
+    `  object "web", no fields`,
+    `  object "web\n", all but "status"`,
+    `  object "we"`,
+    `  object "we"`,
+  ]
+}
+
+test "each target is judged by itself" {
+  replicas = Rule.object("web").only(["replicas"])
+  by_its_label = replicas.labeled("replicas", :int(3))
+  misspelled_once = Rule.object("web").only(["replicas", "sise"])
+  survey = neglected().explore(aimed_at([by_its_label, replicas, misspelled_once]))
+  expect survey.unused_targets == [by_its_label]
+}
+
+fn replicate(view: World) -> List<Write> {
+  if view.has("pod/0") { [] } else { [:create(Object("pod/0"))] }
+}
+
+test "a target that only appears during a run is used" {
+  system = System([], [Controller("replicator", [Rule.prefix("pod/")], replicate)])
+  search = Search { ..aimed_at([Rule.prefix("pod/")]), runs: each(0, 200) }
+  system.check(search)
+  expect system.explore(search).unused_targets == []
+}
+
+test "a default target is never unused" {
+  owns: List<Rule> = [Rule.prefix("pod/"), Rule.prefix("job/")]
+  system = System([], [Controller("replicator", owns, replicate)])
+  system.check()
+  expect system.explore().unused_targets == []
+}
+
+// Replaces the seed with a sprout, and clears that away a round later.
+fn garden(view: World) -> List<Write> {
+  if view.has("seed") { return [:delete("seed"), :create(Object("sprout"))] }
+  if view.has("sprout") { [:delete("sprout")] } else { [] }
+}
+
+test "the start and the world after each step count, but not the rounds in between" {
+  system = System([Object("seed")], [Controller("gardener", [Rule.prefix("")], garden)])
+  search = aimed_at([Rule.object("seed"), Rule.object("sprout")])
+  expect system.explore(Search { ..search, runs: 0 }).unused_targets == [Rule.object("sprout")]
+  expect system.explore(search).unused_targets == []
 }
 
 // A random system and search, and which of its targets a model finds to be unused.
@@ -74,4 +166,23 @@ test "check passes a search with no findings exactly when all of its targets are
   for Drawn { system, search, unused } in searches {
     expect passes_check(system, search) == unused.is_empty()
   }
+}
+
+fn compare(seed: Int) {
+  Drawn { system, search, unused } = draw(seed)
+  survey = system.explore(search)
+  expect survey.unused_targets == unused
+
+  // One more, which is misspelled, changes nothing else.
+  typo = Rule.prefix("c")
+  chaos = Chaos { targets: [typo] + (search.chaos.targets else []) }
+  expect system.explore(Search { ..search, chaos })
+    == Survey { ..survey, unused_targets: [typo] + unused }
+}
+
+test "a survey's unused targets are the model's" (seed: Int) { compare(seed) }
+
+test "a survey's unused targets are the model's in many searches" {
+  set_time_limit(120s)
+  for seed in 0..1000 { compare(seed) }
 }
