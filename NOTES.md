@@ -1,24 +1,7 @@
 # Notes
 
 ## Open questions about the spec
-- **Is a write that changes nothing "a change"?** We say no. A controller that repeats one for ever
-  lets the run settle, and is reported as a problem of its own.
-- **Is a change to a controller's private memory "a change"?** We say that the run can't be called
-  settled until memory repeats too, since a controller that is counting down a backoff may still
-  act. So one that counts its turns for ever is undecided, even in a world that is still.
-- **What of a run that neither settles nor repeats,** such as two controllers that keep raising a
-  counter? The spec allows neither verdict, so there is a third, undecided.
-- **Is a write outside ownership applied?** We say yes, so that its damage can be seen.
-- **Where is the goal declared?** The spec's author supplies no goal apart from the controllers, so
-  goals are optional. Without them, a world that settles broken can't be told from a repaired one.
-- **Does the owner of an object own the loss of all its fields?** We say yes, since most objects have
-  a field that someone else writes. So a controller that owns all but `status` can wipe it by
-  deleting and creating the object, and isn't reported. A random script can also remove such an
-  object, and then fail a goal on a field that nobody may restore. The alternative is that deleting
-  or removing an object needs every field in it.
-- **Does a fight count if a later disturbance ends it?** We say no: only the last settling gives the
-  outcome. So a fight or an unmet goal at a `:settle` in the middle of a script isn't reported. The
-  alternative is an outcome for each settling.
+None.
 
 ## Rules that must always hold
 1. A run is called settled only if every controller has seen the current world and changed nothing,
@@ -38,6 +21,18 @@
 10. `check` never passes if a target that the caller gave is unused.
 
 ## Other rules
+- A write that changes nothing isn't "a change". A controller that repeats one for ever lets the run
+  settle, and is reported as a problem of its own.
+- A run isn't settled until memories repeat too, since a controller that is counting down a backoff
+  may still act. So one that counts its turns for ever is undecided, even in a world that is still.
+- A run that neither settles nor repeats, such as two controllers that keep raising a counter, has a
+  third verdict, undecided.
+- A write outside ownership is applied, so that its damage can be seen.
+- Goals are optional. Without them, a world that settles broken can't be told from a repaired one.
+- Whoever may delete an object may delete it with all of its fields. So a controller that owns all
+  but `status` can wipe it by deleting and creating the object, and isn't reported. A random script
+  may remove such an object whole, and then fail a goal on a field that nobody may restore.
+- Only the last settling of a run is judged, so a fight that a later disturbance ends doesn't count.
 - Two starting objects with one id, or two controllers with one name, are refused.
 - A script's step that names a missing object, field or controller is refused. `:alter` may add a
   field.

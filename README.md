@@ -74,7 +74,8 @@ every field in it. A write outside ownership is reported, and is still applied.
 
 | Step | Does |
 |-|-|
-| `:play(rounds)`, `:settle` | Lets the controllers work. |
+| `:play(rounds)` | Lets the controllers work for that many rounds. |
+| `:settle` | Lets them work until the state repeats, or `max_rounds` is reached. Only the last settling of a run is judged, which is the one after the script. A fight or an unmet goal here isn't reported if a later step ends it. |
 | `:remove(id)`, `:alter(id, field, value)`, `:erase(id, field)` | Damages the world. |
 | `:outdate(controller, rounds)` | Freezes its view as it is now, for that many rounds. |
 | `:move_first(controller)` | Changes the order of turns. |

@@ -93,3 +93,9 @@ test "an undecided run says what was still changing" {
   expect report.outcome is :undecided(churn, ["t"])
     and churn.map(found => "{found.place}") == ["box.a", "box.b"]
 }
+
+test "only the last settling is judged" {
+  rivals = [follower("f", "a", "b"), keeper("k", "a", 1)]
+  expect run(rivals, [:settle]).problems() == [:fight(["f", "k"])]
+  expect run(rivals, [:settle, :alter("box", "b", :int(1))]).problems() == []
+}
