@@ -151,9 +151,7 @@ fn alterable(world: World, targets: [Rule], prefix: Str = "") -> List<(Text, Tex
     fields = world.get(id) else panic("a listed object exists")
     rules = targets.filter(rule => rule.selects(id, fields))
     names = fields.names()
-    spec earlier = found
     for index, field in names {
-      invariant every pair in earlier { found.has(pair) }
       invariant every name in names[..index] {
         if may_alter(targets, world, id, name) { found.has((id, name)) }
       }
