@@ -94,9 +94,10 @@ by default, and `max_outdated_rounds`, 3 by default, which is how long one view 
 A target that you give is **unused** if, by itself, it offers no object to remove and no field to
 alter: not in the starting world, nor after any step or at the end of any run that the survey
 counts. That is usually a misspelling, so `check` fails, though the search still runs in full. The
-default targets are never called unused, and an empty list means "do no damage". One misspelled field
-in a rule that also has a good one isn't noticed. Nor does a target that is used have to be hit: it
-may only appear as a run ends, or its one field may be another target's label.
+default targets are never called unused, and an empty list means "do no damage". The limit is that
+one misspelled field in a rule that also has a good one isn't noticed. And a target that is used
+may still never be hit, as when it only appears as a run ends, or its one field is another target's
+label.
 
 A failed test shows only the first 2,000 bytes or so of a survey, which begins with a list of its
 problems and its unused targets. To read the rest, print what `explore` returns.
@@ -118,7 +119,9 @@ another controller.
 A run keeps every write, and the state of every round of settling. In bench/main.stet, 200 random
 runs on 2,000 objects take about a second, and 100 rounds on 100,000 take 8 seconds and 600 MB.
 Adding or deleting an object moves all those with later ids, so adding 100,000 in reverse order, or
-deleting them in order, takes 4 seconds, and twice as many take over 20.
+deleting them in order, takes 4 seconds, and twice as many take over 20. While a target is still
+unused, each script is played a second time to look for it, which can make a search take two or
+three times as long.
 
 ## What's proved
 
