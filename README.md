@@ -165,7 +165,7 @@ applied and logged with what was found about it. A script is refused only if a s
 - `problems()` has just the problems that the report shows. A fight names everyone who changed one
   of those places, and nobody else.
 - If two controllers change one of the places that an endless outcome names, nobody is said to undo
-  its own work. If none is shared, everyone who changes one is.
+  its own work. Otherwise each controller that changes one of them is named for an endless rewrite.
 - A run that doesn't settle always has a problem.
 
 **A survey.**
@@ -185,8 +185,8 @@ when an id or a controller's name is used twice.
 ## What's only tested
 
 A separate model is compared with the package on random controllers and scripts (tests/model.tests),
-and surveys with their own runs on random systems (tests/survey.tests). They check most of the above
-again, and these, which no proof covers:
+and surveys with their own runs on random systems (tests/survey.tests and tests/targets.tests). They
+check most of the above again, and these, which no proof covers:
 - Which fields a fight leaves out for only coming and going with their object, and which memories an
   undecided run names.
 - What an unmet goal says is wrong, and the order of a report's lists and of unused targets.
@@ -198,5 +198,5 @@ again, and these, which no proof covers:
 
 Other tests cover that random scripts are varied, follow their seed, keep to `max_disturbances` and
 reach every target; that `check` passes sound controllers; which error a refusal gives; building
-`Fields` and reading a view; and the text of reports and surveys. The claims read a world through `get`, `has`
-and `field`, as the code does.
+`Fields` and reading a view; and the text of reports and surveys, including that it shows every
+changing place. The claims read a world through `get`, `has` and `field`, as the code does.
