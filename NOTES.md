@@ -7,18 +7,22 @@ None.
 1. A run is called settled only if every controller has seen the current world and changed nothing,
    and none ever will.
 2. A fight is called endless only if the complete state, which is the world and every controller's
-   memory, has repeated after the last disturbance and the last outdated view.
+   memory, has repeated after the last disturbance, the last outdated view and the last crash.
 3. Every write outside a controller's ownership is reported, even if it is later undone or changes
    nothing, and no other write is.
 4. A write is counted as changing nothing exactly when it leaves the world as it was.
 5. A report names the controllers and fields that took part in a fight, and no bystander.
 6. Every problem of any run that a search makes, even while shrinking, is reported, with a script
    that shows it again.
-7. No script that a search runs or shows aims at anything but its targets, or keeps a view for longer
-   than its limit.
+7. No script that a search runs or shows damages anything but its targets, keeps a view for longer
+   than its limit, or has a crash if `crashes` is false.
 8. Where the repeating rounds have a fight, nobody is said to undo its own work.
 9. A run that never settles always has a problem, and its report shows every place in its `churn`.
 10. `check` never passes if a target that the caller gave is unused.
+11. A crash makes just the first writes of one turn, and empties just that controller's memory.
+12. No run is called settled or endless on rounds that include a crash, or come before one.
+13. A sweep misses no write, and reports every problem of its runs, with a script that shows it again.
+14. `check_sweep` never passes if its script is refused, or there was no write to crash after.
 
 ## Other rules
 - A write that changes nothing isn't "a change". A controller that repeats one for ever lets the run
@@ -38,9 +42,13 @@ None.
   field.
 - An outdated view lacks even its controller's own writes, and never goes back in time. Outdating
   it again keeps the older view, until the later of the two ends.
-- Rounds with an outdated view count as disturbed, so they aren't rounds of repair, and don't count
-  toward `max_rounds`. `:move_first` counts as a disturbance too, and so does a step that changes
-  nothing, such as outdating a view for 0 rounds.
+- Rounds with an outdated view or a crash count as disturbed, so they aren't rounds of repair, and
+  don't count toward `max_rounds`. `:move_first` counts as a disturbance too, and so does a step that
+  changes nothing, such as outdating a view for 0 rounds.
+- Two crash steps for the same turn make one crash, with the smaller number.
+- An outdated view runs its course through a crash.
+- Crashes in one round are listed in the order of the turns, and not of their steps. A report's text
+  has them after the outcome, and before any writes outside ownership.
 - A write is only put down to an outdated view if that view differed from the world when its
   controller's turn began.
 - Trespasses and idle writes come from the whole run.
@@ -58,9 +66,13 @@ None.
 - An undecided run is a problem. It names what changed in the second half of its rounds of settling.
 - Random scripts never add a field, alter a label that a target rule selects the object by, or
   outdate a view that is still outdated.
+- A random crash comes after 0 to all of the writes that the turn would have if it were played next.
+  It counts toward `max_disturbances`, and shrinking tries it one write sooner.
+- A sweep also crashes after writes that change nothing or trespass, and after those in rounds that
+  the script's own outdated views and crashes still disturb.
 - A survey's counts, its slowest repair and its unused targets leave out the runs that shrinking
   makes.
 - An unused target that was given twice is listed twice.
 - A survey's text lists unused targets straight after its list of problems, or else after its first
   line, with their names quoted, as in `object "web", only "replica"`. It then doesn't say "No
-  problems found."
+  problems found." A sweep's `No write to crash after.` has the same place, and the same effect.
