@@ -101,6 +101,7 @@ fn Chaos.could_draw(self, step: Step, trial: Trial, targets: [Rule]) -> Bool {
     :remove(id) => removable(world, targets).has(id)
     :alter(id, field, _) | :erase(id, field) => alterable(world, targets).has((id, field))
     :outdate(name, rounds) => not trial.is_outdated(name) and rounds <= @max_outdated_rounds
+    :crash(_, _) => false
     :play(_) | :settle | :move_first(_) => true
   }
 }
@@ -206,6 +207,7 @@ spec fn Chaos.is_fair(self, step: Step, trial: Trial, targets: [Rule]) -> Bool {
     :remove(id) => is_target(targets, world, id, none)
     :alter(id, field, _) | :erase(id, field) => may_alter(targets, world, id, field)
     :outdate(name, rounds) => trial.sees_current_world(name) and rounds <= @max_outdated_rounds
+    :crash(_, _) => false
     :play(_) | :settle | :move_first(_) => true
   }
 }

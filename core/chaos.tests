@@ -16,7 +16,7 @@ fn aims(chaos: Chaos) -> List<Text> {
       match step {
         :play(_) | :settle => {}
         :alter(id, field, _) | :erase(id, field) => found.add("{id}.{field}")
-        :remove(_) | :outdate(_, _) | :move_first(_) => found.add("{step}")
+        :remove(_) | :outdate(_, _) | :move_first(_) | :crash(_, _) => found.add("{step}")
       }
     }
   }

@@ -16,7 +16,9 @@ pub spec data Scene {
   state: State,
   log: List<List<Event>> = [],
   freezes: SpecMap<Text, Freeze> = SpecMap(),
-  // The rounds before the last disturbance, or the end of the last outdated view.
+  // Who crashes in the next round, after how many writes.
+  crashing: SpecMap<Text, Size> = SpecMap(),
+  // The rounds before the last disturbance, or the end of the last outdated view or crash.
   calm_from: Int = 0,
   has_repeated: Bool = false,  // Whether the last settling found a repeat.
 }
@@ -27,12 +29,16 @@ pub spec fn Scene.outdated_view(self, name: Text) -> World? {
 }
 
 pub spec fn Scene.seats(self) -> List<Seat> {
-  @controllers.map(controller => Seat { controller, view: @outdated_view(controller.name) })
+  @controllers.map(controller => Seat {
+    controller,
+    view: @outdated_view(controller.name),
+    crashes_after: @crashing.get(controller.name),
+  })
 }
 
 pub spec fn Scene.after_round(self) -> Scene? {
   Progress { state, events } = try rounds.after_turns(@state, @seats())
-  Scene { ..self, state, log: @log + [events] }
+  Scene { ..self, state, log: @log + [events], crashing: SpecMap() }
 }
 
 pub spec fn Scene.after_rounds(self, count: Int) -> Scene? {
@@ -43,7 +49,8 @@ pub spec fn Scene.after_rounds(self, count: Int) -> Scene? {
   if count <= 0 { self } else { (try @after_rounds(count - 1)).after_round() }
 }
 
-// Plays until no view is outdated, and then to the first repeat or to the limit.
+// Plays until no view is outdated and no crash is due, and then to the first repeat or to the
+// limit.
 pub spec fn Scene.after_settling(self, max_rounds: Int) -> Scene? {
   calm = try @after_rounds(@calm_from - @log.size)
   count = settling.rounds_to_verdict(calm.controllers, calm.state, max_rounds)
@@ -80,6 +87,11 @@ pub spec fn Scene.after_step(self, step: Step, max_rounds: Int) -> Scene? {
       at = try @controllers.find_where(controller => controller.name == name)
       Scene { ..@disturbed_for(0), controllers: [@controllers[at]] + @controllers.without(at) }
     }
+    :crash(name, count) => {
+      if not @controllers.any(controller => controller.name == name) { return none }
+      sooner = if @crashing.get(name) is some(other) and other < count { other } else { count }
+      Scene { ..@disturbed_for(1), crashing: @crashing.with_entry(name, sooner) }
+    }
   }
 }
 
@@ -109,9 +121,10 @@ fn assigned(world: World, id: Str, field: Str, value: Value?) -> World? {
   after
 }
 
-// With no view outdated, a scene's rounds are those that settling describes.
+// With no view outdated and no crash due, a scene's rounds are those that settling describes.
 pub proof fn left_alone(scene: Scene, log: [List<Event>], end: State) {
   require every name: Text { scene.outdated_view(name) is none }
+  require identical(scene.crashing, SpecMap())
   require settling.leads_to(scene.controllers, scene.state, log, end)
   claim identical(scene.after_rounds(log.size), Scene { ..scene, state: end, log: scene.log + log })
 

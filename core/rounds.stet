@@ -29,7 +29,8 @@ pub fn Controller.with_memory(
   Controller { name, owns, logic: :stateful(reconcile) }
 }
 
-// All that one round passes to the next, once no view is outdated. Memories are by controller.
+// All that one round passes to the next, once disturbances have stopped. Memories are by
+// controller.
 pub data State { world: World, memories: Directory<Fields> = Directory() }
 
 // One write, and what came of it.
@@ -44,18 +45,29 @@ pub data Event {
 pub data Round { after: State, events: List<Event> }
 
 // Gives each controller a turn, in order. One that is named in `outdated` sees that world. The
-// others see the current one, which has the writes of those before them.
-pub fn play(controllers: [Controller], before: State, outdated: Map<Text, World>) -> Round {
-  spec seats =
-    controllers.map(controller => Seat { controller, view: outdated.get(controller.name) })
+// others see the current one, which has the writes of those before them. One that is named in
+// `crashing` makes no more than that many writes, and loses its memory.
+pub fn play(
+  controllers: [Controller],
+  before: State,
+  outdated: Map<Text, World>,
+  crashing: Map<Text, Size> = Map(),
+) -> Round {
+  spec seats = controllers.map(controller => Seat {
+    controller,
+    view: outdated.get(controller.name),
+    crashes_after: crashing.get(controller.name),
+  })
 
-  // Every write is applied and logged, in order, with all that was found about it.
+  spec is_calm = outdated.is_empty() and crashing.is_empty()
+
+  // Every write that is made is applied and logged, in order, with all that was found about it.
   claim after_turns(before, seats) == Progress { state: result.after, events: result.events }
 
   claim if not has_changes(result.events) { result.after.world == before.world }
 
   // A round with no changes means that everyone was asked, and nobody had anything to change.
-  claim if outdated.is_empty() and are_distinct(controllers) and not has_changes(result.events) {
+  claim if is_calm and are_distinct(controllers) and not has_changes(result.events) {
     every controller in controllers { is_content(controller, before) }
   }
 
@@ -69,13 +81,18 @@ pub fn play(controllers: [Controller], before: State, outdated: Map<Text, World>
       }
     }
 
-    invariant if outdated.is_empty() and are_distinct(controllers) and not has_changes(events) {
+    invariant if is_calm and are_distinct(controllers) and not has_changes(events) {
       every done in controllers[..turn] { is_content(done, before) }
     }
 
     view = outdated.get(controller.name)
     saw_outdated_view = view is some(seen) and seen != state.world
-    wanted = controller.reconcile(view else state.world, edit state.memories)
+    var wanted = controller.reconcile(view else state.world, edit state.memories)
+    if crashing.get(controller.name) is some(limit) {
+      wanted.truncate(limit)
+      state.memories.remove(controller.name)
+    }
+
     spec earlier = events
     spec asked = Progress { state, events }
     for at, write in wanted {
@@ -142,7 +159,7 @@ fn remembers(controller: Controller, view: World, memory: Fields?) -> Fields {
 }
 
 // A controller's part in a round. With no view of its own, it sees the current world.
-pub spec data Seat { controller: Controller, view: World? }
+pub spec data Seat { controller: Controller, view: World?, crashes_after: Size? = none }
 
 // Some or all of a round. The functions that give one return none if a controller would panic.
 pub spec data Progress { state: State, events: List<Event> }
@@ -153,7 +170,16 @@ pub spec fn after_turns(start: State, seats: [Seat]) -> Progress? {
   view = seat.view else state.world
   (wanted, memories) = try answer(seat.controller, view, state.memories)
   asked = Progress { state: State { ..state, memories }, events }
-  after_writes(asked, seat.controller, wanted, view != state.world)
+  limit =
+    seat.crashes_after else return after_writes(asked, seat.controller, wanted, view != state.world)
+
+  made = min(limit, wanted.size)
+  crashed = Progress {
+    state: State { ..state, memories: try emptied(memories, seat.controller.name) },
+    events,
+  }
+
+  after_writes(crashed, seat.controller, wanted[..made], view != state.world)
 }
 
 spec fn after_writes(
@@ -170,7 +196,7 @@ spec fn after_writes(
   Progress { state: State { ..state, world }, events: events + [event] }
 }
 
-// A claim can't call a function that edits its argument, so these two call it on a copy. To a
+// A claim can't call a function that edits its argument, so these three call it on a copy. To a
 // proof, their result is none if the call doesn't return.
 fn answer(
   controller: Controller,
@@ -180,6 +206,16 @@ fn answer(
   var kept = copy memories
   wanted = controller.reconcile(view, edit kept)
   (wanted, kept)
+}
+
+fn emptied(memories: Directory<Fields>, name: Str) -> Directory<Fields>? {
+  claim result is some(left)
+    and left.get(name) is none
+    and every other: Text { other == name or left.get(other) == memories.get(other) }
+
+  var kept = copy memories
+  kept.remove(name)
+  kept
 }
 
 fn applied(rules: [Rule], world: World, write: Write) -> (World, List<Change>, List<Place>)? {

@@ -5,7 +5,7 @@ import ./world { Value }
 
 pub type Step =
   | play(rounds: Size)
-  // Plays until no view is outdated, and then until there is a verdict.
+  // Plays until no view is outdated and no crash is due, and then until there is a verdict.
   | settle
   | remove(id: Text)
   | alter(id: Text, field: Text, value: Value)
@@ -14,6 +14,9 @@ pub type Step =
   | outdate(controller: Text, rounds: Size)
   // From now on, the controller has the first turn of each round.
   | move_first(controller: Text)
+  // At the controller's next turn, only that many of its writes are made, and its memory is
+  // emptied.
+  | crash(controller: Text, writes: Size)
 
 Step is Shown {
   fn text(self) -> Text {
@@ -25,6 +28,7 @@ Step is Shown {
       :erase(id, field) => "erase {id}.{field}"
       :outdate(name, rounds) => "outdate {name}'s view for {rounds.with_noun("round", "rounds")}"
       :move_first(name) => "move {name} first"
+      :crash(name, writes) => "crash {name} after {writes.with_noun("write", "writes")}"
     }
   }
 }

@@ -13,8 +13,9 @@ pub type Trial {
   pub readonly controllers: List<Controller>,  // In the order of their turns.
   pub readonly state: State,
   outdated: Map<Text, OutdatedView> = Map(),
+  crashing: Map<Text, Size> = Map(),  // Who crashes in the next round, after how many writes.
   pub readonly log: List<List<Event>> = [],  // The writes of each round.
-  pub readonly disturbed_rounds: Size = 0,   // How many had been played when disturbances stopped.
+  pub readonly disturbed_rounds: Size = 0,  // How many had been played when disturbances stopped.
 }
   claim @disturbed_rounds <= @log.size
   claim every _, view in @outdated { view.rounds_left > 0 }
@@ -68,14 +69,19 @@ pub fn Trial.perform(edit self, step: Step) fails ScriptError {
       controller = @controllers.remove(@turn_of(name))
       @controllers.insert(0, controller)
     }
+    :crash(name, count) => {
+      _ = @turn_of(name)
+      @crashing[name] = min(count, @crashing.get(name) else count)
+    }
   }
 
   if step is not :play(_) | :settle { @disturbed_rounds = @log.size }
 }
 
-// Waits for every view to be current, since no verdict can be given before that.
+// Waits for every view to be current and every crash to happen, since no verdict can be given
+// before that.
 pub fn Trial.settle(edit self) -> Verdict {
-  claim identical(@controllers, old @controllers) and @outdated.is_empty()
+  claim identical(@controllers, old @controllers) and @outdated.is_empty() and @crashing.is_empty()
   claim settling.is_justified(result, @controllers, @state, @log)
   claim if result is :settled(period) | :endless(period) { @disturbed_rounds <= @log.size - period }
   claim if result is :undecided(_) { @log.size >= @max_rounds }
@@ -88,7 +94,7 @@ pub fn Trial.settle(edit self) -> Verdict {
     }
   }
 
-  while not @outdated.is_empty() {
+  while not @outdated.is_empty() or not @crashing.is_empty() {
     invariant every scene: Scene {
       if (old self).is_at(scene) {
         @is_at(scene.after_rounds(@log.size - scene.log.size))
@@ -102,7 +108,7 @@ pub fn Trial.settle(edit self) -> Verdict {
   spec waited = self
   ending = settling.settle(@controllers, @state, @max_rounds)
 
-  // No view is outdated now, so the scene plays the same rounds as that did.
+  // Nothing is disturbed now, so the scene plays the same rounds as that did.
   prove every scene: Scene {
     if (old self).is_at(scene) {
       scene.after_settling(@max_rounds) is some(end)
@@ -155,15 +161,20 @@ fn Trial.play_round(edit self) {
     if (old self).is_at(scene) {
       identical(
         scene.seats(),
-        @controllers.map(controller => Seat { controller, view: views.get(controller.name) }),
+        @controllers.map(controller => Seat {
+          controller,
+          view: views.get(controller.name),
+          crashes_after: @crashing.get(controller.name),
+        }),
       )
     }
   }
 
-  round = rounds.play(@controllers, @state, views)
+  round = rounds.play(@controllers, @state, views, @crashing)
   @state = round.after
   @log.push(round.events)
-  if not views.is_empty() { @disturbed_rounds = @log.size }
+  if not views.is_empty() or not @crashing.is_empty() { @disturbed_rounds = @log.size }
+  @crashing.clear()
 }
 
 fn Trial.outdate(edit self, name: Str, count: Size) fails ScriptError {
@@ -199,7 +210,10 @@ pub spec fn Trial.is_at(self, point: Scene?) -> Bool {
       scene.freezes.get(name)?.until == @log.size + view.rounds_left
     })
     and (every _, freeze in scene.freezes { freeze.until <= scene.calm_from })
+    and (every name: Text { @crashing.get(name) == scene.crashing.get(name) })
+    and (@crashing.is_empty() or @log.size < scene.calm_from)
     and (scene.calm_from <= @log.size
+      or (not @crashing.is_empty() and scene.calm_from == @log.size + 1)
       or any _, view in @outdated { @log.size + view.rounds_left == scene.calm_from })
 }
 

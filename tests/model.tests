@@ -28,6 +28,7 @@ type Model {
   max_rounds: Int,
   clocks: Map<Text, Int> = Map(),
   frozen: Map<Text, (Table, Int)> = Map(),  // A view, and the last round that it lasts for.
+  doomed: List<(Text, Int, Int)> = [],      // A robot, the round that it crashes in, and its limit.
   round: Int = 0,
   last_disturbed: Int = 0,
   deeds: List<Deed> = [],
@@ -92,8 +93,17 @@ fn Model.play(edit self) {
     was_misled = view != @table
     clock = @clocks.get(robot.name) else 0
     @clocks[robot.name] = (clock + 1) % robot.cycle
+    limits = @doomed.filter(doom => doom.0 == robot.name and doom.1 == @round).map(doom => doom.2)
+    if not limits.is_empty() {
+      @clocks[robot.name] = 0
+      @last_disturbed = @round
+    }
+
+    var made = 0
     for reflex in robot.reflexes {
       if clock != 0 or view.get(reflex.watched) != reflex.holds { continue }
+      if limits.has(made) { continue }
+      made += 1
       next = written(@table, reflex)
       @deeds.push(Deed {
         round: @round,
@@ -115,7 +125,10 @@ fn Model.play(edit self) {
 
 // Returns the period with which the state repeats, if it does in time.
 fn Model.settle(edit self) -> Int? {
-  while @frozen.any((_, view) => view.1 > @round) { @play() }
+  while @frozen.any((_, view) => view.1 > @round) or @doomed.any(doom => doom.1 > @round) {
+    @play()
+  }
+
   var history = List<(Table, List<Int>)>()
   loop {
     now = (copy @table, @robots.map(robot => @clocks.get(robot.name) else 0))
@@ -132,7 +145,7 @@ fn Model.improvise(edit self, edit rng: Rng) -> Step? {
   field = pick(field_names, edit rng)
   robot = pick(@robots, edit rng)
   number = rng.below(3)
-  step: Step = match rng.below(7) {
+  step: Step = match rng.below(9) {
     0 => {
       for _ in 0..number { @play() }
       return :play(number)
@@ -162,6 +175,10 @@ fn Model.improvise(edit self, edit rng: Rng) -> Step? {
     6 => {
       @robots = [robot] + @robots.filter(other => other != robot)
       :move_first(robot.name)
+    }
+    7 | 8 => {
+      @doomed.push((robot.name, @round + 1, number))
+      :crash(robot.name, number)
     }
     else => return none
   }

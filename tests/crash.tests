@@ -1,0 +1,110 @@
+// Controllers that crash partway through a turn.
+
+import converge { Controller, Fields, Object, Rule, Step, System, World, Write }
+import ../core/samples { box, keeper, repeater, waiter }
+import ./disks { leaky, leaky_disks, one_disk }
+
+test "a crash between two writes leaks a disk" {
+  report = leaky().run([:crash("disks", 1)])
+  expect report.world.ids("disk/") == ["disk/0", "disk/1"]
+  expect report.outcome == :settled(1, [:failed("one disk")])
+  expect report.log.map(events => events.size) == [1, 2, 0]
+}
+
+test "a crash before the first write or after the last leaks nothing" {
+  expect leaky().run([:crash("disks", 0)]).outcome == :settled(1, [])
+  expect leaky().run([:crash("disks", each(2, 5))]).outcome == :settled(0, [])
+}
+
+test "two crashes for one turn make one, with the smaller number" {
+  (first, second) = each((1, 2), (2, 1), (1, 1))
+  twice = leaky().run([:crash("disks", first), :crash("disks", second)])
+  expect twice.log == leaky().run([:crash("disks", 1)]).log
+}
+
+test "a crash of an unknown controller is refused" {
+  expect leaky().run([:crash("disk", 1)]) fails :no_such_controller("disk")
+}
+
+test "a lost write is no trespass, and the round of a crash doesn't count toward max_rounds" {
+  system = System([Object("web")], [leaky_disks([Rule.prefix("disk/")])], one_disk(), max_rounds: 2)
+  report = system.run([:crash("disks", 1)])
+  expect report.outcome is :settled(1, _)
+  expect report.trespasses is [trespass]
+    and trespass.round == 2
+    and trespass.places.map(place => "{place}") == ["web.disk"]
+}
+
+test "writes that change nothing or trespass count toward the number" {
+  wanted: List<Write> = [:set("box", "a", :int(0)), :set("box", "b", :int(1)), :delete("box")]
+  system = System([box([("a", 0)])], [repeater("r", [Rule.object("box").only(["a"])], wanted)])
+  expect system.run([:crash("r", 2)]).log[0].map(event => event.write) == wanted[..2]
+}
+
+// Deletes the lock once a job that it has seen is gone.
+fn clean(view: World, edit memory: Fields) -> List<Write> {
+  if view.has("job") {
+    memory.set("saw_job", :flag(true))
+    return []
+  }
+
+  if memory.flag("saw_job") is none { return [] }
+  memory.unset("saw_job")
+  [:delete("lock")]
+}
+
+test "a crash empties the memory, with what that turn put there" {
+  cleaner = Controller.with_memory("cleaner", [Rule.object("lock")], clean)
+  system = System([Object("job"), Object("lock")], [cleaner], [:lacks("lock")])
+  expect system.run([:play(1), :remove("job")]).outcome == :settled(1, [])
+
+  report = system.run([:crash("cleaner", 0), :play(1), :remove("job")])
+  expect report.outcome is :settled(0, [_]) and report.world.has("lock")
+}
+
+test "the others keep their turns and their memories" {
+  controllers = [waiter("v", "a", 1, turns: 2), waiter("w", "b", 1, turns: 2), keeper("k", "c", 1)]
+  report = System([box()], controllers).run([:play(1), :erase("box", "c"), :crash("v", 0)])
+  expect report.log.map(events => events.map(event => event.controller))
+    == [["k"], ["k"], ["w"], [], ["v"], []]
+}
+
+fn scale(view: World) -> List<Write> {
+  if view.field("web", "replicas") == :int(3) { [] } else { [:set("web", "replicas", :int(3))] }
+}
+
+fn migrate(_view: World, edit memory: Fields) -> List<Write> {
+  if memory != Fields() { return [] }
+  memory.set("is_done", :flag(true))
+  [:set("web", "replicas", :int(2))]
+}
+
+fn scaling(has_migrator: Bool) -> System {
+  owns = [Rule.object("web").only(["replicas"])]
+  var controllers: List<Controller> = [Controller("scaler", owns, scale)]
+  if has_migrator {
+    controllers.push(Controller.with_memory("migrator", owns, migrate))
+  }
+
+  System([Object("web", [("replicas", :int(2))])], controllers)
+}
+
+test "a state that a crash brings back is no endless fight" {
+  report = scaling(has_migrator: true).run([:crash("migrator", 1)])
+  expect report.outcome == :settled(2, []) and report.log.size == 4
+}
+
+test "a settle step plays the crash first" {
+  report = scaling(has_migrator: true).run([:crash("migrator", 1), :play(0), :settle])
+  expect report.outcome == :settled(2, []) and report.log.size == 5
+}
+
+test "an outdated view runs its course through a crash" {
+  report = scaling(has_migrator: false).run([:outdate("scaler", 2), :crash("scaler", 1)])
+  expect report.outcome == :settled(0, [])
+  expect report.idle_writes is [idle] and idle.count == 1 and idle.from_outdated_views == 1
+  expect report.log[1] is [event] and event.changes == [] and event.saw_outdated_view
+}
+
+expect "{Step.crash("disks", 1)}" == "crash disks after 1 write"
+expect "{Step.crash("disks", 0)}" == "crash disks after 0 writes"
