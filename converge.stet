@@ -12,6 +12,7 @@ import ./core/script
 import ./core/search
 import ./core/settling
 import ./core/setup
+import ./core/trial
 import ./core/world
 import ./core/writes
 
@@ -42,6 +43,7 @@ pub type Report = report.Report
 pub type Outcome = report.Outcome
 pub type Problem = report.Problem
 pub type Shortfall = goals.Shortfall
+pub type Crash = trial.Crash
 pub type Trespass = audit.Trespass
 pub type IdleWrites = audit.IdleWrites
 pub type Churn = audit.Churn

@@ -1,7 +1,7 @@
 // What a script means, for claims. It counts rounds up where a Trial counts them down, and calls
 // none of a Trial's code.
 
-import ./rounds { Controller, Event, Progress, Seat, State }
+import ./rounds { Controller, Cut, Event, Progress, Seat, State }
 import ./script { Step }
 import ./settling
 import ./world { Value, World }
@@ -15,6 +15,7 @@ pub spec data Scene {
   controllers: List<Controller>,  // In the order of their turns.
   state: State,
   log: List<List<Event>> = [],
+  cuts: List<(Int, Cut)> = [],  // The crashes so far, each with its round.
   freezes: SpecMap<Text, Freeze> = SpecMap(),
   // Who crashes in the next round, after how many writes.
   crashing: SpecMap<Text, Size> = SpecMap(),
@@ -37,8 +38,14 @@ pub spec fn Scene.seats(self) -> List<Seat> {
 }
 
 pub spec fn Scene.after_round(self) -> Scene? {
-  Progress { state, events } = try rounds.after_turns(@state, @seats())
-  Scene { ..self, state, log: @log + [events], crashing: SpecMap() }
+  Progress { state, events, cuts } = try rounds.after_turns(@state, @seats())
+  Scene {
+    ..self,
+    state,
+    log: @log + [events],
+    cuts: @cuts + cuts.map(cut => (@log.size + 1, cut)),
+    crashing: SpecMap(),
+  }
 }
 
 pub spec fn Scene.after_rounds(self, count: Int) -> Scene? {

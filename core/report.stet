@@ -6,7 +6,7 @@ import ./meaning { Scene }
 import ./rounds { Controller, Event, State, are_distinct, has_changes }
 import ./script { Step }
 import ./settling
-import ./trial { Trial }
+import ./trial { Crash, Trial, lists_crashes }
 import ./wording
 import ./world { World }
 
@@ -25,8 +25,9 @@ pub data Report {
   outcome: Outcome,
   trespasses: List<Trespass>,
   idle_writes: List<IdleWrites>,
-  world: World,            // As the run left it.
-  log: List<List<Event>>,  // The writes of each round.
+  world: World,               // As the run left it.
+  log: List<List<Event>>,     // The writes of each round.
+  crashes: List<Crash> = [],  // In the order that they happened.
 }
 
 Report is Shown {
@@ -50,6 +51,7 @@ pub fn conclude(take trial: Trial, script: [Step], goals: [Goal]) -> Report {
         and identical(end.controllers, scene.controllers)
         and result.log == end.log
         and result.world == end.state.world
+        and lists_crashes(result.crashes, end)
         and is_earned(result.outcome, end)
         and counts_idle_writes(result, end)
     }
@@ -88,6 +90,7 @@ pub fn conclude(take trial: Trial, script: [Step], goals: [Goal]) -> Report {
     idle_writes: audit.idle_writes(log, repeating),
     world,
     log,
+    crashes: ended.crashes,
   }
 }
 

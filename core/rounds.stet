@@ -42,7 +42,10 @@ pub data Event {
   saw_outdated_view: Bool,
 }
 
-pub data Round { after: State, events: List<Event> }
+// A turn that ended in a crash, with how many of its writes were made, and the rest.
+pub data Cut { controller: Text, made: Size, lost: List<Write> }
+
+pub data Round { after: State, events: List<Event>, cuts: List<Cut> }
 
 // Gives each controller a turn, in order. One that is named in `outdated` sees that world. The
 // others see the current one, which has the writes of those before them. One that is named in
@@ -62,7 +65,8 @@ pub fn play(
   spec is_calm = outdated.is_empty() and crashing.is_empty()
 
   // Every write that is made is applied and logged, in order, with all that was found about it.
-  claim after_turns(before, seats) == Progress { state: result.after, events: result.events }
+  claim after_turns(before, seats)
+    == Progress { state: result.after, events: result.events, cuts: result.cuts }
 
   claim if not has_changes(result.events) { result.after.world == before.world }
 
@@ -71,9 +75,9 @@ pub fn play(
     every controller in controllers { is_content(controller, before) }
   }
 
-  var state = copy before, events = List<Event>()
+  var state = copy before, events = List<Event>(), cuts = List<Cut>()
   for turn, controller in controllers {
-    invariant after_turns(before, seats[..turn]) == Progress { state, events }
+    invariant after_turns(before, seats[..turn]) == Progress { state, events, cuts }
     invariant if not has_changes(events) { state.world == before.world }
     invariant if are_distinct(controllers) {
       every later in turn..controllers.size {
@@ -89,15 +93,16 @@ pub fn play(
     saw_outdated_view = view is some(seen) and seen != state.world
     var wanted = controller.reconcile(view else state.world, edit state.memories)
     if crashing.get(controller.name) is some(limit) {
-      wanted.truncate(limit)
+      lost = wanted.split_off(min(limit, wanted.size))
+      cuts.push(Cut { controller: controller.name, made: wanted.size, lost })
       state.memories.remove(controller.name)
     }
 
     spec earlier = events
-    spec asked = Progress { state, events }
+    spec asked = Progress { state, events, cuts }
     for at, write in wanted {
       invariant after_writes(asked, controller, wanted[..at], saw_outdated_view)
-        == Progress { state, events }
+        == Progress { state, events, cuts }
       invariant if not has_changes(events) {
         not has_changes(earlier)
           and state.world == before.world
@@ -115,7 +120,7 @@ pub fn play(
     }
   }
 
-  Round { after: state, events }
+  Round { after: state, events, cuts }
 }
 
 fn Controller.reconcile(self, view: World, edit memories: Directory<Fields>) -> List<Write> {
@@ -162,14 +167,14 @@ fn remembers(controller: Controller, view: World, memory: Fields?) -> Fields {
 pub spec data Seat { controller: Controller, view: World?, crashes_after: Size? = none }
 
 // Some or all of a round. The functions that give one return none if a controller would panic.
-pub spec data Progress { state: State, events: List<Event> }
+pub spec data Progress { state: State, events: List<Event>, cuts: List<Cut> }
 
 pub spec fn after_turns(start: State, seats: [Seat]) -> Progress? {
-  seat = seats.last() else return Progress { state: start, events: [] }
-  Progress { state, events } = try after_turns(start, seats[..seats.size - 1])
+  seat = seats.last() else return Progress { state: start, events: [], cuts: [] }
+  Progress { state, events, cuts } = try after_turns(start, seats[..seats.size - 1])
   view = seat.view else state.world
   (wanted, memories) = try answer(seat.controller, view, state.memories)
-  asked = Progress { state: State { ..state, memories }, events }
+  asked = Progress { state: State { ..state, memories }, events, cuts }
   limit =
     seat.crashes_after else return after_writes(asked, seat.controller, wanted, view != state.world)
 
@@ -177,6 +182,7 @@ pub spec fn after_turns(start: State, seats: [Seat]) -> Progress? {
   crashed = Progress {
     state: State { ..state, memories: try emptied(memories, seat.controller.name) },
     events,
+    cuts: cuts + [Cut { controller: seat.controller.name, made, lost: wanted[made..] }],
   }
 
   after_writes(crashed, seat.controller, wanted[..made], view != state.world)
@@ -189,11 +195,11 @@ spec fn after_writes(
   saw_outdated_view: Bool,
 ) -> Progress? {
   write = wanted.last() else return start
-  Progress { state, events } =
+  Progress { state, events, cuts } =
     try after_writes(start, author, wanted[..wanted.size - 1], saw_outdated_view)
   (world, changes, trespasses) = try applied(author.owns, state.world, write)
   event = Event { controller: author.name, write, changes, trespasses, saw_outdated_view }
-  Progress { state: State { ..state, world }, events: events + [event] }
+  Progress { state: State { ..state, world }, events: events + [event], cuts }
 }
 
 // A claim can't call a function that edits its argument, so these three call it on a copy. To a

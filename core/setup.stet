@@ -9,7 +9,7 @@ import ./rounds { Controller, State, are_distinct, is_among }
 import ./script { ScriptError, Step }
 import ./search { Search, Survey }
 import ./settling { RoundLimit }
-import ./trial { Trial, a_refusal_is_final }
+import ./trial { Trial, a_refusal_is_final, lists_crashes }
 import ./world { Object, World }
 
 pub type System {
@@ -90,6 +90,10 @@ pub fn System.run(self, script: [Step] = []) -> Report fails ScriptError {
   claim if fails { @ending(script) is none }
   claim if succeeds {
     @ending(script) is some(end) and result.log == end.log and result.world == end.state.world
+  }
+
+  claim if succeeds {
+    @ending(script) is some(end) and lists_crashes(result.crashes, end)
   }
 
   claim if succeeds { result.script == script }

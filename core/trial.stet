@@ -1,12 +1,20 @@
 // One run: the steps of a script, and then a verdict.
 
 import ./meaning { Scene }
-import ./rounds { Controller, Event, Seat, State, are_distinct, is_among }
+import ./rounds { Controller, Cut, Event, Seat, State, are_distinct, is_among }
 import ./script { ScriptError, Step }
 import ./settling { RoundLimit, Verdict }
 import ./world { World }
+import ./writes { Write }
 
 type OutdatedView { world: World, rounds_left: Size }
+
+pub data Crash {
+  round: Int,  // The first is 1.
+  controller: Text,
+  made: Size,  // How many of its writes were made.
+  lost: List<Write>,
+}
 
 pub type Trial {
   pub readonly max_rounds: RoundLimit,
@@ -15,6 +23,7 @@ pub type Trial {
   outdated: Map<Text, OutdatedView> = Map(),
   crashing: Map<Text, Size> = Map(),  // Who crashes in the next round, after how many writes.
   pub readonly log: List<List<Event>> = [],  // The writes of each round.
+  pub readonly crashes: List<Crash> = [],
   pub readonly disturbed_rounds: Size = 0,  // How many had been played when disturbances stopped.
 }
   claim @disturbed_rounds <= @log.size
@@ -173,6 +182,13 @@ fn Trial.play_round(edit self) {
   round = rounds.play(@controllers, @state, views, @crashing)
   @state = round.after
   @log.push(round.events)
+  @crashes += round.cuts.map(cut => Crash {
+    round: @log.size,
+    controller: cut.controller,
+    made: cut.made,
+    lost: cut.lost,
+  })
+
   if not views.is_empty() or not @crashing.is_empty() { @disturbed_rounds = @log.size }
   @crashing.clear()
 }
@@ -204,6 +220,7 @@ pub spec fn Trial.is_at(self, point: Scene?) -> Bool {
   identical(@controllers, scene.controllers)
     and @state == scene.state
     and @log == scene.log
+    and lists_crashes(@crashes, scene)
     and @disturbed_rounds == min(scene.calm_from, @log.size)
     and (every name: Text { @outdated.get(name)?.world == scene.outdated_view(name) })
     and (every name, view in @outdated {
@@ -215,6 +232,15 @@ pub spec fn Trial.is_at(self, point: Scene?) -> Bool {
     and (scene.calm_from <= @log.size
       or (not @crashing.is_empty() and scene.calm_from == @log.size + 1)
       or any _, view in @outdated { @log.size + view.rounds_left == scene.calm_from })
+}
+
+// These are just the crashes that have happened by that point, in order.
+pub spec fn lists_crashes(crashes: [Crash], scene: Scene) -> Bool {
+  crashes.size == scene.cuts.size and every at, crash in crashes {
+    scene.cuts[at].0 == crash.round
+      and scene.cuts[at].1
+        == Cut { controller: crash.controller, made: crash.made, lost: crash.lost }
+  }
 }
 
 // Returns the trial once it has taken these steps, or none if one of them misses.

@@ -6,6 +6,7 @@ import ./ownership { Rule }
 import ./report { Problem, Report }
 import ./search { Repair, Survey }
 import ./script { Step }
+import ./trial { Crash }
 import ./writes { Place }
 
 // An undecided run has a move or more in each round, and a few are enough to show their pattern.
@@ -51,6 +52,7 @@ pub fn report_text(report: Report) -> Text { report_lines(report).join("\n") }
 fn report_lines(report: Report) -> List<Text> {
   ["Script: {script_text(report.script)}"]
     + outcome_lines(report)
+    + section("Crashes:", report.crashes.map(crash_line))
     + section("Writes outside ownership:", trespass_lines(report.trespasses))
     + section("Writes that changed nothing:", report.idle_writes.map(idle_line))
 }
@@ -117,6 +119,11 @@ fn churn_line(churn: Churn) -> Text {
 
   if churn.moves.size > moves_shown { line.add(", and {churn.moves.size - moves_shown} more") }
   line
+}
+
+fn crash_line(crash: Crash) -> Text {
+  wanted = (crash.made + crash.lost.size).with_noun("write", "writes")
+  "{crash.controller} crashed in round {crash.round}, after {crash.made} of {wanted}"
 }
 
 fn trespass_lines(trespasses: [Trespass]) -> List<Text> {

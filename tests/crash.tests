@@ -1,6 +1,6 @@
 // Controllers that crash partway through a turn.
 
-import converge { Controller, Fields, Object, Rule, Step, System, World, Write }
+import converge { Controller, Crash, Fields, Object, Rule, Step, System, World, Write }
 import ../core/samples { box, keeper, repeater, waiter }
 import ./disks { leaky, leaky_disks, one_disk }
 
@@ -9,6 +9,33 @@ test "a crash between two writes leaks a disk" {
   expect report.world.ids("disk/") == ["disk/0", "disk/1"]
   expect report.outcome == :settled(1, [:failed("one disk")])
   expect report.log.map(events => events.size) == [1, 2, 0]
+  lost = Write.set("web", "disk", :text("disk/0"))
+  expect report.crashes == [Crash { round: 1, controller: "disks", made: 1, lost: [lost] }]
+  expect "{report}" == """
+    Script: crash disks after 1 write
+    Settled, after 1 round of repair.
+    Goals not met:
+      one disk
+    Crashes:
+      disks crashed in round 1, after 1 of 2 writes
+    """
+}
+
+test "a crash isn't a problem by itself" {
+  report = leaky().run([:crash("disks", 5)])
+  expect report.problems() == [] and "{report}".ends_with("after 2 of 2 writes")
+}
+
+test "crashes are listed as they happened, before any writes outside ownership" {
+  controllers = [keeper("k", "a", 1), repeater("v", [], [:delete("x"), :delete("y")])]
+  script: List<Step> = [:crash("v", 1), :crash("k", 0), :play(2), :crash("v", 0)]
+  expect "{System([box()], controllers).run(script)}".lines()[2..7] == [
+    "Crashes:",
+    "  k crashed in round 1, after 0 of 1 write",
+    "  v crashed in round 1, after 1 of 2 writes",
+    "  v crashed in round 3, after 0 of 2 writes",
+    "Writes outside ownership:",
+  ]
 }
 
 test "a crash before the first write or after the last leaks nothing" {
@@ -19,7 +46,8 @@ test "a crash before the first write or after the last leaks nothing" {
 test "two crashes for one turn make one, with the smaller number" {
   (first, second) = each((1, 2), (2, 1), (1, 1))
   twice = leaky().run([:crash("disks", first), :crash("disks", second)])
-  expect twice.log == leaky().run([:crash("disks", 1)]).log
+  once = leaky().run([:crash("disks", 1)])
+  expect twice.log == once.log and twice.crashes == once.crashes
 }
 
 test "a crash of an unknown controller is refused" {
@@ -60,6 +88,7 @@ test "a crash empties the memory, with what that turn put there" {
 
   report = system.run([:crash("cleaner", 0), :play(1), :remove("job")])
   expect report.outcome is :settled(0, [_]) and report.world.has("lock")
+  expect "{report}".contains("cleaner crashed in round 1, after 0 of 0 writes")
 }
 
 test "the others keep their turns and their memories" {
@@ -92,6 +121,7 @@ fn scaling(has_migrator: Bool) -> System {
 test "a state that a crash brings back is no endless fight" {
   report = scaling(has_migrator: true).run([:crash("migrator", 1)])
   expect report.outcome == :settled(2, []) and report.log.size == 4
+  expect "{report}".ends_with("migrator crashed in round 1, after 1 of 1 write")
 }
 
 test "a settle step plays the crash first" {

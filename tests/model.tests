@@ -2,7 +2,7 @@
 // code with it: its world is a flat table, and it looks for a repeat by reading its whole history.
 
 import converge {
-  Change, Churn, Content, Event, IdleWrites, Move, Place, Problem, Report, Shortfall, Step,
+  Change, Churn, Content, Crash, Event, IdleWrites, Move, Place, Problem, Report, Shortfall, Step,
   Trespass, World, Write,
 }
 import random { Rng }
@@ -32,6 +32,7 @@ type Model {
   round: Int = 0,
   last_disturbed: Int = 0,
   deeds: List<Deed> = [],
+  crashes: List<Crash> = [],
 }
 
 fn written(table: Table, reflex: Reflex) -> Table {
@@ -94,15 +95,14 @@ fn Model.play(edit self) {
     clock = @clocks.get(robot.name) else 0
     @clocks[robot.name] = (clock + 1) % robot.cycle
     limits = @doomed.filter(doom => doom.0 == robot.name and doom.1 == @round).map(doom => doom.2)
-    if not limits.is_empty() {
-      @clocks[robot.name] = 0
-      @last_disturbed = @round
-    }
-
-    var made = 0
+    var made = 0, lost = List<Write>()
     for reflex in robot.reflexes {
       if clock != 0 or view.get(reflex.watched) != reflex.holds { continue }
-      if limits.has(made) { continue }
+      if limits.has(made) {
+        lost.push(reflex.write())
+        continue
+      }
+
       made += 1
       next = written(@table, reflex)
       @deeds.push(Deed {
@@ -119,6 +119,12 @@ fn Model.play(edit self) {
       })
 
       @table = next
+    }
+
+    if not limits.is_empty() {
+      @clocks[robot.name] = 0
+      @last_disturbed = @round
+      @crashes.push(Crash { round: @round, controller: robot.name, made, lost })
     }
   }
 }
@@ -278,6 +284,7 @@ fn compare(seed: Int, is_stirred_up: Bool = false) -> Report {
   period = model.settle()
 
   expect report.script == script and table_of(report.world) == model.table
+  expect report.crashes == model.crashes
   compare_writes(report, model, loop_start: model.round - (period else 0))
   compare_outcome(report, model, period, design.wishes)
   report
@@ -372,7 +379,11 @@ fn compare_endless_text(report: Report, churn: [Churn]) {
   }
 
   if not fought.is_empty() and not others.is_empty() { fought.push(also_changing) }
-  lines = "{report}".cut_text("\nWrites ").0.lines().map(line => "{line.cut_text(", by ").0}")
+  lines = "{report}"
+    .cut_text("\nWrites ").0
+    .cut_text("\nCrashes:").0
+    .lines()
+    .map(line => "{line.cut_text(", by ").0}")
   expect lines[2..] == fought + others
 }
 
@@ -396,4 +407,15 @@ test "it agrees with the model on runs where something else changes beside a fig
   set_time_limit(120s)
   reports = List.filled_by(1500, seed => compare(seed, is_stirred_up: true))
   expect reports.count(report => "{report}".contains(also_changing)) >= 30
+}
+
+test "it agrees with the model on runs that have every kind of crash" {
+  set_time_limit(120s)
+  reports = List.filled_by(3000, seed => compare(seed))
+  crashes = reports.flat_map(report => report.crashes)
+  expect crashes.count(crash => crash.made > 0 and crash.lost.size > 0) >= 30
+  expect crashes.count(crash => crash.made == 0 and crash.lost.size > 0) >= 30
+  expect crashes.count(crash => crash.lost.size == 0) >= 30
+  expect reports.count(report => report.crashes is [a, b, ..] and a.round == b.round) >= 30
+  expect reports.count(report => report.outcome is :endless(_, _) and report.crashes != []) >= 30
 }
