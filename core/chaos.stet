@@ -14,6 +14,7 @@ pub data Chaos {
   // What may be removed or altered. By default that's what the controllers own, since nobody could
   // be expected to repair the rest.
   targets: List<Rule>? = none,
+  crashes: Bool = true,  // Whether controllers are crashed too, whatever the targets are.
 }
 
 // Takes a trial through a random script, and returns that script.
@@ -77,7 +78,7 @@ fn Chaos.disturbance(self, trial: Trial, targets: [Rule], edit rng: Rng) -> Step
 
   world = trial.state.world
   names = trial.controllers.map(controller => controller.name)
-  match rng.below(10) {
+  match rng.below(if @crashes { 13 } else { 10 }) {
     0..=2 => :remove(try rng.choice(removable(world, targets)))
     3..=5 => {
       (id, field) = try rng.choice(alterable(world, targets))
@@ -89,7 +90,11 @@ fn Chaos.disturbance(self, trial: Trial, targets: [Rule], edit rng: Rng) -> Step
       name = try rng.choice(names.filter(other => not trial.is_outdated(other)))
       :outdate(name, rng.between(1, @max_outdated_rounds))
     }
-    else => :move_first(try rng.choice(names))
+    9 => :move_first(try rng.choice(names))
+    else => {
+      name = try rng.choice(names)
+      :crash(name, rng.between(0, trial.writes_due(name)))
+    }
   }
 }
 
@@ -101,7 +106,7 @@ fn Chaos.could_draw(self, step: Step, trial: Trial, targets: [Rule]) -> Bool {
     :remove(id) => removable(world, targets).has(id)
     :alter(id, field, _) | :erase(id, field) => alterable(world, targets).has((id, field))
     :outdate(name, rounds) => not trial.is_outdated(name) and rounds <= @max_outdated_rounds
-    :crash(_, _) => false
+    :crash(_, _) => @crashes
     :play(_) | :settle | :move_first(_) => true
   }
 }
@@ -207,7 +212,7 @@ spec fn Chaos.is_fair(self, step: Step, trial: Trial, targets: [Rule]) -> Bool {
     :remove(id) => is_target(targets, world, id, none)
     :alter(id, field, _) | :erase(id, field) => may_alter(targets, world, id, field)
     :outdate(name, rounds) => trial.sees_current_world(name) and rounds <= @max_outdated_rounds
-    :crash(_, _) => false
+    :crash(_, _) => @crashes
     :play(_) | :settle | :move_first(_) => true
   }
 }

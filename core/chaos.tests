@@ -1,5 +1,7 @@
-import ./samples { box, repeater }
+import ./rounds { Controller }
+import ./samples { box, keeper, repeater }
 import ./world { Object }
+import ./writes { Write }
 
 fn fresh_trial() -> Trial {
   pods = ["web", "db"].map(app => Object("pod/{app}", [("app", :text(app)), ("up", :flag(true))]))
@@ -27,6 +29,7 @@ fn aims(chaos: Chaos) -> List<Text> {
 test "by default it damages all that is owned, apart from labels, and nothing else" {
   expect aims(Chaos { max_outdated_rounds: 2 }) == [
     "box.a",
+    "crash r after 0 writes",
     "move r first",
     "outdate r's view for 1 round",
     "outdate r's view for 2 rounds",
@@ -36,8 +39,14 @@ test "by default it damages all that is owned, apart from labels, and nothing el
 }
 
 test "targets replace what is owned" {
-  expect aims(Chaos { max_outdated_rounds: 1, targets: [Rule.object("box")] })
-    == ["box.a", "box.b", "move r first", "outdate r's view for 1 round", "remove box"]
+  expect aims(Chaos { max_outdated_rounds: 1, targets: [Rule.object("box")] }) == [
+    "box.a",
+    "box.b",
+    "crash r after 0 writes",
+    "move r first",
+    "outdate r's view for 1 round",
+    "remove box",
+  ]
 }
 
 test "no label of any rule that selects an object is altered" {
@@ -80,6 +89,38 @@ test "a script keeps to its limit, and does the same again" (seed: Int) {
   expect steps.count(step => step is not :play(_) | :settle) <= 3
   for step in steps { second.perform(step) }
   expect first == second
+}
+
+fn crashes_drawn(controllers: [Controller], chaos: Chaos) -> Set<Step> {
+  var rng = random.new(1), found = Set<Step>()
+  for _ in 0..3000 {
+    var trial = Trial(controllers, World([box([("a", 0)])]), max_rounds: 9)
+    found.extend(chaos.disturb(edit trial, edit rng).filter(step => step is :crash(_, _)))
+  }
+
+  found
+}
+
+// It only writes once an earlier turn has set box.a.
+fn react_at_length(view: World) -> List<Write> {
+  if samples.number(view, "a") != 1 or view.has("0") { return [] }
+  List.filled_by(30, index => :create(Object("{index}")))
+}
+
+test "a turn can be cut after any of its writes, whatever the targets are" {
+  controllers = [keeper("k", "a", 1), Controller("long", [], react_at_length)]
+  expect crashes_drawn(controllers, Chaos { targets: [] }) == Set.of(
+    List.filled_by(2, writes => Step.crash("k", writes))
+      + List.filled_by(31, writes => Step.crash("long", writes))
+  )
+}
+
+test "without crashes, none is drawn or followed" {
+  chaos = Chaos { crashes: false }
+  expect crashes_drawn([keeper("k", "a", 1)], chaos).is_empty()
+
+  var trial = fresh_trial()
+  expect not chaos.follow(edit trial, [:crash("r", 0)])
 }
 
 test "an altered value is a different one" (value: Value, seed: Int) {

@@ -189,7 +189,7 @@ fn Survey.simplify(
   none
 }
 
-// Each has one step fewer, or one round fewer.
+// Each has one step fewer, one round fewer, or a crash one write sooner.
 fn simpler_scripts(script: [Step]) -> List<List<Step>> {
   var scripts = List<List<Step>>()
   for at in 0..script.size { scripts.push(script[..at] + script[at + 1..]) }
@@ -197,6 +197,7 @@ fn simpler_scripts(script: [Step]) -> List<List<Step>> {
     shorter: Step = match step {
       :play(rounds) if rounds > 1 => :play(rounds - 1)
       :outdate(name, rounds) if rounds > 1 => :outdate(name, rounds - 1)
+      :crash(name, writes) if writes > 0 => :crash(name, writes - 1)
       else => continue
     }
 

@@ -41,9 +41,31 @@ fn careless() -> System {
   System([Object("job/first")], [starter], [:passes("one job", has_one_job)])
 }
 
+fn without_crashes() -> Search { Search { chaos: Chaos { crashes: false } } }
+
+test "without crashes, a seed draws the scripts that it did before there were any" {
+  system =
+    System([box([("a", 0)])], [Controller("k", [Rule.object("box")], samples.keep(_, "a", 0))])
+  search = Search { ..without_crashes(), seed: 7 }
+  scripts = List.filled_by(4, index => random_run(system, search, index).script)
+  expect scripts[1..] == [
+    [:remove("box"), :outdate("k", 3), :move_first("k")],
+    [
+      :settle,
+      :alter("box", "a", :int(-1)),
+      :erase("box", "a"),
+      :outdate("k", 2),
+      :play(3),
+      :outdate("k", 1),
+    ],
+    [:play(3), :move_first("k"), :remove("box"), :play(3)],
+  ]
+}
+
 test "a bug that needs a removal and an outdated view is shrunk to those two" {
   expect careless().run().problems() == []
-  expect careless().explore().findings is [finding]
+  expect careless().explore().problems() == [:unmet_goal]
+  expect careless().explore(without_crashes()).findings is [finding]
     and finding.problem == :unmet_goal
     and finding.report.script == [:remove("job/first"), :outdate("s", 2)]
 }
@@ -124,10 +146,15 @@ fn adoption(restores_erased: Bool) -> System {
 
 test "a shrunk script doesn't damage a field before anyone owns it" {
   mended = adoption(restores_erased: true)
-  mended.check()
-  expect adoption(restores_erased: false).explore().findings is [finding]
+  mended.check(without_crashes())
+  expect adoption(restores_erased: false).explore(without_crashes()).findings is [finding]
     and mended.run(finding.report.script).problems() == []
     and finding.report.script is [:settle | :play(1), :erase("box", "a")]
+}
+
+test "a crash shows up a controller that only keeps its goal in memory" {
+  expect adoption(restores_erased: true).explore().findings is [finding]
+    and finding.report.script is [:settle | :play(1), :crash("adopter", 0)]
 }
 
 // Like start_job, but then gives its view two more turns to catch up.
@@ -149,9 +176,10 @@ test "a controller that copes with views as old as the limit isn't accused" {
   expect system.run([:outdate("s", 3)]).problems() == []
   expect system.run([:outdate("s", 4)]).problems() == [:unmet_goal]
 
-  expect system.explore(Search { runs: 2000, chaos: Chaos { max_outdated_rounds: 3 } }).findings
-    == []
-  expect system.explore(Search { chaos: Chaos { max_outdated_rounds: 4 } }).problems()
+  // A crash would make it forget to be patient.
+  chaos = Chaos { max_outdated_rounds: 3, crashes: false }
+  expect system.explore(Search { runs: 2000, chaos }).findings == []
+  expect system.explore(Search { chaos: Chaos { ..chaos, max_outdated_rounds: 4 } }).problems()
     == [:unmet_goal]
 }
 

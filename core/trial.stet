@@ -202,6 +202,13 @@ fn Trial.outdate(edit self, name: Str, count: Size) fails ScriptError {
 
 pub fn Trial.is_outdated(self, name: Str) -> Bool { @outdated.has(name) }
 
+// Returns how many writes the controller would make, if a round were played now.
+pub fn Trial.writes_due(self, name: Str) -> Size {
+  views = Map<Text, World>.of_pairs(@outdated.map((other, view) => (other, view.world)))
+  rounds.play(@controllers, @state, views, @crashing).events
+    .count(event => event.controller == name)
+}
+
 fn Trial.turn_of(self, name: Str) -> Size fails ScriptError {
   @controllers.find_where(controller => controller.name == name) else fail :no_such_controller(name)
 }

@@ -1,6 +1,8 @@
 // Controllers that crash partway through a turn.
 
-import converge { Controller, Crash, Fields, Object, Rule, Step, System, World, Write }
+import converge {
+  Chaos, Controller, Crash, Fields, Object, Rule, Search, Step, System, World, Write,
+}
 import ../core/samples { box, keeper, repeater, waiter }
 import ./disks { leaky, leaky_disks, one_disk }
 
@@ -134,6 +136,29 @@ test "an outdated view runs its course through a crash" {
   expect report.outcome == :settled(0, [])
   expect report.idle_writes is [idle] and idle.count == 1 and idle.from_outdated_views == 1
   expect report.log[1] is [event] and event.changes == [] and event.saw_outdated_view
+}
+
+test "a search finds the leak with no targets, but not without crashes" {
+  search = Search { seed: each(0..20), chaos: Chaos { targets: [] } }
+  expect leaky().explore(search).findings is [finding]
+    and finding.problem == :unmet_goal
+    and finding.report.script == [:crash("disks", 1)]
+
+  leaky().check(Search { ..search, chaos: Chaos { targets: [], crashes: false } })
+}
+
+// Makes its parts in one turn, and takes part 2 as the sign that they are all there.
+fn assemble(view: World, parts: Size) -> List<Write> {
+  if view.has("part/2") { return [] }
+  List.filled_by(parts, index => Write.create(Object("part/{index}")))
+}
+
+test "a crash is shrunk to the first write that shows the problem" {
+  assembler = Controller("assembler", [Rule.prefix("part/")], assemble(_, 40))
+  system = System([], [assembler], [:has(Object("part/39"))])
+  expect system.explore(Search { seed: each(0..5), chaos: Chaos { targets: [] } }).findings
+      is [finding]
+    and finding.report.script == [:crash("assembler", 3)]
 }
 
 expect "{Step.crash("disks", 1)}" == "crash disks after 1 write"

@@ -10,7 +10,12 @@ fn compare(seed: Int) -> Survey {
   var rng = random.new(seed)
   design = random_design(edit rng)
   system = design.system()
-  chaos = Chaos { max_disturbances: rng.between(1, 6), max_outdated_rounds: rng.between(1, 4) }
+  chaos = Chaos {
+    max_disturbances: rng.between(1, 6),
+    max_outdated_rounds: rng.between(1, 4),
+    crashes: rng.chance(0.7),
+  }
+
   search = Search { seed, runs: rng.below(20), chaos }
   runs = [system.run()] + List.filled_by(search.runs, index => random_run(system, search, index))
   for run in runs {
@@ -61,12 +66,13 @@ fn repair_rounds(run: Report) -> Int? {
 }
 
 // Each step that does damage hits something that is there, that a robot owns, and that isn't a
-// label. No robot is shown one view for more rounds than the limit.
+// label. No robot is shown one view for more rounds than the limit, or crashed against orders.
 fn is_fair(design: Design, chaos: Chaos, script: [Step]) -> Bool {
   var frozen = Map<Text, (Int, Int)>()  // The rounds after which a view was taken, and is given up.
   var trial = Trial(design.system().controllers, World(design.start), design.max_rounds)
   for step in script {
     table = table_of(trial.state.world)
+    if step is :crash(_, _) and not chaos.crashes { return false }
     if step is :remove(id) and not is_target(design, table, id, "") { return false }
     if step is :alter(id, field, _) | :erase(id, field)
         and not is_target(design, table, id, field) {
@@ -97,7 +103,8 @@ fn is_target(design: Design, table: Table, id: Text, field: Text) -> Bool {
     and not grants.any(grant => grant.labels.any(((label, _)) => label == field))
 }
 
-// Runs the script with each step left out, and with each step one round shorter, if it stays fair.
+// Runs the script with each step left out, and with each step one round or write shorter, if it
+// stays fair.
 fn neighbors(design: Design, chaos: Chaos, script: [Step]) -> List<Report> {
   var scripts = List<List<Step>>()
   for at, step in script {
@@ -106,6 +113,10 @@ fn neighbors(design: Design, chaos: Chaos, script: [Step]) -> List<Report> {
     if step is :play(rounds) and rounds > 1 { scripts.push(before + [:play(rounds - 1)] + after) }
     if step is :outdate(name, rounds) and rounds > 1 {
       scripts.push(before + [:outdate(name, rounds - 1)] + after)
+    }
+
+    if step is :crash(name, writes) and writes > 0 {
+      scripts.push(before + [:crash(name, writes - 1)] + after)
     }
   }
 
@@ -135,4 +146,5 @@ test "surveys of every kind agree with their runs" {
     >= 10
   expect findings.count(finding => finding.problem is :unmet_goal) >= 30
   expect findings.count(finding => finding.report.script.size >= 2) >= 10
+  expect findings.count(finding => finding.report.crashes != []) >= 10
 }
