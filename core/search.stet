@@ -1,10 +1,12 @@
-// Tries many random scripts, and keeps a short one for each problem that they show.
+// Tries many scripts, either random ones or a crash after each write, and keeps one for each
+// problem that they show.
 
 import random
 import ./chaos { Chaos }
 import ./ownership { Rule }
 import ./report { Problem, Report }
-import ./script { Step }
+import ./rounds { Event }
+import ./script { ScriptError, Step }
 import ./setup { System }
 import ./wording
 
@@ -14,8 +16,8 @@ pub data Search {
   chaos: Chaos = Chaos {},
 }
 
-// The report's script shows the problem. With any one of its steps left out, it either wouldn't, or
-// would do something that the search's options rule out.
+// The report's script shows the problem. In a random search, with any one of its steps left out, it
+// either wouldn't, or would do something that the search's options rule out.
 pub data Finding { problem: Problem, report: Report }
 
 pub data Repair { rounds: Int, script: List<Step> }
@@ -28,6 +30,7 @@ pub data Survey {
   findings: List<Finding> = [],
   // The caller's targets that offered nothing to remove or alter in any of the runs, in order.
   unused_targets: List<Rule> = [],
+  had_no_write_to_crash_after: Bool = false,  // Only a sweep sets this.
 }
 
 Survey is Shown {
@@ -36,7 +39,9 @@ Survey is Shown {
 
 pub fn Survey.problems(self) -> List<Problem> { @findings.map(finding => finding.problem) }
 
-internal fn Survey.is_clean(self) -> Bool { @findings.is_empty() and @unused_targets.is_empty() }
+internal fn Survey.is_clean(self) -> Bool {
+  @findings.is_empty() and @unused_targets.is_empty() and not @had_no_write_to_crash_after
+}
 
 pub fn explore(system: System, search: Search) -> Survey {
   claim result.is_sound(system, search.chaos) and result.sums_up(system, search, search.runs)
@@ -63,6 +68,39 @@ pub fn random_run(system: System, search: Search, index: Size) -> Report {
   var rng = random.stream(search.seed, index), trial = system.begin()
   script = search.chaos.disturb(edit trial, edit rng)
   report.conclude(trial, script, system.goals)
+}
+
+pub fn sweep(system: System, script: [Step]) -> Survey fails ScriptError {
+  first = system.run(script)
+  played = rounds_played(system, script)
+  var survey = Survey {}
+  survey.add(system, first)
+  for waited, events in first.log[played..] {
+    for at in 0..events.size {
+      crashed = system.run(script + crash_after(events, at, waited)) catch _ {
+        panic("a controller that has written can be crashed")
+      }
+
+      survey.add(system, crashed)
+    }
+  }
+
+  survey.had_no_write_to_crash_after = survey.runs == 1
+  survey
+}
+
+// Returns how many rounds have been played when the script's last step is done.
+fn rounds_played(system: System, script: [Step]) -> Size fails ScriptError {
+  var trial = system.begin()
+  for step in script { trial.perform(step) }
+  trial.log.size
+}
+
+// Returns the steps that wait for a round with these events, and crash straight after one of them.
+fn crash_after(events: [Event], at: Size, waited: Size) -> List<Step> {
+  writer = events[at].controller
+  crash = Step.crash(writer, events[..at + 1].count(event => event.controller == writer))
+  if waited == 0 { [crash] } else { [:play(waited), crash] }
 }
 
 fn Survey.add(edit self, system: System, run: Report) {

@@ -171,6 +171,12 @@ pub fn System.check(self, options: Search = Search {}) {
   if not survey.is_clean() { panic("{survey}") }
 }
 
+// Runs the script, and then runs it again for each write that was logged after its last step, with
+// a crash straight after that write. Nothing is random, and nothing is shrunk.
+pub fn System.sweep(self, script: [Step] = []) -> Survey fails ScriptError {
+  search.sweep(self, script)
+}
+
 // The rest is for claims.
 
 spec fn System.opening(self) -> Scene {

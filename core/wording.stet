@@ -33,6 +33,7 @@ pub fn survey_text(survey: Survey) -> Text {
   // details.
   lines += section("Found:", survey.problems().map(problem_text))
   lines += section("Targets that matched nothing:", survey.unused_targets.map(rule_line))
+  if survey.had_no_write_to_crash_after { lines.push("No write to crash after.") }
   if survey.slowest_repair is some(Repair { rounds, script }) {
     lines.push(
       "Slowest repair: {rounds.with_noun("round", "rounds")}, after: {script_text(script)}"

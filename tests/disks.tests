@@ -19,3 +19,14 @@ pub fn leaky_disks(owns: [Rule] = disk_rules()) -> Controller {
 }
 
 pub fn leaky() -> System { System([Object("web")], [leaky_disks()], one_disk()) }
+
+// Always uses the same id, so a second try finds the disk that the first one made.
+fn provision_safely(view: World) -> List<Write> {
+  if not view.has("web") or view.field("web", "disk") is not none { return [] }
+  record = Write.set("web", "disk", :text("disk/web"))
+  if view.has("disk/web") { [record] } else { [:create(Object("disk/web")), record] }
+}
+
+pub fn mended() -> System {
+  System([Object("web")], [Controller("disks", disk_rules(), provision_safely)], one_disk())
+}
