@@ -177,6 +177,13 @@ pub fn System.sweep(self, script: [Step] = []) -> Survey fails ScriptError {
   search.sweep(self, script)
 }
 
+// An assertion for a test, like `check`. It panics if the sweep has a problem or had no write to
+// crash after, or if the script is refused.
+pub fn System.check_sweep(self, script: [Step] = []) {
+  survey = @sweep(script) catch refusal { panic("the script is refused: {refusal}") }
+  if not survey.is_clean() { panic("{survey}") }
+}
+
 // The rest is for claims.
 
 spec fn System.opening(self) -> Scene {

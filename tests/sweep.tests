@@ -5,6 +5,8 @@ import converge {
   Write,
 }
 import random
+import sim
+import tasks
 import ../core/samples { repeater }
 import ../core/search { random_run }
 import ../core/trial { Trial }
@@ -66,7 +68,24 @@ test "writes that change nothing or trespass are swept too" {
   expect System([], [vandal]).sweep().runs == 3
 }
 
-// Makes a sweep's runs by the ticket's words, on a random system and script, and sums them up.
+fn passes_check(system: System, script: [Step] = []) -> Bool {
+  sim.allow_panics(1)
+  tasks.isolated(() => system.check_sweep(script)) catch tasks.StopReport { .. } { return false }
+  true
+}
+
+test "check_sweep passes a mended controller" {
+  expect passes_check(mended())
+  expect passes_check(mended(), [:settle, :erase("web", "disk")])
+}
+
+test "check_sweep fails on a problem, on no write to crash after, and on a refused script" {
+  expect not passes_check(late_start())
+  expect not passes_check(mended(), [:settle])
+  expect not passes_check(mended(), [:crash("disk", 1)])
+}
+
+// Makes a sweep's runs one by one, on a random system and script, and sums them up.
 fn compare(seed: Int) -> Survey {
   var rng = random.new(seed)
   design = random_design(edit rng)
