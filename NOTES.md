@@ -67,7 +67,7 @@ None.
 - Random scripts never add a field, alter a label that a target rule selects the object by, or
   outdate a view that is still outdated.
 - A random crash comes after 0 to all of the writes that the turn would have if it were played next.
-  It counts toward `max_disturbances`, and shrinking tries it one write sooner.
+  It counts toward `max_disturbances`, and shrinking tries it sooner, down to one write sooner.
 - A sweep also crashes after writes that change nothing or trespass, and after those in rounds that
   the script's own outdated views and crashes still disturb.
 - A survey's counts, its slowest repair and its unused targets leave out the runs that shrinking

@@ -227,7 +227,7 @@ fn Survey.simplify(
   none
 }
 
-// Each has one step fewer, one round fewer, or a crash one write sooner.
+// Each has one step fewer, one round fewer, or a crash that comes sooner.
 fn simpler_scripts(script: [Step]) -> List<List<Step>> {
   var scripts = List<List<Step>>()
   for at in 0..script.size { scripts.push(script[..at] + script[at + 1..]) }
@@ -235,11 +235,21 @@ fn simpler_scripts(script: [Step]) -> List<List<Step>> {
     shorter: Step = match step {
       :play(rounds) if rounds > 1 => :play(rounds - 1)
       :outdate(name, rounds) if rounds > 1 => :outdate(name, rounds - 1)
-      :crash(name, writes) if writes > 0 => :crash(name, writes - 1)
       else => continue
     }
 
     scripts.push(script[..at] + [shorter] + script[at + 1..])
+  }
+
+  // The last that it tries is one write sooner. With only that, a long turn would take a run for
+  // each of its writes.
+  for at, step in script {
+    :crash(name, writes) = step else continue
+    var fewer = writes
+    while fewer > 0 {
+      scripts.push(script[..at] + [:crash(name, writes - fewer)] + script[at + 1..])
+      fewer /= 2
+    }
   }
 
   scripts

@@ -207,6 +207,12 @@ test "a trespass that only shows up while a script is shrunk is reported" {
   for survey in surveys { expect survey.problems() == [:trespass("c")] }
 }
 
+test "a crash is tried much sooner, and then less so, down to one write" {
+  expect simpler_scripts([:crash("c", 0)]) == [[]]
+  expect simpler_scripts([:crash("c", 20)]).flatten()
+    == [0, 10, 15, 18, 19].map(writes => Step.crash("c", writes))
+}
+
 test "an empty system has nothing to disturb" {
   expect "{System([], []).explore(Search { runs: 9 })}" == """
     Runs: 10. Repaired: 10. Writes that changed nothing: 0.
