@@ -43,6 +43,7 @@ pub fn conclude(take trial: Trial, script: [Step], goals: [Goal]) -> Report {
     unmet.is_empty() == every goal in goals { goal.is_met_in(result.world) }
   }
 
+  claim is_judged_after_its_crashes(result)
   claim names_its_churn(result, old trial.max_rounds)
   claim if result.outcome is :endless(_, churn) { churn.size > 0 }
   claim every scene: Scene {
@@ -52,6 +53,7 @@ pub fn conclude(take trial: Trial, script: [Step], goals: [Goal]) -> Report {
         and result.log == end.log
         and result.world == end.state.world
         and lists_crashes(result.crashes, end)
+        and (every name: Text { end.crashing.get(name) is none })
         and is_earned(result.outcome, end)
         and counts_idle_writes(result, end)
     }
@@ -235,6 +237,17 @@ pub spec fn names_its_churn(report: Report, max_rounds: Int) -> Bool {
 
   0 <= count <= report.log.size
     and audit.reports_churn(churn, report.log[report.log.size - count..])
+}
+
+// Each crash came before the rounds of repair and a quiet one, or before those that repeat.
+pub spec fn is_judged_after_its_crashes(report: Report) -> Bool {
+  every crash in report.crashes {
+    match report.outcome {
+      :settled(rounds, _) => crash.round + rounds < report.log.size
+      :endless(period, _) => crash.round + period <= report.log.size
+      :undecided(_, _) => true
+    }
+  }
 }
 
 // The outcome is true of a run that ended at this point.

@@ -68,6 +68,7 @@ pub fn play(
   claim after_turns(before, seats)
     == Progress { state: result.after, events: result.events, cuts: result.cuts }
 
+  claim if crashing.is_empty() { result.cuts.is_empty() }
   claim if not has_changes(result.events) { result.after.world == before.world }
 
   // A round with no changes means that everyone was asked, and nobody had anything to change.

@@ -115,6 +115,13 @@ pub fn System.run(self, script: [Step] = []) -> Report fails ScriptError {
       and every controller in @controllers { is_among(controller, end.controllers) }
   }
 
+  // Every crash has happened, and none is in the rounds of repair or in those that repeat.
+  claim if succeeds {
+    @ending(script) is some(end) and every name: Text { end.crashing.get(name) is none }
+  }
+
+  claim if succeeds { report.is_judged_after_its_crashes(result) }
+
   // Whoever is spared the blame, a run that doesn't settle never looks sound.
   claim if succeeds and result.outcome is not :settled(_, _) { result.problems().size > 0 }
 
@@ -174,12 +181,25 @@ pub fn System.check(self, options: Search = Search {}) {
 // Runs the script, and then runs it again for each write that was logged after its last step, with
 // a crash straight after that write. Nothing is random, and nothing is shrunk.
 pub fn System.sweep(self, script: [Step] = []) -> Survey fails ScriptError {
+  claim succeeds == (@report_of(script) is not none)
+
+  // No write is missed, no problem is dropped, and each comes with a script that shows it again.
+  claim if succeeds { result.sweeps(self, script) and result.is_backed_by(self) }
+  claim if succeeds {
+    every finding in result.findings {
+      if @run(finding.report.script) returns again { again == finding.report }
+    }
+  }
+
   search.sweep(self, script)
 }
 
 // An assertion for a test, like `check`. It panics if the sweep has a problem or had no write to
 // crash after, or if the script is refused.
 pub fn System.check_sweep(self, script: [Step] = []) {
+  // Nobody is left believing that crashes were tested, if there was none.
+  claim @sweep(script) returns survey and survey.findings.is_empty() and survey.runs > 1
+
   survey = @sweep(script) catch refusal { panic("the script is refused: {refusal}") }
   if not survey.is_clean() { panic("{survey}") }
 }

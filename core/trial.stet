@@ -28,6 +28,7 @@ pub type Trial {
 }
   claim @disturbed_rounds <= @log.size
   claim every _, view in @outdated { view.rounds_left > 0 }
+  claim every crash in @crashes { crash.round <= @disturbed_rounds }
 
 pub fn Trial.new(controllers: [Controller], start: World, max_rounds: RoundLimit) -> Trial {
   claim result.is_at(Scene { controllers, state: State { world: start } })
