@@ -131,7 +131,6 @@ pub fn System.run(self, script: [Step] = []) -> Report fails ScriptError {
   var trial = @begin()
   for at, step in script {
     invariant identical(@begin().after(script[..at]), trial)
-    invariant trial.max_rounds == @max_rounds
     invariant trial.is_at(@opening().after_script(script[..at], @max_rounds))
     invariant are_distinct(trial.controllers)
     invariant every controller in @controllers { is_among(controller, trial.controllers) }

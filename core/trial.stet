@@ -133,6 +133,9 @@ pub fn Trial.settle(edit self) -> Verdict {
     }
   } by {
     if scene.after_rounds(scene.calm_from - scene.log.size) is some(calm) {
+      // These two aren't needed, but make the proof quicker and steadier.
+      prove waited.is_at(calm) and identical(calm.crashing, SpecMap())
+      prove settling.rounds_to_verdict(calm.controllers, calm.state, @max_rounds) == ending.log.size
       meaning.left_alone(calm, ending.log, ending.last)
     }
   }
