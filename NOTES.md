@@ -21,7 +21,8 @@ None.
 10. `check` never passes if a target that the caller gave is unused.
 11. A crash makes just the first writes of one turn, and empties just that controller's memory.
 12. No run is called settled or endless on rounds that include a crash, or come before one.
-13. A sweep misses no write, and reports every problem of its runs, with a script that shows it again.
+13. A sweep misses no write, and reports every problem of its runs, with a script that shows it
+    again.
 14. `check_sweep` never passes if its script is refused, or there was no write to crash after.
 
 ## Other rules
@@ -43,8 +44,8 @@ None.
 - An outdated view lacks even its controller's own writes, and never goes back in time. Outdating
   it again keeps the older view, until the later of the two ends.
 - Rounds with an outdated view or a crash count as disturbed, so they aren't rounds of repair, and
-  don't count toward `max_rounds`. `:move_first` counts as a disturbance too, and so does a step that
-  changes nothing, such as outdating a view for 0 rounds.
+  don't count toward `max_rounds`. `:move_first` counts as a disturbance too, and so does a step
+  that changes nothing, such as outdating a view for 0 rounds.
 - Two crash steps for the same turn make one crash, with the smaller number.
 - An outdated view runs its course through a crash.
 - Crashes in one round are listed in the order of the turns, and not of their steps. A report's text

@@ -2,9 +2,9 @@
 
 A Stet package that tests controllers which repair a world toward a declared goal. You give it
 controllers, what each one owns, and some starting objects. It applies their writes while it removes
-objects, alters fields and outdates their views, and then lets them settle. It reports how many
-rounds the repair took, writes that change nothing, writes outside ownership, and fights that never
-end, by field and controller.
+objects, alters fields, outdates their views and crashes them, and then lets them settle. It reports
+how many rounds the repair took, writes that change nothing, writes outside ownership, and fights
+that never end, by field and controller.
 
 ## Start
 
@@ -44,6 +44,55 @@ Writes outside ownership:
 
 demo/main.stet finds three different bugs in a small service, and then passes their mended versions.
 
+## A crash after every write
+
+A sweep runs a script, and then runs it again for each write that came after its last step, crashing
+the writer straight after that write. Nothing in it is random. This provisioner creates a disk and
+then records it:
+
+```stet
+fn provision(view: World) -> List<Write> {
+  if not view.has("web") or view.field("web", "disk") is not none { return [] }
+  id = "disk/{view.ids("disk/").size}"
+  [:create(Object(id)), :set("web", "disk", :text(id))]
+}
+
+fn has_one_disk(world: World) -> Bool { world.ids("disk/").size == 1 }
+
+fn main() {
+  owns: List<Rule> = [Rule.object("web").only(["disk"]), Rule.prefix("disk/")]
+  disks = Controller("disks", owns, provision)
+  system = System([Object("web")], [disks], goals: [:passes("one disk", has_one_disk)])
+
+  // In a test, write system.check_sweep().
+  Console.print("{system.sweep()}")
+}
+```
+
+```text
+Runs: 3. Repaired: 2. Writes that changed nothing: 0.
+Found:
+  the world settles short of its goal
+Slowest repair: 1 round, after: no disturbances
+Problem: the world settles short of its goal.
+  Script: crash disks after 1 write
+  Settled, after 1 round of repair.
+  Goals not met:
+    one disk
+  Crashes:
+    disks crashed in round 1, after 1 of 2 writes
+```
+
+The limit is that each run adds just one crash, and always straight after a write. For a bug that
+needs two, put the first in the script. For one that needs a crash before a turn's first write, or
+in a turn with none, write that script or use `explore`. To sweep a repair, end the script with the
+damage, as in `[:settle, :erase("web", "disk")]`.
+
+The cost is one whole run for each write, so it grows at least with the square of their number. In
+bench/main.stet, 1,000 writes on 2,000 objects take about a second. Twice as many of each take 7
+seconds, and five times as many take over a minute. A controller that never stops writing adds runs
+for every round that was played, up to `max_rounds`.
+
 ## The parts
 
 **The world** is a set of objects, each with an id and fields. A value is a `:text`, an `:int`, a
@@ -79,17 +128,21 @@ every field in it. A write outside ownership is reported, and is still applied.
 | `:remove(id)`, `:alter(id, field, value)`, `:erase(id, field)` | Damages the world. |
 | `:outdate(controller, rounds)` | Freezes its view as it is now, for that many rounds. |
 | `:move_first(controller)` | Changes the order of turns. |
+| `:crash(controller, writes)` | At its next turn, makes only that many of its writes, counting any that change nothing or trespass. The rest are lost, and its memory is emptied, even if it asked for no more. It is back in the next round. A crash isn't a problem by itself. |
 
 | On a `System` | Gives |
 |-|-|
-| `run(script)` | A `Report`: the outcome, `trespasses`, `idle_writes`, the final `world`, the `log` of every write, and `problems()`. |
+| `run(script)` | A `Report`: the outcome, `trespasses`, `idle_writes`, `crashes` with their lost writes, the final `world`, the `log` of every write that was made, and `problems()`. |
 | `explore(search)` | A `Survey` of random scripts: the slowest repair, any `unused_targets`, and a shrunk script for each problem. Pass that to `run` to see it again. |
 | `check(search)` | Nothing. If that survey has a problem or an unused target, it panics with the survey's text, which fails a test. |
+| `sweep(script)` | A `Survey` of the script and of a crash after each later write. Each finding is the first run that shows it, and isn't shrunk. If there was no such write, `had_no_write_to_crash_after` is true. |
+| `check_sweep(script)` | Nothing. It panics if that survey has a problem or had no write to crash after, or if the script is refused. |
 
 A `Search` sets the `seed`, the number of `runs` and the `chaos`. By default, random scripts only
 aim at what some controller owns, though an object that is removed loses all of its fields. To
 choose, write `Search { chaos: Chaos { targets: rules } }`. A `Chaos` also has `max_disturbances`, 6
 by default, and `max_outdated_rounds`, 3 by default, which is how long one view may be shown for.
+Random scripts crash controllers whatever the targets are, unless you set its `crashes` to false.
 
 A target that you give is **unused** if, by itself, it offers no object to remove and no field to
 alter: not in the starting world, nor after any step or at the end of any run that the survey
@@ -133,13 +186,17 @@ it again for yours if a claim of your own relies on it. Most are on `System.run`
 
 **A run.** Its log and final world are just what the script leads to, as core/meaning.stet defines
 each step. Each controller has its turn, with its own memory and the right view, and every write is
-applied and logged with what was found about it. A script is refused only if a step misses.
+applied and logged with what was found about it, unless a crash loses it. A script is refused only
+if a step misses.
+
+**A crash.** It makes just the first writes of one turn, and empties just that controller's memory.
+A report lists just the crashes that happened, in order, each with its round and its lost writes.
 
 **An outcome.**
 - A run is called settled or endless only if its last rounds lead from the final world and memories
-  back to the same ones, and came after the last disturbance and the last outdated view. It is
-  settled if those rounds have no changes, and endless if they have some. They would repeat for
-  ever.
+  back to the same ones, and came after the last disturbance, outdated view and crash, with no crash
+  still due. It is settled if those rounds have no changes, and endless if they have some. They
+  would repeat for ever.
 - When a run is settled, no controller would ask for a change in any later round, going on from the
   memory that it really ended with.
 - Settling stops at the first repeat, so a run is undecided only if there was none in `max_rounds`.
@@ -168,16 +225,28 @@ applied and logged with what was found about it. A script is refused only if a s
   its own work. Otherwise each controller that changes one of them is named for an endless rewrite.
 - A run that doesn't settle always has a problem.
 
-**A survey.**
+**A random search's survey.**
 - It has a finding for every problem of every run that it counts, and of every script that it shows.
   Running a finding's script gives its report again, with that problem in it.
 - Its counts of runs and of repaired runs are right. None of those repairs was slower than
   `slowest_repair`, whose script takes that many rounds.
 - Its unused targets are just those that you gave and that are unused, as defined above.
 - `check` returns only if the search that it was given finds nothing, and has no unused target.
-- A random script, as it is drawn and as it is shown, only removes, alters or erases its targets, and
-  never alters or erases a label that a target rule selects the object by. It only outdates a view
-  that is current, and for no more than `max_outdated_rounds`.
+- A random script, as it is drawn and as it is shown, only removes, alters or erases its targets,
+  and never alters or erases a label that a target rule selects the object by. It only outdates a
+  view that is current, and for no more than `max_outdated_rounds`. It has no crash if `crashes` is
+  false.
+
+**A sweep.**
+- It counts the script's own run, and one for each write that was logged after the script's last
+  step. That one's script waits for the write's round, and crashes its writer after as many writes
+  as it had then made in that round.
+- It has a finding for every problem of those runs, whose script shows it again, and none of their
+  repairs was slower than `slowest_repair`.
+- It says that there was no write to crash after exactly when that is so. It has no unused targets,
+  and is refused exactly when `run` refuses the script.
+- `check_sweep` returns only if the script is accepted, and its sweep tried a crash and found
+  nothing.
 
 A `System` keeps the objects, controllers, goals and limit that it is given, and is refused exactly
 when an id or a controller's name is used twice.
@@ -185,18 +254,22 @@ when an id or a controller's name is used twice.
 ## What's only tested
 
 A separate model is compared with the package on random controllers and scripts (tests/model.tests),
-and surveys with their own runs on random systems (tests/survey.tests and tests/targets.tests). They
-check most of the above again, and these, which no proof covers:
+and surveys with their own runs on random systems (tests/survey.tests, tests/sweep.tests and
+tests/targets.tests). They check most of the above again, and these, which no proof covers:
 - Which fields a fight leaves out for only coming and going with their object, and which memories an
   undecided run names.
 - What an unmet goal says is wrong, and the order of a report's lists and of unused targets.
-- That a shrunk script needs each of its steps and rounds, to show what it does or to keep to the
-  `Chaos`.
+- That a shrunk script needs each of its steps, rounds and writes before a crash, to show what it
+  does or to keep to the `Chaos`.
 - That a survey has the problems of the scripts that shrinking tried and didn't keep, and its count
   of idle writes.
+- That each run of a sweep is the same as the first up to its write, that a finding or the slowest
+  repair is the first such run, and its counts of repaired runs and idle writes.
 - That `Rule.object`, `Rule.prefix` and `Controller`'s functions build what they are asked to.
 
-Other tests cover that random scripts are varied, follow their seed, keep to `max_disturbances` and
-reach every target; that `check` passes sound controllers; which error a refusal gives; building
-`Fields` and reading a view; and the text of reports and surveys, including that it shows every
-changing place. The claims read a world through `get`, `has` and `field`, as the code does.
+Other tests cover that random scripts are varied, follow their seed, keep to `max_disturbances`,
+reach every target and cut a turn after any write; that without crashes a seed draws what it did
+before there were any; that `check` and `check_sweep` pass sound controllers; which error a refusal
+gives; building `Fields` and reading a view; and the text of reports and surveys, including that it
+shows every changing place. The claims read a world through `get`, `has` and `field`, as the code
+does.

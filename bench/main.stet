@@ -37,5 +37,6 @@ fn main() {
   time("100,000 objects, settled", () => system(50_000).run().problems())
   time("100,000 objects, 100 rounds", () => system(50_000, modulus: 999).run().problems())
   time("2,000 objects, 200 random runs", () => system(1_000).explore(Search {}).problems())
+  time("2,000 objects, a sweep of 1,000 writes", () => system(1_000).sweep().problems())
   time("a loop of 100,000 rounds", () => system(1, 100_000, max_rounds: 200_000).run().problems())
 }
