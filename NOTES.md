@@ -6,8 +6,9 @@ None.
 ## Rules that must always hold
 1. A run is called settled only if every controller has seen the current world and changed nothing,
    and none ever will.
-2. A fight is called endless only if the complete state, which is the world and every controller's
-   memory, has repeated after the last disturbance, the last outdated view and the last crash.
+2. A fight is called endless only if the complete state, which is the world, every controller's
+   memory and how far each is from its next turn, has repeated after the last disturbance, the last
+   outdated view and the last crash.
 3. Every write outside a controller's ownership is reported, even if it is later undone or changes
    nothing, and no other write is.
 4. A write is counted as changing nothing exactly when it leaves the world as it was.
@@ -24,12 +25,17 @@ None.
 13. A sweep misses no write, and reports every problem of its runs, with a script that shows it
     again.
 14. `check_sweep` never passes if its script is refused, or there was no write to crash after.
+15. A controller is asked in just the rounds that its interval gives, whatever the script does.
+16. A system whose intervals are all 1 gives the same reports and surveys as it did before there
+    were intervals, as fast.
 
 ## Other rules
 - A write that changes nothing isn't "a change". A controller that repeats one for ever lets the run
   settle, and is reported as a problem of its own.
 - A run isn't settled until memories repeat too, since a controller that is counting down a backoff
   may still act. So one that counts its turns for ever is undecided, even in a world that is still.
+- A run is also settled once no write has changed the world, and no memory has changed, for as many
+  rounds as the longest interval. It doesn't wait for the intervals to line up again.
 - A run that neither settles nor repeats, such as two controllers that keep raising a counter, has a
   third verdict, undecided.
 - A write outside ownership is applied, so that its damage can be seen.
@@ -46,6 +52,8 @@ None.
 - Rounds with an outdated view or a crash count as disturbed, so they aren't rounds of repair, and
   don't count toward `max_rounds`. `:move_first` counts as a disturbance too, and so does a step
   that changes nothing, such as outdating a view for 0 rounds.
+- The rounds in which a crash waits for its controller's turn count as disturbed too, and so do
+  those of an outdated view whose controller has no turn in them.
 - Two crash steps for the same turn make one crash, with the smaller number.
 - An outdated view runs its course through a crash.
 - Crashes in one round are listed in the order of the turns, and not of their steps. A report's text
@@ -67,8 +75,9 @@ None.
 - An undecided run is a problem. It names what changed in the second half of its rounds of settling.
 - Random scripts never add a field, alter a label that a target rule selects the object by, or
   outdate a view that is still outdated.
-- A random crash comes after 0 to all of the writes that the turn would have if it were played next.
-  It counts toward `max_disturbances`, and shrinking tries it sooner, down to one write sooner.
+- A random crash comes after 0 to all of the writes that the controller's next turn would have if no
+  other step came before it. It counts toward `max_disturbances`, and shrinking tries it sooner,
+  down to one write sooner.
 - A sweep also crashes after writes that change nothing or trespass, and after those in rounds that
   the script's own outdated views and crashes still disturb.
 - A survey's counts, its slowest repair and its unused targets leave out the runs that shrinking
