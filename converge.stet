@@ -24,6 +24,7 @@ pub type World = world.World
 
 // Controllers, and what they own.
 pub type Controller = rounds.Controller
+pub type Interval = rounds.Interval
 pub type Write = writes.Write
 pub type Rule = ownership.Rule
 pub type Ids = ownership.Ids

@@ -9,7 +9,14 @@ import ./writes { Change, Place, Write }
 // what makes a State complete.
 type Logic = stateless(fn(World) -> List<Write>) | stateful(fn(World, edit Fields) -> List<Write>)
 
-pub type Controller { pub readonly name: Text, pub readonly owns: List<Rule>, logic: Logic }
+pub type Interval = Int where it >= 1
+
+pub type Controller {
+  pub readonly name: Text,
+  pub readonly owns: List<Rule>,
+  pub readonly interval: Interval = 1,
+  logic: Logic,
+}
 
 // `reconcile` is given a view of the world, and returns the writes that it wants, in order.
 pub fn Controller.new(
@@ -29,9 +36,20 @@ pub fn Controller.with_memory(
   Controller { name, owns, logic: :stateful(reconcile) }
 }
 
-// All that one round passes to the next, once disturbances have stopped. Memories are by
-// controller.
-pub data State { world: World, memories: Directory<Fields> = Directory() }
+// Gives the same controller, with its turns in round 1, round 1 + `rounds`, and so on.
+pub fn Controller.with_interval(self, rounds: Interval) -> Controller {
+  Controller { ..self, interval: rounds }
+}
+
+internal fn Controller.has_turn(self, phase: Size) -> Bool { phase % @interval == 0 }
+
+// All that one round passes to the next, once disturbances have stopped.
+pub data State {
+  world: World,
+  memories: Directory<Fields> = Directory(),  // By controller.
+  // How many rounds have been played since the schedule last began, with a turn for everyone.
+  phase: Size = 0,
+}
 
 // One write, and what came of it.
 pub data Event {
@@ -47,9 +65,9 @@ pub data Cut { controller: Text, made: Size, lost: List<Write> }
 
 pub data Round { after: State, events: List<Event>, cuts: List<Cut> }
 
-// Gives each controller a turn, in order. One that is named in `outdated` sees that world. The
-// others see the current one, which has the writes of those before them. One that is named in
-// `crashing` makes no more than that many writes, and loses its memory.
+// Gives a turn to each controller that has one in this round, in order. One that is named in
+// `outdated` sees that world. The others see the current one, which has the writes of those before
+// them. One that is named in `crashing` makes no more than that many writes, and loses its memory.
 pub fn play(
   controllers: [Controller],
   before: State,
@@ -90,6 +108,7 @@ pub fn play(
       every done in controllers[..turn] { is_content(done, before) }
     }
 
+    if not controller.has_turn(before.phase) { continue }
     view = outdated.get(controller.name)
     saw_outdated_view = view is some(seen) and seen != state.world
     var wanted = controller.reconcile(view else state.world, edit state.memories)
@@ -121,7 +140,13 @@ pub fn play(
     }
   }
 
+  state.phase = next_phase(controllers, before.phase)
   Round { after: state, events, cuts }
+}
+
+// It goes back to 0 when the schedule begins again, or no state would ever repeat.
+fn next_phase(controllers: [Controller], phase: Size) -> Size {
+  if controllers.all(controller => controller.has_turn(phase + 1)) { 0 } else { phase + 1 }
 }
 
 fn Controller.reconcile(self, view: World, edit memories: Directory<Fields>) -> List<Write> {

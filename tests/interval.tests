@@ -1,0 +1,123 @@
+// Controllers that only have a turn every few rounds.
+
+import converge { Controller, Fields, Object, Report, Rule, Step, System, World, Write }
+import ../core/samples { box, keeper, repeater, waiter }
+
+fn web(replicas: Int) -> Object { Object("web", [("replicas", :int(replicas))]) }
+
+fn keep_three(view: World) -> List<Write> {
+  if view.field("web", "replicas") == :int(3) { [] } else { [:set("web", "replicas", :int(3))] }
+}
+
+fn sync() -> Controller {
+  Controller("sync", [Rule.object("web")], keep_three).with_interval(3)
+}
+
+fn service(controllers: [Controller], replicas: Int = 3, max_rounds: Int = 100) -> System {
+  System([web(replicas)], controllers, [:has(web(3))], max_rounds)
+}
+
+fn damage() -> Step { :alter("web", "replicas", :int(5)) }
+
+// Lists the round of each of a controller's writes.
+fn rounds_of(name: Str, report: Report) -> List<Int> {
+  var rounds = List<Int>()
+  for index, events in report.log {
+    rounds += events.filter(event => event.controller == name).map(_ => index + 1)
+  }
+
+  rounds
+}
+
+test "the first turn is in round 1" {
+  report = service([sync()], replicas: 2).run()
+  expect rounds_of("sync", report) == [1] and report.outcome == :settled(1, [])
+}
+
+test "damage waits for the next turn, and the wait is part of the repair" {
+  report = service([sync()]).run([:play(1), damage(), :play(3)])
+  expect rounds_of("sync", report) == [4] and report.outcome == :settled(3, [])
+}
+
+test "the later of two intervals stands" {
+  report = service([sync().with_interval(1)]).run([:play(1), damage(), :play(3)])
+  expect rounds_of("sync", report) == [2] and report.outcome == :settled(1, [])
+}
+
+fn count_to_three(_view: World, edit memory: Fields) -> List<Write> {
+  count = (memory.int("count") else 0) + 1
+  if count > 3 { return [] }
+  memory.set("count", :int(count))
+  [:set("web", "turns", :int(count))]
+}
+
+test "a memory is left alone between turns, and moving first doesn't shift them" {
+  counter = Controller.with_memory("counter", [Rule.object("web")], count_to_three)
+  (script, repair): (List<Step>, Int) =
+    each(([:play(6)], 5), ([:play(1), :move_first("counter"), :play(5)], 4))
+  report = service([sync(), counter.with_interval(2)]).run(script)
+  expect report.log.flatten().map(event => event.write)
+    == List.filled_by(3, index => Write.set("web", "turns", :int(index + 1)))
+  expect rounds_of("counter", report) == [1, 3, 5] and report.outcome == :settled(repair, [])
+}
+
+fn show_replicas(view: World) -> List<Write> {
+  replicas = view.field("web", "replicas") else return []
+  if view.field("web", "shown") == replicas { [] } else { [:set("web", "shown", replicas)] }
+}
+
+test "a slow controller has its usual place in the order of turns" {
+  mirror = Controller("mirror", [Rule.object("web")], show_replicas)
+  script: List<Step> = [:play(1), damage(), :play(3)]
+  after = service([sync(), mirror]).run(script)
+  expect rounds_of("mirror", after) == [1, 2, 4] and after.outcome == :settled(3, [])
+
+  before = service([mirror, sync()]).run(script)
+  expect rounds_of("mirror", before) == [1, 2, 5] and before.outcome == :settled(4, [])
+}
+
+test "an outdated view lasts for rounds, and not for turns" {
+  (outdated, written, repair) = each((2, 4, 1), (3, 7, 3))
+  report = service([sync()]).run([:play(1), :outdate("sync", outdated), damage(), :play(6)])
+  expect rounds_of("sync", report) == [written] and report.outcome == :settled(repair, [])
+}
+
+test "a run isn't settled while a controller has yet to see the damage" {
+  played = each(1..=6)
+  report = service([sync()]).run([:play(played), damage()])
+  expect report.outcome == :settled(played.round_up(3) + 1 - played, [])
+}
+
+test "max_rounds counts the rounds in which nobody has a turn" {
+  slow = sync().with_interval(each(50, Int.max_value()))
+  report = service([slow], max_rounds: 20).run([:play(1), damage()])
+  expect report.outcome == :undecided([], []) and report.log.size == 21
+}
+
+test "a slow controller can be in an endless fight" {
+  fighters = [keeper("fast", "a", 1), keeper("slow", "a", 2).with_interval(4)]
+  report = System([box()], fighters).run()
+  expect report.outcome is :endless(4, _) and report.problems() == [:fight(["fast", "slow"])]
+}
+
+fn flip_while_on(view: World) -> List<Write> {
+  if samples.number(view, "on") != 1 { return [] }
+  [:set("box", "a", :int(1)), :set("box", "a", :int(0))]
+}
+
+test "rewrites that a slow controller will end aren't endless" {
+  flipper = Controller("flipper", [Rule.object("box")], flip_while_on)
+  system = System([box([("a", 0), ("on", 0)])], [flipper, keeper("off", "on", 0).with_interval(9)])
+  expect system.run([:play(1), :alter("box", "on", :int(1))]).outcome == :settled(9, [])
+}
+
+test "a slow controller that is biding its time hasn't settled" {
+  system = System([box()], [waiter("w", "a", 1, turns: 2).with_interval(5)])
+  expect system.run().outcome == :settled(11, [])
+}
+
+test "a slow controller's idle writes never stop, whenever the settling begins" {
+  idler = repeater("idler", [Rule.object("box")], [:set("box", "a", :int(0))]).with_interval(4)
+  report = System([box([("a", 0)])], [idler]).run([:play(each(0..=4))])
+  expect report.problems() == [:endless_idle_write("idler")]
+}
