@@ -21,7 +21,7 @@ pub type Trial {
   pub readonly controllers: List<Controller>,  // In the order of their turns.
   pub readonly state: State,
   outdated: Map<Text, OutdatedView> = Map(),
-  crashing: Map<Text, Size> = Map(),  // Who crashes in the next round, after how many writes.
+  crashing: Map<Text, Size> = Map(),  // Who crashes at their next turn, after how many writes.
   pub readonly log: List<List<Event>> = [],  // The writes of each round.
   pub readonly crashes: List<Crash> = [],
   pub readonly disturbed_rounds: Size = 0,  // How many had been played when disturbances stopped.
@@ -194,7 +194,7 @@ fn Trial.play_round(edit self) {
   })
 
   if not views.is_empty() or not @crashing.is_empty() { @disturbed_rounds = @log.size }
-  @crashing.clear()
+  @crashing.retain((name, _) => not round.cuts.any(cut => cut.controller == name))
 }
 
 fn Trial.outdate(edit self, name: Str, count: Size) fails ScriptError {

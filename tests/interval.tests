@@ -2,6 +2,7 @@
 
 import converge { Controller, Fields, Object, Report, Rule, Step, System, World, Write }
 import ../core/samples { box, keeper, repeater, waiter }
+import ./disks { leaky_disks, one_disk }
 
 fn web(replicas: Int) -> Object { Object("web", [("replicas", :int(replicas))]) }
 
@@ -120,4 +121,42 @@ test "a slow controller's idle writes never stop, whenever the settling begins" 
   idler = repeater("idler", [Rule.object("box")], [:set("box", "a", :int(0))]).with_interval(4)
   report = System([box([("a", 0)])], [idler]).run([:play(each(0..=4))])
   expect report.problems() == [:endless_idle_write("idler")]
+}
+
+test "a crash waits for the next turn, and the controller is back for the one after" {
+  script: List<Step> = [:play(1), damage(), :crash("sync", 0), :play(each(0, 2, 6))]
+  report = service([sync()]).run(script)
+  expect "{report}".contains("sync crashed in round 4, after 0 of 1 write")
+  expect rounds_of("sync", report) == [7] and report.outcome == :settled(3, [])
+}
+
+test "two crashes that wait for one turn make one, with the smaller number" {
+  (first, second) = each((0, 1), (1, 0))
+  script: List<Step> = [:play(1), damage(), :crash("sync", first), :play(1), :crash("sync", second)]
+  expect service([sync()]).run(script).crashes is [crash] and crash.round == 4 and crash.made == 0
+}
+
+test "the rounds in which a crash waits don't count toward max_rounds" {
+  report = service([sync()], max_rounds: 3).run([:play(1), :crash("sync", 0)])
+  expect report.outcome == :settled(0, []) and report.log.size == 7
+}
+
+test "crashes are listed as their turns come" {
+  system = System([box()], [keeper("slow", "a", 1).with_interval(5), keeper("fast", "b", 1)])
+  report = system.run([:play(1), :crash("slow", 0), :crash("fast", 0)])
+  expect report.crashes.map(crash => (crash.controller, crash.round)) == [("fast", 2), ("slow", 6)]
+}
+
+test "a sweep crashes a slow controller after its write" {
+  script: List<Step> = [:play(3), damage()]
+  survey = service([sync()]).sweep(script)
+  expect survey.runs == 2 and survey.repaired_runs == 2 and survey.slowest_repair?.rounds == 1
+  service([sync()]).check_sweep(script)
+}
+
+test "a sweep waits for the round of a slow controller's write" {
+  system = System([Object("web")], [leaky_disks().with_interval(4)], one_disk())
+  script: List<Step> = [:play(1), :remove("disk/0"), :erase("web", "disk")]
+  expect system.sweep(script).findings is [finding]
+    and finding.report.script == script + [:play(3), :crash("disks", 1)]
 }
