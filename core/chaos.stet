@@ -92,8 +92,8 @@ fn Chaos.disturbance(self, trial: Trial, targets: [Rule], edit rng: Rng) -> Step
     }
     9 => :move_first(try rng.choice(names))
     else => {
-      name = try rng.choice(names)
-      :crash(name, rng.between(0, trial.writes_due(name)))
+      controller = try rng.choice(trial.controllers)
+      :crash(controller.name, rng.between(0, trial.writes_due(controller)))
     }
   }
 }

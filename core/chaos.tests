@@ -115,6 +115,15 @@ test "a turn can be cut after any of its writes, whatever the targets are" {
   )
 }
 
+test "so can a slow controller's next turn, however far off it is" {
+  // It comes first, so it has nothing to write in round 1, and no script plays up to its next turn.
+  controllers = [Controller("long", [], react_at_length).with_interval(80), keeper("k", "a", 1)]
+  expect crashes_drawn(controllers, Chaos { targets: [], max_disturbances: 1 }) == Set.of(
+    List.filled_by(2, writes => Step.crash("k", writes))
+      + List.filled_by(31, writes => Step.crash("long", writes))
+  )
+}
+
 test "without crashes, none is drawn or followed" {
   chaos = Chaos { crashes: false }
   expect crashes_drawn([keeper("k", "a", 1)], chaos).is_empty()

@@ -206,8 +206,15 @@ fn Trial.outdate(edit self, name: Str, count: Size) fails ScriptError {
 
 pub fn Trial.is_outdated(self, name: Str) -> Bool { @outdated.has(name) }
 
-// Returns how many writes the controller would make, if a round were played now.
-pub fn Trial.writes_due(self, name: Str) -> Size {
+// Returns how many writes the controller would make at its next turn, if no step came before that.
+pub fn Trial.writes_due(self, controller: Controller) -> Size {
+  if controller.has_turn(@state.phase) { return @writes_in_next_round(controller.name) }
+  var ahead = copy self
+  while not controller.has_turn(ahead.state.phase) { ahead.play_round() }
+  ahead.writes_in_next_round(controller.name)
+}
+
+fn Trial.writes_in_next_round(self, name: Str) -> Size {
   views = Map<Text, World>.of_pairs(@outdated.map((other, view) => (other, view.world)))
   rounds.play(@controllers, @state, views, @crashing).events
     .count(event => event.controller == name)

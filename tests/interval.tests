@@ -1,6 +1,8 @@
 // Controllers that only have a turn every few rounds.
 
-import converge { Controller, Fields, Object, Report, Rule, Step, System, World, Write }
+import converge {
+  Chaos, Controller, Fields, Object, Report, Rule, Search, Step, System, World, Write,
+}
 import ../core/samples { box, keeper, repeater, waiter }
 import ./disks { leaky_disks, one_disk }
 
@@ -159,4 +161,18 @@ test "a sweep waits for the round of a slow controller's write" {
   script: List<Step> = [:play(1), :remove("disk/0"), :erase("web", "disk")]
   expect system.sweep(script).findings is [finding]
     and finding.report.script == script + [:play(3), :crash("disks", 1)]
+}
+
+test "a search passes a sound slow controller, and finds its longest wait" {
+  // It can mend the field, but can't bring back the object.
+  search = Search { chaos: Chaos { targets: [Rule.object("web").only(["replicas"])] } }
+  service([sync()]).check(search)
+  expect service([sync()]).explore(search).slowest_repair?.rounds == 3
+}
+
+test "a search finds a slow controller's leak" {
+  system = System([Object("web")], [leaky_disks().with_interval(4)], one_disk())
+  expect system.explore(Search { seed: each(0..5), chaos: Chaos { targets: [] } }).findings
+      is [finding]
+    and finding.report.script == [:crash("disks", 1)]
 }
