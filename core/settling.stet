@@ -6,6 +6,8 @@ pub type RoundLimit = Int where it >= 1
 
 // The complete state is what it was `period` rounds ago, so those rounds repeat for ever. They
 // change nothing in a run that is `settled`, and change something in one that is `endless`.
+// A run is also `settled` if the world and every memory have stood still for the longest interval,
+// which is then its `period`. Everyone has had a turn in those rounds, and will only repeat it.
 // One that is `undecided` names the controllers whose memory changed in its recent rounds.
 pub type Verdict = settled(period: Size) | endless(period: Size) | undecided(restless: List<Text>)
 
@@ -21,7 +23,9 @@ pub fn settle(controllers: [Controller], start: State, max_rounds: RoundLimit) -
   claim result.log.size == rounds_to_verdict(controllers, start, max_rounds)
   claim (result.verdict is :undecided(_)) == not is_repeat(controllers, start, result.log.size)
 
+  longest = longest_interval(controllers)
   var state = copy start, log = List<List<Event>>(), first_seen = Map<State, Size>()
+  var still_rounds: Size = 0
   for played in 0..max_rounds {
     invariant log.size == played and leads_to(controllers, start, log, state)
     invariant every past, at in first_seen {
@@ -36,6 +40,11 @@ pub fn settle(controllers: [Controller], start: State, max_rounds: RoundLimit) -
 
     round = rounds.play(controllers, state, Map())
     prove next_round(controllers, state) == round
+
+    // If every interval is 1, a still round is a repeat already.
+    is_still =
+      longest > 1 and not has_changes(round.events) and round.after.memories == state.memories
+    still_rounds = if is_still { still_rounds + 1 } else { 0 }
     first_seen.put(state, log.size)
     state = round.after
     log.push(round.events)
@@ -50,6 +59,11 @@ pub fn settle(controllers: [Controller], start: State, max_rounds: RoundLimit) -
 
       return Settling { verdict, last: state, log }
     }
+
+    // Intervals such as 7, 11 and 13 take 1,001 rounds to line up again, which would show no more.
+    if still_rounds == longest {
+      return Settling { verdict: :settled(still_rounds), last: state, log }
+    }
   }
 
   restless = controllers.map(controller => controller.name).filter(name => {
@@ -60,6 +74,10 @@ pub fn settle(controllers: [Controller], start: State, max_rounds: RoundLimit) -
   })
 
   Settling { verdict: :undecided(restless), last: state, log }
+}
+
+fn longest_interval(controllers: [Controller]) -> Int {
+  controllers.map(controller => Int(controller.interval)).max() else 1
 }
 
 // How many of an undecided run's last rounds describe it. The earlier ones may be honest repairs.

@@ -3,7 +3,7 @@
 import converge {
   Chaos, Controller, Fields, Object, Report, Rule, Search, Step, System, World, Write,
 }
-import ../core/samples { box, keeper, repeater, waiter }
+import ../core/samples { box, keeper, repeater, ticker, waiter }
 import ./disks { leaky_disks, one_disk }
 
 fn web(replicas: Int) -> Object { Object("web", [("replicas", :int(replicas))]) }
@@ -175,4 +175,37 @@ test "a search finds a slow controller's leak" {
   expect system.explore(Search { seed: each(0..5), chaos: Chaos { targets: [] } }).findings
       is [finding]
     and finding.report.script == [:crash("disks", 1)]
+}
+
+// These intervals only line up every 1,001 rounds.
+fn out_of_step() -> List<Controller> {
+  [("a", 7), ("b", 11), ("c", 13)].map(
+    ((name, rounds)) => keeper(name, name, 1).with_interval(rounds)
+  )
+}
+
+test "a run settles once it has stood still for the longest interval" {
+  report = System([box()], out_of_step()).run([:play(1), :erase("box", "b")])
+  expect report.outcome == :settled(11, []) and report.log.size == 12 + 13
+  System([box()], out_of_step()).check()
+}
+
+test "a run that has stood still still shows the idle writes that never stop" {
+  idler = repeater("idler", [Rule.object("x")], [:delete("x")]).with_interval(each(2, 17))
+  expect System([box()], out_of_step() + [idler]).run().problems() == [:endless_idle_write("idler")]
+}
+
+test "a run hasn't stood still while a memory changes" {
+  late = waiter("late", "d", 1, turns: 3).with_interval(each(2, 17))
+  expect samples.number(System([box()], out_of_step() + [late]).run().world, "d") == 1
+
+  restless = out_of_step() + [ticker("t", 7)]
+  expect System([box()], restless).run().outcome == :undecided([], ["t"])
+  expect System([box()], restless, max_rounds: 1002).run().outcome == :settled(1, [])
+}
+
+test "a fight isn't endless until the intervals have lined up again" {
+  fighters = out_of_step() + [keeper("rival", "a", 2)]
+  expect System([box()], fighters).run().problems() == [:undecided]
+  expect System([box()], fighters, max_rounds: 1002).run().outcome is :endless(1001, _)
 }
