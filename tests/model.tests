@@ -22,6 +22,8 @@ data Deed {
   was_misled: Bool,                  // The robot's view wasn't the table at the start of its turn.
 }
 
+data Snapshot { table: Table, clocks: List<Int>, waits: List<Int> }
+
 type Model {
   robots: List<Robot>,
   table: Table,
@@ -82,6 +84,13 @@ fn trespassed(grants: [Grant], reflex: Reflex, before: Table, after: Table) -> L
     .map(field => (id, field))
 }
 
+// Returns the first of the rounds 1, 1 + interval and so on that comes after this one.
+fn Robot.turn_after(self, round: Int) -> Int {
+  var turn = 1
+  while turn <= round { turn += @interval }
+  turn
+}
+
 fn Model.play(edit self) {
   @round += 1
   for robot in @robots {
@@ -91,6 +100,7 @@ fn Model.play(edit self) {
       @last_disturbed = @round
     }
 
+    if robot.turn_after(@round - 1) != @round { continue }
     was_misled = view != @table
     clock = @clocks.get(robot.name) else 0
     @clocks[robot.name] = (clock + 1) % robot.cycle
@@ -129,16 +139,29 @@ fn Model.play(edit self) {
   }
 }
 
-// Returns the period with which the state repeats, if it does in time.
+// Returns the period with which the state repeats, or for which it stands still, if it does in
+// time.
 fn Model.settle(edit self) -> Int? {
   while @frozen.any((_, view) => view.1 > @round) or @doomed.any(doom => doom.1 > @round) {
     @play()
   }
 
-  var history = List<(Table, List<Int>)>()
+  longest = @robots.map(robot => robot.interval).max() else panic("there are robots")
+  var history = List<Snapshot>()
   loop {
-    now = (copy @table, @robots.map(robot => @clocks.get(robot.name) else 0))
+    now = Snapshot {
+      table: @table,
+      clocks: @robots.map(robot => @clocks.get(robot.name) else 0),
+      waits: @robots.map(robot => robot.turn_after(@round) - @round),
+    }
+
     if history.find(now) is some(at) { return history.size - at }
+    if history.size >= longest
+        and history.last_items(longest).all(past => past.clocks == now.clocks)
+        and @deeds.all(deed => deed.round <= @round - longest or deed.changes.is_empty()) {
+      return longest
+    }
+
     if history.size == @max_rounds { return none }
     history.push(now)
     @play()
@@ -183,7 +206,7 @@ fn Model.improvise(edit self, edit rng: Rng) -> Step? {
       :move_first(robot.name)
     }
     7 | 8 => {
-      @doomed.push((robot.name, @round + 1, number))
+      @doomed.push((robot.name, robot.turn_after(@round), number))
       :crash(robot.name, number)
     }
     else => return none
@@ -264,8 +287,8 @@ fn turn_to(number: Int, id: Text, field: Text) -> Reflex {
 }
 
 // With `is_stirred_up`, two robots also fight over b.y, and the third flips a.x.
-fn compare(seed: Int, is_stirred_up: Bool = false) -> Report {
-  var rng = random.new(seed), design = random_design(edit rng)
+fn compare(seed: Int, is_stirred_up: Bool = false, has_intervals: Bool = false) -> Report {
+  var rng = random.new(seed), design = random_design(edit rng, has_intervals)
   if is_stirred_up {
     for number in 0..2 {
       design.robots[number].reflexes.push(turn_to(number, "b", "y"))
@@ -323,7 +346,11 @@ fn compare_outcome(report: Report, model: Model, period: Int?, wishes: [Wish]) {
   churn = churn_of(last_deeds)
   var problems = List<Problem>()
   if period is none {
-    restless = model.robots.filter(robot => robot.cycle > 1).map(robot => robot.name)
+    restless = model.robots
+      .filter(
+        robot => robot.cycle > 1 and robot.turn_after(model.round - last_rounds) <= model.round
+      )
+      .map(robot => robot.name)
     expect report.outcome == :undecided(churn, restless)
     expect not "{report}".contains(also_changing)
     problems.push(:undecided)
@@ -387,7 +414,9 @@ fn compare_endless_text(report: Report, churn: [Churn]) {
   expect lines[2..] == fought + others
 }
 
-test "it agrees with the model" (seed: Int) { _ = compare(seed) }
+test "it agrees with the model" (seed: Int, has_intervals: Bool) {
+  _ = compare(seed, has_intervals: has_intervals)
+}
 
 test "it agrees with the model on runs that have every kind of problem" {
   set_time_limit(120s)
@@ -418,4 +447,17 @@ test "it agrees with the model on runs that have every kind of crash" {
   expect crashes.count(crash => crash.lost.size == 0) >= 30
   expect reports.count(report => report.crashes is [a, b, ..] and a.round == b.round) >= 30
   expect reports.count(report => report.outcome is :endless(_, _) and report.crashes != []) >= 30
+}
+
+test "it agrees with the model on runs of every kind that have intervals" {
+  set_time_limit(120s)
+  reports =
+    List.filled_by(3000, seed => compare(seed, is_stirred_up: seed % 5 == 0, has_intervals: true))
+  problems = reports.flat_map(report => report.problems())
+  expect reports.count(report => report.outcome is :settled(rounds, _) and rounds > 3) >= 30
+  expect reports.count(report => report.crashes.any(crash => crash.lost.size > 0)) >= 30
+  expect problems.count(problem => problem is :fight(_)) >= 30
+  expect problems.count(problem => problem is :endless_rewrite(_)) >= 10
+  expect problems.count(problem => problem is :endless_idle_write(_)) >= 30
+  expect problems.count(problem => problem is :undecided) >= 30
 }

@@ -25,15 +25,21 @@ pub data Grant {
 }
 
 // Its clock counts its turns, and starts again at `cycle`.
-pub data Robot { name: Text, reflexes: List<Reflex>, grants: List<Grant>, cycle: Int }
+pub data Robot {
+  name: Text,
+  reflexes: List<Reflex>,
+  grants: List<Grant>,
+  cycle: Int,
+  interval: Int = 1,
+}
 
 // The object should have this x or, with none, shouldn't be there.
 pub data Wish { id: Text, x: Int? }
 
 pub data Design { robots: List<Robot>, start: List<Object>, wishes: List<Wish>, max_rounds: Int }
 
-pub fn random_design(edit rng: Rng) -> Design {
-  Design {
+pub fn random_design(edit rng: Rng, has_intervals: Bool = false) -> Design {
+  var design = Design {
     robots: robot_names.map(name => random_robot(name, edit rng)),
     start: ids.filter(_ => rng.chance(0.7)).map(id => {
       Object(id, field_names.filter(_ => rng.chance(0.7)).map(field => (field, :int(rng.below(2)))))
@@ -44,6 +50,13 @@ pub fn random_design(edit rng: Rng) -> Design {
     }),
     max_rounds: pick([1, 5, 12, 12, 12, 12], edit rng),
   }
+
+  if has_intervals {
+    for edit robot in design.robots { robot.interval = pick([1, 1, 2, 3, 4, 5], edit rng) }
+    design.max_rounds *= rng.between(1, 3)
+  }
+
+  design
 }
 
 pub fn pick<T: Copy>(items: [T], edit rng: Rng) -> T { items[rng.below(items.size)] }
@@ -86,6 +99,7 @@ fn Wish.goal(self) -> Goal {
 
 fn Robot.controller(self) -> Controller {
   Controller.with_memory(@name, @grants.map(grant => grant.rule()), react(_, _, self))
+    .with_interval(@interval)
 }
 
 pub fn Grant.rule(self) -> Rule {

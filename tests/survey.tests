@@ -6,9 +6,9 @@ import ../core/search { random_run }
 import ../core/trial { Trial }
 import ./robots { Design, Table, random_design, table_of }
 
-fn compare(seed: Int) -> Survey {
+fn compare(seed: Int, has_intervals: Bool = false) -> Survey {
   var rng = random.new(seed)
-  design = random_design(edit rng)
+  design = random_design(edit rng, has_intervals)
   system = design.system()
   chaos = Chaos {
     max_disturbances: rng.between(1, 6),
@@ -124,7 +124,9 @@ fn neighbors(design: Design, chaos: Chaos, script: [Step]) -> List<Report> {
   scripts.filter(shorter => is_fair(design, chaos, shorter)).map(shorter => system.run(shorter))
 }
 
-test "a survey agrees with its runs" (seed: Int) { _ = compare(seed) }
+test "a survey agrees with its runs" (seed: Int, has_intervals: Bool) {
+  _ = compare(seed, has_intervals)
+}
 
 // A script or a report can be of any length, and a failed test only shows the start of the text.
 test "a survey's text names every problem before any script" (seed: Int) {
@@ -146,5 +148,11 @@ test "surveys of every kind agree with their runs" {
     >= 10
   expect findings.count(finding => finding.problem is :unmet_goal) >= 30
   expect findings.count(finding => finding.report.script.size >= 2) >= 10
+  expect findings.count(finding => finding.report.crashes != []) >= 10
+}
+
+test "surveys of controllers with intervals agree with their runs" {
+  set_time_limit(120s)
+  findings = List.filled_by(800, seed => compare(seed, has_intervals: true).findings).flatten()
   expect findings.count(finding => finding.report.crashes != []) >= 10
 }

@@ -86,9 +86,9 @@ test "check_sweep fails on a problem, on no write to crash after, and on a refus
 }
 
 // Makes a sweep's runs one by one, on a random system and script, and sums them up.
-fn compare(seed: Int) -> Survey {
+fn compare(seed: Int, has_intervals: Bool = false) -> Survey {
   var rng = random.new(seed)
-  design = random_design(edit rng)
+  design = random_design(edit rng, has_intervals)
   system = design.system()
   drawn = random_run(system, Search { seed, chaos: Chaos { max_disturbances: 3 } }, 0).script
   script = drawn.first_items(rng.below(6))
@@ -137,7 +137,9 @@ fn compare(seed: Int) -> Survey {
   survey
 }
 
-test "a sweep agrees with its runs" (seed: Int) { _ = compare(seed) }
+test "a sweep agrees with its runs" (seed: Int, has_intervals: Bool) {
+  _ = compare(seed, has_intervals)
+}
 
 test "sweeps of every kind agree with their runs" {
   set_time_limit(120s)
@@ -148,4 +150,10 @@ test "sweeps of every kind agree with their runs" {
 
   // These have a problem that their first run lacks.
   expect surveys.count(survey => survey.findings is [a, .., b] and a.report != b.report) >= 10
+}
+
+test "sweeps of controllers with intervals agree with their runs" {
+  set_time_limit(120s)
+  surveys = List.filled_by(500, seed => compare(seed, has_intervals: true))
+  expect surveys.count(survey => survey.runs >= 10) >= 30
 }
