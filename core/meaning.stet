@@ -1,13 +1,18 @@
 // What a script means, for claims. It counts rounds up where a Trial counts them down, and calls
 // none of a Trial's code.
 
-import ./rounds { Controller, Cut, Event, Progress, Seat, State }
+import ./rounds {
+  Controller, Cut, Event, Progress, Seat, State, are_distinct, is_due, keeps_time, rounds_to_turn,
+}
 import ./script { Step }
 import ./settling
 import ./world { Value, World }
 
 // A view that a controller is shown until the log has that many rounds.
 pub spec data Freeze { world: World, until: Int }
+
+// A crash that comes in that round, after that many writes.
+pub spec data Doom { writes: Size, round: Int }
 
 // A point in a run. The functions that give one return none if a step misses, or if a controller
 // would panic.
@@ -17,11 +22,10 @@ pub spec data Scene {
   log: List<List<Event>> = [],
   cuts: List<(Int, Cut)> = [],  // The crashes so far, each with its round.
   freezes: SpecMap<Text, Freeze> = SpecMap(),
-  // Who crashes in the next round, after how many writes.
-  crashing: SpecMap<Text, Size> = SpecMap(),
+  dooms: SpecMap<Text, Doom> = SpecMap(),
   // The rounds before the last disturbance, or the end of the last outdated view or crash.
   calm_from: Int = 0,
-  has_repeated: Bool = false,  // Whether the last settling found a repeat.
+  is_decided: Bool = false,  // Whether the last settling found a repeat or a standstill.
 }
 
 pub spec fn Scene.outdated_view(self, name: Text) -> World? {
@@ -29,11 +33,18 @@ pub spec fn Scene.outdated_view(self, name: Text) -> World? {
   if @log.size < freeze.until { freeze.world } else { none }
 }
 
+pub spec fn Scene.due_crash(self, name: Text) -> Size? {
+  doom = try @dooms.get(name)
+  if @log.size < doom.round { doom.writes } else { none }
+}
+
+// Turns are counted from the start of the run, so no step can shift them.
 pub spec fn Scene.seats(self) -> List<Seat> {
   @controllers.map(controller => Seat {
     controller,
+    has_turn: is_due(controller, @log.size),
     view: @outdated_view(controller.name),
-    crashes_after: @crashing.get(controller.name),
+    crashes_after: @due_crash(controller.name),
   })
 }
 
@@ -41,10 +52,9 @@ pub spec fn Scene.after_round(self) -> Scene? {
   Progress { state, events, cuts } = try rounds.after_turns(@state, @seats())
   Scene {
     ..self,
-    state,
+    state: State { ..state, phase: try Size.of(rounds.phase_after(@controllers, @state.phase)) },
     log: @log + [events],
     cuts: @cuts + cuts.map(cut => (@log.size + 1, cut)),
-    crashing: SpecMap(),
   }
 }
 
@@ -56,13 +66,13 @@ pub spec fn Scene.after_rounds(self, count: Int) -> Scene? {
   if count <= 0 { self } else { (try @after_rounds(count - 1)).after_round() }
 }
 
-// Plays until no view is outdated and no crash is due, and then to the first repeat or to the
-// limit.
+// Plays until no view is outdated and no crash is due, and then to the first repeat or
+// standstill, or to the limit.
 pub spec fn Scene.after_settling(self, max_rounds: Int) -> Scene? {
   calm = try @after_rounds(@calm_from - @log.size)
   count = settling.rounds_to_verdict(calm.controllers, calm.state, max_rounds)
-  has_repeated = settling.is_repeat(calm.controllers, calm.state, count)
-  Scene { ..try calm.after_rounds(count), has_repeated }
+  is_decided = settling.is_decided(calm.controllers, calm.state, count)
+  Scene { ..try calm.after_rounds(count), is_decided }
 }
 
 pub spec fn Scene.after_step(self, step: Step, max_rounds: Int) -> Scene? {
@@ -95,9 +105,14 @@ pub spec fn Scene.after_step(self, step: Step, max_rounds: Int) -> Scene? {
       Scene { ..@disturbed_for(0), controllers: [@controllers[at]] + @controllers.without(at) }
     }
     :crash(name, count) => {
-      if not @controllers.any(controller => controller.name == name) { return none }
-      sooner = if @crashing.get(name) is some(other) and other < count { other } else { count }
-      Scene { ..@disturbed_for(1), crashing: @crashing.with_entry(name, sooner) }
+      at = try @controllers.find_where(controller => controller.name == name)
+      wait = rounds_to_turn(@controllers[at], @log.size)
+      doom = Doom {
+        writes: if @due_crash(name) is some(other) and other < count { other } else { count },
+        round: @log.size + wait + 1,
+      }
+
+      Scene { ..@disturbed_for(wait + 1), dooms: @dooms.with_entry(name, doom) }
     }
   }
 }
@@ -128,20 +143,61 @@ fn assigned(world: World, id: Str, field: Str, value: Value?) -> World? {
   after
 }
 
+// The state's phase agrees with the log, and each crash that is due is at its controller's next
+// turn.
+pub spec fn Scene.is_on_schedule(self) -> Bool {
+  are_distinct(@controllers)
+    and keeps_time(@controllers, @state.phase, @log.size)
+    and (every name, _ in @dooms { @controllers.any(controller => controller.name == name) })
+    and every controller in @controllers {
+      if @dooms.get(controller.name) is some(doom) and @log.size < doom.round {
+        doom.round == @log.size + rounds_to_turn(controller, @log.size) + 1
+      }
+    }
+}
+
+// A crash stays due until the round that it happens in, and no longer.
+pub proof fn a_round_keeps_the_schedule(scene: Scene) {
+  require scene.is_on_schedule()
+  claim if scene.after_round() is some(next) { next.is_on_schedule() }
+  claim if rounds.after_turns(scene.state, scene.seats()) is some(round) {
+    every name: Text {
+      round.cuts.any(cut => cut.controller == name)
+        == (scene.dooms.get(name)?.round == scene.log.size + 1)
+    }
+  }
+
+  rounds.time_is_kept(scene.controllers, scene.state.phase, scene.log.size)
+  prove every controller in scene.controllers {
+    is_due(controller, scene.log.size)
+      or rounds_to_turn(controller, scene.log.size + 1)
+        == rounds_to_turn(controller, scene.log.size) - 1
+  } by {
+    rounds.a_turn_draws_near(controller, scene.log.size)
+  }
+}
+
 // With no view outdated and no crash due, a scene's rounds are those that settling describes.
 pub proof fn left_alone(scene: Scene, log: [List<Event>], end: State) {
   require every name: Text { scene.outdated_view(name) is none }
-  require identical(scene.crashing, SpecMap())
+  require every name: Text { scene.due_crash(name) is none }
+  require keeps_time(scene.controllers, scene.state.phase, scene.log.size)
   require settling.leads_to(scene.controllers, scene.state, log, end)
   claim identical(scene.after_rounds(log.size), Scene { ..scene, state: end, log: scene.log + log })
+  claim keeps_time(scene.controllers, end.phase, scene.log.size + log.size)
 
   if log.size > 0
       and settling.state_after(scene.controllers, scene.state, log.size - 1) is some(state) {
     left_alone(scene, log[..log.size - 1], state)
     spec before = Scene { ..scene, state, log: scene.log + log[..log.size - 1] }
+    rounds.time_is_kept(scene.controllers, state.phase, before.log.size)
     prove identical(
       before.seats(),
-      scene.controllers.map(controller => Seat { controller, view: none }),
+      scene.controllers.map(controller => Seat {
+        controller,
+        has_turn: is_due(controller, state.phase),
+        view: none,
+      }),
     )
   }
 }

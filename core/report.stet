@@ -3,7 +3,7 @@
 import ./audit { Churn, IdleWrites, Trespass }
 import ./goals { Goal, Shortfall }
 import ./meaning { Scene }
-import ./rounds { Controller, Event, State, are_distinct, has_changes }
+import ./rounds { Controller, Event, State, are_distinct, has_changes, is_at_rest }
 import ./script { Step }
 import ./settling
 import ./trial { Crash, Trial, lists_crashes }
@@ -53,7 +53,7 @@ pub fn conclude(take trial: Trial, script: [Step], goals: [Goal]) -> Report {
         and result.log == end.log
         and result.world == end.state.world
         and lists_crashes(result.crashes, end)
-        and (every name: Text { end.crashing.get(name) is none })
+        and (every name: Text { end.due_crash(name) is none })
         and is_earned(result.outcome, end)
         and counts_idle_writes(result, end)
     }
@@ -63,11 +63,25 @@ pub fn conclude(take trial: Trial, script: [Step], goals: [Goal]) -> Report {
   verdict = ended.settle()
 
   proof if verdict is :settled(period) | :endless(period) {
-    spec cycle = ended.log[ended.log.size - period..]
-    settling.a_repeat_goes_on(ended.controllers, ended.state, cycle)
-    if verdict is :settled(_) and are_distinct(ended.controllers) {
-      settling.a_quiet_repeat_is_rest(ended.controllers, ended.state, cycle)
+    if settling.repeats(ended.controllers, ended.state, ended.log, period) {
+      spec cycle = ended.log[ended.log.size - period..]
+      settling.a_repeat_goes_on(ended.controllers, ended.state, cycle)
+      if verdict is :settled(_) and are_distinct(ended.controllers) {
+        settling.a_quiet_repeat_is_rest(ended.controllers, ended.state, cycle)
+      }
+    } else if are_distinct(ended.controllers) {
+      settling.a_standstill_is_rest(ended.controllers, ended.state, ended.log, period)
     }
+  }
+
+  prove every end: Scene {
+    if ended.is_at(end) and verdict is :settled(period) {
+      is_final(end, period) and settling.stays_at_rest(end.controllers, end.state)
+    }
+  }
+
+  prove every end: Scene {
+    if ended.is_at(end) and verdict is :endless(period) { has_come_round(end, period) }
   }
 
   log = ended.log
@@ -252,27 +266,37 @@ pub spec fn is_judged_after_its_crashes(report: Report) -> Bool {
 
 // The outcome is true of a run that ended at this point.
 pub spec fn is_earned(outcome: Outcome, end: Scene) -> Bool {
+  opaque
+
   match outcome {
     :settled(rounds, _) => settling.stays_at_rest(end.controllers, end.state)
       and took_to_repair(end, rounds)
       and any period: Size {
-        has_come_round(end, period) and is_quiet(end.log[end.log.size - period..])
+        is_final(end, period) and is_quiet(end.log[end.log.size - period..])
       }
     :endless(period, _) =>
       has_come_round(end, period) and not is_quiet(end.log[end.log.size - period..])
-    :undecided(_, _) => not end.has_repeated
+    :undecided(_, _) => not end.is_decided
   }
 }
 
-// Idle writes are only called endless if they are in a loop that the run has really gone round.
+// Idle writes are only called endless if they are in a loop that the run has really gone round, or
+// in a standstill.
 pub spec fn counts_idle_writes(report: Report, end: Scene) -> Bool {
+  opaque
+
   if report.outcome is :undecided(_, _) {
     return audit.reports_idle_writes(report.idle_writes, end.log, 0)
   }
 
   any period: Size {
-    has_come_round(end, period) and audit.reports_idle_writes(report.idle_writes, end.log, period)
+    is_final(end, period) and audit.reports_idle_writes(report.idle_writes, end.log, period)
   }
+}
+
+// No later turn can differ from those of the last rounds.
+pub spec fn is_final(end: Scene, period: Int) -> Bool {
+  has_come_round(end, period) or has_stood_still(end, period)
 }
 
 // The last rounds, which all came after disturbances stopped, lead from the final world and
@@ -281,6 +305,17 @@ pub spec fn has_come_round(end: Scene, period: Int) -> Bool {
   0 <= end.calm_from <= end.log.size - period
     and settling.repeats(end.controllers, end.state, end.log, period)
     and settling.goes_round(end.controllers, end.state, end.log[end.log.size - period..])
+    and every controller in end.controllers { controller.interval <= period }
+}
+
+// The last rounds, which all came after disturbances stopped, gave everyone a turn in the final
+// world with its final memory, and that turn changes neither.
+pub spec fn has_stood_still(end: Scene, period: Int) -> Bool {
+  0 <= end.calm_from <= end.log.size - period
+    and settling.stands_still(end.controllers, end.state, end.log, period)
+    and every controller in end.controllers {
+      controller.interval <= period and is_at_rest(controller, end.state)
+    }
 }
 
 // The last change was this many rounds after disturbances stopped. With 0, there was none.

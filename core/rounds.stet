@@ -24,6 +24,8 @@ pub fn Controller.new(
   owns: [Rule],
   take reconcile: fn(World) -> List<Write>,
 ) -> Controller {
+  claim result.interval == 1
+
   Controller { name, owns, logic: :stateless(reconcile) }
 }
 
@@ -33,11 +35,15 @@ pub fn Controller.with_memory(
   owns: [Rule],
   take reconcile: fn(World, edit Fields) -> List<Write>,
 ) -> Controller {
+  claim result.interval == 1
+
   Controller { name, owns, logic: :stateful(reconcile) }
 }
 
 // Gives the same controller, with its turns in round 1, round 1 + `rounds`, and so on.
 pub fn Controller.with_interval(self, rounds: Interval) -> Controller {
+  claim result.interval == rounds and identical(Controller { ..result, interval: @interval }, self)
+
   Controller { ..self, interval: rounds }
 }
 
@@ -76,6 +82,7 @@ pub fn play(
 ) -> Round {
   spec seats = controllers.map(controller => Seat {
     controller,
+    has_turn: is_due(controller, before.phase),
     view: outdated.get(controller.name),
     crashes_after: crashing.get(controller.name),
   })
@@ -83,15 +90,30 @@ pub fn play(
   spec is_calm = outdated.is_empty() and crashing.is_empty()
 
   // Every write that is made is applied and logged, in order, with all that was found about it.
-  claim after_turns(before, seats)
-    == Progress { state: result.after, events: result.events, cuts: result.cuts }
+  claim after_turns(before, seats) == Progress {
+    state: State { ..result.after, phase: before.phase },
+    events: result.events,
+    cuts: result.cuts,
+  }
 
+  claim result.after.phase == phase_after(controllers, before.phase)
   claim if crashing.is_empty() { result.cuts.is_empty() }
   claim if not has_changes(result.events) { result.after.world == before.world }
 
-  // A round with no changes means that everyone was asked, and nobody had anything to change.
+  // Whoever has no turn keeps its memory.
+  claim if are_distinct(controllers) {
+    every controller in controllers { is_left_alone(controller, before, result.after) }
+  }
+
+  // A round with no changes means that everyone who had a turn was asked, and had nothing to
+  // change.
   claim if is_calm and are_distinct(controllers) and not has_changes(result.events) {
-    every controller in controllers { is_content(controller, before) }
+    every controller in controllers { has_idled(controller, before, result.after) }
+  }
+
+  spec are_all_content = every controller in controllers { is_content(controller, before) }
+  claim if is_calm and are_distinct(controllers) and are_all_content {
+    not has_changes(result.events)
   }
 
   var state = copy before, events = List<Event>(), cuts = List<Cut>()
@@ -104,8 +126,16 @@ pub fn play(
       }
     }
 
+    invariant if are_distinct(controllers) {
+      every done in controllers[..turn] { is_left_alone(done, before, state) }
+    }
+
     invariant if is_calm and are_distinct(controllers) and not has_changes(events) {
-      every done in controllers[..turn] { is_content(done, before) }
+      every done in controllers[..turn] { has_idled(done, before, state) }
+    }
+
+    invariant if is_calm and are_distinct(controllers) and are_all_content {
+      not has_changes(events)
     }
 
     if not controller.has_turn(before.phase) { continue }
@@ -129,6 +159,10 @@ pub fn play(
           and every done in wanted[..at] { writes.is_idle(done, before.world) }
       }
 
+      invariant if is_calm and are_distinct(controllers) and are_all_content {
+        not has_changes(events)
+      }
+
       (changes, trespasses) = ownership.apply_as(controller.owns, edit state.world, write)
       events.push(Event {
         controller: controller.name,
@@ -146,12 +180,14 @@ pub fn play(
 
 // It goes back to 0 when the schedule begins again, or no state would ever repeat.
 fn next_phase(controllers: [Controller], phase: Size) -> Size {
+  claim result == phase_after(controllers, phase)
+
   if controllers.all(controller => controller.has_turn(phase + 1)) { 0 } else { phase + 1 }
 }
 
 fn Controller.reconcile(self, view: World, edit memories: Directory<Fields>) -> List<Write> {
-  claim result == wants(self, view, (old memories).get(@name))
-  claim (memories.get(@name) else Fields()) == remembers(self, view, (old memories).get(@name))
+  claim result == wants(self, view, memory_of(self, old memories))
+  claim memory_of(self, memories) == remembers(self, view, memory_of(self, old memories))
   claim every other: Text {
     other == @name or memories.get(other) == (old memories).get(other)
   }
@@ -173,9 +209,14 @@ pub fn has_changes(events: [Event]) -> Bool { events.any(event => not event.chan
 
 // The rest is for claims.
 
-// Returns the writes that a controller asks for, given this view and this memory.
-pub fn wants(controller: Controller, view: World, memory: Fields?) -> List<Write> {
-  var scratch = memory else Fields()
+spec fn memory_of(controller: Controller, memories: Directory<Fields>) -> Fields {
+  memories.get(controller.name) else Fields()
+}
+
+// Returns the writes that a controller asks for, given this view and this memory. To a proof, this
+// and the next are none if it would panic.
+pub fn wants(controller: Controller, view: World, memory: Fields) -> List<Write>? {
+  var scratch = copy memory
   match controller.logic {
     :stateless(reconcile) => reconcile(view)
     :stateful(reconcile) => reconcile(view, edit scratch)
@@ -183,21 +224,35 @@ pub fn wants(controller: Controller, view: World, memory: Fields?) -> List<Write
 }
 
 // Returns the memory that it is left with.
-fn remembers(controller: Controller, view: World, memory: Fields?) -> Fields {
-  var kept = memory else Fields()
+fn remembers(controller: Controller, view: World, memory: Fields) -> Fields? {
+  var kept = copy memory
   if controller.logic is :stateful(reconcile) { _ = reconcile(view, edit kept) }
   kept
 }
 
 // A controller's part in a round. With no view of its own, it sees the current world.
-pub spec data Seat { controller: Controller, view: World?, crashes_after: Size? = none }
+pub spec data Seat {
+  controller: Controller,
+  has_turn: Bool,
+  view: World?,
+  crashes_after: Size? = none,
+}
 
 // Some or all of a round. The functions that give one return none if a controller would panic.
 pub spec data Progress { state: State, events: List<Event>, cuts: List<Cut> }
 
 pub spec fn after_turns(start: State, seats: [Seat]) -> Progress? {
+  claim if result is some(end) {
+    every name: Text {
+      end.cuts.any(cut => cut.controller == name) == seats.any(seat => {
+        seat.controller.name == name and seat.has_turn and seat.crashes_after is not none
+      })
+    }
+  }
+
   seat = seats.last() else return Progress { state: start, events: [], cuts: [] }
   Progress { state, events, cuts } = try after_turns(start, seats[..seats.size - 1])
+  if not seat.has_turn { return Progress { state, events, cuts } }
   view = seat.view else state.world
   (wanted, memories) = try answer(seat.controller, view, state.memories)
   asked = Progress { state: State { ..state, memories }, events, cuts }
@@ -220,6 +275,8 @@ spec fn after_writes(
   wanted: [Write],
   saw_outdated_view: Bool,
 ) -> Progress? {
+  claim if result is some(end) { end.cuts == start.cuts }
+
   write = wanted.last() else return start
   Progress { state, events, cuts } =
     try after_writes(start, author, wanted[..wanted.size - 1], saw_outdated_view)
@@ -258,8 +315,99 @@ fn applied(rules: [Rule], world: World, write: Write) -> (World, List<Change>, L
 
 // Shown the current world, the controller asks for nothing that would change it.
 pub spec fn is_content(controller: Controller, state: State) -> Bool {
-  wanted = wants(controller, state.world, state.memories.get(controller.name))
-  every write in wanted { writes.is_idle(write, state.world) }
+  wants_no_change(controller, state.world, memory_of(controller, state.memories))
+}
+
+spec fn wants_no_change(controller: Controller, world: World, memory: Fields) -> Bool {
+  opaque
+
+  wanted = wants(controller, world, memory) else return false
+  every write in wanted { writes.is_idle(write, world) }
+}
+
+// A turn would leave both the world and its own memory as they are.
+pub spec fn is_at_rest(controller: Controller, state: State) -> Bool {
+  memory = memory_of(controller, state.memories)
+  is_content(controller, state) and is_left_with(controller, state.world, memory, memory)
+}
+
+spec fn is_left_with(controller: Controller, view: World, before: Fields, after: Fields) -> Bool {
+  opaque
+
+  remembers(controller, view, before) == after
+}
+
+spec fn is_left_alone(controller: Controller, before: State, after: State) -> Bool {
+  is_due(controller, before.phase)
+    or after.memories.get(controller.name) == before.memories.get(controller.name)
+}
+
+// If it had a turn, it was content, and now has the memory that the turn left it with.
+spec fn has_idled(controller: Controller, before: State, after: State) -> Bool {
+  if not is_due(controller, before.phase) { return true }
+  is_content(controller, before)
+    and is_left_with(
+      controller,
+      before.world,
+      memory_of(controller, before.memories),
+      memory_of(controller, after.memories),
+    )
+}
+
+// Shown the same world with the same memory, it does the same.
+pub proof fn stays_put(controller: Controller, before: State, after: State) {
+  require is_at_rest(controller, before), after.world == before.world
+  require is_left_alone(controller, before, after), has_idled(controller, before, after)
+  claim is_at_rest(controller, after)
+
+  prove memory_of(controller, after.memories) == memory_of(controller, before.memories)
+}
+
+// It has a turn in the round that follows that many others.
+pub spec fn is_due(controller: Controller, played: Int) -> Bool {
+  played % controller.interval == 0
+}
+
+// Returns how many more rounds come before its next turn.
+pub spec fn rounds_to_turn(controller: Controller, played: Int) -> Int {
+  if is_due(controller, played) { 0 } else { controller.interval - played % controller.interval }
+}
+
+pub spec fn phase_after(controllers: [Controller], phase: Int) -> Int {
+  if every controller in controllers { is_due(controller, phase + 1) } { 0 } else { phase + 1 }
+}
+
+// The phase gives each controller the turns that counting from the start of the run would.
+pub spec fn keeps_time(controllers: [Controller], phase: Int, played: Int) -> Bool {
+  every controller in controllers { phase % controller.interval == played % controller.interval }
+}
+
+pub proof fn time_is_kept(controllers: [Controller], phase: Int, played: Int) {
+  require phase >= 0, played >= 0, keeps_time(controllers, phase, played)
+  claim keeps_time(controllers, phase_after(controllers, phase), played + 1)
+
+  prove every controller in controllers {
+    (phase + 1) % controller.interval == (played + 1) % controller.interval
+  } by {
+    a_turn_draws_near(controller, phase)
+    a_turn_draws_near(controller, played)
+  }
+}
+
+pub proof fn a_turn_draws_near(controller: Controller, played: Int) {
+  require played >= 0
+  claim (played + 1) % controller.interval
+    == if played % controller.interval == controller.interval - 1 {
+      0
+    } else {
+      played % controller.interval + 1
+    }
+}
+
+pub proof fn a_turn_comes(controller: Controller, played: Int) {
+  require played >= 0
+  claim 0 <= rounds_to_turn(controller, played) < controller.interval
+  claim is_due(controller, played + rounds_to_turn(controller, played))
 }
 
 pub spec fn are_distinct(controllers: [Controller]) -> Bool {

@@ -1,6 +1,9 @@
 // Leaves controllers alone until they have settled, or are sure never to.
 
-import ./rounds { Controller, Event, Round, State, are_distinct, has_changes, is_content }
+import ./rounds {
+  Controller, Event, Round, State, are_distinct, has_changes, is_at_rest, is_content, is_due,
+  keeps_time, rounds_to_turn,
+}
 
 pub type RoundLimit = Int where it >= 1
 
@@ -19,9 +22,9 @@ pub fn settle(controllers: [Controller], start: State, max_rounds: RoundLimit) -
   claim is_justified(result.verdict, controllers, result.last, result.log)
   claim if result.verdict is :undecided(_) { result.log.size == max_rounds }
 
-  // It stops at the first repeat, and is only undecided if there is none.
+  // It stops at the first repeat or standstill, and is only undecided if there is none.
   claim result.log.size == rounds_to_verdict(controllers, start, max_rounds)
-  claim (result.verdict is :undecided(_)) == not is_repeat(controllers, start, result.log.size)
+  claim (result.verdict is :undecided(_)) == not is_decided(controllers, start, result.log.size)
 
   longest = longest_interval(controllers)
   var state = copy start, log = List<List<Event>>(), first_seen = Map<State, Size>()
@@ -36,7 +39,15 @@ pub fn settle(controllers: [Controller], start: State, max_rounds: RoundLimit) -
       state_after(controllers, start, at) is some(past) and first_seen.has(past)
     }
 
-    invariant every count in 0..log.size + 1 { not is_repeat(controllers, start, count) }
+    invariant every count in 0..log.size + 1 { not is_decided(controllers, start, count) }
+    invariant still_rounds < longest and still_rounds <= log.size
+    invariant every at in log.size - still_rounds..log.size {
+      is_still_round(controllers, start, at)
+    }
+
+    invariant if longest > 1 and still_rounds < log.size {
+      not is_still_round(controllers, start, log.size - still_rounds - 1)
+    }
 
     round = rounds.play(controllers, state, Map())
     prove next_round(controllers, state) == round
@@ -49,7 +60,7 @@ pub fn settle(controllers: [Controller], start: State, max_rounds: RoundLimit) -
     state = round.after
     log.push(round.events)
     if first_seen.get(state) is some(first) {
-      proof leads_on(controllers, start, log, first, state)
+      proof leads_on(controllers, start, log, first, state, state)
       period = log.size - first
       verdict: Verdict = if log[first..].any(has_changes) {
         :endless(period)
@@ -62,6 +73,7 @@ pub fn settle(controllers: [Controller], start: State, max_rounds: RoundLimit) -
 
     // Intervals such as 7, 11 and 13 take 1,001 rounds to line up again, which would show no more.
     if still_rounds == longest {
+      proof ends_in_a_standstill(controllers, start, log, state)
       return Settling { verdict: :settled(still_rounds), last: state, log }
     }
   }
@@ -77,6 +89,8 @@ pub fn settle(controllers: [Controller], start: State, max_rounds: RoundLimit) -
 }
 
 fn longest_interval(controllers: [Controller]) -> Int {
+  claim result == slowest(controllers)
+
   controllers.map(controller => Int(controller.interval)).max() else 1
 }
 
@@ -122,17 +136,43 @@ pub spec fn is_repeat(controllers: [Controller], start: State, count: Int) -> Bo
   }
 }
 
-// Returns how many rounds it takes to reach the first repeat, or else the limit.
+// The round that follows that many others changes neither the world nor any memory.
+spec fn is_still_round(controllers: [Controller], start: State, count: Int) -> Bool {
+  state_after(controllers, start, count) is some(state)
+    and next_round(controllers, state) is some(round)
+    and not has_changes(round.events)
+    and round.after.memories == state.memories
+}
+
+spec fn slowest(controllers: [Controller]) -> Int {
+  claim result >= 1 and every controller in controllers { controller.interval <= result }
+  claim result == 1 or any controller in controllers { controller.interval == result }
+
+  last = controllers.last() else return 1
+  max(slowest(controllers[..controllers.size - 1]), last.interval)
+}
+
+// Some interval is over 1, and that many rounds end with still ones for the longest interval.
+spec fn is_standstill(controllers: [Controller], start: State, count: Int) -> Bool {
+  1 < slowest(controllers) <= count
+    and every at in count - slowest(controllers)..count { is_still_round(controllers, start, at) }
+}
+
+pub spec fn is_decided(controllers: [Controller], start: State, count: Int) -> Bool {
+  is_repeat(controllers, start, count) or is_standstill(controllers, start, count)
+}
+
+// Returns how many rounds it takes to reach the first repeat or standstill, or else the limit.
 pub spec fn rounds_to_verdict(controllers: [Controller], start: State, max_rounds: Int) -> Int {
   claim if max_rounds >= 0 {
     0 <= result <= max_rounds
-      and (result == max_rounds or is_repeat(controllers, start, result))
-      and every fewer in 0..result { not is_repeat(controllers, start, fewer) }
+      and (result == max_rounds or is_decided(controllers, start, result))
+      and every fewer in 0..result { not is_decided(controllers, start, fewer) }
   }
 
   if max_rounds <= 0 { return 0 }
   count = rounds_to_verdict(controllers, start, max_rounds - 1)
-  if is_repeat(controllers, start, count) { count } else { max_rounds }
+  if is_decided(controllers, start, count) { count } else { max_rounds }
 }
 
 // The log's last rounds lead from the state back to itself.
@@ -145,6 +185,29 @@ pub spec fn repeats(
   1 <= period <= log.size and leads_to(controllers, state, log[log.size - period..], state)
 }
 
+// The log's last rounds are a standstill, in this state's world and with its memories.
+pub spec fn stands_still(
+  controllers: [Controller],
+  state: State,
+  log: [List<Event>],
+  period: Int,
+) -> Bool {
+  opaque
+
+  period == slowest(controllers) and period <= log.size and any phase: Size {
+    stands_still_from(controllers, State { ..state, phase }, log[log.size - period..], state)
+  }
+}
+
+spec fn stands_still_from(
+  controllers: [Controller],
+  start: State,
+  log: [List<Event>],
+  end: State,
+) -> Bool {
+  leads_to(controllers, start, log, end) and is_standstill(controllers, start, log.size)
+}
+
 pub spec fn is_justified(
   verdict: Verdict,
   controllers: [Controller],
@@ -152,8 +215,9 @@ pub spec fn is_justified(
   log: [List<Event>],
 ) -> Bool {
   match verdict {
-    :settled(period) =>
-      repeats(controllers, state, log, period) and not log[log.size - period..].any(has_changes)
+    :settled(period) => (repeats(controllers, state, log, period)
+        or stands_still(controllers, state, log, period))
+      and not log[log.size - period..].any(has_changes)
     :endless(period) =>
       repeats(controllers, state, log, period) and log[log.size - period..].any(has_changes)
     :undecided(_) => true
@@ -170,17 +234,22 @@ pub spec fn goes_round(controllers: [Controller], state: State, cycle: [List<Eve
 // In this round and every later one, the world is the same, and each controller that is shown it,
 // with the memory that it then has, asks for nothing that would change it.
 pub spec fn stays_at_rest(controllers: [Controller], state: State) -> Bool {
+  opaque
+
   every count: Size {
-    state_after(controllers, state, count) is some(later)
-      and later.world == state.world
-      and every controller in controllers { is_content(controller, later) }
+    if state_after(controllers, state, count) is some(later) {
+      later.world == state.world
+        and every controller in controllers { is_content(controller, later) }
+    }
   }
 }
 
 pub proof fn a_repeat_goes_on(controllers: [Controller], state: State, cycle: [List<Event>]) {
   require cycle.size >= 1, leads_to(controllers, state, cycle, state)
   claim goes_round(controllers, state, cycle)
+  claim every controller in controllers { controller.interval <= cycle.size }
 
+  follows_the_schedule(controllers, state, cycle.size)
   prove every count: Size {
     events_after(controllers, state, count) == cycle[count % cycle.size]
   } by {
@@ -189,7 +258,7 @@ pub proof fn a_repeat_goes_on(controllers: [Controller], state: State, cycle: [L
 }
 
 pub proof fn a_quiet_repeat_is_rest(controllers: [Controller], state: State, cycle: [List<Event>]) {
-  require are_distinct(controllers), goes_round(controllers, state, cycle)
+  require are_distinct(controllers), cycle.size >= 1, leads_to(controllers, state, cycle, state)
   require not cycle.any(has_changes)
   claim stays_at_rest(controllers, state)
 
@@ -199,17 +268,168 @@ pub proof fn a_quiet_repeat_is_rest(controllers: [Controller], state: State, cyc
       and every controller in controllers { is_content(controller, later) }
   } by {
     rests(controllers, state, cycle, count)
+    everyone_waits(controllers, state, cycle, count)
   }
 }
 
-proof fn rests(controllers: [Controller], state: State, cycle: [List<Event>], count: Size) {
-  require are_distinct(controllers), goes_round(controllers, state, cycle)
+proof fn everyone_waits(
+  controllers: [Controller],
+  state: State,
+  cycle: [List<Event>],
+  count: Size,
+) {
+  require are_distinct(controllers), cycle.size >= 1, leads_to(controllers, state, cycle, state)
   require not cycle.any(has_changes)
-  claim state_after(controllers, state, count) is some(later)
-    and later.world == state.world
-    and every controller in controllers { is_content(controller, later) }
+  claim if state_after(controllers, state, count) is some(later) {
+    every controller in controllers { is_content(controller, later) }
+  }
 
+  if state_after(controllers, state, count) is some(later) {
+    prove every at in 0..controllers.size { is_content(controllers[at], later) } by {
+      rounds.a_turn_comes(controllers[at], state.phase + count)
+      waits(
+        controllers,
+        state,
+        cycle,
+        at,
+        count,
+        rounds_to_turn(controllers[at], state.phase + count),
+      )
+    }
+  }
+}
+
+proof fn rests(controllers: [Controller], state: State, cycle: [List<Event>], count: Int) {
+  require cycle.size >= 1, leads_to(controllers, state, cycle, state), count >= 0
+  require not cycle.any(has_changes)
+  claim state_after(controllers, state, count) is some(later) and later.world == state.world
+  claim events_after(controllers, state, count) is some(events) and not has_changes(events)
+
+  wraps(controllers, state, cycle.size, count)
   if count > 0 { rests(controllers, state, cycle, count - 1) }
+}
+
+// A controller is content at its next turn, and nothing that it goes by changes until then.
+proof fn waits(
+  controllers: [Controller],
+  state: State,
+  cycle: [List<Event>],
+  at: Int,
+  count: Int,
+  wait: Int,
+) {
+  require are_distinct(controllers), 0 <= at < controllers.size, count >= 0, wait >= 0
+  require cycle.size >= 1, leads_to(controllers, state, cycle, state), not cycle.any(has_changes)
+  require is_due(controllers[at], state.phase + count + wait)
+  claim state_after(controllers, state, count) is some(later) and is_content(controllers[at], later)
+  decreases wait
+
+  rests(controllers, state, cycle, count)
+  follows_the_schedule(controllers, state, count)
+  if wait > 0 { waits(controllers, state, cycle, at, count + 1, wait - 1) }
+}
+
+pub proof fn follows_the_schedule(controllers: [Controller], start: State, count: Int) {
+  require count >= 0
+  claim if state_after(controllers, start, count) is some(later) {
+    keeps_time(controllers, later.phase, start.phase + count)
+  }
+
+  if count > 0 and state_after(controllers, start, count - 1) is some(state) {
+    follows_the_schedule(controllers, start, count - 1)
+    rounds.time_is_kept(controllers, state.phase, start.phase + count - 1)
+  }
+}
+
+pub proof fn a_standstill_is_rest(
+  controllers: [Controller],
+  state: State,
+  log: [List<Event>],
+  period: Int,
+) {
+  require are_distinct(controllers), stands_still(controllers, state, log, period)
+  claim every controller in controllers { is_at_rest(controller, state) }
+  claim stays_at_rest(controllers, state)
+  claim 1 < period <= log.size and every controller in controllers { controller.interval <= period }
+
+  prove every phase: Size {
+    if stands_still_from(controllers, State { ..state, phase }, log[log.size - period..], state) {
+      every controller in controllers { is_at_rest(controller, state) }
+    }
+  } by {
+    everyone_has_a_still_turn(controllers, State { ..state, phase })
+  }
+
+  prove every controller in controllers { is_at_rest(controller, state) }
+
+  prove every count: Size {
+    if state_after(controllers, state, count) is some(later) {
+      later.world == state.world
+        and every controller in controllers { is_at_rest(controller, later) }
+    }
+  } by {
+    rest_lasts(controllers, state, count)
+  }
+}
+
+proof fn everyone_has_a_still_turn(controllers: [Controller], start: State) {
+  require are_distinct(controllers), is_standstill(controllers, start, slowest(controllers))
+  claim every controller in controllers { is_at_rest(controller, start) }
+
+  prove every controller in controllers { is_at_rest(controller, start) } by {
+    spec wait = rounds_to_turn(controller, start.phase)
+    rounds.a_turn_comes(controller, start.phase)
+    follows_the_schedule(controllers, start, wait)
+    nothing_moves(controllers, start, 0, wait)
+    prove is_still_round(controllers, start, wait)
+  }
+}
+
+proof fn rest_lasts(controllers: [Controller], state: State, count: Size) {
+  require are_distinct(controllers),
+    every controller in controllers { is_at_rest(controller, state) }
+  claim if state_after(controllers, state, count) is some(later) {
+    later.world == state.world and every controller in controllers { is_at_rest(controller, later) }
+  }
+
+  if count > 0
+      and state_after(controllers, state, count - 1) is some(before)
+      and next_round(controllers, before) is some(round) {
+    rest_lasts(controllers, state, count - 1)
+    prove not has_changes(round.events)
+    prove every controller in controllers { is_at_rest(controller, round.after) } by {
+      rounds.stays_put(controller, before, round.after)
+    }
+  }
+}
+
+// Still rounds change nothing but the phase.
+proof fn nothing_moves(controllers: [Controller], start: State, from: Int, to: Int) {
+  require 0 <= from <= to, every at in from..to { is_still_round(controllers, start, at) }
+  claim if state_after(controllers, start, from) is some(first) {
+    state_after(controllers, start, to) is some(last)
+      and first == State { ..last, phase: first.phase }
+  }
+
+  if to > from { nothing_moves(controllers, start, from, to - 1) }
+}
+
+proof fn ends_in_a_standstill(
+  controllers: [Controller],
+  start: State,
+  log: [List<Event>],
+  end: State,
+) {
+  require leads_to(controllers, start, log, end), is_standstill(controllers, start, log.size)
+  claim stands_still(controllers, end, log, slowest(controllers))
+  claim not log[log.size - slowest(controllers)..].any(has_changes)
+
+  spec from = log.size - slowest(controllers)
+  nothing_moves(controllers, start, from, log.size)
+  if state_after(controllers, start, from) is some(first) {
+    leads_on(controllers, start, log, from, first, end)
+    prove stands_still_from(controllers, State { ..end, phase: first.phase }, log[from..], end)
+  }
 }
 
 // Each time round the loop leaves the state as it was.
@@ -221,19 +441,23 @@ proof fn wraps(controllers: [Controller], state: State, period: Int, count: Int)
   if count >= period { wraps(controllers, state, period, count - period) }
 }
 
-// If the log ends in a state that it passed through, the rest of it leads from that state back.
+// From a state that the log passed through, the rest of it leads to the same end.
 proof fn leads_on(
   controllers: [Controller],
   start: State,
   log: [List<Event>],
   at: Int,
+  passed: State,
   end: State,
 ) {
   require 0 <= at <= log.size, leads_to(controllers, start, log, end)
-  require state_after(controllers, start, at) == end
-  claim leads_to(controllers, end, log[at..], end)
+  require state_after(controllers, start, at) == passed
+  claim leads_to(controllers, passed, log[at..], end)
+  claim every count in 0..log.size - at + 1 {
+    state_after(controllers, passed, count) == state_after(controllers, start, at + count)
+  }
 
   prove every count in 0..log.size - at + 1 {
-    state_after(controllers, end, count) == state_after(controllers, start, at + count)
+    state_after(controllers, passed, count) == state_after(controllers, start, at + count)
   }
 }

@@ -117,7 +117,7 @@ pub fn System.run(self, script: [Step] = []) -> Report fails ScriptError {
 
   // Every crash has happened, and none is in the rounds of repair or in those that repeat.
   claim if succeeds {
-    @ending(script) is some(end) and every name: Text { end.crashing.get(name) is none }
+    @ending(script) is some(end) and every name: Text { end.due_crash(name) is none }
   }
 
   claim if succeeds { report.is_judged_after_its_crashes(result) }

@@ -1,7 +1,7 @@
 // One run: the steps of a script, and then a verdict.
 
 import ./meaning { Scene }
-import ./rounds { Controller, Cut, Event, Seat, State, are_distinct, is_among }
+import ./rounds { Controller, Cut, Event, Seat, State, are_distinct, is_among, is_due }
 import ./script { ScriptError, Step }
 import ./settling { RoundLimit, Verdict }
 import ./world { World }
@@ -31,7 +31,10 @@ pub type Trial {
   claim every crash in @crashes { crash.round <= @disturbed_rounds }
 
 pub fn Trial.new(controllers: [Controller], start: World, max_rounds: RoundLimit) -> Trial {
-  claim result.is_at(Scene { controllers, state: State { world: start } })
+  claim if are_distinct(controllers) {
+    result.is_at(Scene { controllers, state: State { world: start } })
+  }
+
   claim result.max_rounds == max_rounds
 
   Trial { max_rounds, controllers, state: State { world: start } }
@@ -100,7 +103,7 @@ pub fn Trial.settle(edit self) -> Verdict {
     if (old self).is_at(scene) {
       scene.after_settling(@max_rounds) is some(end)
         and @is_at(end)
-        and end.has_repeated == (result is not :undecided(_))
+        and end.is_decided == (result is not :undecided(_))
     }
   }
 
@@ -128,13 +131,13 @@ pub fn Trial.settle(edit self) -> Verdict {
           ..calm,
           state: ending.last,
           log: calm.log + ending.log,
-          has_repeated: ending.verdict is not :undecided(_),
+          is_decided: ending.verdict is not :undecided(_),
         })
     }
   } by {
     if scene.after_rounds(scene.calm_from - scene.log.size) is some(calm) {
       // These two aren't needed, but make the proof quicker and steadier.
-      prove waited.is_at(calm) and identical(calm.crashing, SpecMap())
+      prove waited.is_at(calm) and every name: Text { calm.due_crash(name) is none }
       prove settling.rounds_to_verdict(calm.controllers, calm.state, @max_rounds) == ending.log.size
       meaning.left_alone(calm, ending.log, ending.last)
     }
@@ -176,6 +179,7 @@ fn Trial.play_round(edit self) {
         scene.seats(),
         @controllers.map(controller => Seat {
           controller,
+          has_turn: is_due(controller, @state.phase),
           view: views.get(controller.name),
           crashes_after: @crashing.get(controller.name),
         }),
@@ -184,6 +188,17 @@ fn Trial.play_round(edit self) {
   }
 
   round = rounds.play(@controllers, @state, views, @crashing)
+  prove every scene: Scene {
+    if (old self).is_at(scene) {
+      scene.after_round() is some(next) and next.is_on_schedule() and every name: Text {
+        round.cuts.any(cut => cut.controller == name)
+          == (scene.dooms.get(name)?.round == @log.size + 1)
+      }
+    }
+  } by {
+    meaning.a_round_keeps_the_schedule(scene)
+  }
+
   @state = round.after
   @log.push(round.events)
   @crashes += round.cuts.map(cut => Crash {
@@ -245,10 +260,11 @@ pub spec fn Trial.is_at(self, point: Scene?) -> Bool {
       scene.freezes.get(name)?.until == @log.size + view.rounds_left
     })
     and (every _, freeze in scene.freezes { freeze.until <= scene.calm_from })
-    and (every name: Text { @crashing.get(name) == scene.crashing.get(name) })
-    and (@crashing.is_empty() or @log.size < scene.calm_from)
+    and scene.is_on_schedule()
+    and (every name: Text { @crashing.get(name) == scene.due_crash(name) })
+    and (every _, doom in scene.dooms { doom.round <= scene.calm_from })
     and (scene.calm_from <= @log.size
-      or (not @crashing.is_empty() and scene.calm_from == @log.size + 1)
+      or (any name, _ in @crashing { scene.dooms.get(name)?.round == scene.calm_from })
       or any _, view in @outdated { @log.size + view.rounds_left == scene.calm_from })
 }
 
