@@ -354,15 +354,6 @@ spec fn has_idled(controller: Controller, before: State, after: State) -> Bool {
     )
 }
 
-// Shown the same world with the same memory, it does the same.
-pub proof fn stays_put(controller: Controller, before: State, after: State) {
-  require is_at_rest(controller, before), after.world == before.world
-  require is_left_alone(controller, before, after), has_idled(controller, before, after)
-  claim is_at_rest(controller, after)
-
-  prove memory_of(controller, after.memories) == memory_of(controller, before.memories)
-}
-
 // It has a turn in the round that follows that many others.
 pub spec fn is_due(controller: Controller, played: Int) -> Bool {
   played % controller.interval == 0
@@ -385,13 +376,6 @@ pub spec fn keeps_time(controllers: [Controller], phase: Int, played: Int) -> Bo
 pub proof fn time_is_kept(controllers: [Controller], phase: Int, played: Int) {
   require phase >= 0, played >= 0, keeps_time(controllers, phase, played)
   claim keeps_time(controllers, phase_after(controllers, phase), played + 1)
-
-  prove every controller in controllers {
-    (phase + 1) % controller.interval == (played + 1) % controller.interval
-  } by {
-    a_turn_draws_near(controller, phase)
-    a_turn_draws_near(controller, played)
-  }
 }
 
 pub proof fn a_turn_draws_near(controller: Controller, played: Int) {

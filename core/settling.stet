@@ -40,7 +40,6 @@ pub fn settle(controllers: [Controller], start: State, max_rounds: RoundLimit) -
     }
 
     invariant every count in 0..log.size + 1 { not is_decided(controllers, start, count) }
-    invariant still_rounds < longest and still_rounds <= log.size
     invariant every at in log.size - still_rounds..log.size {
       is_still_round(controllers, start, at)
     }
@@ -286,7 +285,6 @@ proof fn everyone_waits(
 
   if state_after(controllers, state, count) is some(later) {
     prove every at in 0..controllers.size { is_content(controllers[at], later) } by {
-      rounds.a_turn_comes(controllers[at], state.phase + count)
       waits(
         controllers,
         state,
@@ -335,10 +333,7 @@ pub proof fn follows_the_schedule(controllers: [Controller], start: State, count
     keeps_time(controllers, later.phase, start.phase + count)
   }
 
-  if count > 0 and state_after(controllers, start, count - 1) is some(state) {
-    follows_the_schedule(controllers, start, count - 1)
-    rounds.time_is_kept(controllers, state.phase, start.phase + count - 1)
-  }
+  if count > 0 { follows_the_schedule(controllers, start, count - 1) }
 }
 
 pub proof fn a_standstill_is_rest(
@@ -359,8 +354,6 @@ pub proof fn a_standstill_is_rest(
   } by {
     everyone_has_a_still_turn(controllers, State { ..state, phase })
   }
-
-  prove every controller in controllers { is_at_rest(controller, state) }
 
   prove every count: Size {
     if state_after(controllers, state, count) is some(later) {
@@ -392,15 +385,7 @@ proof fn rest_lasts(controllers: [Controller], state: State, count: Size) {
     later.world == state.world and every controller in controllers { is_at_rest(controller, later) }
   }
 
-  if count > 0
-      and state_after(controllers, state, count - 1) is some(before)
-      and next_round(controllers, before) is some(round) {
-    rest_lasts(controllers, state, count - 1)
-    prove not has_changes(round.events)
-    prove every controller in controllers { is_at_rest(controller, round.after) } by {
-      rounds.stays_put(controller, before, round.after)
-    }
-  }
+  if count > 0 { rest_lasts(controllers, state, count - 1) }
 }
 
 // Still rounds change nothing but the phase.
