@@ -104,6 +104,19 @@ for every round that was played, up to `max_rounds`.
 controller has one turn, in order, and sees the writes of those before it. It has to cope with
 missing objects and fields, since a panic in it ends the test.
 
+**An interval** slows a controller down. `Controller("sync", owns, sync).with_interval(3)` is the
+same controller, with or without a memory, but has its turns only in rounds 1, 4, 7 and so on. In
+the others it isn't asked, and its memory is left alone. An interval is at least 1, which is the
+default, and if it is given twice, the later one stands. No step shifts the schedule, not even a
+crash. A round is still a round, whoever has a turn in it: for `:play`, for an outdated view, for
+`max_rounds` and for the rounds of repair.
+
+So give `max_rounds` room. A slow controller may take one interval to see damage, and another to
+see that it is mended. A fight, or a memory that goes round in a loop, only gets its verdict once
+all the intervals have lined up again, which takes 1,001 rounds for 7, 11 and 13. Until then the run
+is undecided. And a random script's pauses are `:settle` or 1 to 3 rounds, so to be sure that an
+outdated view covers a slow controller's turn, raise `max_outdated_rounds` or write that script.
+
 | Write | Does |
 |-|-|
 | `:create(object)` | Adds the object, unless its id is in use. |
@@ -124,11 +137,11 @@ every field in it. A write outside ownership is reported, and is still applied.
 | Step | Does |
 |-|-|
 | `:play(rounds)` | Lets the controllers work for that many rounds. |
-| `:settle` | Lets them work until the state repeats, or `max_rounds` is reached. Only the last settling of a run is judged, which is the one after the script. A fight or an unmet goal here isn't reported if a later step ends it. |
+| `:settle` | Lets them work until they have settled, the state repeats, or `max_rounds` is reached. Only the last settling of a run is judged, which is the one after the script. A fight or an unmet goal here isn't reported if a later step ends it. |
 | `:remove(id)`, `:alter(id, field, value)`, `:erase(id, field)` | Damages the world. |
 | `:outdate(controller, rounds)` | Freezes its view as it is now, for that many rounds. |
 | `:move_first(controller)` | Changes the order of turns. |
-| `:crash(controller, writes)` | At its next turn, makes only that many of its writes, counting any that change nothing or trespass. The rest are lost, and its memory is emptied, even if it asked for no more. It is back in the next round. A crash isn't a problem by itself. |
+| `:crash(controller, writes)` | At its next turn, makes only that many of its writes, counting any that change nothing or trespass. The rest are lost, and its memory is emptied, even if it asked for no more. It is back for the turn after that. A crash isn't a problem by itself. |
 
 | On a `System` | Gives |
 |-|-|
@@ -158,8 +171,8 @@ problems and its unused targets. To read the rest, print what `explore` returns.
 | Outcome | Means |
 |-|-|
 | `:settled(rounds, unmet)` | Every controller has seen the current world, and none will change it again. `rounds` runs from when disturbances stopped to the last change. |
-| `:endless(period, churn)` | The world and all memories have repeated, with changes in between. `churn` says who changes what. |
-| `:undecided(churn, restless)` | Nothing repeated within the system's `max_rounds`, which is 100 by default. Either raise that, or look for a field or a memory that grows for ever. |
+| `:endless(period, churn)` | The world and all memories have repeated, with the same turns ahead and with changes in between. `churn` says who changes what. |
+| `:undecided(churn, restless)` | It neither settled nor repeated within the system's `max_rounds`, which is 100 by default. Either raise that, or look for a field or a memory that grows for ever. |
 
 In the rounds that repeat, a place that two or more controllers change is a **fight**, and one that
 a single controller changes is an **endless rewrite**. But a run can't show why a controller wrote,
@@ -174,7 +187,9 @@ runs on 2,000 objects take about a second, and 100 rounds on 100,000 take 8 seco
 Adding or deleting an object moves all those with later ids, so adding 100,000 in reverse order, or
 deleting them in order, takes 4 seconds, and twice as many take over 20. While a target is still
 unused, each script is played a second time to look for it, which can make a search take two or
-three times as long.
+three times as long. A round of settling costs its copy of the state even if nobody has a turn, so
+200 random runs on 2,000 objects take about 12 seconds with an interval of 300. A crash waits for
+its turn whatever `max_rounds` is, at about 25 bytes a round, so keep intervals under some millions.
 
 ## What's proved
 
@@ -185,21 +200,27 @@ it again for yours if a claim of your own relies on it. Most are on `System.run`
 `System.explore`, in core/setup.stet.
 
 **A run.** Its log and final world are just what the script leads to, as core/meaning.stet defines
-each step. Each controller has its turn, with its own memory and the right view, and every write is
-applied and logged with what was found about it, unless a crash loses it. A script is refused only
-if a step misses.
+each step. Each controller has its turns in just the rounds that its interval gives, with its own
+memory and the right view, and every write is applied and logged with what was found about it,
+unless a crash loses it. A script is refused only if a step misses.
 
-**A crash.** It makes just the first writes of one turn, and empties just that controller's memory.
-A report lists just the crashes that happened, in order, each with its round and its lost writes.
+**An interval.** It is 1 unless it is given, and `with_interval` changes nothing else.
+
+**A crash.** It makes just the first writes of its controller's next turn, and empties just that
+controller's memory. A report lists just the crashes that happened, in order, each with its round
+and its lost writes.
 
 **An outcome.**
 - A run is called settled or endless only if its last rounds lead from the final world and memories
-  back to the same ones, and came after the last disturbance, outdated view and crash, with no crash
-  still due. It is settled if those rounds have no changes, and endless if they have some. They
-  would repeat for ever.
+  back to the same ones, gave every controller a turn, and came after the last disturbance, outdated
+  view and crash, with no crash still due. It is settled if those rounds have no changes, and
+  endless if they have some.
+- Either they would repeat for ever, or they are a standstill: as many rounds as the longest
+  interval, in which no turn changed the world or a memory.
 - When a run is settled, no controller would ask for a change in any later round, going on from the
   memory that it really ended with.
-- Settling stops at the first repeat, so a run is undecided only if there was none in `max_rounds`.
+- Settling stops at the first repeat or standstill, so a run is undecided only if there was none in
+  `max_rounds`.
 - The rounds of repair run from when disturbances stopped to the last change. `unmet` is empty
   exactly when every goal is met.
 
@@ -215,7 +236,7 @@ A report lists just the crashes that happened, in order, each with its round and
 **A report.**
 - It lists every trespass that is in its log, and no other.
 - It counts the idle writes of each controller and place, and calls them endless just if one is in
-  the rounds that repeat.
+  the rounds that repeat, or in the standstill.
 - Each place that an endless or undecided outcome names has just the changes that were made to it in
   those last rounds. No change is left out, unless it is to a field and its write also created or
   deleted the object.
@@ -265,11 +286,12 @@ tests/targets.tests). They check most of the above again, and these, which no pr
   of idle writes.
 - That each run of a sweep is the same as the first up to its write, that a finding or the slowest
   repair is the first such run, and its counts of repaired runs and idle writes.
-- That `Rule.object`, `Rule.prefix` and `Controller`'s functions build what they are asked to.
+- That `Rule.object`, `Rule.prefix`, `Controller.new` and `Controller.with_memory` build what they
+  are asked to.
 
 Other tests cover that random scripts are varied, follow their seed, keep to `max_disturbances`,
-reach every target and cut a turn after any write; that without crashes a seed draws what it did
-before there were any; that `check` and `check_sweep` pass sound controllers; which error a refusal
-gives; building `Fields` and reading a view; and the text of reports and surveys, including that it
-shows every changing place. The claims read a world through `get`, `has` and `field`, as the code
-does.
+reach every target and cut a turn after any write, even a slow controller's; that without crashes a
+seed draws what it did before there were any; that `check` and `check_sweep` pass sound controllers;
+which error a refusal gives; building `Fields` and reading a view; and the text of reports and
+surveys, including that it shows every changing place. The claims read a world through `get`, `has`
+and `field`, as the code does.
