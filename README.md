@@ -202,7 +202,7 @@ it again for yours if a claim of your own relies on it. Most are on `System.run`
 **A run.** Its log and final world are just what the script leads to, as core/meaning.stet defines
 each step. Each controller has its turns in just the rounds that its interval gives, with its own
 memory and the right view, and every write is applied and logged with what was found about it,
-unless a crash loses it. A script is refused only if a step misses.
+unless a crash loses it. A script is refused only if a step names something that isn't there.
 
 **An interval.** It is 1 unless it is given, and `with_interval` changes nothing else.
 
@@ -211,18 +211,20 @@ controller's memory. A report lists just the crashes that happened, in order, ea
 and its lost writes.
 
 **An outcome.**
-- A run is called settled or endless only if its last rounds lead from the final world and memories
-  back to the same ones, gave every controller a turn, and came after the last disturbance, outdated
-  view and crash, with no crash still due. It is settled if those rounds have no changes, and
-  endless if they have some.
-- Either they would repeat for ever, or they are a standstill: as many rounds as the longest
+- A run is called settled or endless only if it ends in a repeat or a standstill. In a **repeat**,
+  the world, the memories and each controller's wait for its next turn all come back to what they
+  were, so those rounds would go on for ever. A **standstill** is as many rounds as the longest
   interval, in which no turn changed the world or a memory.
+- Those rounds gave every controller a turn, and came after the last disturbance, outdated view and
+  crash, with no crash still due. The run is settled if they have no changes, and endless if they
+  have some.
 - When a run is settled, no controller would ask for a change in any later round, going on from the
   memory that it really ended with.
 - Settling stops at the first repeat or standstill, so a run is undecided only if there was none in
-  `max_rounds`.
-- The rounds of repair run from when disturbances stopped to the last change. `unmet` is empty
-  exactly when every goal is met.
+  `max_rounds`. With long or mixed intervals, that can be so of a sound system or a plain fight.
+- The rounds of repair run from when disturbances stopped to the last change. They leave out any
+  repair that is made while a view is outdated or a crash waits for its turn, whoever makes it.
+- A settled run's `unmet` is empty exactly when every goal is met.
 
 **A rule.** `labeled`, `only` and `all_but` each narrow it by just what they say, and never widen it.
 
@@ -231,19 +233,23 @@ and its lost writes.
   differ, with their contents before and after, and it has none exactly when the world is as it was.
 - Its trespasses are just the places that it needs and its controller doesn't own. A `:set`,
   `:unset` or `:delete` needs the place that it names, a `:put` those that it changes, and a
-  `:create` both. If no rule selects its object, it is a trespass on the place that it names.
+  `:create` both. So a `:delete` needs none of the fields that go with its object. If no rule
+  selects its object, a write is a trespass on the place that it names.
+- Labels are read before the write, or from the object that it creates. Any other write to a missing
+  object is judged by its id alone.
 
 **A report.**
 - It lists every trespass that is in its log, and no other.
 - It counts the idle writes of each controller and place, and calls them endless just if one is in
   the rounds that repeat, or in the standstill.
-- Each place that an endless or undecided outcome names has just the changes that were made to it in
-  those last rounds. No change is left out, unless it is to a field and its write also created or
-  deleted the object.
-- `problems()` has just the problems that the report shows. A fight names everyone who changed one
-  of those places, and nobody else.
-- If two controllers change one of the places that an endless outcome names, nobody is said to undo
-  its own work. Otherwise each controller that changes one of them is named for an endless rewrite.
+- `churn` has just the changes that were made in the rounds that repeat or, for an undecided run, in
+  the second half of its settling. It may only leave out a field that was changed by nothing but
+  creating or deleting its object.
+- `problems()` has just the report's trespasses, endless idle writes, unmet goals, fights and
+  endless rewrites, and whether it is undecided.
+- In an endless run, each place in `churn` that two or more controllers change gives a fight that
+  names just them. That shows who wrote there, and not who is at fault. If there is no fight, each
+  controller in `churn` is named for an endless rewrite, and otherwise none is.
 - A run that doesn't settle always has a problem.
 
 **A random search's survey.**
@@ -254,9 +260,9 @@ and its lost writes.
 - Its unused targets are just those that you gave and that are unused, as defined above.
 - `check` returns only if the search that it was given finds nothing, and has no unused target.
 - A random script, as it is drawn and as it is shown, only removes, alters or erases its targets,
-  and never alters or erases a label that a target rule selects the object by. It only outdates a
-  view that is current, and for no more than `max_outdated_rounds`. It has no crash if `crashes` is
-  false.
+  though a removed object loses all of its fields. It never alters or erases a label that a target
+  rule selects the object by. It only outdates a view that is current, and for no more than
+  `max_outdated_rounds`. It has no crash if `crashes` is false.
 
 **A sweep.**
 - It counts the script's own run, and one for each write that was logged after the script's last
