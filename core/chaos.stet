@@ -2,6 +2,7 @@
 
 import random { Rng }
 import ./ownership { Rule, is_in_scope, is_selected }
+import ./rulebook { Rulebook }
 import ./script { Step }
 import ./trial { Trial }
 import ./world { Value, World }
@@ -26,7 +27,7 @@ internal fn Chaos.disturb(self, edit trial: Trial, edit rng: Rng) -> List<Step> 
   var steps = List<Step>()
   for _ in 0..rng.between(1, @max_disturbances) {
     invariant identical((old trial).after(steps), trial)
-    invariant @is_fair_script(steps, old trial, targets)
+    invariant @is_fair_script(steps, old trial, targets.rules)
 
     if pause(is_first: steps.is_empty(), rng: edit rng) is some(step) {
       perform(edit trial, step, edit steps)
@@ -57,8 +58,8 @@ internal fn Chaos.follow(self, edit trial: Trial, script: [Step]) -> Bool {
   true
 }
 
-fn Chaos.targets_in(self, trial: Trial) -> List<Rule> {
-  @targets else trial.controllers.flat_map(controller => controller.owns)
+fn Chaos.targets_in(self, trial: Trial) -> Rulebook {
+  Rulebook(@targets else trial.controllers.flat_map(controller => controller.owns))
 }
 
 fn perform(edit trial: Trial, step: Step, edit steps: List<Step>) {
@@ -73,8 +74,8 @@ fn pause(is_first: Bool, edit rng: Rng) -> Step? {
 }
 
 // Returns none if the kind that it draws has nothing to aim at.
-fn Chaos.disturbance(self, trial: Trial, targets: [Rule], edit rng: Rng) -> Step? {
-  claim if result is some(step) { @is_fair(step, trial, targets) }
+fn Chaos.disturbance(self, trial: Trial, targets: Rulebook, edit rng: Rng) -> Step? {
+  claim if result is some(step) { @is_fair(step, trial, targets.rules) }
 
   world = trial.state.world
   names = trial.controllers.map(controller => controller.name)
@@ -98,8 +99,8 @@ fn Chaos.disturbance(self, trial: Trial, targets: [Rule], edit rng: Rng) -> Step
   }
 }
 
-fn Chaos.could_draw(self, step: Step, trial: Trial, targets: [Rule]) -> Bool {
-  claim if result { @is_fair(step, trial, targets) }
+fn Chaos.could_draw(self, step: Step, trial: Trial, targets: Rulebook) -> Bool {
+  claim if result { @is_fair(step, trial, targets.rules) }
 
   world = trial.state.world
   match step {
@@ -120,27 +121,28 @@ internal fn has_aim(rule: Rule, world: World) -> Bool {
     :exactly(text) | :starting_with(text) => text
   }
 
-  not removable(world, [rule], prefix).is_empty() or not alterable(world, [rule], prefix).is_empty()
+  alone = Rulebook([rule])
+  not removable(world, alone, prefix).is_empty() or not alterable(world, alone, prefix).is_empty()
 }
 
 // These two only look at the objects whose ids begin with the prefix.
-fn removable(world: World, targets: [Rule], prefix: Str = "") -> List<Text> {
+fn removable(world: World, targets: Rulebook, prefix: Str = "") -> List<Text> {
   claim every id: Text {
     result.has(id)
-      == (world.has(id) and id.starts_with(prefix) and is_target(targets, world, id, none))
+      == (world.has(id) and id.starts_with(prefix) and is_target(targets.rules, world, id, none))
   }
 
   world.ids(prefix).filter(id => {
-    targets.any(rule => rule.selects(id, world.get(id)) and rule.scope.includes(none))
+    targets.grants_for(id, world.get(id)).any(grant => grant.includes(none))
   })
 }
 
 // Leaves out the labels that ownership rests on, or an object's owner could lose the right to
 // repair it.
-fn alterable(world: World, targets: [Rule], prefix: Str = "") -> List<(Text, Text)> {
-  claim every pair in result { is_alterable(targets, world, pair.0, pair.1) }
+fn alterable(world: World, targets: Rulebook, prefix: Str = "") -> List<(Text, Text)> {
+  claim every pair in result { is_alterable(targets.rules, world, pair.0, pair.1) }
   claim every id: Text, field: Text {
-    if id.starts_with(prefix) and is_alterable(targets, world, id, field) {
+    if id.starts_with(prefix) and is_alterable(targets.rules, world, id, field) {
       result.has((id, field))
     }
   }
@@ -150,20 +152,20 @@ fn alterable(world: World, targets: [Rule], prefix: Str = "") -> List<(Text, Tex
   for at, id in ids {
     invariant every done in ids[..at] {
       every name: Text {
-        if is_alterable(targets, world, done, name) { found.has((done, name)) }
+        if is_alterable(targets.rules, world, done, name) { found.has((done, name)) }
       }
     }
 
     fields = world.get(id) else panic("a listed object exists")
-    rules = targets.filter(rule => rule.selects(id, fields))
+    grants = targets.grants_for(id, fields)
     names = fields.names()
     for index, field in names {
       invariant every name in names[..index] {
-        if may_alter(targets, world, id, name) { found.has((id, name)) }
+        if may_alter(targets.rules, world, id, name) { found.has((id, name)) }
       }
 
-      is_label = rules.any(rule => rule.labels.any(label => label.field == field))
-      if not is_label and rules.any(rule => rule.scope.includes(field)) { found.push((id, field)) }
+      is_label = grants.any(grant => grant.selector.labels.any(label => label.field == field))
+      if not is_label and grants.any(grant => grant.includes(field)) { found.push((id, field)) }
     }
   }
 

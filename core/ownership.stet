@@ -1,5 +1,6 @@
 // What a controller may write.
 
+import ./rulebook { Grant, Rulebook }
 import ./world { Fields, Value, World }
 import ./writes { Change, Place, Write }
 
@@ -68,7 +69,8 @@ pub fn Scope.includes(self, field: Text?) -> Bool {
 
 // Applies a write, whoever owns what it touches. Returns its changes, and then the places that it
 // touched without owning them.
-pub fn apply_as(rules: [Rule], edit world: World, write: Write) -> (List<Change>, List<Place>) {
+pub fn apply_as(book: Rulebook, edit world: World, write: Write) -> (List<Change>, List<Place>) {
+  spec rules = book.rules
   spec id = write.place().id
   spec judged = judged_by(old world, write)
 
@@ -97,7 +99,7 @@ pub fn apply_as(rules: [Rule], edit world: World, write: Write) -> (List<Change>
   }
 
   // Labels are read before the write, or a controller could take an object by relabeling it.
-  scopes = scopes_for(rules, world, write)
+  grants = grants_for(book, world, write)
   changes = writes.apply(edit world, write)
   prove if write is :create(_) and not changes.is_empty() {
     writes.differs_at(write.place(), old world, world)
@@ -114,56 +116,44 @@ pub fn apply_as(rules: [Rule], edit world: World, write: Write) -> (List<Change>
     }
   }
 
-  (changes, trespasses(scopes, write, changes))
+  (changes, trespasses(grants, write, changes))
 }
 
-// Returns the scope of each rule that selects the write's object. A new object is judged by the
+// Returns what is given by the rules that select the write's object. A new object is judged by the
 // labels that it is given.
-fn scopes_for(rules: [Rule], world: World, write: Write) -> List<Scope> {
-  spec target = write.place().id
-  spec judged = judged_by(world, write)
-
-  claim every scope in result {
-    any rule in rules { is_selected(rule, target, judged) and rule.scope == scope }
-  }
-
-  claim every rule in rules {
-    if is_selected(rule, target, judged) { result.has(rule.scope) }
-  }
+fn grants_for(book: Rulebook, world: World, write: Write) -> List<Frozen<Grant>> {
+  claim rulebook.stand_for(result, book.rules, write.place().id, judged_by(world, write))
 
   id = write.place().id
-  selecting = if not world.has(id) and write is :create(object) | :put(object) {
-    rules.filter(rule => rule.selects(id, object.fields))
+  if not world.has(id) and write is :create(object) | :put(object) {
+    book.grants_for(id, object.fields)
   } else {
-    rules.filter(rule => rule.selects(id, world.get(id)))
+    book.grants_for(id, world.get(id))
   }
-
-  selecting.map(rule => rule.scope)
 }
 
-fn trespasses(scopes: [Scope], write: Write, changes: [Change]) -> List<Place> {
+fn trespasses(grants: [Frozen<Grant>], write: Write, changes: [Change]) -> List<Place> {
   claim every place in result {
     (place == write.place() or changes.any(change => change.place == place))
-      and not scopes.any(scope => is_in_scope(scope, place.field))
+      and not grants.any(grant => grant.includes(place.field))
   }
 
   claim every place: Place {
     result.has(place)
-      == if scopes.is_empty() {
+      == if grants.is_empty() {
         place == write.place()
       } else {
-        touched(write, changes).has(place)
-          and not scopes.any(scope => is_in_scope(scope, place.field))
+        touched(write, changes).has(place) and not grants.any(grant => grant.includes(place.field))
       }
   }
 
-  claim if result.is_empty() { not scopes.is_empty() }
+  claim if result.is_empty() { not grants.is_empty() }
   claim if result.is_empty() {
-    every place in touched(write, changes) { scopes.any(scope => is_in_scope(scope, place.field)) }
+    every place in touched(write, changes) { grants.any(grant => grant.includes(place.field)) }
   }
 
-  if scopes.is_empty() { return [write.place()] }
-  touched(write, changes).filter(place => not scopes.any(scope => scope.includes(place.field)))
+  if grants.is_empty() { return [write.place()] }
+  touched(write, changes).filter(place => not grants.any(grant => grant.includes(place.field)))
 }
 
 fn touched(write: Write, changes: [Change]) -> List<Place> {

@@ -6,7 +6,7 @@ fn pod(id: Str, app: Str, status: Str = "up") -> Object {
 
 fn trespassed(rules: [Rule], write: Write) -> List<Text> {
   var world = World([pod("pod/1", "web"), pod("pod/2", "db")])
-  (_, places) = apply_as(rules, edit world, write)
+  (_, places) = apply_as(Rulebook(rules), edit world, write)
   places.map(place => "{place}")
 }
 
@@ -58,7 +58,7 @@ test "a label is read from the object as it was, or from the one that is created
 
 test "a trespass is still applied" {
   var world = World([pod("pod/1", "web")])
-  _ = apply_as([], edit world, :delete("pod/1"))
+  _ = apply_as(Rulebook([]), edit world, :delete("pod/1"))
   expect world == World()
 }
 

@@ -2,6 +2,7 @@
 
 import ./directory { Directory }
 import ./ownership { Rule }
+import ./rulebook { Rulebook }
 import ./world { Fields, World }
 import ./writes { Change, Place, Write }
 
@@ -15,8 +16,10 @@ pub type Controller {
   pub readonly name: Text,
   pub readonly owns: List<Rule>,
   pub readonly interval: Interval = 1,
+  internal readonly rulebook: Frozen<Rulebook>,
   logic: Logic,
 }
+  claim @rulebook.rules == @owns
 
 // `reconcile` is given a view of the world, and returns the writes that it wants, in order.
 pub fn Controller.new(
@@ -26,7 +29,7 @@ pub fn Controller.new(
 ) -> Controller {
   claim result.interval == 1
 
-  Controller { name, owns, logic: :stateless(reconcile) }
+  Controller { name, owns, rulebook: Frozen.of(Rulebook(owns)), logic: :stateless(reconcile) }
 }
 
 // For a controller that keeps something between turns, such as a backoff. Its memory starts empty.
@@ -37,7 +40,7 @@ pub fn Controller.with_memory(
 ) -> Controller {
   claim result.interval == 1
 
-  Controller { name, owns, logic: :stateful(reconcile) }
+  Controller { name, owns, rulebook: Frozen.of(Rulebook(owns)), logic: :stateful(reconcile) }
 }
 
 // Gives the same controller, with its turns in round 1, round 1 + `rounds`, and so on.
@@ -163,7 +166,7 @@ pub fn play(
         not has_changes(events)
       }
 
-      (changes, trespasses) = ownership.apply_as(controller.owns, edit state.world, write)
+      (changes, trespasses) = ownership.apply_as(controller.rulebook, edit state.world, write)
       events.push(Event {
         controller: controller.name,
         write,
@@ -280,7 +283,7 @@ spec fn after_writes(
   write = wanted.last() else return start
   Progress { state, events, cuts } =
     try after_writes(start, author, wanted[..wanted.size - 1], saw_outdated_view)
-  (world, changes, trespasses) = try applied(author.owns, state.world, write)
+  (world, changes, trespasses) = try applied(author.rulebook, state.world, write)
   event = Event { controller: author.name, write, changes, trespasses, saw_outdated_view }
   Progress { state: State { ..state, world }, events: events + [event], cuts }
 }
@@ -307,9 +310,9 @@ fn emptied(memories: Directory<Fields>, name: Str) -> Directory<Fields>? {
   kept
 }
 
-fn applied(rules: [Rule], world: World, write: Write) -> (World, List<Change>, List<Place>)? {
+fn applied(book: Rulebook, world: World, write: Write) -> (World, List<Change>, List<Place>)? {
   var after = copy world
-  (changes, trespasses) = ownership.apply_as(rules, edit after, write)
+  (changes, trespasses) = ownership.apply_as(book, edit after, write)
   (after, changes, trespasses)
 }
 
