@@ -1,7 +1,10 @@
 // Random damage is shared evenly among controllers or targets, however much each of them covers.
 
-import converge { Rule, Search, System }
+import converge { Chaos, Controller, Object, Rule, Search, System, World, Write }
+import random
+import ../core/search { random_run }
 import ./configs { configs, keeps, scaler, web }
+import ./robots { Cell, Grant, Table, random_design, table_of }
 
 fn finds_the_neglect(system: System, search: Search) -> Bool {
   system.explore(search).findings is [finding]
@@ -17,4 +20,73 @@ fn lopsided(owns: [Rule]) -> System {
 test "a controller with 2,000 objects doesn't hide a broken one with one" {
   set_time_limit(120s)
   expect finds_the_neglect(lopsided([Rule.prefix("cfg/")]), Search { seed: each(0..20) })
+}
+
+fn Grant.selects(self, table: Table, id: Text) -> Bool {
+  (@id == id or (@is_prefix and id.starts_with(@id)))
+    and @labels.all(((label, number)) => table.get((id, label)) == number)
+}
+
+// Returns each cell's chance of being the one that is removed, or else altered or erased.
+fn chances(table: Table, groups: [List<Grant>], is_removal: Bool) -> Map<Cell, F64> {
+  cells = table.keys().filter(((id, field)) => {
+    (field == "") == is_removal and not groups.flatten().any(grant => {
+      grant.selects(table, id) and grant.labels.any(((label, _)) => label == field)
+    })
+  })
+
+  offers = groups
+    .map(group => cells.filter(((id, field)) => {
+      group.any(grant => grant.selects(table, id) and grant.fields.has(field) == grant.is_only)
+    }))
+    .filter(offer => not offer.is_empty())
+
+  var found = Map<Cell, F64>()
+  for offer in offers {
+    for cell in offer {
+      found.get_or_insert(cell, 0.0) += 1.0 / F64(offers.size * offer.size)
+    }
+  }
+
+  found
+}
+
+// Nobody writes, and a script has one disturbance, so every draw is from the starting world.
+fn compare(seed: Int, are_targets_given: Bool) {
+  var rng = random.new(seed), design = random_design(edit rng)
+  for edit robot in design.robots {
+    robot.reflexes = []
+    robot.cycle = 1
+  }
+
+  grants = design.robots.flat_map(robot => robot.grants)
+  var groups = design.robots.map(robot => robot.grants), chaos = Chaos { max_disturbances: 1 }
+  if are_targets_given {
+    groups = grants.map(grant => List.filled(1, grant))
+    chaos.targets = grants.map(grant => grant.rule())
+  }
+
+  system = design.system()
+  var removed = List<Cell>(), altered = List<Cell>()
+  for index in 0..3000 {
+    for step in random_run(system, Search { seed, chaos }, index).script {
+      if step is :remove(id) { removed.push((id, "")) }
+      if step is :alter(id, field, _) | :erase(id, field) { altered.push((id, field)) }
+    }
+  }
+
+  for (hits, is_removal) in [(removed, true), (altered, false)] {
+    expected = chances(table_of(World(design.start)), groups, is_removal)
+    expect Set.of(hits) == Set.of(expected.keys())
+    for cell, chance in expected {
+      // A fair draw is hardly ever off by four standard deviations.
+      mean = chance * F64(hits.size)
+      expect (F64(hits.count(hit => hit == cell)) - mean).abs() <= 4.0 * mean.sqrt()
+    }
+  }
+}
+
+test "each place is damaged as often as two even picks would have it" {
+  set_time_limit(120s)
+  compare(each(0..40), are_targets_given: each(false, true))
 }
