@@ -26,8 +26,8 @@ None.
     again.
 14. `check_sweep` never passes if its script is refused, or there was no write to crash after.
 15. A controller is asked in just the rounds that its interval gives, whatever the script does.
-16. A system whose intervals are all 1 gives the same reports and surveys as it did before there
-    were intervals, as fast.
+16. A system whose intervals are all 1 gives the same reports and sweeps' findings as it did before
+    there were intervals, as fast. A seed may draw other scripts than in an earlier version.
 
 ## Other rules
 - A write that changes nothing isn't "a change". A controller that repeats one for ever lets the run
@@ -75,6 +75,8 @@ None.
 - An undecided run is a problem. It names what changed in the second half of its rounds of settling.
 - Random scripts never add a field, alter a label that a target rule selects the object by, or
   outdate a view that is still outdated.
+- A target that is given twice is picked twice as often. A place that two of one controller's rules
+  give is picked no more often than its others.
 - A random crash comes after 0 to all of the writes that the controller's next turn would have if no
   other step came before it. It counts toward `max_disturbances`, and shrinking tries it sooner,
   down to one write sooner.

@@ -157,6 +157,11 @@ choose, write `Search { chaos: Chaos { targets: rules } }`. A `Chaos` also has `
 by default, and `max_outdated_rounds`, 3 by default, which is how long one view may be shown for.
 Random scripts crash controllers whatever the targets are, unless you set its `crashes` to false.
 
+Each removal, alteration or erasure first picks evenly among the controllers whose ownership offers
+one, or among your targets if you gave any, and then evenly within that. So a controller with many
+objects doesn't hide one with few. The limit is that one neglected object among a controller's many
+may still be missed. To aim at it, make it a target of its own.
+
 A target that you give is **unused** if, by itself, it offers no object to remove and no field to
 alter: not in the starting world, nor after any step or at the end of any run that the survey
 counts. That is usually a misspelling, so `check` fails, though the search still runs in full. The
@@ -296,8 +301,8 @@ tests/targets.tests). They check most of the above again, and these, which no pr
   are asked to.
 
 Other tests cover that random scripts are varied, follow their seed, keep to `max_disturbances`,
-reach every target and cut a turn after any write, even a slow controller's; that without crashes a
-seed draws what it did before there were any; that `check` and `check_sweep` pass sound controllers;
+reach every target and cut a turn after any write, even a slow controller's; that they share damage
+evenly among controllers or targets, and within each; that `check` and `check_sweep` pass sound controllers;
 which error a refusal gives; building `Fields` and reading a view; and the text of reports and
 surveys, including that it shows every changing place. The claims read a world through `get`, `has`
 and `field`, as the code does.

@@ -18,6 +18,10 @@ pub data Chaos {
   crashes: Bool = true,  // Whether controllers are crashed too, whatever the targets are.
 }
 
+// Damage first picks one of the groups, so that a large one doesn't crowd out a small one.
+type Targets { groups: List<Frozen<Rulebook>>, all: Rulebook }
+  claim every group in @groups { is_part_of(group, @all) }
+
 // Takes a trial through a random script, and returns that script.
 internal fn Chaos.disturb(self, edit trial: Trial, edit rng: Rng) -> List<Step> {
   claim identical((old trial).after(result), trial)
@@ -27,7 +31,7 @@ internal fn Chaos.disturb(self, edit trial: Trial, edit rng: Rng) -> List<Step> 
   var steps = List<Step>()
   for _ in 0..rng.between(1, @max_disturbances) {
     invariant identical((old trial).after(steps), trial)
-    invariant @is_fair_script(steps, old trial, targets.rules)
+    invariant @is_fair_script(steps, old trial, targets.all.rules)
 
     if pause(is_first: steps.is_empty(), rng: edit rng) is some(step) {
       perform(edit trial, step, edit steps)
@@ -58,8 +62,19 @@ internal fn Chaos.follow(self, edit trial: Trial, script: [Step]) -> Bool {
   true
 }
 
-fn Chaos.targets_in(self, trial: Trial) -> Rulebook {
-  Rulebook(@targets else trial.controllers.flat_map(controller => controller.owns))
+// Each given target is a group, or else each controller's ownership is.
+fn Chaos.targets_in(self, trial: Trial) -> Targets {
+  claim result.all.rules
+    == (@targets else trial.controllers.flat_map(controller => controller.owns))
+
+  if @targets is some(given) {
+    return Targets { groups: given.map(rule => Frozen.of(Rulebook([rule]))), all: Rulebook(given) }
+  }
+
+  Targets {
+    groups: trial.controllers.map(controller => controller.rulebook),
+    all: Rulebook(trial.controllers.flat_map(controller => controller.owns)),
+  }
 }
 
 fn perform(edit trial: Trial, step: Step, edit steps: List<Step>) {
@@ -74,15 +89,23 @@ fn pause(is_first: Bool, edit rng: Rng) -> Step? {
 }
 
 // Returns none if the kind that it draws has nothing to aim at.
-fn Chaos.disturbance(self, trial: Trial, targets: Rulebook, edit rng: Rng) -> Step? {
-  claim if result is some(step) { @is_fair(step, trial, targets.rules) }
+fn Chaos.disturbance(self, trial: Trial, targets: Targets, edit rng: Rng) -> Step? {
+  claim if result is some(step) { @is_fair(step, trial, targets.all.rules) }
 
   world = trial.state.world
   names = trial.controllers.map(controller => controller.name)
   match rng.below(if @crashes { 13 } else { 10 }) {
-    0..=2 => :remove(try rng.choice(removable(world, targets)))
+    0..=2 => {
+      group = try rng.choice(targets.groups.filter(other => offers_removal(world, other)))
+      :remove(try rng.choice(group.ids_in(world).filter(id => is_removable(world, group, id))))
+    }
     3..=5 => {
-      (id, field) = try rng.choice(alterable(world, targets))
+      all = targets.all
+      group = try rng.choice(targets.groups.filter(other => offers_a_field(world, other, all)))
+      (id, field) = try rng.choice(group.ids_in(world).flat_map(owned => {
+        alterable(world, group, all, owned).map(name => (owned, name))
+      }))
+
       if rng.chance(0.25) { return :erase(id, field) }
       :alter(id, field, altered(try world.field(id, field), edit rng))
     }
@@ -99,13 +122,14 @@ fn Chaos.disturbance(self, trial: Trial, targets: Rulebook, edit rng: Rng) -> St
   }
 }
 
-fn Chaos.could_draw(self, step: Step, trial: Trial, targets: Rulebook) -> Bool {
-  claim if result { @is_fair(step, trial, targets.rules) }
+fn Chaos.could_draw(self, step: Step, trial: Trial, targets: Targets) -> Bool {
+  claim if result { @is_fair(step, trial, targets.all.rules) }
 
   world = trial.state.world
+  all = targets.all
   match step {
-    :remove(id) => removable(world, targets).has(id)
-    :alter(id, field, _) | :erase(id, field) => alterable(world, targets).has((id, field))
+    :remove(id) => is_removable(world, all, id)
+    :alter(id, field, _) | :erase(id, field) => alterable(world, all, all, id).has(field)
     :outdate(name, rounds) => not trial.is_outdated(name) and rounds <= @max_outdated_rounds
     :crash(_, _) => @crashes
     :play(_) | :settle | :move_first(_) => true
@@ -116,60 +140,44 @@ fn Chaos.could_draw(self, step: Step, trial: Trial, targets: Rulebook) -> Bool {
 internal fn has_aim(rule: Rule, world: World) -> Bool {
   claim result == offers_damage(rule, world)
 
-  // A search may ask this after every step, so the objects that can't be selected are skipped.
-  prefix = match rule.ids {
-    :exactly(text) | :starting_with(text) => text
-  }
-
   alone = Rulebook([rule])
-  not removable(world, alone, prefix).is_empty() or not alterable(world, alone, prefix).is_empty()
+  offers_removal(world, alone) or offers_a_field(world, alone, alone)
 }
 
-// These two only look at the objects whose ids begin with the prefix.
-fn removable(world: World, targets: Rulebook, prefix: Str = "") -> List<Text> {
-  claim every id: Text {
-    result.has(id)
-      == (world.has(id) and id.starts_with(prefix) and is_target(targets.rules, world, id, none))
-  }
+fn offers_removal(world: World, group: Rulebook) -> Bool {
+  claim result == any id: Text { world.has(id) and is_target(group.rules, world, id, none) }
 
-  world.ids(prefix).filter(id => {
-    targets.grants_for(id, world.get(id)).any(grant => grant.includes(none))
-  })
+  group.ids_in(world).any(id => is_removable(world, group, id))
 }
 
-// Leaves out the labels that ownership rests on, or an object's owner could lose the right to
-// repair it.
-fn alterable(world: World, targets: Rulebook, prefix: Str = "") -> List<(Text, Text)> {
-  claim every pair in result { is_alterable(targets.rules, world, pair.0, pair.1) }
-  claim every id: Text, field: Text {
-    if id.starts_with(prefix) and is_alterable(targets.rules, world, id, field) {
-      result.has((id, field))
-    }
+fn offers_a_field(world: World, group: Rulebook, all: Rulebook) -> Bool {
+  claim result
+    == any id: Text, field: Text { is_alterable(group.rules, all.rules, world, id, field) }
+
+  group.ids_in(world).any(id => not alterable(world, group, all, id).is_empty())
+}
+
+fn is_removable(world: World, group: Rulebook, id: Str) -> Bool {
+  claim result == (world.has(id) and is_target(group.rules, world, id, none))
+
+  fields = world.get(id) else return false
+  group.grants_for(id, fields).any(grant => grant.includes(none))
+}
+
+// Returns the object's fields that the group covers. It leaves out the labels that any target rests
+// on, or an object's owner could lose the right to repair it.
+fn alterable(world: World, group: Rulebook, all: Rulebook, id: Str) -> List<Text> {
+  claim every field: Text {
+    result.has(field) == is_alterable(group.rules, all.rules, world, id, field)
   }
 
-  var found = List<(Text, Text)>()
-  ids = world.ids(prefix)
-  for at, id in ids {
-    invariant every done in ids[..at] {
-      every name: Text {
-        if is_alterable(targets.rules, world, done, name) { found.has((done, name)) }
-      }
-    }
-
-    fields = world.get(id) else panic("a listed object exists")
-    grants = targets.grants_for(id, fields)
-    names = fields.names()
-    for index, field in names {
-      invariant every name in names[..index] {
-        if may_alter(targets.rules, world, id, name) { found.has((id, name)) }
-      }
-
-      is_label = grants.any(grant => grant.selector.labels.any(label => label.field == field))
-      if not is_label and grants.any(grant => grant.includes(field)) { found.push((id, field)) }
-    }
-  }
-
-  found
+  fields = world.get(id) else return []
+  labels = all.grants_for(id, fields).flat_map(grant => grant.selector.labels)
+  var names = group.grants_for(id, fields).flat_map(grant => grant.names_in(fields))
+  names.sort()
+  names.dedup()
+  names.retain(name => labels.all(label => label.field != name))
+  names
 }
 
 // Returns a different value of the same kind.
@@ -192,6 +200,10 @@ fn altered(value: Value, edit rng: Rng) -> Value {
 }
 
 // The rest is for claims.
+
+spec fn is_part_of(group: Rulebook, all: Rulebook) -> Bool {
+  every rule in group.rules { all.rules.has(rule) }
+}
 
 // From this start, the script does nothing that these options rule out.
 internal spec fn Chaos.permits(self, script: [Step], start: Trial) -> Bool {
@@ -227,19 +239,23 @@ spec fn is_target(targets: [Rule], world: World, id: Str, field: Text?) -> Bool 
 
 // The field is a target, and no rule selects its object by it.
 spec fn may_alter(targets: [Rule], world: World, id: Str, field: Text) -> Bool {
-  is_target(targets, world, id, field) and every rule in targets {
-    if is_selected(rule, id, world.get(id)) {
-      every label in rule.labels { label.field != field }
-    }
+  is_target(targets, world, id, field) and not is_label(targets, world, id, field)
+}
+
+spec fn is_label(targets: [Rule], world: World, id: Str, field: Text) -> Bool {
+  any rule in targets {
+    is_selected(rule, id, world.get(id)) and any label in rule.labels { label.field == field }
   }
 }
 
-spec fn is_alterable(targets: [Rule], world: World, id: Str, field: Text) -> Bool {
-  world.field(id, field) is not none and may_alter(targets, world, id, field)
+spec fn is_alterable(group: [Rule], all: [Rule], world: World, id: Str, field: Text) -> Bool {
+  world.field(id, field) is not none
+    and is_target(group, world, id, field)
+    and not is_label(all, world, id, field)
 }
 
 // Taken by itself, the rule offers an object to remove or a field to alter.
 pub spec fn offers_damage(rule: Rule, world: World) -> Bool {
   (any id: Text { world.has(id) and is_target([rule], world, id, none) })
-    or any id: Text, field: Text { is_alterable([rule], world, id, field) }
+    or any id: Text, field: Text { is_alterable([rule], [rule], world, id, field) }
 }

@@ -1,7 +1,7 @@
 // A list of rules, indexed so that asking about one place doesn't read all of them.
 
 import ./ownership { Ids, Label, Rule, is_in_scope, is_selected }
-import ./world { Fields }
+import ./world { Fields, World }
 
 // What the rules that have these ids and labels give between them.
 pub type Grant {
@@ -33,6 +33,19 @@ pub fn Grant.includes(self, field: Text?) -> Bool {
   @listed.has(name) or @exceptions.any(names => not names.has(name))
 }
 
+// Returns the names of those fields that it includes, by reading whichever list is shorter.
+pub fn Grant.names_in(self, fields: Fields) -> List<Text> {
+  claim every name: Text {
+    result.has(name) == (fields.get(name) is not none and @includes(name))
+  }
+
+  if @exceptions.is_empty() and @listed.size < fields.count() {
+    @listed.keys().filter(name => fields.get(name) is not none)
+  } else {
+    fields.names().filter(name => @includes(name))
+  }
+}
+
 pub type Rulebook {
   pub readonly rules: List<Rule>,
   grants: Map<Ids, List<Frozen<Grant>>>,
@@ -49,6 +62,25 @@ pub fn Rulebook.new(rules: [Rule]) -> Rulebook {
   }
 
   Rulebook { rules, grants, prefix_sizes }
+}
+
+// Returns the world's ids that some rule would select if it had no labels, in order.
+pub fn Rulebook.ids_in(self, world: World) -> List<Text> {
+  claim every id: Text {
+    result.has(id) == (world.has(id) and any rule in @rules { is_selected(rule, id, none) })
+  }
+
+  var found = List<Text>()
+  for ids, _ in @grants {
+    match ids {
+      :exactly(id) => if world.has(id) { found.push(id) }
+      :starting_with(prefix) => found.append(world.ids(prefix))
+    }
+  }
+
+  found.sort()
+  found.dedup()
+  found
 }
 
 // Returns what is given by the rules that select the object.

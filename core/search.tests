@@ -43,25 +43,6 @@ fn careless() -> System {
 
 fn without_crashes() -> Search { Search { chaos: Chaos { crashes: false } } }
 
-test "without crashes, a seed draws the scripts that it did before there were any" {
-  system =
-    System([box([("a", 0)])], [Controller("k", [Rule.object("box")], samples.keep(_, "a", 0))])
-  search = Search { ..without_crashes(), seed: 7 }
-  scripts = List.filled_by(4, index => random_run(system, search, index).script)
-  expect scripts[1..] == [
-    [:remove("box"), :outdate("k", 3), :move_first("k")],
-    [
-      :settle,
-      :alter("box", "a", :int(-1)),
-      :erase("box", "a"),
-      :outdate("k", 2),
-      :play(3),
-      :outdate("k", 1),
-    ],
-    [:play(3), :move_first("k"), :remove("box"), :play(3)],
-  ]
-}
-
 test "a bug that needs a removal and an outdated view is shrunk to those two" {
   expect careless().run().problems() == []
   expect careless().explore().problems() == [:unmet_goal]

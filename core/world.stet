@@ -43,6 +43,8 @@ pub fn Fields.flag(self, name: Str) -> Bool? {
   if @get(name) is some(:flag(flag)) { flag } else { none }
 }
 
+internal fn Fields.count(self) -> Size { @values.entries.size }
+
 // Returns the names in order.
 pub fn Fields.names(self) -> List<Text> {
   claim every name: Text { result.has(name) == (@get(name) is not none) }

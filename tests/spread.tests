@@ -22,6 +22,26 @@ test "a controller with 2,000 objects doesn't hide a broken one with one" {
   expect finds_the_neglect(lopsided([Rule.prefix("cfg/")]), Search { seed: each(0..20) })
 }
 
+test "nor does a target with 2,000 objects hide one with one" {
+  set_time_limit(120s)
+  chaos = Chaos { targets: [Rule.prefix("cfg/"), Rule.object("web")] }
+  expect finds_the_neglect(lopsided([Rule.prefix("cfg/")]), Search { seed: each(0..20), chaos })
+}
+
+test "nor does a controller with 2,000 rules" {
+  set_time_limit(120s)
+  owns = configs(2000).map(object => Rule.object(object.id))
+  expect finds_the_neglect(lopsided(owns), Search { seed: each(0..20) })
+}
+
+test "what isn't a target is still left alone" {
+  set_time_limit(120s)
+  system = lopsided([Rule.prefix("cfg/")])
+  search = Search { chaos: Chaos { targets: [Rule.prefix("cfg/")] } }
+  system.check(search)
+  expect system.explore(search).repaired_runs == 201
+}
+
 fn Grant.selects(self, table: Table, id: Text) -> Bool {
   (@id == id or (@is_prefix and id.starts_with(@id)))
     and @labels.all(((label, number)) => table.get((id, label)) == number)

@@ -139,7 +139,7 @@ test "a survey's text names every problem before any script" (seed: Int) {
 
 test "surveys of every kind agree with their runs" {
   set_time_limit(120s)
-  surveys = List.filled_by(500, seed => compare(seed))
+  surveys = List.filled_by(800, seed => compare(seed))
   findings = surveys.flat_map(survey => survey.findings)
   expect surveys.count(survey => survey.findings.is_empty()) >= 5
   expect surveys.count(survey => survey.findings.size >= 7) >= 5
