@@ -6,15 +6,12 @@ import sim
 import tasks
 import ../core/search { random_run }
 import ../core/trial { Trial }
+import ./configs { configs, keeps, scaler, web }
 import ./robots { Grant, Table, random_design, random_grant, table_of }
-
-fn do_nothing(_view: World) -> List<Write> { [] }
 
 // Its only controller repairs nothing.
 fn neglected() -> System {
-  web = Object("web", [("replicas", :int(3))])
-  idler = Controller("idler", [Rule.object("web").only(["replicas"])], do_nothing)
-  System([web], [idler], [:has(web)])
+  System([web()], [scaler([Rule.object("web").only(["replicas"])])], [:has(web())])
 }
 
 fn aimed_at(targets: [Rule]) -> Search { Search { chaos: Chaos { targets: copy targets } } }
@@ -107,6 +104,17 @@ test "a default target is never unused" {
   system = System([], [Controller("replicator", owns, replicate)])
   system.check()
   expect system.explore().unused_targets == []
+}
+
+test "check fails on misspelled ownership, even beside a sound controller" {
+  objects = configs(each(0, 10))
+  others: List<Controller> = if objects.is_empty() { [] } else { [keeps(objects)] }
+  system = System([web()] + objects, others + [scaler([Rule.object("wbe")])], [:has(web())])
+  expect not passes_check(system, Search {})
+  survey = system.explore()
+  expect survey.findings == [] and survey.unused_targets == [Rule.object("wbe")]
+  expect "{survey}".lines()[1..3] == ["Targets that matched nothing:", `  object "wbe"`]
+  expect passes_check(system, aimed_at([]))
 }
 
 // Replaces the seed with a sprout, and clears that away a round later.
