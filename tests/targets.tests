@@ -133,12 +133,13 @@ test "the start and the world after each step count, but not the rounds in betwe
 // A random system and search, and which of its targets a model finds to be unused.
 data Drawn { system: System, search: Search, unused: List<Rule> }
 
-fn draw(seed: Int) -> Drawn {
+fn draw(seed: Int, are_targets_given: Bool = true) -> Drawn {
   var rng = random.new(seed)
   design = random_design(edit rng)
   system = design.system()
   grants = List.filled_by(rng.below(4), _ => random_grant(edit rng))
-  search = Search { ..aimed_at(grants.map(grant => grant.rule())), seed, runs: rng.below(6) }
+  var search = Search { seed, runs: rng.below(6) }
+  if are_targets_given { search.chaos.targets = grants.map(grant => grant.rule()) }
 
   var tables: List<Table> = [table_of(World(design.start)), table_of(system.run().world)]
   for index in 0..search.runs {
@@ -152,8 +153,19 @@ fn draw(seed: Int) -> Drawn {
     tables.push(table_of(run.world))
   }
 
-  unused = grants.filter(grant => not tables.any(table => has_a_cell_in(table, grant)))
+  unused = if are_targets_given {
+    grants.filter(grant => not is_used(grant, tables))
+  } else {
+    design.robots
+      .filter(robot => not robot.grants.any(grant => is_used(grant, tables)))
+      .flat_map(robot => robot.grants)
+  }
+
   Drawn { system, search, unused: unused.map(grant => grant.rule()) }
+}
+
+fn is_used(grant: Grant, tables: [Table]) -> Bool {
+  tables.any(table => has_a_cell_in(table, grant))
 }
 
 fn has_a_cell_in(table: Table, grant: Grant) -> Bool {
@@ -166,8 +178,9 @@ fn has_a_cell_in(table: Table, grant: Grant) -> Bool {
 
 test "check passes a search with no findings exactly when all of its targets are used" {
   set_time_limit(120s)
+  are_targets_given = each(true, false)
   searches = List
-    .filled_by(3000, seed => draw(seed))
+    .filled_by(3000, seed => draw(seed, are_targets_given))
     .filter(drawn => drawn.system.explore(drawn.search).findings.is_empty())
   expect searches.count(drawn => drawn.unused.is_empty()) >= 10
   expect searches.count(drawn => not drawn.unused.is_empty()) >= 10
@@ -193,4 +206,12 @@ test "a survey's unused targets are the model's" (seed: Int) { compare(seed) }
 test "a survey's unused targets are the model's in many searches" {
   set_time_limit(120s)
   for seed in 0..1000 { compare(seed) }
+}
+
+test "with no targets given, they are the rules of each controller that has no used one" {
+  set_time_limit(120s)
+  for seed in 0..1000 {
+    Drawn { system, search, unused } = draw(seed, are_targets_given: false)
+    expect system.explore(search).unused_targets == unused
+  }
 }
