@@ -19,7 +19,8 @@ None.
    than its limit, or has a crash if `crashes` is false.
 8. Where the repeating rounds have a fight, nobody is said to undo its own work.
 9. A run that never settles always has a problem, and its report shows every place in its `churn`.
-10. `check` never passes if a target that the caller gave is unused.
+10. `check` never passes if a target that the caller gave is unused or, with default targets, if a
+    controller has rules and none of them is used.
 11. A crash makes just the first writes of one turn, and empties just that controller's memory.
 12. No run is called settled or endless on rounds that include a crash, or come before one.
 13. A sweep misses no write, and reports every problem of its runs, with a script that shows it
@@ -84,7 +85,8 @@ None.
   the script's own outdated views and crashes still disturb.
 - A survey's counts, its slowest repair and its unused targets leave out the runs that shrinking
   makes.
-- An unused target that was given twice is listed twice.
+- An unused target that was given twice is listed twice, and so is a rule that two controllers have
+  if neither has a used one.
 - A survey's text lists unused targets straight after its list of problems, or else after its first
   line, with their names quoted, as in `object "web", only "replica"`. It then doesn't say "No
   problems found." A sweep's `No write to crash after.` has the same place, and the same effect.

@@ -164,11 +164,15 @@ may still be missed. To aim at it, make it a target of its own.
 
 A target that you give is **unused** if, by itself, it offers no object to remove and no field to
 alter: not in the starting world, nor after any step or at the end of any run that the survey
-counts. That is usually a misspelling, so `check` fails, though the search still runs in full. The
-default targets are never called unused, and an empty list means "do no damage". The limit is that
-one misspelled field in a rule that also has a good one isn't noticed. And a target that is used
-may still never be hit, as when it only appears as a run ends, or its one field is another target's
-label.
+counts. That is usually a misspelling, so `check` fails, though the search still runs in full. An
+empty list means "do no damage". The limit is that one misspelled field in a rule that also has a
+good one isn't noticed. And a target that is used may still never be hit, as when it only appears as
+a run ends, or its one field is another target's label.
+
+If you give no targets, each controller's rules are judged in the same way, and if none of them is
+used, they are all unused targets. A controller with one used rule, or with no rules, is fine. So
+the limit is that one misspelled rule beside a good one isn't noticed. Giving targets turns this
+off, which is also the way to pass a controller that only owns things that never appear.
 
 A failed test shows only the first 2,000 bytes or so of a survey, which begins with a list of its
 problems and its unused targets. To read the rest, print what `explore` returns.
@@ -262,7 +266,8 @@ and its lost writes.
   Running a finding's script gives its report again, with that problem in it.
 - Its counts of runs and of repaired runs are right. None of those repairs was slower than
   `slowest_repair`, whose script takes that many rounds.
-- Its unused targets are just those that you gave and that are unused, as defined above.
+- Its unused targets are just those that you gave and that are unused, as defined above. If you gave
+  none, they are just the rules of each controller that has no used rule.
 - `check` returns only if the search that it was given finds nothing, and has no unused target.
 - A random script, as it is drawn and as it is shown, only removes, alters or erases its targets,
   though a removed object loses all of its fields. It never alters or erases a label that a target

@@ -140,8 +140,16 @@ fn Chaos.could_draw(self, step: Step, trial: Trial, targets: Targets) -> Bool {
 internal fn has_aim(rule: Rule, world: World) -> Bool {
   claim result == offers_damage(rule, world)
 
-  alone = Rulebook([rule])
-  offers_removal(world, alone) or offers_a_field(world, alone, alone)
+  // A search may ask this of every rule after every step, which is too often to build a Rulebook.
+  rule.ids.found_in(world).any(id => {
+    fields = world.get(id) else panic("a listed object exists")
+    rule.selects(id, fields) and match rule.scope {
+      :all_but(_) => true
+      :only(names) => names.any(name => {
+        fields.get(name) is not none and rule.labels.all(label => label.field != name)
+      })
+    }
+  })
 }
 
 fn offers_removal(world: World, group: Rulebook) -> Bool {

@@ -48,6 +48,17 @@ pub fn Rule.all_but(self, fields: [Text]) -> Rule {
   Rule { ..self, scope }
 }
 
+internal fn Ids.found_in(self, world: World) -> List<Text> {
+  claim every id: Text {
+    result.has(id) == (world.has(id) and is_selected(Rule { ids: self }, id, none))
+  }
+
+  match self {
+    :exactly(id) => if world.has(id) { [id] } else { [] }
+    :starting_with(prefix) => world.ids(prefix)
+  }
+}
+
 // An object that doesn't exist has no labels to say that it is someone else's, so its id decides.
 pub fn Rule.selects(self, id: Str, fields: read Fields?) -> Bool {
   has_id = match @ids {

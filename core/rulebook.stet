@@ -71,13 +71,7 @@ pub fn Rulebook.ids_in(self, world: World) -> List<Text> {
   }
 
   var found = List<Text>()
-  for ids, _ in @grants {
-    match ids {
-      :exactly(id) => if world.has(id) { found.push(id) }
-      :starting_with(prefix) => found.append(world.ids(prefix))
-    }
-  }
-
+  for ids, _ in @grants { found.append(ids.found_in(world)) }
   found.sort()
   found.dedup()
   found

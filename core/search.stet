@@ -10,6 +10,7 @@ import ./script { ScriptError, Step }
 import ./setup { System }
 import ./trial { a_refusal_is_final }
 import ./wording
+import ./world { World }
 
 pub data Search {
   seed: Int = 0,
@@ -29,7 +30,8 @@ pub data Survey {
   slowest_repair: Repair? = none,
   idle_writes: Int = 0,  // In all the runs together.
   findings: List<Finding> = [],
-  // The caller's targets that offered nothing to remove or alter in any of the runs, in order.
+  // The caller's targets that offered nothing to remove or alter in any of the runs, in order. With
+  // no targets given, these are the rules of each controller that had none which did.
   unused_targets: List<Rule> = [],
   had_no_write_to_crash_after: Bool = false,  // Only a sweep sets this.
 }
@@ -48,16 +50,24 @@ pub fn explore(system: System, search: Search) -> Survey {
   claim result.is_sound(system, search.chaos) and result.sums_up(system, search, search.runs)
   claim result.lists_unused_targets(system, search, search.runs)
 
-  // The default targets aren't judged, since a controller may own things that never appear.
-  var survey = Survey { unused_targets: search.chaos.targets else [] }
-  survey.add(system, report.conclude(system.begin(), [], system.goals))
+  var survey = Survey {}
+  undisturbed = report.conclude(system.begin(), [], system.goals)
+  survey.add(undisturbed)
+  var unused = unused_in(undisturbed, judged_groups(system, search.chaos), system)
   for index in 0..search.runs {
     invariant survey.is_sound(system, search.chaos) and survey.sums_up(system, search, index)
-    invariant survey.lists_unused_targets(system, search, index)
+    invariant every group: List<Rule> {
+      unused.has(group)
+        == (judged_groups(system, search.chaos).has(group)
+          and every rule in group { not is_used(rule, system, search, index) })
+    }
 
-    survey.add(system, random_run(system, search, index))
+    run = random_run(system, search, index)
+    survey.add(run)
+    unused = unused_in(run, unused, system)
   }
 
+  survey.unused_targets = unused.flatten()
   survey.shrink_slowest_repair(system, search.chaos)
   survey.shrink_findings(system, search.chaos)
   survey
@@ -80,7 +90,7 @@ pub fn sweep(system: System, script: [Step]) -> Survey fails ScriptError {
   first = system.run(script)
   played = rounds_played(system, script)
   var survey = Survey {}
-  survey.add(system, first)
+  survey.add(first)
   later = first.log[played..]
   for waited, events in later {
     invariant survey.is_backed_by(system) and survey.covers(first) and survey.unused_targets == []
@@ -95,7 +105,7 @@ pub fn sweep(system: System, script: [Step]) -> Survey fails ScriptError {
         swept(system, script, waited, events, done) is some(run) and survey.covers(run)
       }
 
-      survey.add(system, crashed_run(system, script, waited, events, at))
+      survey.add(crashed_run(system, script, waited, events, at))
     }
   }
 
@@ -139,7 +149,7 @@ fn crashed_run(system: System, script: [Step], waited: Size, events: [Event], at
   system.run(script + added) catch _ { panic("a controller that has written can be crashed") }
 }
 
-fn Survey.add(edit self, system: System, run: Report) {
+fn Survey.add(edit self, run: Report) {
   claim @runs == old @runs + 1 and @repaired_runs == old @repaired_runs + repair_count(run)
   claim @covers(run)
   claim every earlier: Report {
@@ -147,12 +157,13 @@ fn Survey.add(edit self, system: System, run: Report) {
   }
 
   claim @stays_sound(old self, run)
-  claim if (old self).is_backed_by(system) and replays(system, run) { @is_backed_by(system) }
-  claim are_unused_in(run, @unused_targets, old @unused_targets, system)
-  claim if old @unused_targets == [] { @unused_targets == [] }
+  claim every system: System {
+    if (old self).is_backed_by(system) and replays(system, run) { @is_backed_by(system) }
+  }
+
+  claim @unused_targets == old @unused_targets
 
   @note_problems(run)
-  @unused_targets = unused_in(run, @unused_targets, system)
   @runs += 1
   @idle_writes += run.idle_writes.sum(idle => idle.count)
   if run.outcome is :settled(rounds, []) {
@@ -163,30 +174,48 @@ fn Survey.add(edit self, system: System, run: Report) {
   }
 }
 
-// Returns the targets that offer no damage at the run's start, after any of its steps, or at its
-// end. A report only has the last of those worlds, so the script is played again for the others.
-fn unused_in(run: Report, targets: [Rule], system: System) -> List<Rule> {
-  claim are_unused_in(run, result, targets, system)
+// Each given target is judged by itself. A controller's rules are judged together, since it may own
+// some things that never appear.
+fn judged_groups(system: System, options: Chaos) -> List<List<Rule>> {
+  if options.targets is some(given) { return given.map(rule => List.filled(1, rule)) }
+  system.controllers.map(controller => controller.owns).filter(owns => not owns.is_empty())
+}
 
-  var unused = targets.filter(rule => not chaos.has_aim(rule, run.world))
+// Returns the groups in which no rule offers damage at the run's start, after any of its steps, or
+// at its end. A report only has the last of those worlds, so the script is played again for the
+// others.
+fn unused_in(run: Report, groups: [List<Rule>], system: System) -> List<List<Rule>> {
+  claim every group: List<Rule> {
+    result.has(group)
+      == (groups.has(group) and every rule in group { not is_used_in(run, rule, system) })
+  }
+
+  var unused = groups.filter(group => has_no_aim(group, run.world))
   if unused.is_empty() { return unused }
 
   var trial = system.begin()
-  unused.retain(rule => not chaos.has_aim(rule, trial.state.world))
+  unused.retain(group => has_no_aim(group, trial.state.world))
   for at, step in run.script {
     invariant identical(system.begin().after(run.script[..at]), trial)
-    invariant every rule: Rule {
-      unused.has(rule)
-        == (targets.has(rule)
-          and not chaos.offers_damage(rule, run.world)
-          and not is_used_along(run.script[..at], rule, system))
+    invariant every group: List<Rule> {
+      unused.has(group)
+        == (groups.has(group) and every rule in group {
+          not chaos.offers_damage(rule, run.world)
+            and not is_used_along(run.script[..at], rule, system)
+        })
     }
 
     trial.perform(step) catch _ { panic("a script that has run once runs again") }
-    unused.retain(rule => not chaos.has_aim(rule, trial.state.world))
+    unused.retain(group => has_no_aim(group, trial.state.world))
   }
 
   unused
+}
+
+fn has_no_aim(group: [Rule], world: World) -> Bool {
+  claim result == every rule in group { not chaos.offers_damage(rule, world) }
+
+  not group.any(rule => chaos.has_aim(rule, world))
 }
 
 // Adds a finding for each of the run's problems that is new.
@@ -411,17 +440,19 @@ spec fn is_used_along(script: [Step], rule: Rule, system: System) -> Bool {
     or (script.size > 0 and is_used_along(script[..script.size - 1], rule, system))
 }
 
-spec fn are_unused_in(run: Report, unused: [Rule], targets: [Rule], system: System) -> Bool {
-  every rule: Rule {
-    unused.has(rule) == (targets.has(rule) and not is_used_in(run, rule, system))
-  }
-}
-
-// It lists just those of the caller's targets that aren't used.
+// It lists just those of the caller's targets that aren't used or, if none were given, just the
+// rules of each controller that has no used one.
 pub spec fn Survey.lists_unused_targets(self, system: System, search: Search, count: Size) -> Bool {
-  targets = search.chaos.targets else []
   every rule: Rule {
-    @unused_targets.has(rule) == (targets.has(rule) and not is_used(rule, system, search, count))
+    @unused_targets.has(rule)
+      == if search.chaos.targets is some(targets) {
+        targets.has(rule) and not is_used(rule, system, search, count)
+      } else {
+        any controller in system.controllers {
+          controller.owns.has(rule)
+            and every other in controller.owns { not is_used(other, system, search, count) }
+        }
+      }
   }
 }
 

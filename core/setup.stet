@@ -156,7 +156,8 @@ pub fn System.explore(self, options: Search = Search {}) -> Survey {
   // Nobody is shown a script that the search's options rule out.
   claim result.keeps_to(options.chaos, self)
 
-  // A target is called unused exactly when the caller gave it, and no counted run could use it.
+  // A target is called unused exactly when no counted run could use it or, if it is a default one,
+  // any other rule of its controller.
   claim result.lists_unused_targets(self, options, options.runs)
 
   search.explore(self, options)
@@ -171,6 +172,14 @@ pub fn System.check(self, options: Search = Search {}) {
   // Nobody is left believing that a target was tested, if it never offered anything to damage.
   claim if options.chaos.targets is some(targets) {
     every rule in targets { search.is_used(rule, self, options, options.runs) }
+  }
+
+  // Nor that a controller was, if nothing that it owns could ever be damaged.
+  claim if options.chaos.targets is none {
+    every controller in @controllers {
+      controller.owns.size == 0
+        or any rule in controller.owns { search.is_used(rule, self, options, options.runs) }
+    }
   }
 
   survey = @explore(options)

@@ -99,7 +99,7 @@ test "a target that only appears during a run is used" {
   expect system.explore(search).unused_targets == []
 }
 
-test "a default target is never unused" {
+test "a controller with one used rule has no unused ones" {
   owns: List<Rule> = [Rule.prefix("pod/"), Rule.prefix("job/")]
   system = System([], [Controller("replicator", owns, replicate)])
   system.check()
@@ -115,6 +115,16 @@ test "check fails on misspelled ownership, even beside a sound controller" {
   expect survey.findings == [] and survey.unused_targets == [Rule.object("wbe")]
   expect "{survey}".lines()[1..3] == ["Targets that matched nothing:", `  object "wbe"`]
   expect passes_check(system, aimed_at([]))
+}
+
+test "a misspelled rule beside a good one isn't noticed, and the good one is searched" {
+  owns: List<Rule> = [Rule.object("wbe"), Rule.object("web")]
+  survey = System([web()], [scaler(owns)], [:has(web())]).explore()
+  expect survey.unused_targets == [] and survey.problems() == [:unmet_goal]
+}
+
+test "a controller with no rules is fine" {
+  expect passes_check(System([web()], [scaler([])], [:has(web())]), Search {})
 }
 
 // Replaces the seed with a sprout, and clears that away a round later.
