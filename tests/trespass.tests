@@ -1,0 +1,37 @@
+// A survey gives every place that any of its runs wrote outside ownership.
+
+import converge { Controller, Object, Place, Rule, System, World, Write }
+
+fn meddle(view: World) -> List<Write> {
+  if not view.has("a") {
+    return [:create(Object("a")), :set("other", "note", :int(1)), :create(Object("b"))]
+  }
+
+  if view.has("b") { [] } else { [:create(Object("b")), :delete("secret")] }
+}
+
+fn meddling(owned: [Text] = ["a", "b"]) -> System {
+  meddler = Controller("s", owned.map(id => Rule.object(id)), meddle)
+  System([Object("other"), Object("secret")], [meddler])
+}
+
+test "a search shows a deletion that its one finding doesn't" {
+  survey = meddling().explore()
+  expect survey.findings is [finding]
+    and finding.problem == :trespass("s")
+    and finding.report.script == []
+  expect "{survey}".lines() is [.., "Other writes outside ownership:", last]
+    and last.starts_with("  s wrote secret, after: ")
+}
+
+test "so does a sweep" {
+  survey = meddling().sweep()
+  expect survey.runs == 4 and survey.findings == meddling().explore().findings
+  expect "{survey}".lines().last_items(2)
+    == ["Other writes outside ownership:", "  s wrote secret, after: crash s after 1 write"]
+}
+
+test "the section is left out if the findings show every place" {
+  survey = meddling(["a", "b", "secret"]).sweep()
+  expect survey.problems() == [:trespass("s")] and not "{survey}".contains("Other writes")
+}
