@@ -5,6 +5,7 @@ import random
 import ../core/search { random_run }
 import ../core/trial { Trial }
 import ./robots { Design, Table, random_design, table_of }
+import ./trespass { expect_every_trespass }
 
 fn compare(seed: Int, has_intervals: Bool = false) -> Survey {
   var rng = random.new(seed)
@@ -51,13 +52,16 @@ fn compare(seed: Int, has_intervals: Bool = false) -> Survey {
   }
 
   // Shrinking has run each script that is shown, and its neighbors, so their problems count too.
+  var tried = List<Report>()
   for script in survey.findings.map(finding => finding.report.script)
       + [survey.slowest_repair?.script else []] {
     for run in [system.run(script)] + neighbors(design, chaos, script) {
       expect run.problems().all(problem => survey.problems().has(problem))
+      tried.push(run)
     }
   }
 
+  expect_every_trespass(survey, runs + tried)
   survey
 }
 

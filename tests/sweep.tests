@@ -12,6 +12,7 @@ import ../core/search { random_run }
 import ../core/trial { Trial }
 import ./disks { leaky, leaky_disks, mended, one_disk }
 import ./robots { random_design }
+import ./trespass { expect_every_trespass }
 
 fn make_web(view: World) -> List<Write> {
   if view.has("web") { [] } else { [:create(Object("web"))] }
@@ -134,6 +135,7 @@ fn compare(seed: Int, has_intervals: Bool = false) -> Survey {
     had_no_write_to_crash_after: runs.size == 1,
   }
 
+  expect_every_trespass(survey, runs)
   survey
 }
 

@@ -1,6 +1,6 @@
 // A survey gives every place that any of its runs wrote outside ownership.
 
-import converge { Controller, Object, Place, Rule, System, World, Write }
+import converge { Controller, Object, Place, Report, Rule, Survey, System, World, Write }
 
 fn meddle(view: World) -> List<Write> {
   if not view.has("a") {
@@ -34,4 +34,20 @@ test "so does a sweep" {
 test "the section is left out if the findings show every place" {
   survey = meddling(["a", "b", "secret"]).sweep()
   expect survey.problems() == [:trespass("s")] and not "{survey}".contains("Other writes")
+}
+
+// The survey and sweep tests call this with the runs that they made one by one.
+pub fn expect_every_trespass(survey: Survey, runs: [Report]) {
+  lines = "{survey}".lines().map(line => "{line.trim()}")
+  for (controller, place) in Set.of(runs.flat_map(places_in)) {
+    wrote = "{controller} wrote {place}"
+    is_in_a_report =
+      lines.any(line => line.starts_with("{wrote} ") and line.contains("starting in round"))
+    expect lines.count(line => line.starts_with("{wrote}, after: "))
+      == if is_in_a_report { 0 } else { 1 }
+  }
+}
+
+fn places_in(run: Report) -> List<(Text, Place)> {
+  run.log.flatten().flat_map(event => event.trespasses.map(place => (event.controller, place)))
 }
