@@ -10,7 +10,8 @@ None.
    memory and how far each is from its next turn, has repeated after the last disturbance, the last
    outdated view and the last crash.
 3. Every write outside a controller's ownership is reported, even if it is later undone or changes
-   nothing, and no other write is.
+   nothing, and no other write is. Every place that a controller writes outside its ownership, in
+   any run of a search or a sweep, is in the survey and its text, with a script that shows it again.
 4. A write is counted as changing nothing exactly when it leaves the world as it was.
 5. A report names the controllers and fields that took part in a fight, and no bystander.
 6. Every problem of any run that a search makes, even while shrinking, is reported, with a script
@@ -84,7 +85,8 @@ None.
 - A sweep also crashes after writes that change nothing or trespass, and after those in rounds that
   the script's own outdated views and crashes still disturb.
 - A survey's counts, its slowest repair and its unused targets leave out the runs that shrinking
-  makes.
+  makes. A script that shrinking gives up partway, at a step that couldn't have been drawn, isn't a
+  run.
 - An unused target that was given twice is listed twice, and so is a rule that two controllers have
   if neither has a used one.
 - A survey's text lists unused targets straight after its list of problems, or else after its first

@@ -151,6 +151,16 @@ every field in it. A write outside ownership is reported, and is still applied.
 | `sweep(script)` | A `Survey` of the script and of a crash after each later write. Each finding is the first run that shows it, and isn't shrunk. If there was no such write, `had_no_write_to_crash_after` is true. |
 | `check_sweep(script)` | Nothing. It panics if that survey has a problem or had no write to crash after, or if the script is refused. |
 
+All of one controller's trespasses are one problem, so its finding may not show them all. A survey's
+`trespasses` maps each controller and place that any run wrote outside ownership, even while
+shrinking, to the unshrunk script of the first run that did, in the order first seen. The text ends
+with those that no finding's report shows:
+
+```text
+Other writes outside ownership:
+  s wrote secret, after: crash s after 1 write
+```
+
 A `Search` sets the `seed`, the number of `runs` and the `chaos`. By default, random scripts only
 aim at what some controller owns, though an object that is removed loses all of its fields. To
 choose, write `Search { chaos: Chaos { targets: rules } }`. A `Chaos` also has `max_disturbances`, 6
@@ -264,6 +274,8 @@ and its lost writes.
 **A random search's survey.**
 - It has a finding for every problem of every run that it counts, and of every script that it shows.
   Running a finding's script gives its report again, with that problem in it.
+- It has each controller and place that any of those runs wrote outside ownership, and each of its
+  `trespasses` has a script that shows it again.
 - Its counts of runs and of repaired runs are right. None of those repairs was slower than
   `slowest_repair`, whose script takes that many rounds.
 - Its unused targets are just those that you gave and that are unused, as defined above. If you gave
@@ -279,7 +291,8 @@ and its lost writes.
   step. That one's script waits for the write's round, and crashes its writer after as many writes
   as it had then made in that round.
 - It has a finding for every problem of those runs, whose script shows it again, and none of their
-  repairs was slower than `slowest_repair`.
+  repairs was slower than `slowest_repair`. It has each controller and place that they wrote outside
+  ownership, also with such a script.
 - It says that there was no write to crash after exactly when that is so. It has no unused targets,
   and is refused exactly when `run` refuses the script.
 - `check_sweep` returns only if the script is accepted, and its sweep tried a crash and found
@@ -298,8 +311,10 @@ tests/targets.tests). They check most of the above again, and these, which no pr
 - What an unmet goal says is wrong, and the order of a report's lists and of unused targets.
 - That a shrunk script needs each of its steps, rounds and writes before a crash, to show what it
   does or to keep to the `Chaos`.
-- That a survey has the problems of the scripts that shrinking tried and didn't keep, and its count
-  of idle writes.
+- That a survey has the problems and the trespasses of the scripts that shrinking tried and didn't
+  keep, and its count of idle writes.
+- That a survey's `trespasses` are in the order first seen, each with the first run's script, and
+  that its text shows every one.
 - That each run of a sweep is the same as the first up to its write, that a finding or the slowest
   repair is the first such run, and its counts of repaired runs and idle writes.
 - That `Rule.object`, `Rule.prefix`, `Controller.new` and `Controller.with_memory` build what they

@@ -9,6 +9,7 @@ import ./settling
 import ./trial { Crash, Trial, lists_crashes }
 import ./wording
 import ./world { World }
+import ./writes { Place }
 
 pub type Outcome =
   // `rounds` runs from when disturbances stopped to the last change. `unmet` is what is still
@@ -218,7 +219,18 @@ pub fn Report.problems(self) -> List<Problem> {
   found.keys()
 }
 
+// Lists the controller and the place of each write outside ownership, in order.
+internal fn Report.trespassed_places(self) -> List<(Text, Place)> {
+  claim every key: (Text, Place) { result.has(key) == @trespasses_on(key) }
+
+  @trespasses.flat_map(trespass => trespass.places.map(place => (trespass.controller, place)))
+}
+
 // The rest is for claims.
+
+pub spec fn Report.trespasses_on(self, key: (Text, Place)) -> Bool {
+  any trespass in @trespasses { trespass.controller == key.0 and trespass.places.has(key.1) }
+}
 
 pub spec fn Report.shows(self, problem: Problem) -> Bool {
   match problem {

@@ -11,6 +11,7 @@ import ./setup { System }
 import ./trial { a_refusal_is_final }
 import ./wording
 import ./world { World }
+import ./writes { Place }
 
 pub data Search {
   seed: Int = 0,
@@ -30,6 +31,9 @@ pub data Survey {
   slowest_repair: Repair? = none,
   idle_writes: Int = 0,  // In all the runs together.
   findings: List<Finding> = [],
+  // Each controller and place that any run wrote outside ownership, in the order first seen, with
+  // the script of the first run that did.
+  trespasses: Map<(Text, Place), List<Step>> = Map(),
   // The caller's targets that offered nothing to remove or alter in any of the runs, in order. With
   // no targets given, these are the rules of each controller that had none which did.
   unused_targets: List<Rule> = [],
@@ -218,19 +222,30 @@ fn has_no_aim(group: [Rule], world: World) -> Bool {
   not group.any(rule => chaos.has_aim(rule, world))
 }
 
-// Adds a finding for each of the run's problems that is new.
+// Adds a finding for each of the run's problems that is new, and each new place that it trespassed
+// on.
 fn Survey.note_problems(edit self, run: Report) {
   claim @has_problems_of(run)
-  claim identical(self, Survey { ..old self, findings: @findings })
+  claim identical(self, Survey { ..old self, findings: @findings, trespasses: @trespasses })
   claim (old @findings).size <= @findings.size
     and @findings[..(old @findings).size] == old @findings
   claim every finding in @findings[(old @findings).size..] {
     finding.report == run and run.shows(finding.problem)
   }
 
+  claim every key: (Text, Place) {
+    @trespasses.get(key)
+      == ((old @trespasses).get(key)
+        else if run.trespasses_on(key) { some(run.script) } else { none })
+  }
+
   for problem in run.problems() {
     if @findings.any(finding => finding.problem == problem) { continue }
     @findings.push(Finding { problem, report: run })
+  }
+
+  for key in run.trespassed_places() {
+    if not @trespasses.has(key) { @trespasses[key] = run.script }
   }
 }
 
@@ -344,24 +359,29 @@ spec fn Survey.stays_sound(self, earlier: Survey, run: Report) -> Bool {
   }
 }
 
-// It has the earlier survey's numbers and unused targets, and begins with the same problems.
+// It has the earlier survey's numbers, unused targets and trespasses, and begins with the same
+// problems.
 spec fn Survey.builds_on(self, earlier: Survey) -> Bool {
   @runs == earlier.runs
     and @repaired_runs == earlier.repaired_runs
     and @slowest_repair?.rounds == earlier.slowest_repair?.rounds
     and @unused_targets == earlier.unused_targets
+    and (every key, script in earlier.trespasses { @trespasses.get(key) == script })
     and @findings.size >= earlier.findings.size
     and every at, finding in earlier.findings { @findings[at].problem == finding.problem }
 }
 
 // Each finding, and the slowest repair, has a script that shows it again, and that shows no problem
-// which the survey lacks.
+// which the survey lacks. Each trespass has a script that shows it again too.
 pub spec fn Survey.is_backed_by(self, system: System) -> Bool {
   (every finding in @findings {
     replays(system, finding.report)
       and finding.report.shows(finding.problem)
       and @has_problems_of(finding.report)
   })
+    and (every key, script in @trespasses {
+      system.report_of(script) is some(run) and run.trespasses_on(key)
+    })
     and if @slowest_repair is some(slowest) {
       system.report_of(slowest.script) is some(run)
         and run.outcome == :settled(slowest.rounds, [])
@@ -372,6 +392,7 @@ pub spec fn Survey.is_backed_by(self, system: System) -> Bool {
 // Each script that it shows is one that the options permit.
 internal spec fn Survey.keeps_to(self, options: Chaos, system: System) -> Bool {
   (every finding in @findings { options.permits(finding.report.script, system.begin()) })
+    and (every _, script in @trespasses { options.permits(script, system.begin()) })
     and if @slowest_repair is some(slowest) { options.permits(slowest.script, system.begin()) }
 }
 
@@ -416,10 +437,14 @@ pub spec fn Survey.covers(self, run: Report) -> Bool {
     }
 }
 
+// It has each of the run's problems, and each place that the run wrote outside ownership.
 spec fn Survey.has_problems_of(self, run: Report) -> Bool {
-  every problem: Problem {
+  (every problem: Problem {
     if run.shows(problem) { @findings.any(finding => finding.problem == problem) }
-  }
+  })
+    and every key: (Text, Place) {
+      if run.trespasses_on(key) { @trespasses.has(key) }
+    }
 }
 
 // The rule offers some damage in the undisturbed run, or in that many of the search's random ones.

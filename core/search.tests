@@ -185,7 +185,10 @@ test "a trespass that only shows up while a script is shrunk is reported" {
     .filled_by(10, seed => system.explore(Search { seed }))
     .filter(survey => survey.slowest_repair?.rounds == 1)
   expect surveys.size >= 5
-  for survey in surveys { expect survey.problems() == [:trespass("c")] }
+  for survey in surveys {
+    expect survey.problems() == [:trespass("c")]
+    expect survey.trespasses.keys() == [("c", Place { id: "lock" })]
+  }
 }
 
 test "a crash is tried much sooner, and then less so, down to one write" {

@@ -45,7 +45,15 @@ pub fn survey_text(survey: Survey) -> Text {
     lines += section("Problem: {finding.problem}.", report_lines(finding.report))
   }
 
+  lines += section("Other writes outside ownership:", other_trespass_lines(survey))
   lines.join("\n")
+}
+
+fn other_trespass_lines(survey: Survey) -> List<Text> {
+  shown = Set.of(survey.findings.flat_map(finding => finding.report.trespassed_places()))
+  survey.trespasses.filter_map((key, script) => {
+    if shown.has(key) { none } else { "{key.0} wrote {key.1}, after: {script_text(script)}" }
+  })
 }
 
 pub fn report_text(report: Report) -> Text { report_lines(report).join("\n") }

@@ -61,7 +61,7 @@ fn compare(seed: Int, has_intervals: Bool = false) -> Survey {
     }
   }
 
-  expect_every_trespass(survey, runs + tried)
+  expect_every_trespass(system, survey, runs, tried)
   survey
 }
 

@@ -12,7 +12,7 @@ import ../core/search { random_run }
 import ../core/trial { Trial }
 import ./disks { leaky, leaky_disks, mended, one_disk }
 import ./robots { random_design }
-import ./trespass { expect_every_trespass }
+import ./trespass { expect_every_trespass, first_trespasses }
 
 fn make_web(view: World) -> List<Write> {
   if view.has("web") { [] } else { [:create(Object("web"))] }
@@ -132,10 +132,11 @@ fn compare(seed: Int, has_intervals: Bool = false) -> Survey {
       problem,
       report: runs.first_where(run => run.problems().has(problem)) else panic("some run has it"),
     }),
+    trespasses: first_trespasses(runs),
     had_no_write_to_crash_after: runs.size == 1,
   }
 
-  expect_every_trespass(survey, runs)
+  expect_every_trespass(system, survey, runs)
   survey
 }
 

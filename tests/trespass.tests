@@ -1,6 +1,6 @@
 // A survey gives every place that any of its runs wrote outside ownership.
 
-import converge { Controller, Object, Place, Report, Rule, Survey, System, World, Write }
+import converge { Controller, Object, Place, Report, Rule, Step, Survey, System, World, Write }
 
 fn meddle(view: World) -> List<Write> {
   if not view.has("a") {
@@ -24,7 +24,14 @@ test "a search shows a deletion that its one finding doesn't" {
     and last.starts_with("  s wrote secret, after: ")
 }
 
-test "so does a sweep" {
+test "the survey has both places, each with a script that shows it" {
+  survey = meddling().explore()
+  secret = ("s", Place { id: "secret" })
+  expect survey.trespasses.keys() == [("s", Place { id: "other", field: "note" }), secret]
+  expect not meddling().run(survey.trespasses[secret]).world.has("secret")
+}
+
+test "a sweep shows the deletion too" {
   survey = meddling().sweep()
   expect survey.runs == 4 and survey.findings == meddling().explore().findings
   expect "{survey}".lines().last_items(2)
@@ -36,10 +43,27 @@ test "the section is left out if the findings show every place" {
   expect survey.problems() == [:trespass("s")] and not "{survey}".contains("Other writes")
 }
 
-// The survey and sweep tests call this with the runs that they made one by one.
-pub fn expect_every_trespass(survey: Survey, runs: [Report]) {
+// The survey and sweep tests call these two with the runs that they made one by one.
+pub fn first_trespasses(runs: [Report]) -> Map<(Text, Place), List<Step>> {
+  Map.of(Set.of(runs.flat_map(places_in)).keys(), key => {
+    (key, runs.first_where(run => places_in(run).has(key))?.script else panic("some run has it"))
+  })
+}
+
+pub fn expect_every_trespass(
+  system: System,
+  survey: Survey,
+  counted: [Report],
+  tried: [Report] = [],
+) {
+  // Any that only shrinking found come after those of the counted runs.
+  first = first_trespasses(counted).entry_list()
+  expect survey.trespasses.entry_list().first_items(first.size) == first
+  expect tried.flat_map(places_in).all(key => survey.trespasses.has(key))
+
   lines = "{survey}".lines().map(line => "{line.trim()}")
-  for (controller, place) in Set.of(runs.flat_map(places_in)) {
+  for (controller, place), script in survey.trespasses {
+    expect places_in(system.run(script)).has((controller, place))
     wrote = "{controller} wrote {place}"
     is_in_a_report =
       lines.any(line => line.starts_with("{wrote} ") and line.contains("starting in round"))
