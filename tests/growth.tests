@@ -1,6 +1,7 @@
 // Values that grow until they pass max_value_size.
 
-import converge { Controller, Object, Rule, System, World, Write }
+import converge { Controller, Fields, Object, Rule, Step, System, Value, World, Write }
+import random
 
 // Adds one list to the other, and forgets to leave out what is there already.
 fn merge(view: World, from: Str, to: Str) -> List<Write> {
@@ -34,4 +35,52 @@ test "a value that doubles ends its run, undecided" {
       b.members, by push
       a.members, by pull
     """
+}
+
+// The ways in which a controller can keep a value.
+type Store = set | put | create | memory
+
+// From its turn in round 1, it doubles a value until that is well past the default limit.
+fn double(view: World, edit memory: Fields, store: Store) -> List<Write> {
+  held = if store is :memory { memory.get("x") } else { view.field("box", "x") }
+  text = if held is some(:list([:text(old_text)])) {
+    old_text.repeat(2)
+  } else {
+    "x".repeat(10_000)
+  }
+
+  if text.size > 1_000_000 { return [] }
+  value = Value.list([:text(text)])
+  match store {
+    :set => [:set("box", "x", value)]
+    :put => [:put(Object("box", [("x", value)]))]
+    :create => [:delete("box"), :create(Object("box", [("x", value)]))]
+    :memory => {
+      memory.set("x", value)
+      []
+    }
+  }
+}
+
+test "no round follows one that passes the limit, wherever the value is and whatever the script" (
+  seed: Int,
+  store: Store,
+) {
+  var rng = random.new(seed)
+  interval = rng.between(1, 3)
+  doubler = Controller.with_memory("d", [Rule.object("box")], double(_, _, store))
+  bystander = Controller("b", [], merge(_, "a", "b")).with_interval(rng.between(1, 30))
+  steps: List<Step> = [
+    :play(rng.below(20)),
+    :settle,
+    :outdate("b", rng.below(20)),
+    :crash("b", 0),
+    :move_first("b"),
+  ]
+
+  script = rng.sample(steps, rng.below(6))
+  report = System([Object("box")], [doubler.with_interval(interval), bystander]).run(script)
+
+  // Its fifth turn makes 160,000 bytes.
+  expect report.log.size == 4 * interval + 1 and report.problems() == [:undecided]
 }
