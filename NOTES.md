@@ -30,6 +30,8 @@ None.
 15. A controller is asked in just the rounds that its interval gives, whatever the script does.
 16. A system whose intervals are all 1 gives the same reports and sweeps' findings as it did before
     there were intervals, as fast. A seed may draw other scripts than in an earlier version.
+17. A run that passes `max_value_size` plays no further round, and is never called settled or
+    endless.
 
 ## Other rules
 - A write that changes nothing isn't "a change". A controller that repeats one for ever lets the run
@@ -74,7 +76,15 @@ None.
 - A fight excuses nothing but endless rewrites. Trespasses, idle writes and undecided runs are
   reported whoever is behind them.
 - Idle writes are always listed, but are a problem only if they are known never to stop.
-- An undecided run is a problem. It names what changed in the second half of its rounds of settling.
+- An undecided run is a problem. It names what changed in the second half of its rounds of settling,
+  or just in its last round if that passed `max_value_size`.
+- A write passes `max_value_size` even if the next one undoes it, or if it only restores a large
+  starting value. A write that leaves the field as it was doesn't, and nor does a lost one. A memory
+  is judged as its turn leaves it, so not if a crash empties it.
+- A step that is dropped stays in the report's script, and isn't refused even if it names something
+  that is missing. A random or shrunk script has no such step, and a sweep of a script that passes
+  `max_value_size` has no write to crash after.
+- A round that passes both `max_value_size` and `max_rounds` is put down to the first.
 - Random scripts never add a field, alter a label that a target rule selects the object by, or
   outdate a view that is still outdated.
 - A target that is given twice is picked twice as often. A place that two of one controller's rules

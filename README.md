@@ -191,7 +191,24 @@ problems and its unused targets. To read the rest, print what `explore` returns.
 |-|-|
 | `:settled(rounds, unmet)` | Every controller has seen the current world, and none will change it again. `rounds` runs from when disturbances stopped to the last change. |
 | `:endless(period, churn)` | The world and all memories have repeated, with the same turns ahead and with changes in between. `churn` says who changes what. |
-| `:undecided(churn, restless)` | It neither settled nor repeated within the system's `max_rounds`, which is 100 by default. Either raise that, or look for a field or a memory that grows for ever. |
+| `:undecided(churn, restless)` | It neither settled nor repeated within the system's `max_rounds`, which is 100 by default. Either raise that, or look for a field or a memory that grows for ever. A run that passes `max_value_size` is undecided too. |
+
+**A value that runs away** is stopped by the system's `max_value_size`, which is at least 1, and
+100,000 by default. A value's size is 1, plus a text's bytes or the sizes of a list's items. If a
+turn changes a field, in the world or in its memory, to a value over that limit, the run ends with
+that round, and any remaining steps, outdated views and waiting crashes are dropped. Starting objects
+and a script's alterations aren't judged. The report has `passed_max_value_size`, and its outcome
+names what changed in that round:
+
+```text
+Undecided: max_value_size was passed in round 11.
+Still changing:
+  b.members, by push
+  a.members, by pull
+```
+
+The limit is that the number of objects and fields isn't bounded, so a controller that keeps
+doubling those can still use up the machine's memory.
 
 In the rounds that repeat, a place that two or more controllers change is a **fight**, and one that
 a single controller changes is an **endless rewrite**. But a run can't show why a controller wrote,

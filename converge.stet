@@ -35,6 +35,7 @@ pub type Scope = ownership.Scope
 pub type System = setup.System
 pub type Goal = goals.Goal
 pub type RoundLimit = settling.RoundLimit
+pub type SizeLimit = rounds.SizeLimit
 pub type Step = script.Step
 pub type SetupError = setup.SetupError
 pub type ScriptError = script.ScriptError

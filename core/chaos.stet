@@ -37,6 +37,7 @@ internal fn Chaos.disturb(self, edit trial: Trial, edit rng: Rng) -> List<Step> 
       perform(edit trial, step, edit steps)
     }
 
+    if trial.is_over() { break }
     if @disturbance(trial, targets, edit rng) is some(step) {
       perform(edit trial, step, edit steps)
     }
@@ -45,21 +46,23 @@ internal fn Chaos.disturb(self, edit trial: Trial, edit rng: Rng) -> List<Step> 
   steps
 }
 
-// Takes a trial through a given script. Returns false at a step that couldn't have been drawn.
-internal fn Chaos.follow(self, edit trial: Trial, script: [Step]) -> Bool {
-  claim if result {
-    identical((old trial).after(script), trial) and @permits(script, old trial)
+// Takes a trial through a given script, and returns the steps that it took before the run was over.
+// Returns none at a step that couldn't have been drawn.
+internal fn Chaos.follow(self, edit trial: Trial, script: [Step]) -> List<Step>? {
+  claim if result is some(taken) {
+    identical((old trial).after(taken), trial) and @permits(taken, old trial)
   }
 
   targets = @targets_in(trial)
   for at, step in script {
     invariant identical((old trial).after(script[..at]), trial)
 
-    if not @could_draw(step, trial, targets) { return false }
+    if trial.is_over() { return script[..at] }
+    if not @could_draw(step, trial, targets) { return none }
     trial.perform(step) catch _ { panic("a shrunk script names the same controllers") }
   }
 
-  true
+  script
 }
 
 // Each given target is a group, or else each controller's ownership is.

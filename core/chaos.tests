@@ -129,7 +129,7 @@ test "without crashes, none is drawn or followed" {
   expect crashes_drawn([keeper("k", "a", 1)], chaos).is_empty()
 
   var trial = fresh_trial()
-  expect not chaos.follow(edit trial, [:crash("r", 0)])
+  expect chaos.follow(edit trial, [:crash("r", 0)]) is none
 }
 
 test "an altered value is a different one" (value: Value, seed: Int) {

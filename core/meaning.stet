@@ -19,13 +19,15 @@ pub spec data Doom { writes: Size, round: Int }
 pub spec data Scene {
   controllers: List<Controller>,  // In the order of their turns.
   state: State,
+  max_value_size: Int,
   log: List<List<Event>> = [],
   cuts: List<(Int, Cut)> = [],  // The crashes so far, each with its round.
   freezes: SpecMap<Text, Freeze> = SpecMap(),
   dooms: SpecMap<Text, Doom> = SpecMap(),
   // The rounds before the last disturbance, or the end of the last outdated view or crash.
   calm_from: Int = 0,
-  is_decided: Bool = false,  // Whether the last settling found a repeat or a standstill.
+  is_decided: Bool = false,    // Whether the last settling found a repeat or a standstill.
+  is_oversized: Bool = false,  // Whether the last round passed max_value_size, which ends the run.
 }
 
 pub spec fn Scene.outdated_view(self, name: Text) -> World? {
@@ -49,18 +51,21 @@ pub spec fn Scene.seats(self) -> List<Seat> {
 }
 
 pub spec fn Scene.after_round(self) -> Scene? {
+  if @is_oversized { return self }
   Progress { state, events, cuts } = try rounds.after_turns(@state, @seats())
   Scene {
     ..self,
     state: State { ..state, phase: try Size.of(rounds.phase_after(@controllers, @state.phase)) },
     log: @log + [events],
     cuts: @cuts + cuts.map(cut => (@log.size + 1, cut)),
+    is_oversized: rounds.passes_limit(events, state.memories, @max_value_size),
   }
 }
 
 pub spec fn Scene.after_rounds(self, count: Int) -> Scene? {
   claim if result is some(later) {
-    later.calm_from == @calm_from and later.log.size == @log.size + max(count, 0)
+    later.calm_from == @calm_from
+      and (later.is_oversized or later.log.size == @log.size + max(count, 0))
   }
 
   if count <= 0 { self } else { (try @after_rounds(count - 1)).after_round() }
@@ -71,11 +76,13 @@ pub spec fn Scene.after_rounds(self, count: Int) -> Scene? {
 pub spec fn Scene.after_settling(self, max_rounds: Int) -> Scene? {
   calm = try @after_rounds(@calm_from - @log.size)
   count = settling.rounds_to_verdict(calm.controllers, calm.state, max_rounds)
-  is_decided = settling.is_decided(calm.controllers, calm.state, count)
-  Scene { ..try calm.after_rounds(count), is_decided }
+  end = try calm.after_rounds(count)
+  is_decided = not end.is_oversized and settling.is_decided(calm.controllers, calm.state, count)
+  Scene { ..end, is_decided }
 }
 
 pub spec fn Scene.after_step(self, step: Step, max_rounds: Int) -> Scene? {
+  if @is_oversized { return self }
   world = @state.world
   match step {
     :play(count) => @after_rounds(count)

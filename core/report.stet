@@ -18,7 +18,8 @@ pub type Outcome =
   // The last `period` rounds of the log repeat for ever, and `churn` is what changes in them.
   | endless(period: Size, churn: List<Churn>)
   // The limit on rounds was reached. These are the places, and the controllers' memories, that
-  // changed in the second half of those rounds.
+  // changed in the second half of those rounds. Or else the limit on a value's size was passed, and
+  // they are those that changed in that round.
   | undecided(churn: List<Churn>, restless: List<Text>)
 
 pub data Report {
@@ -26,9 +27,10 @@ pub data Report {
   outcome: Outcome,
   trespasses: List<Trespass>,
   idle_writes: List<IdleWrites>,
-  world: World,               // As the run left it.
-  log: List<List<Event>>,     // The writes of each round.
-  crashes: List<Crash> = [],  // In the order that they happened.
+  world: World,                         // As the run left it.
+  log: List<List<Event>>,               // The writes of each round.
+  crashes: List<Crash> = [],            // In the order that they happened.
+  passed_max_value_size: Bool = false,  // In the last round of the log, which ended the run.
 }
 
 Report is Shown {
@@ -44,6 +46,7 @@ pub fn conclude(take trial: Trial, script: [Step], goals: [Goal]) -> Report {
     unmet.is_empty() == every goal in goals { goal.is_met_in(result.world) }
   }
 
+  claim if result.passed_max_value_size { result.outcome is :undecided(_, _) }
   claim is_judged_after_its_crashes(result)
   claim names_its_churn(result, old trial.max_rounds)
   claim if result.outcome is :endless(_, churn) { churn.size > 0 }
@@ -54,7 +57,8 @@ pub fn conclude(take trial: Trial, script: [Step], goals: [Goal]) -> Report {
         and result.log == end.log
         and result.world == end.state.world
         and lists_crashes(result.crashes, end)
-        and (every name: Text { end.due_crash(name) is none })
+        and result.passed_max_value_size == end.is_oversized
+        and (end.is_oversized or every name: Text { end.due_crash(name) is none })
         and is_earned(result.outcome, end)
         and counts_idle_writes(result, end)
     }
@@ -97,6 +101,7 @@ pub fn conclude(take trial: Trial, script: [Step], goals: [Goal]) -> Report {
     :undecided(restless) => {
       :undecided(audit.churn(log.last_items(settling.recent_rounds(ended.max_rounds))), restless)
     }
+    :oversized(restless) => :undecided(audit.churn(log.last_items(1)), restless)
   }
 
   repeating = if verdict is :settled(period) | :endless(period) { period } else { 0 }
@@ -108,6 +113,7 @@ pub fn conclude(take trial: Trial, script: [Step], goals: [Goal]) -> Report {
     world,
     log,
     crashes: ended.crashes,
+    passed_max_value_size: verdict is :oversized(_),
   }
 }
 
@@ -252,12 +258,13 @@ spec fn Report.has_endless_fight(self) -> Bool {
   @outcome is :endless(_, churn) and audit.has_fight(churn)
 }
 
-// A run that didn't settle names what changed in its loop, or else in the second half of its
-// settling.
+// A run that didn't settle names what changed in its loop, in the round that passed max_value_size,
+// or else in the second half of its settling.
 pub spec fn names_its_churn(report: Report, max_rounds: Int) -> Bool {
   (count, churn) = match report.outcome {
     :settled(_, _) => return true
     :endless(period, found) => (Int(period), found)
+    :undecided(found, _) if report.passed_max_value_size => (1, found)
     :undecided(found, _) => (max_rounds - max_rounds / 2, found)
   }
 

@@ -300,8 +300,8 @@ fn Survey.simplify(
 
     // Without an earlier step, a later one may miss, or hit something that isn't yet a target.
     var trial = system.begin()
-    if not options.follow(edit trial, candidate) { continue }
-    run = report.conclude(trial, candidate, system.goals)
+    taken = options.follow(edit trial, candidate) else continue
+    run = report.conclude(trial, taken, system.goals)
     @note_problems(run)
     if still_shows(run) { return run }
   }

@@ -1,8 +1,8 @@
 // Leaves controllers alone until they have settled, or are sure never to.
 
 import ./rounds {
-  Controller, Event, Round, State, are_distinct, has_changes, is_at_rest, is_content, is_due,
-  keeps_time, rounds_to_turn,
+  Controller, Event, Round, SizeLimit, State, are_distinct, has_changes, is_at_rest, is_content,
+  is_due, keeps_time, rounds_to_turn,
 }
 
 pub type RoundLimit = Int where it >= 1
@@ -12,19 +12,40 @@ pub type RoundLimit = Int where it >= 1
 // A run is also `settled` if the world and every memory have stood still for the longest interval,
 // which is then its `period`. Everyone has had a turn in those rounds, and will only repeat it.
 // One that is `undecided` names the controllers whose memory changed in its recent rounds.
-pub type Verdict = settled(period: Size) | endless(period: Size) | undecided(restless: List<Text>)
+// One that is `oversized` passed the limit on a value's size in its last round, and names those
+// whose memory changed in that one.
+pub type Verdict =
+  | settled(period: Size)
+  | endless(period: Size)
+  | undecided(restless: List<Text>)
+  | oversized(restless: List<Text>)
 
 pub data Settling { verdict: Verdict, last: State, log: List<List<Event>> }
 
 // One quiet round isn't enough to stop at, because a controller may be counting down to a write.
-pub fn settle(controllers: [Controller], start: State, max_rounds: RoundLimit) -> Settling {
+pub fn settle(
+  controllers: [Controller],
+  start: State,
+  max_rounds: RoundLimit,
+  max_value_size: SizeLimit,
+) -> Settling {
   claim leads_to(controllers, start, result.log, result.last)
   claim is_justified(result.verdict, controllers, result.last, result.log)
   claim if result.verdict is :undecided(_) { result.log.size == max_rounds }
 
   // It stops at the first repeat or standstill, and is only undecided if there is none.
-  claim result.log.size == rounds_to_verdict(controllers, start, max_rounds)
-  claim (result.verdict is :undecided(_)) == not is_decided(controllers, start, result.log.size)
+  claim if result.verdict is :oversized(_) {
+    1 <= result.log.size <= rounds_to_verdict(controllers, start, max_rounds)
+  } else {
+    result.log.size == rounds_to_verdict(controllers, start, max_rounds)
+      and (result.verdict is :undecided(_)) == not is_decided(controllers, start, result.log.size)
+  }
+
+  // It stops sooner just if a round passes the limit on a value's size.
+  claim every at in 0..result.log.size {
+    is_oversized_round(controllers, start, at, max_value_size)
+      == (result.verdict is :oversized(_) and at == result.log.size - 1)
+  }
 
   longest = longest_interval(controllers)
   var state = copy start, log = List<List<Event>>(), first_seen = Map<State, Size>()
@@ -39,6 +60,10 @@ pub fn settle(controllers: [Controller], start: State, max_rounds: RoundLimit) -
       state_after(controllers, start, at) is some(past) and first_seen.has(past)
     }
 
+    invariant every at in 0..log.size {
+      not is_oversized_round(controllers, start, at, max_value_size)
+    }
+
     invariant every count in 0..log.size + 1 { not is_decided(controllers, start, count) }
     invariant every at in log.size - still_rounds..log.size {
       is_still_round(controllers, start, at)
@@ -50,6 +75,11 @@ pub fn settle(controllers: [Controller], start: State, max_rounds: RoundLimit) -
 
     round = rounds.play(controllers, state, Map())
     prove next_round(controllers, state) == round
+    if round.passes(max_value_size) {
+      verdict = Verdict.oversized(rounds.restless(controllers, state, round.after))
+      log.push(round.events)
+      return Settling { verdict, last: round.after, log }
+    }
 
     // If every interval is 1, a still round is a repeat already.
     is_still =
@@ -143,6 +173,17 @@ spec fn is_still_round(controllers: [Controller], start: State, count: Int) -> B
     and round.after.memories == state.memories
 }
 
+pub spec fn is_oversized_round(
+  controllers: [Controller],
+  start: State,
+  count: Int,
+  limit: Int,
+) -> Bool {
+  state_after(controllers, start, count) is some(state)
+    and next_round(controllers, state) is some(round)
+    and rounds.passes_limit(round.events, round.after.memories, limit)
+}
+
 spec fn slowest(controllers: [Controller]) -> Int {
   claim result >= 1 and every controller in controllers { controller.interval <= result }
   claim result == 1 or any controller in controllers { controller.interval == result }
@@ -219,7 +260,7 @@ pub spec fn is_justified(
       and not log[log.size - period..].any(has_changes)
     :endless(period) =>
       repeats(controllers, state, log, period) and log[log.size - period..].any(has_changes)
-    :undecided(_) => true
+    :undecided(_) | :oversized(_) => true
   }
 }
 

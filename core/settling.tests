@@ -3,7 +3,12 @@ import ./samples { box, follower, keeper, number, repeater, ticker, waiter }
 import ./world { World }
 
 fn settled(controllers: [Controller], max_rounds: RoundLimit = 50) -> Settling {
-  settle(controllers, State { world: World([box([("a", 0), ("b", 0)])]) }, max_rounds)
+  settle(
+    controllers,
+    State { world: World([box([("a", 0), ("b", 0)])]) },
+    max_rounds,
+    max_value_size: 1,
+  )
 }
 
 expect settled([]).verdict == :settled(1)

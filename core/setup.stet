@@ -5,7 +5,7 @@ import ./audit
 import ./goals { Goal }
 import ./meaning { Scene }
 import ./report { Report }
-import ./rounds { Controller, State, are_distinct, is_among }
+import ./rounds { Controller, SizeLimit, State, are_distinct, is_among }
 import ./script { ScriptError, Step }
 import ./search { Search, Survey }
 import ./settling { RoundLimit }
@@ -17,6 +17,7 @@ pub type System {
   pub readonly controllers: List<Controller>,
   pub readonly goals: List<Goal>,
   max_rounds: RoundLimit,
+  max_value_size: SizeLimit,
 }
   claim are_distinct(@controllers)
 
@@ -32,12 +33,15 @@ SetupError is Shown {
 }
 
 // The controllers take their turns in the order given. A run is undecided if its state hasn't
-// repeated in `max_rounds` rounds of settling.
+// repeated in `max_rounds` rounds of settling, or as soon as a round changes a field to a value
+// whose size is over `max_value_size`. That is 1, plus a text's bytes or the sizes of a list's
+// items.
 pub fn System.new(
   start: [Object],
   controllers: [Controller],
   goals: [Goal] = [],
   max_rounds: RoundLimit = 100,
+  max_value_size: SizeLimit = rounds.default_max_value_size,
 ) -> System fails SetupError {
   claim succeeds
     == (are_distinct(controllers) and every j in 0..start.size {
@@ -48,6 +52,7 @@ pub fn System.new(
     identical(result.controllers, controllers)
       and identical(result.goals, goals)
       and result.max_rounds == max_rounds
+      and result.max_value_size == max_value_size
   }
 
   claim if succeeds {
@@ -63,7 +68,7 @@ pub fn System.new(
     fail :duplicate_controller(name)
   }
 
-  System { start: World(start), controllers, goals, max_rounds }
+  System { start: World(start), controllers, goals, max_rounds, max_value_size }
 }
 
 fn first_duplicate(names: [Text]) -> Text? {
@@ -82,7 +87,9 @@ fn first_duplicate(names: [Text]) -> Text? {
   none
 }
 
-internal fn System.begin(self) -> Trial { Trial(@controllers, @start, @max_rounds) }
+internal fn System.begin(self) -> Trial {
+  Trial(@controllers, @start, @max_rounds, @max_value_size)
+}
 
 // Follows a script from the starting world, and then lets the controllers settle.
 pub fn System.run(self, script: [Step] = []) -> Report fails ScriptError {
@@ -115,8 +122,16 @@ pub fn System.run(self, script: [Step] = []) -> Report fails ScriptError {
       and every controller in @controllers { is_among(controller, end.controllers) }
   }
 
-  // Every crash has happened, and none is in the rounds of repair or in those that repeat.
+  // A run that passes max_value_size says so, and is never called settled or endless.
   claim if succeeds {
+    @ending(script) is some(end) and result.passed_max_value_size == end.is_oversized
+  }
+
+  claim if succeeds and result.passed_max_value_size { result.outcome is :undecided(_, _) }
+
+  // In any other, every crash has happened. None is in the rounds of repair or in those that
+  // repeat.
+  claim if succeeds and not result.passed_max_value_size {
     @ending(script) is some(end) and every name: Text { end.due_crash(name) is none }
   }
 
@@ -215,7 +230,11 @@ pub fn System.check_sweep(self, script: [Step] = []) {
 // The rest is for claims.
 
 spec fn System.opening(self) -> Scene {
-  Scene { controllers: @controllers, state: State { world: @start } }
+  Scene {
+    controllers: @controllers,
+    state: State { world: @start },
+    max_value_size: @max_value_size,
+  }
 }
 
 // Returns the point where a run of the script ends.

@@ -1,7 +1,7 @@
 // One run: the steps of a script, and then a verdict.
 
 import ./meaning { Scene }
-import ./rounds { Controller, Cut, Event, Seat, State, are_distinct, is_among, is_due }
+import ./rounds { Controller, Cut, Event, Seat, SizeLimit, State, are_distinct, is_among, is_due }
 import ./script { ScriptError, Step }
 import ./settling { RoundLimit, Verdict }
 import ./world { World }
@@ -18,6 +18,7 @@ pub data Crash {
 
 pub type Trial {
   pub readonly max_rounds: RoundLimit,
+  pub readonly max_value_size: SizeLimit,
   pub readonly controllers: List<Controller>,  // In the order of their turns.
   pub readonly state: State,
   outdated: Map<Text, OutdatedView> = Map(),
@@ -25,20 +26,30 @@ pub type Trial {
   pub readonly log: List<List<Event>> = [],  // The writes of each round.
   pub readonly crashes: List<Crash> = [],
   pub readonly disturbed_rounds: Size = 0,  // How many had been played when disturbances stopped.
+  // Set by a round that passes max_value_size, to the controllers whose memory changed in it.
+  oversized: List<Text>? = none,
 }
   claim @disturbed_rounds <= @log.size
   claim every _, view in @outdated { view.rounds_left > 0 }
   claim every crash in @crashes { crash.round <= @disturbed_rounds }
 
-pub fn Trial.new(controllers: [Controller], start: World, max_rounds: RoundLimit) -> Trial {
+pub fn Trial.new(
+  controllers: [Controller],
+  start: World,
+  max_rounds: RoundLimit,
+  max_value_size: SizeLimit = rounds.default_max_value_size,
+) -> Trial {
   claim if are_distinct(controllers) {
-    result.is_at(Scene { controllers, state: State { world: start } })
+    result.is_at(Scene { controllers, state: State { world: start }, max_value_size })
   }
 
   claim result.max_rounds == max_rounds
 
-  Trial { max_rounds, controllers, state: State { world: start } }
+  Trial { max_rounds, max_value_size, controllers, state: State { world: start } }
 }
+
+// Once a round has passed max_value_size, no other is played, and any further step is dropped.
+pub fn Trial.is_over(self) -> Bool { @oversized is not none }
 
 pub fn Trial.perform(edit self, step: Step) fails ScriptError {
   claim every controller in old @controllers { is_among(controller, @controllers) }
@@ -54,6 +65,7 @@ pub fn Trial.perform(edit self, step: Step) fails ScriptError {
     }
   }
 
+  if @is_over() { return }
   match step {
     :play(count) => for played in 0..count {
       invariant identical(@controllers, old @controllers) and @max_rounds == old @max_rounds
@@ -61,6 +73,7 @@ pub fn Trial.perform(edit self, step: Step) fails ScriptError {
         if (old self).is_at(scene) { @is_at(scene.after_rounds(played)) }
       }
 
+      if @is_over() { break }
       @play_round()
     }
     :settle => _ = @settle()
@@ -94,7 +107,8 @@ pub fn Trial.perform(edit self, step: Step) fails ScriptError {
 // Waits for every view to be current and every crash to happen, since no verdict can be given
 // before that.
 pub fn Trial.settle(edit self) -> Verdict {
-  claim identical(@controllers, old @controllers) and @outdated.is_empty() and @crashing.is_empty()
+  claim identical(@controllers, old @controllers) and @is_over() == (result is :oversized(_))
+  claim @is_over() or (@outdated.is_empty() and @crashing.is_empty())
   claim settling.is_justified(result, @controllers, @state, @log)
   claim if result is :settled(period) | :endless(period) { @disturbed_rounds <= @log.size - period }
   claim if result is :undecided(_) { @log.size >= @max_rounds }
@@ -103,11 +117,11 @@ pub fn Trial.settle(edit self) -> Verdict {
     if (old self).is_at(scene) {
       scene.after_settling(@max_rounds) is some(end)
         and @is_at(end)
-        and end.is_decided == (result is not :undecided(_))
+        and end.is_decided == (result is :settled(_) | :endless(_))
     }
   }
 
-  while not @outdated.is_empty() or not @crashing.is_empty() {
+  while not @is_over() and (not @outdated.is_empty() or not @crashing.is_empty()) {
     invariant every scene: Scene {
       if (old self).is_at(scene) {
         @is_at(scene.after_rounds(@log.size - scene.log.size))
@@ -118,8 +132,10 @@ pub fn Trial.settle(edit self) -> Verdict {
     @play_round()
   }
 
+  if @oversized is some(restless) { return :oversized(restless) }
+
   spec waited = self
-  ending = settling.settle(@controllers, @state, @max_rounds)
+  ending = settling.settle(@controllers, @state, @max_rounds, @max_value_size)
 
   // Nothing is disturbed now, so the scene plays the same rounds as that did.
   prove every scene: Scene {
@@ -131,7 +147,8 @@ pub fn Trial.settle(edit self) -> Verdict {
           ..calm,
           state: ending.last,
           log: calm.log + ending.log,
-          is_decided: ending.verdict is not :undecided(_),
+          is_decided: ending.verdict is :settled(_) | :endless(_),
+          is_oversized: ending.verdict is :oversized(_),
         })
     }
   } by {
@@ -145,10 +162,12 @@ pub fn Trial.settle(edit self) -> Verdict {
 
   @state = ending.last
   @log.append(ending.log)
+  if ending.verdict is :oversized(restless) { @oversized = restless }
   ending.verdict
 }
 
 fn Trial.play_round(edit self) {
+  proved require not @is_over()
   claim identical(@controllers, old @controllers) and @max_rounds == old @max_rounds
   claim @log.size == old @log.size + 1
   claim every scene: Scene {
@@ -199,6 +218,10 @@ fn Trial.play_round(edit self) {
     meaning.a_round_keeps_the_schedule(scene)
   }
 
+  if round.passes(@max_value_size) {
+    @oversized = rounds.restless(@controllers, @state, round.after)
+  }
+
   @state = round.after
   @log.push(round.events)
   @crashes += round.cuts.map(cut => Crash {
@@ -225,11 +248,12 @@ pub fn Trial.is_outdated(self, name: Str) -> Bool { @outdated.has(name) }
 pub fn Trial.writes_due(self, controller: Controller) -> Size {
   if controller.has_turn(@state.phase) { return @writes_in_next_round(controller.name) }
   var ahead = copy self
-  while not controller.has_turn(ahead.state.phase) { ahead.play_round() }
+  while not ahead.is_over() and not controller.has_turn(ahead.state.phase) { ahead.play_round() }
   ahead.writes_in_next_round(controller.name)
 }
 
 fn Trial.writes_in_next_round(self, name: Str) -> Size {
+  if @is_over() { return 0 }
   views = Map<Text, World>.of_pairs(@outdated.map((other, view) => (other, view.world)))
   rounds.play(@controllers, @state, views, @crashing).events
     .count(event => event.controller == name)
@@ -253,6 +277,8 @@ pub spec fn Trial.is_at(self, point: Scene?) -> Bool {
   identical(@controllers, scene.controllers)
     and @state == scene.state
     and @log == scene.log
+    and @max_value_size == scene.max_value_size
+    and @is_over() == scene.is_oversized
     and lists_crashes(@crashes, scene)
     and @disturbed_rounds == min(scene.calm_from, @log.size)
     and (every name: Text { @outdated.get(name)?.world == scene.outdated_view(name) })

@@ -110,17 +110,25 @@ fn outcome_lines(report: Report) -> List<Text> {
       section(title, fought) + section("Also changing, perhaps because of the fight:", others)
     }
     :undecided(churn, restless) => {
-      ["Undecided: max_rounds was reached in round {played}, and the state hadn't repeated."]
-        + section(
-          "Still changing:",
-          churn.map(churn_line) + restless.map(name => "{name}'s memory"),
+      (title, places) = if report.passed_max_value_size {
+        ("max_value_size was passed in round {played}", churn.map(churn_heading))
+      } else {
+        (
+          "max_rounds was reached in round {played}, and the state hadn't repeated",
+          churn.map(churn_line),
         )
+      }
+
+      ["Undecided: {title}."]
+        + section("Still changing:", places + restless.map(name => "{name}'s memory"))
     }
   }
 }
 
+fn churn_heading(churn: Churn) -> Text { "{churn.place}, by {and_list(churn.controllers())}" }
+
 fn churn_line(churn: Churn) -> Text {
-  var line = "{churn.place}, by {and_list(churn.controllers())}:"
+  var line = "{churn_heading(churn)}:"
   for index, move in churn.moves.first_items(moves_shown) {
     if index == 0 { line.add(" {move.before}") }
     line.add(" -> {move.after} ({move.controller})")

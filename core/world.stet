@@ -16,6 +16,16 @@ Value is Shown {
   }
 }
 
+internal fn Value.size(self) -> Int {
+  claim result == size_of(self)
+
+  match self {
+    :text(text) => 1 + text.size
+    :int(_) | :flag(_) => 1
+    :list(items) => 1 + items.sum(item => item.size())
+  }
+}
+
 // Values by name. These are the contents of an object, or of a controller's memory.
 pub type Fields { values: Directory<Value> = Directory() }
 
@@ -44,6 +54,12 @@ pub fn Fields.flag(self, name: Str) -> Bool? {
 }
 
 internal fn Fields.count(self) -> Size { @values.entries.size }
+
+internal fn Fields.has_value_over(self, limit: Int) -> Bool {
+  claim result == holds_more_than(self, limit)
+
+  @values.entries.any(entry => entry.value.size() > limit)
+}
 
 // Returns the names in order.
 pub fn Fields.names(self) -> List<Text> {
@@ -124,6 +140,18 @@ pub fn World.assign(edit self, id: Str, name: Str, value: Value?) {
   shared.edit_value(fields => {
     if value is some(new) { fields.set(name, new) } else { fields.unset(name) }
   })
+}
+
+pub spec fn size_of(value: Value) -> Int {
+  match value {
+    :text(text) => 1 + text.size
+    :int(_) | :flag(_) => 1
+    :list(items) => 1 + items.sum(item => size_of(item))
+  }
+}
+
+pub spec fn holds_more_than(fields: Fields, limit: Int) -> Bool {
+  any name: Text { fields.get(name) is some(value) and size_of(value) > limit }
 }
 
 pub spec fn World.differs_only_in(self, id: Str, before: World) -> Bool {

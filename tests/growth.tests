@@ -1,7 +1,9 @@
 // Values that grow until they pass max_value_size.
 
-import converge { Controller, Fields, Object, Rule, Step, System, Value, World, Write }
+import converge { Controller, Fields, Object, Report, Rule, Step, System, Value, World, Write }
 import random
+import ../core/samples { box, repeater, ticker }
+import ./configs { web }
 
 // Adds one list to the other, and forgets to leave out what is there already.
 fn merge(view: World, from: Str, to: Str) -> List<Write> {
@@ -25,8 +27,8 @@ fn mergers() -> List<Controller> {
 }
 
 test "a value that doubles ends its run, undecided" {
-  // With the default max_rounds, a failure here would take all of the machine's memory.
-  report = System(teams(), mergers(), max_rounds: 12).run()
+  // The small ones come first, since a failure with the default takes all of the machine's memory.
+  report = System(teams(), mergers(), max_rounds: each(11, 12, 100)).run()
   expect report.problems() == [:undecided]
   expect "{report}".first_bytes(1000) == """
     Script: no disturbances
@@ -35,6 +37,76 @@ test "a value that doubles ends its run, undecided" {
       b.members, by push
       a.members, by pull
     """
+}
+
+test "a value may be as large as the limit" {
+  (limit, rounds) = each((1, 1), (11, 1), (12, 2))
+  report = System(teams(), mergers(), max_value_size: limit).run()
+  expect report.passed_max_value_size and report.log.size == rounds
+}
+
+test "max_rounds may come first" {
+  report = System(teams(), mergers(), max_rounds: 10).run()
+  expect not report.passed_max_value_size
+  expect "{report}".lines()[1]
+    == "Undecided: max_rounds was reached in round 10, and the state hadn't repeated."
+}
+
+test "a search ends, and finds the undecided run" {
+  set_time_limit(120s)
+  expect System(teams(), mergers()).explore().findings is [finding]
+    and finding.problem == :undecided
+    and finding.report.script == []
+}
+
+fn hoard(_view: World, edit memory: Fields) -> List<Write> {
+  memory.set("text", :text(memory.text("text")?.repeat(2) else "x"))
+  []
+}
+
+fn hoarder() -> Controller {
+  Controller.with_memory("hoarder", [Rule.object("web")], hoard)
+}
+
+test "a memory that doubles ends its run, and the remaining steps are dropped" {
+  last = each(Step.remove("web"), Step.remove("wbe"))
+  report = System([web()], [hoarder()]).run([:play(each(60, Size.max_items())), last])
+  expect report.outcome == :undecided([], ["hoarder"]) and report.world.has("web")
+  expect "{report}".lines()[1..] == [
+    "Undecided: max_value_size was passed in round 18.",
+    "Still changing:",
+    "  hoarder's memory",
+  ]
+}
+
+test "a random crash doesn't look past the limit for a slow controller's turn" {
+  slow = ticker("slow", 1).with_interval(Int.max_value())
+  system = System([web()], [hoarder(), slow], max_value_size: 100)
+  expect system.explore().problems() == [:undecided]
+}
+
+// It is 1 for the outer list, 4 for the text's three bytes, 2 for the inner list, and 1 for the
+// flag.
+fn sized_eight() -> Value { :list([:text("aé"), :list([:int(1000)]), :flag(true)]) }
+
+fn run_with(wanted: [Write], limit: Int, script: [Step] = [], start: Object = box()) -> Report {
+  System([start], [repeater("r", [Rule.object("box")], wanted)], max_value_size: limit).run(script)
+}
+
+test "a value that is undone in the same turn passes the limit, though the state repeats" {
+  wanted: List<Write> = [:set("box", "a", sized_eight()), :unset("box", "a")]
+  expect run_with(wanted, limit: 8).problems() == [:endless_rewrite("r")]
+  expect run_with(wanted, limit: 7).problems() == [:undecided]
+}
+
+test "only a write that changes a field is judged" {
+  large = Object("box", [("a", sized_eight())])
+  wanted: List<Write> = [:put(Object("box", [("a", sized_eight()), ("b", :int(1))]))]
+  expect run_with(wanted, limit: 7, start: large).outcome == :settled(1, [])
+  expect run_with(wanted, limit: 7, script: [:alter("box", "a", sized_eight())]).outcome
+    == :settled(1, [])
+  expect run_with(wanted, limit: 7, script: [:crash("r", 0)]).log.size == 2
+  expect run_with([:delete("box")], limit: 7, start: large).outcome == :settled(1, [])
 }
 
 // The ways in which a controller can keep a value.
