@@ -8,7 +8,7 @@ import converge {
 import random { Rng }
 import ./robots {
   Cell, Grant, Reflex, Robot, Table, Wish, field_names, ids, pick, random_design, robot_names,
-  table_of,
+  table_of, value_of,
 }
 
 // One write, and what came of it.
@@ -28,6 +28,7 @@ type Model {
   robots: List<Robot>,
   table: Table,
   max_rounds: Int,
+  max_value_size: Int,
   clocks: Map<Text, Int> = Map(),
   frozen: Map<Text, (Table, Int)> = Map(),  // A view, and the last round that it lasts for.
   doomed: List<(Text, Int, Int)> = [],      // A robot, the round that it crashes in, and its limit.
@@ -35,6 +36,8 @@ type Model {
   last_disturbed: Int = 0,
   deeds: List<Deed> = [],
   crashes: List<Crash> = [],
+  is_over: Bool = false,      // A value has passed its limit.
+  restless: List<Text> = [],  // Whose clock changed in the last round.
 }
 
 fn written(table: Table, reflex: Reflex) -> Table {
@@ -91,8 +94,14 @@ fn Robot.turn_after(self, round: Int) -> Int {
   turn
 }
 
+fn Model.is_too_large(self, number: Int?) -> Bool {
+  number is some(size) and size >= 3 and size > @max_value_size
+}
+
 fn Model.play(edit self) {
+  if @is_over { return }
   @round += 1
+  @restless = []
   for robot in @robots {
     var view = copy @table
     if @frozen.get(robot.name) is some((earlier, until)) and @round <= until {
@@ -128,6 +137,7 @@ fn Model.play(edit self) {
         was_misled,
       })
 
+      if differences(@table, next).any(cell => @is_too_large(next.get(cell))) { @is_over = true }
       @table = next
     }
 
@@ -136,6 +146,9 @@ fn Model.play(edit self) {
       @last_disturbed = @round
       @crashes.push(Crash { round: @round, controller: robot.name, made, lost })
     }
+
+    if @clocks[robot.name] != clock { @restless.push(robot.name) }
+    if @is_too_large(@clocks[robot.name]) { @is_over = true }
   }
 }
 
@@ -143,12 +156,14 @@ fn Model.play(edit self) {
 // time.
 fn Model.settle(edit self) -> Int? {
   while @frozen.any((_, view) => view.1 > @round) or @doomed.any(doom => doom.1 > @round) {
+    if @is_over { return none }
     @play()
   }
 
   longest = @robots.map(robot => robot.interval).max() else panic("there are robots")
   var history = List<Snapshot>()
   loop {
+    if @is_over { return none }
     now = Snapshot {
       table: @table,
       clocks: @robots.map(robot => @clocks.get(robot.name) else 0),
@@ -170,6 +185,11 @@ fn Model.settle(edit self) -> Int? {
 
 // Makes up a step, and takes it. Returns none if the step that it drew would miss.
 fn Model.improvise(edit self, edit rng: Rng) -> Step? {
+  // The step is dropped, so it can be one that would miss.
+  if @is_over {
+    return pick([Step.play(2), :settle, :remove("a"), :crash("p", 0), :move_first("r")], edit rng)
+  }
+
   id = pick(ids, edit rng)
   field = pick(field_names, edit rng)
   robot = pick(@robots, edit rng)
@@ -224,7 +244,7 @@ fn place_of(cell: Cell) -> Place {
 
 fn content_of(cell: Cell, held: Int?) -> Content {
   number = held else return :missing
-  if cell.1 == "" { :present } else { :holds(:int(number)) }
+  if cell.1 == "" { :present } else { :holds(value_of(number)) }
 }
 
 // The package lists an object before its fields, and those by name.
@@ -287,8 +307,13 @@ fn turn_to(number: Int, id: Text, field: Text) -> Reflex {
 }
 
 // With `is_stirred_up`, two robots also fight over b.y, and the third flips a.x.
-fn compare(seed: Int, is_stirred_up: Bool = false, has_intervals: Bool = false) -> Report {
-  var rng = random.new(seed), design = random_design(edit rng, has_intervals)
+fn compare(
+  seed: Int,
+  is_stirred_up: Bool = false,
+  has_intervals: Bool = false,
+  has_large_values: Bool = false,
+) -> Report {
+  var rng = random.new(seed), design = random_design(edit rng, has_intervals, has_large_values)
   if is_stirred_up {
     for number in 0..2 {
       design.robots[number].reflexes.push(turn_to(number, "b", "y"))
@@ -300,6 +325,7 @@ fn compare(seed: Int, is_stirred_up: Bool = false, has_intervals: Bool = false) 
     robots: design.robots,
     table: table_of(World(design.start)),
     max_rounds: design.max_rounds,
+    max_value_size: design.max_value_size,
   }
 
   script = List.filled_by(rng.below(7), _ => model.improvise(edit rng)).filter_map(step => step)
@@ -307,7 +333,7 @@ fn compare(seed: Int, is_stirred_up: Bool = false, has_intervals: Bool = false) 
   period = model.settle()
 
   expect report.script == script and table_of(report.world) == model.table
-  expect report.crashes == model.crashes
+  expect report.crashes == model.crashes and report.passed_max_value_size == model.is_over
   compare_writes(report, model, loop_start: model.round - (period else 0))
   compare_outcome(report, model, period, design.wishes)
   report
@@ -341,11 +367,20 @@ fn compare_writes(report: Report, model: Model, loop_start: Int) {
 }
 
 fn compare_outcome(report: Report, model: Model, period: Int?, wishes: [Wish]) {
-  last_rounds = period else (model.max_rounds - model.max_rounds / 2)
+  last_rounds = if model.is_over {
+    1
+  } else {
+    period else (model.max_rounds - model.max_rounds / 2)
+  }
+
   last_deeds = model.deeds.filter(deed => deed.round > model.round - last_rounds)
   churn = churn_of(last_deeds)
   var problems = List<Problem>()
-  if period is none {
+  if model.is_over {
+    expect report.outcome == :undecided(churn, model.restless)
+    expect churn.all(found => "{report}".contains("  {found.place}, by "))
+    problems.push(:undecided)
+  } else if period is none {
     restless = model.robots
       .filter(
         robot => robot.cycle > 1 and robot.turn_after(model.round - last_rounds) <= model.round
@@ -414,8 +449,8 @@ fn compare_endless_text(report: Report, churn: [Churn]) {
   expect lines[2..] == fought + others
 }
 
-test "it agrees with the model" (seed: Int, has_intervals: Bool) {
-  _ = compare(seed, has_intervals: has_intervals)
+test "it agrees with the model" (seed: Int, has_intervals: Bool, has_large_values: Bool) {
+  _ = compare(seed, has_intervals: has_intervals, has_large_values: has_large_values)
 }
 
 test "it agrees with the model on runs that have every kind of problem" {
@@ -460,4 +495,17 @@ test "it agrees with the model on runs of every kind that have intervals" {
   expect problems.count(problem => problem is :endless_rewrite(_)) >= 10
   expect problems.count(problem => problem is :endless_idle_write(_)) >= 30
   expect problems.count(problem => problem is :undecided) >= 30
+}
+
+test "it agrees with the model on runs that pass max_value_size" {
+  set_time_limit(120s)
+  reports = List.filled_by(
+    3000,
+    seed => compare(seed, has_intervals: seed % 2 == 0, has_large_values: true),
+  )
+  passing = reports.filter(report => report.passed_max_value_size)
+  expect reports.size - passing.size >= 300
+  expect passing.count(report => report.log.size > 3) >= 30
+  expect passing.count(report => report.outcome is :undecided([], [_, ..])) >= 30
+  expect passing.count(report => report.crashes.any(crash => crash.round == report.log.size)) >= 30
 }

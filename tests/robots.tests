@@ -1,7 +1,8 @@
 // Makes up small systems. Their controllers are data, so that a model can run them too.
 
-import converge { Controller, Fields, Goal, Object, Rule, System, World, Write }
+import converge { Controller, Fields, Goal, Object, Rule, System, Value, World, Write }
 import random { Rng }
+import ../core/trial { Trial }
 
 pub const ids: List<Text> = ["a", "ab", "b"]
 pub const field_names: List<Text> = ["x", "y"]
@@ -36,9 +37,29 @@ pub data Robot {
 // The object should have this x or, with none, shouldn't be there.
 pub data Wish { id: Text, x: Int? }
 
-pub data Design { robots: List<Robot>, start: List<Object>, wishes: List<Wish>, max_rounds: Int }
+pub data Design {
+  robots: List<Robot>,
+  start: List<Object>,
+  wishes: List<Wish>,
+  max_rounds: Int,
+  max_value_size: Int = 100_000,
+}
 
-pub fn random_design(edit rng: Rng, has_intervals: Bool = false) -> Design {
+// From 3 up, a number stands for a text whose size is that number.
+pub fn value_of(number: Int) -> Value {
+  if number < 3 { :int(number) } else { :text("x".repeat(number - 1)) }
+}
+
+// A random alteration may empty a text, which mustn't then be read as the number 1.
+fn number_in(fields: Fields, name: Str) -> Int? {
+  fields.int(name) else max((try fields.text(name)).size + 1, 3)
+}
+
+pub fn random_design(
+  edit rng: Rng,
+  has_intervals: Bool = false,
+  has_large_values: Bool = false,
+) -> Design {
   var design = Design {
     robots: robot_names.map(name => random_robot(name, edit rng)),
     start: ids.filter(_ => rng.chance(0.7)).map(id => {
@@ -54,6 +75,19 @@ pub fn random_design(edit rng: Rng, has_intervals: Bool = false) -> Design {
   if has_intervals {
     for edit robot in design.robots { robot.interval = pick([1, 1, 2, 3, 4, 5], edit rng) }
     design.max_rounds *= rng.between(1, 3)
+  }
+
+  if has_large_values {
+    design.max_value_size = rng.between(1, 4)
+    for edit robot in design.robots {
+      for edit reflex in robot.reflexes {
+        if rng.chance(0.4) { reflex.number = rng.between(3, 5) }
+      }
+    }
+
+    for edit object in design.start {
+      if rng.chance(0.3) { object.fields.set("y", value_of(5)) }
+    }
   }
 
   design
@@ -89,7 +123,11 @@ pub fn random_grant(edit rng: Rng) -> Grant {
 
 pub fn Design.system(self) -> System {
   controllers = @robots.map(robot => robot.controller())
-  System(@start, controllers, @wishes.map(wish => wish.goal()), @max_rounds)
+  System(@start, controllers, @wishes.map(wish => wish.goal()), @max_rounds, @max_value_size)
+}
+
+pub fn Design.trial(self) -> Trial {
+  Trial(@system().controllers, World(@start), @max_rounds, @max_value_size)
 }
 
 fn Wish.goal(self) -> Goal {
@@ -109,9 +147,9 @@ pub fn Grant.rule(self) -> Rule {
 }
 
 fn react(view: World, edit memory: Fields, robot: Robot) -> List<Write> {
-  clock = memory.int("clock") else 0
+  clock = number_in(memory, "clock") else 0
   next = (clock + 1) % robot.cycle
-  if next == 0 { memory.unset("clock") } else { memory.set("clock", :int(next)) }
+  if next == 0 { memory.unset("clock") } else { memory.set("clock", value_of(next)) }
   table = table_of(view)
   robot.reflexes
     .filter(reflex => clock == 0 and table.get(reflex.watched) == reflex.holds)
@@ -120,9 +158,9 @@ fn react(view: World, edit memory: Fields, robot: Robot) -> List<Write> {
 
 pub fn Reflex.write(self) -> Write {
   match @verb {
-    :create => :create(Object(@id, [(@field, :int(@number))]))
-    :put => :put(Object(@id, [(@field, :int(@number))]))
-    :set => :set(@id, @field, :int(@number))
+    :create => :create(Object(@id, [(@field, value_of(@number))]))
+    :put => :put(Object(@id, [(@field, value_of(@number))]))
+    :set => :set(@id, @field, value_of(@number))
     :unset => :unset(@id, @field)
     :delete => :delete(@id)
   }
@@ -133,7 +171,7 @@ pub fn table_of(world: World) -> Table {
   for Object { id, fields } in world.objects() {
     table[(id, "")] = 0
     for name in fields.names() {
-      table[(id, name)] = fields.int(name) else panic("not a number")
+      table[(id, name)] = number_in(fields, name) else panic("not a number")
     }
   }
 

@@ -1,15 +1,14 @@
 // Compares a survey with the runs that it sums up, on random systems.
 
-import converge { Chaos, Finding, Report, Search, Step, Survey, World }
+import converge { Chaos, Finding, Report, Search, Step, Survey }
 import random
 import ../core/search { random_run }
-import ../core/trial { Trial }
 import ./robots { Design, Table, random_design, table_of }
 import ./trespass { expect_every_trespass }
 
-fn compare(seed: Int, has_intervals: Bool = false) -> Survey {
+fn compare(seed: Int, has_intervals: Bool = false, has_large_values: Bool = false) -> Survey {
   var rng = random.new(seed)
-  design = random_design(edit rng, has_intervals)
+  design = random_design(edit rng, has_intervals, has_large_values)
   system = design.system()
   chaos = Chaos {
     max_disturbances: rng.between(1, 6),
@@ -70,11 +69,13 @@ fn repair_rounds(run: Report) -> Int? {
 }
 
 // Each step that does damage hits something that is there, that a robot owns, and that isn't a
-// label. No robot is shown one view for more rounds than the limit, or crashed against orders.
+// label. No robot is shown one view for more rounds than the limit, or crashed against orders, and
+// no step comes after the run has ended.
 fn is_fair(design: Design, chaos: Chaos, script: [Step]) -> Bool {
   var frozen = Map<Text, (Int, Int)>()  // The rounds after which a view was taken, and is given up.
-  var trial = Trial(design.system().controllers, World(design.start), design.max_rounds)
+  var trial = design.trial()
   for step in script {
+    if trial.is_over() { return false }
     table = table_of(trial.state.world)
     if step is :crash(_, _) and not chaos.crashes { return false }
     if step is :remove(id) and not is_target(design, table, id, "") { return false }
@@ -128,8 +129,8 @@ fn neighbors(design: Design, chaos: Chaos, script: [Step]) -> List<Report> {
   scripts.filter(shorter => is_fair(design, chaos, shorter)).map(shorter => system.run(shorter))
 }
 
-test "a survey agrees with its runs" (seed: Int, has_intervals: Bool) {
-  _ = compare(seed, has_intervals)
+test "a survey agrees with its runs" (seed: Int, has_intervals: Bool, has_large_values: Bool) {
+  _ = compare(seed, has_intervals, has_large_values)
 }
 
 // A script or a report can be of any length, and a failed test only shows the start of the text.
@@ -159,4 +160,14 @@ test "surveys of controllers with intervals agree with their runs" {
   set_time_limit(120s)
   findings = List.filled_by(800, seed => compare(seed, has_intervals: true).findings).flatten()
   expect findings.count(finding => finding.report.crashes != []) >= 10
+}
+
+test "surveys of runs that pass max_value_size agree with their runs" {
+  set_time_limit(120s)
+  findings = List
+    .filled_by(500, seed => compare(seed, seed % 2 == 0, has_large_values: true).findings)
+    .flatten()
+  expect findings.count(
+    finding => finding.report.passed_max_value_size and finding.report.script != []
+  ) >= 10
 }

@@ -9,7 +9,6 @@ import sim
 import tasks
 import ../core/samples { repeater }
 import ../core/search { random_run }
-import ../core/trial { Trial }
 import ./disks { leaky, leaky_disks, mended, one_disk }
 import ./robots { random_design }
 import ./trespass { expect_every_trespass, first_trespasses }
@@ -87,14 +86,14 @@ test "check_sweep fails on a problem, on no write to crash after, and on a refus
 }
 
 // Makes a sweep's runs one by one, on a random system and script, and sums them up.
-fn compare(seed: Int, has_intervals: Bool = false) -> Survey {
+fn compare(seed: Int, has_intervals: Bool = false, has_large_values: Bool = false) -> Survey {
   var rng = random.new(seed)
-  design = random_design(edit rng, has_intervals)
+  design = random_design(edit rng, has_intervals, has_large_values)
   system = design.system()
   drawn = random_run(system, Search { seed, chaos: Chaos { max_disturbances: 3 } }, 0).script
   script = drawn.first_items(rng.below(6))
 
-  var trial = Trial(system.controllers, World(design.start), design.max_rounds)
+  var trial = design.trial()
   for step in script { trial.perform(step) }
   first = system.run(script)
   var runs: List<Report> = [first]
@@ -140,8 +139,8 @@ fn compare(seed: Int, has_intervals: Bool = false) -> Survey {
   survey
 }
 
-test "a sweep agrees with its runs" (seed: Int, has_intervals: Bool) {
-  _ = compare(seed, has_intervals)
+test "a sweep agrees with its runs" (seed: Int, has_intervals: Bool, has_large_values: Bool) {
+  _ = compare(seed, has_intervals, has_large_values)
 }
 
 test "sweeps of every kind agree with their runs" {
@@ -159,4 +158,13 @@ test "sweeps of controllers with intervals agree with their runs" {
   set_time_limit(120s)
   surveys = List.filled_by(500, seed => compare(seed, has_intervals: true))
   expect surveys.count(survey => survey.runs >= 10) >= 30
+}
+
+test "sweeps of runs that pass max_value_size agree with their runs" {
+  set_time_limit(120s)
+  surveys = List.filled_by(500, seed => compare(seed, seed % 2 == 0, has_large_values: true))
+  expect surveys.count(
+    survey => survey.runs > 1
+      and survey.findings.any(finding => finding.report.passed_max_value_size)
+  ) >= 30
 }

@@ -5,7 +5,6 @@ import random
 import sim
 import tasks
 import ../core/search { random_run }
-import ../core/trial { Trial }
 import ./configs { configs, keeps, scaler, web }
 import ./robots { Grant, Table, random_design, random_grant, table_of }
 
@@ -154,7 +153,7 @@ fn draw(seed: Int, are_targets_given: Bool = true) -> Drawn {
   var tables: List<Table> = [table_of(World(design.start)), table_of(system.run().world)]
   for index in 0..search.runs {
     run = random_run(system, search, index)
-    var trial = Trial(system.controllers, World(design.start), design.max_rounds)
+    var trial = design.trial()
     for step in run.script {
       trial.perform(step)
       tables.push(table_of(trial.state.world))
