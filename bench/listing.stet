@@ -47,9 +47,11 @@ fn main() -> u8 {
   everything: List<Rule> = [Rule.prefix("")]
   configs = List.filled_by(count, n => Object("cfg/{n}", [("size", :int(n)), ("up", :flag(true))]))
   by_object = configs.map(object => Rule.object(object.id))
+  by_label = List.filled_by(count, n => Rule.prefix("cfg/").labeled("size", :int(n)))
   var slow = count_slow(configs, configs, [
     Listing { title: "a rule for each object", owns: by_object },
     Listing { title: "a prefix for each", owns: configs.map(object => Rule.prefix(object.id)) },
+    Listing { title: "a label for each", owns: everything + by_label },
     Listing { title: "a target for each", owns: everything, targets: by_object },
   ])
 

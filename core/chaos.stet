@@ -19,19 +19,22 @@ pub data Chaos {
 }
 
 // Damage first picks one of the groups, so that a large one doesn't crowd out a small one.
-type Targets { groups: List<Frozen<Rulebook>>, all: Rulebook }
-  claim every group in @groups { is_part_of(group, @all) }
+type Targets {
+  groups: List<Frozen<Rulebook>>,
+  labeled: Rulebook,  // The rules of any group that have labels.
+}
 
 // Takes a trial through a random script, and returns that script.
 internal fn Chaos.disturb(self, edit trial: Trial, edit rng: Rng) -> List<Step> {
   claim identical((old trial).after(result), trial)
   claim @permits(result, old trial)
 
+  spec rules = @rules_for(trial)
   targets = @targets_in(trial)
   var steps = List<Step>()
   for _ in 0..rng.between(1, @max_disturbances) {
     invariant identical((old trial).after(steps), trial)
-    invariant @is_fair_script(steps, old trial, targets.all.rules)
+    invariant @is_fair_script(steps, old trial, rules)
 
     if pause(is_first: steps.is_empty(), rng: edit rng) is some(step) {
       perform(edit trial, step, edit steps)
@@ -53,6 +56,7 @@ internal fn Chaos.follow(self, edit trial: Trial, script: [Step]) -> List<Step>?
     identical((old trial).after(taken), trial) and @permits(taken, old trial)
   }
 
+  spec rules = @rules_for(trial)
   targets = @targets_in(trial)
   for at, step in script {
     invariant identical((old trial).after(script[..at]), trial)
@@ -67,17 +71,16 @@ internal fn Chaos.follow(self, edit trial: Trial, script: [Step]) -> List<Step>?
 
 // Each given target is a group, or else each controller's ownership is.
 fn Chaos.targets_in(self, trial: Trial) -> Targets {
-  claim result.all.rules
-    == (@targets else trial.controllers.flat_map(controller => controller.owns))
+  claim result.are_made_of(@rules_for(trial))
 
-  if @targets is some(given) {
-    return Targets { groups: given.map(rule => Frozen.of(Rulebook([rule]))), all: Rulebook(given) }
+  groups = if @targets is some(given) {
+    given.map(rule => Frozen.of(Rulebook([rule])))
+  } else {
+    trial.controllers.map(controller => controller.rulebook)
   }
 
-  Targets {
-    groups: trial.controllers.map(controller => controller.rulebook),
-    all: Rulebook(trial.controllers.flat_map(controller => controller.owns)),
-  }
+  labeled = groups.flat_map(group => group.rules.filter(rule => not rule.labels.is_empty()))
+  Targets { groups, labeled: Rulebook(labeled) }
 }
 
 fn perform(edit trial: Trial, step: Step, edit steps: List<Step>) {
@@ -93,20 +96,22 @@ fn pause(is_first: Bool, edit rng: Rng) -> Step? {
 
 // Returns none if the kind that it draws has nothing to aim at.
 fn Chaos.disturbance(self, trial: Trial, targets: Targets, edit rng: Rng) -> Step? {
-  claim if result is some(step) { @is_fair(step, trial, targets.all.rules) }
+  claim every rules: List<Rule> {
+    if targets.are_made_of(rules) and result is some(step) { @is_fair(step, trial, rules) }
+  }
 
   world = trial.state.world
   names = trial.controllers.map(controller => controller.name)
   match rng.below(if @crashes { 13 } else { 10 }) {
     0..=2 => {
       group = try rng.choice(targets.groups.filter(other => offers_removal(world, other)))
-      :remove(try rng.choice(group.ids_in(world).filter(id => is_removable(world, group, id))))
+      :remove(try rng.choice(group.candidates(world).filter(id => is_removable(world, group, id))))
     }
     3..=5 => {
-      all = targets.all
-      group = try rng.choice(targets.groups.filter(other => offers_a_field(world, other, all)))
-      (id, field) = try rng.choice(group.ids_in(world).flat_map(owned => {
-        alterable(world, group, all, owned).map(name => (owned, name))
+      labeled = targets.labeled
+      group = try rng.choice(targets.groups.filter(other => offers_a_field(world, other, labeled)))
+      (id, field) = try rng.choice(group.candidates(world).flat_map(owned => {
+        alterable(world, group, labeled, owned).map(name => (owned, name))
       }))
 
       if rng.chance(0.25) { return :erase(id, field) }
@@ -126,13 +131,15 @@ fn Chaos.disturbance(self, trial: Trial, targets: Targets, edit rng: Rng) -> Ste
 }
 
 fn Chaos.could_draw(self, step: Step, trial: Trial, targets: Targets) -> Bool {
-  claim if result { @is_fair(step, trial, targets.all.rules) }
+  claim every rules: List<Rule> {
+    if targets.are_made_of(rules) and result { @is_fair(step, trial, rules) }
+  }
 
   world = trial.state.world
-  all = targets.all
   match step {
-    :remove(id) => is_removable(world, all, id)
-    :alter(id, field, _) | :erase(id, field) => alterable(world, all, all, id).has(field)
+    :remove(id) => targets.groups.any(group => is_removable(world, group, id))
+    :alter(id, field, _) | :erase(id, field) =>
+      targets.groups.any(group => alterable(world, group, targets.labeled, id).has(field))
     :outdate(name, rounds) => not trial.is_outdated(name) and rounds <= @max_outdated_rounds
     :crash(_, _) => @crashes
     :play(_) | :settle | :move_first(_) => true
@@ -144,8 +151,8 @@ internal fn has_aim(rule: Rule, world: World) -> Bool {
   claim result == offers_damage(rule, world)
 
   // A search may ask this of every rule after every step, which is too often to build a Rulebook.
-  rule.ids.found_in(world).any(id => {
-    fields = world.get(id) else panic("a listed object exists")
+  rule.ids.candidates(world).any(id => {
+    fields = world.get(id) else return false
     rule.selects(id, fields) and match rule.scope {
       :all_but(_) => true
       :only(names) => names.any(name => {
@@ -158,14 +165,14 @@ internal fn has_aim(rule: Rule, world: World) -> Bool {
 fn offers_removal(world: World, group: Rulebook) -> Bool {
   claim result == any id: Text { world.has(id) and is_target(group.rules, world, id, none) }
 
-  group.ids_in(world).any(id => is_removable(world, group, id))
+  group.candidates(world).any(id => is_removable(world, group, id))
 }
 
-fn offers_a_field(world: World, group: Rulebook, all: Rulebook) -> Bool {
+fn offers_a_field(world: World, group: Rulebook, labeled: Rulebook) -> Bool {
   claim result
-    == any id: Text, field: Text { is_alterable(group.rules, all.rules, world, id, field) }
+    == any id: Text, field: Text { is_alterable(group.rules, labeled.rules, world, id, field) }
 
-  group.ids_in(world).any(id => not alterable(world, group, all, id).is_empty())
+  group.candidates(world).any(id => not alterable(world, group, labeled, id).is_empty())
 }
 
 fn is_removable(world: World, group: Rulebook, id: Str) -> Bool {
@@ -177,17 +184,21 @@ fn is_removable(world: World, group: Rulebook, id: Str) -> Bool {
 
 // Returns the object's fields that the group covers. It leaves out the labels that any target rests
 // on, or an object's owner could lose the right to repair it.
-fn alterable(world: World, group: Rulebook, all: Rulebook, id: Str) -> List<Text> {
+fn alterable(world: World, group: Rulebook, labeled: Rulebook, id: Str) -> List<Text> {
   claim every field: Text {
-    result.has(field) == is_alterable(group.rules, all.rules, world, id, field)
+    result.has(field) == is_alterable(group.rules, labeled.rules, world, id, field)
   }
 
   fields = world.get(id) else return []
-  labels = all.grants_for(id, fields).flat_map(grant => grant.selector.labels)
-  var names = group.grants_for(id, fields).flat_map(grant => grant.names_in(fields))
-  names.sort()
-  names.dedup()
-  names.retain(name => labels.all(label => label.field != name))
+  var names = match group.grants_for(id, fields) {
+    [grant] => grant.names_in(fields)
+    grants => Set.of(grants.flat_map(grant => grant.names_in(fields))).keys()
+  }
+
+  for grant in labeled.grants_for(id, fields) {
+    names.retain(name => grant.selector.labels.all(label => label.field != name))
+  }
+
   names
 }
 
@@ -212,14 +223,19 @@ fn altered(value: Value, edit rng: Rng) -> Value {
 
 // The rest is for claims.
 
-spec fn is_part_of(group: Rulebook, all: Rulebook) -> Bool {
-  every rule in group.rules { all.rules.has(rule) }
+spec fn Targets.are_made_of(self, rules: [Rule]) -> Bool {
+  (every group in @groups {
+    every rule in group.rules { rules.has(rule) }
+  }) and every rule in rules { rule.labels.size == 0 or @labeled.rules.has(rule) }
 }
 
 // From this start, the script does nothing that these options rule out.
 internal spec fn Chaos.permits(self, script: [Step], start: Trial) -> Bool {
-  targets = @targets else start.controllers.flat_map(controller => controller.owns)
-  @is_fair_script(script, start, targets)
+  @is_fair_script(script, start, @rules_for(start))
+}
+
+spec fn Chaos.rules_for(self, start: Trial) -> List<Rule> {
+  @targets else start.controllers.flat_map(controller => controller.owns)
 }
 
 // Each step is fair in the world that the earlier ones leave.

@@ -48,13 +48,14 @@ pub fn Rule.all_but(self, fields: [Text]) -> Rule {
   Rule { ..self, scope }
 }
 
-internal fn Ids.found_in(self, world: World) -> List<Text> {
+// Lists the one id, whether or not the world has it, or else the world's that have the prefix.
+internal fn Ids.candidates(self, world: World) -> List<Text> {
   claim every id: Text {
-    result.has(id) == (world.has(id) and is_selected(Rule { ids: self }, id, none))
+    if world.has(id) and is_selected(Rule { ids: self }, id, none) { result.has(id) }
   }
 
   match self {
-    :exactly(id) => if world.has(id) { [id] } else { [] }
+    :exactly(id) => [id]
     :starting_with(prefix) => world.ids(prefix)
   }
 }

@@ -1,6 +1,7 @@
 // A list of rules, indexed so that asking about one place doesn't read all of them.
 
 import ./ownership { Ids, Label, Rule, is_in_scope, is_selected }
+import ./rule_index { RuleIndex }
 import ./world { Fields, World }
 
 // What the rules that have these ids and labels give between them.
@@ -42,36 +43,42 @@ pub fn Grant.names_in(self, fields: Fields) -> List<Text> {
   if @exceptions.is_empty() and @listed.size < fields.count() {
     @listed.keys().filter(name => fields.get(name) is not none)
   } else {
-    fields.names().filter(name => @includes(name))
+    var names = fields.names()
+    names.retain(name => @includes(name))
+    names
   }
 }
 
-pub type Rulebook {
-  pub readonly rules: List<Rule>,
-  grants: Map<Ids, List<Frozen<Grant>>>,
-  prefix_sizes: Set<Int>,
-}
+pub type Rulebook { pub readonly rules: List<Rule>, grants: List<Frozen<Grant>>, index: RuleIndex }
+  claim every at, grant in @grants { @index.holds(grant.selector, at) and grant.merges(@rules) }
+  claim every rule in @rules {
+    any grant in @grants { is_alike(rule, grant.selector) }
+  }
 
 pub fn Rulebook.new(rules: [Rule]) -> Rulebook {
   claim result.rules == rules
 
-  var grants = Map<Ids, List<Frozen<Grant>>>(), prefix_sizes = Set<Int>()
-  for (ids, labels), alike in rules.group_by(rule => (rule.ids, rule.labels)) {
-    grants.get_or_insert(ids, []).push(Frozen.of(Grant(ids, labels, alike)))
-    if ids is :starting_with(prefix) { prefix_sizes.add(prefix.size) }
-  }
-
-  Rulebook { rules, grants, prefix_sizes }
+  grants = rules
+    .group_by(rule => (rule.ids, rule.labels))
+    .map(((ids, labels), alike) => Frozen.of(Grant(ids, labels, alike)))
+  var index = RuleIndex()
+  for at, grant in grants { index.add(grant.selector, at) }
+  Rulebook { rules, grants, index }
 }
 
-// Returns the world's ids that some rule would select if it had no labels, in order.
-pub fn Rulebook.ids_in(self, world: World) -> List<Text> {
+// Lists, in order and once each, the ids that the rules name and the world's that have a prefix of
+// theirs.
+pub fn Rulebook.candidates(self, world: World) -> List<Text> {
   claim every id: Text {
-    result.has(id) == (world.has(id) and any rule in @rules { is_selected(rule, id, none) })
+    if world.has(id) and (any rule in @rules { is_selected(rule, id, none) }) { result.has(id) }
   }
 
+  if @grants is [grant] { return grant.selector.ids.candidates(world) }
   var found = List<Text>()
-  for ids, _ in @grants { found.append(ids.found_in(world)) }
+  for ids in Set.of(@grants.map(grant => grant.selector.ids)) {
+    found.append(ids.candidates(world))
+  }
+
   found.sort()
   found.dedup()
   found
@@ -81,29 +88,22 @@ pub fn Rulebook.ids_in(self, world: World) -> List<Text> {
 pub fn Rulebook.grants_for(self, id: Str, fields: read Fields?) -> List<Frozen<Grant>> {
   claim stand_for(result, @rules, id, fields)
 
-  var found = List<Frozen<Grant>>()
-  @collect(:exactly(id), id, fields, edit found)
-  for size in @prefix_sizes {
-    @collect(:starting_with(id.first_bytes(size)), id, fields, edit found)
-  }
-
-  found
-}
-
-fn Rulebook.collect(
-  self,
-  ids: Ids,
-  id: Str,
-  fields: read Fields?,
-  edit found: List<Frozen<Grant>>,
-) {
-  grants = @grants.get(ids) else return
-  for grant in grants {
-    if grant.selector.selects(id, fields) { found.push(grant) }
-  }
+  @index.find(id, fields).filter_map(at => {
+    if @grants[at].selector.selects(id, fields) { @grants[at] } else { none }
+  })
 }
 
 // The rest is for claims.
+
+spec fn is_alike(a: Rule, b: Rule) -> Bool { a.ids == b.ids and a.labels == b.labels }
+
+// Some of the rules have its ids and labels, and it gives just what those do.
+spec fn Grant.merges(self, rules: [Rule]) -> Bool {
+  (any rule in rules { is_alike(rule, @selector) }) and every field: Text? {
+    @includes(field)
+      == any rule in rules { is_alike(rule, @selector) and is_in_scope(rule.scope, field) }
+  }
+}
 
 // The grants give just what the rules that select the object do, and have just their labels.
 pub spec fn stand_for(grants: [Frozen<Grant>], rules: [Rule], id: Str, fields: Fields?) -> Bool {

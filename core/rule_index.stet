@@ -1,0 +1,96 @@
+// Finds the few rules that might select an object, by their id or prefix and their last label.
+
+import ./ownership { Label, Rule, is_selected }
+import ./world { Fields, Value }
+
+// The numbers of the rules that have one id or prefix.
+type Shelf {
+  unlabeled: List<Size> = [],
+  labeled: Map<Text, Map<Value, List<Size>>> = Map(),  // By their last label's field and value.
+}
+
+fn Shelf.add(edit self, label: Label?, number: Size) {
+  claim @holds(label, number)
+  claim every other: Label?, earlier: Size {
+    if (old self).holds(other, earlier) { @holds(other, earlier) }
+  }
+
+  if label is some(Label { field, value }) {
+    @labeled.get_or_insert(field, Map()).get_or_insert(value, []).push(number)
+  } else {
+    @unlabeled.push(number)
+  }
+}
+
+// A missing object is selected whatever a rule's labels are.
+fn Shelf.collect(self, fields: read Fields?, edit found: List<Size>) {
+  claim every number in old found { found.has(number) }
+  claim every label: Label?, number: Size {
+    if @holds(label, number) and fits(label, fields) { found.has(number) }
+  }
+
+  found.extend(@unlabeled)
+  for field, by_value in @labeled {
+    if fields is none {
+      for _, numbers in by_value { found.extend(numbers) }
+    } else if fields?.get(field) is some(value) and by_value.get(value) is some(numbers) {
+      found.extend(numbers)
+    }
+  }
+}
+
+pub type RuleIndex { shelves: Map<Text, Shelf> = Map(), prefix_sizes: Set<Int> = Set() }
+
+pub fn RuleIndex.new() -> RuleIndex { RuleIndex {} }
+
+pub fn RuleIndex.add(edit self, rule: Rule, number: Size) {
+  claim @holds(rule, number)
+  claim every other: Rule, earlier: Size {
+    if (old self).holds(other, earlier) { @holds(other, earlier) }
+  }
+
+  @shelves.get_or_insert(text_of(rule), Shelf {}).add(rule.labels.last(), number)
+  if rule.ids is :starting_with(prefix) { @prefix_sizes.add(prefix.size) }
+}
+
+// Returns the number of every rule that selects the object, and perhaps some others.
+pub fn RuleIndex.find(self, id: Str, fields: read Fields?) -> List<Size> {
+  claim every rule: Rule, number: Size {
+    if @holds(rule, number) and is_selected(rule, id, fields) { result.has(number) }
+  }
+
+  var found = List<Size>()
+  if @shelves.get(id) is some(shelf) { shelf.collect(fields, edit found) }
+  for size in @prefix_sizes {
+    if size < id.size and @shelves.get(id.first_bytes(size)) is some(shelf) {
+      shelf.collect(fields, edit found)
+    }
+  }
+
+  found
+}
+
+fn text_of(rule: Rule) -> Str {
+  match rule.ids {
+    :exactly(text) | :starting_with(text) => text
+  }
+}
+
+// The rest is for claims.
+
+pub spec fn RuleIndex.holds(self, rule: Rule, number: Size) -> Bool {
+  @shelves.get(text_of(rule)) is some(shelf)
+    and shelf.holds(rule.labels.last(), number)
+    and if rule.ids is :starting_with(prefix) { @prefix_sizes.has(prefix.size) }
+}
+
+spec fn Shelf.holds(self, label: Label?, number: Size) -> Bool {
+  Label { field, value } = label else return @unlabeled.has(number)
+  @labeled.get(field) is some(by_value)
+    and by_value.get(value) is some(numbers)
+    and numbers.has(number)
+}
+
+spec fn fits(label: Label?, fields: Fields?) -> Bool {
+  if label is some(last) and fields is some(existing) { existing.get(last.field) == last.value }
+}
