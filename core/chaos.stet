@@ -23,18 +23,20 @@ type Targets {
   groups: List<Frozen<Rulebook>>,
   labeled: Rulebook,  // The rules of any group that have labels.
 }
+  claim every group in @groups {
+    every rule in group.rules { rule.labels.size == 0 or @labeled.rules.has(rule) }
+  }
 
 // Takes a trial through a random script, and returns that script.
 internal fn Chaos.disturb(self, edit trial: Trial, edit rng: Rng) -> List<Step> {
   claim identical((old trial).after(result), trial)
   claim @permits(result, old trial)
 
-  spec rules = @rules_for(trial)
   targets = @targets_in(trial)
   var steps = List<Step>()
   for _ in 0..rng.between(1, @max_disturbances) {
     invariant identical((old trial).after(steps), trial)
-    invariant @is_fair_script(steps, old trial, rules)
+    invariant @is_fair_script(steps, old trial, targets.rules())
 
     if pause(is_first: steps.is_empty(), rng: edit rng) is some(step) {
       perform(edit trial, step, edit steps)
@@ -56,7 +58,6 @@ internal fn Chaos.follow(self, edit trial: Trial, script: [Step]) -> List<Step>?
     identical((old trial).after(taken), trial) and @permits(taken, old trial)
   }
 
-  spec rules = @rules_for(trial)
   targets = @targets_in(trial)
   for at, step in script {
     invariant identical((old trial).after(script[..at]), trial)
@@ -71,7 +72,7 @@ internal fn Chaos.follow(self, edit trial: Trial, script: [Step]) -> List<Step>?
 
 // Each given target is a group, or else each controller's ownership is.
 fn Chaos.targets_in(self, trial: Trial) -> Targets {
-  claim result.are_made_of(@rules_for(trial))
+  claim result.rules() == @rules_for(trial)
 
   groups = if @targets is some(given) {
     given.map(rule => Frozen.of(Rulebook([rule])))
@@ -96,24 +97,24 @@ fn pause(is_first: Bool, edit rng: Rng) -> Step? {
 
 // Returns none if the kind that it draws has nothing to aim at.
 fn Chaos.disturbance(self, trial: Trial, targets: Targets, edit rng: Rng) -> Step? {
-  claim every rules: List<Rule> {
-    if targets.are_made_of(rules) and result is some(step) { @is_fair(step, trial, rules) }
-  }
+  claim if result is some(step) { @is_fair(step, trial, targets.rules()) }
 
   world = trial.state.world
   names = trial.controllers.map(controller => controller.name)
   match rng.below(if @crashes { 13 } else { 10 }) {
     0..=2 => {
       group = try rng.choice(targets.groups.filter(other => offers_removal(world, other)))
-      :remove(try rng.choice(group.candidates(world).filter(id => is_removable(world, group, id))))
+      id = try rng.choice(
+        group.candidates(world).filter(other => is_removable(world, group, other))
+      )
+      proof a_group_is_fair(targets, group, world, id)
+      :remove(id)
     }
     3..=5 => {
       labeled = targets.labeled
       group = try rng.choice(targets.groups.filter(other => offers_a_field(world, other, labeled)))
-      (id, field) = try rng.choice(group.candidates(world).flat_map(owned => {
-        alterable(world, group, labeled, owned).map(name => (owned, name))
-      }))
-
+      (id, field) = try rng.choice(alterable_places(world, group, labeled))
+      proof a_group_is_fair(targets, group, world, id)
       if rng.chance(0.25) { return :erase(id, field) }
       :alter(id, field, altered(try world.field(id, field), edit rng))
     }
@@ -131,11 +132,15 @@ fn Chaos.disturbance(self, trial: Trial, targets: Targets, edit rng: Rng) -> Ste
 }
 
 fn Chaos.could_draw(self, step: Step, trial: Trial, targets: Targets) -> Bool {
-  claim every rules: List<Rule> {
-    if targets.are_made_of(rules) and result { @is_fair(step, trial, rules) }
-  }
+  claim if result { @is_fair(step, trial, targets.rules()) }
 
   world = trial.state.world
+  proof if step is :remove(id) | :alter(id, _, _) | :erase(id, _) {
+    prove every group in targets.groups { is_within(group, targets, world, id) } by {
+      a_group_is_fair(targets, group, world, id)
+    }
+  }
+
   match step {
     :remove(id) => targets.groups.any(group => is_removable(world, group, id))
     :alter(id, field, _) | :erase(id, field) =>
@@ -182,6 +187,15 @@ fn is_removable(world: World, group: Rulebook, id: Str) -> Bool {
   group.grants_for(id, fields).any(grant => grant.includes(none))
 }
 
+fn alterable_places(world: World, group: Rulebook, labeled: Rulebook) -> List<(Text, Text)> {
+  claim every place in result {
+    is_alterable(group.rules, labeled.rules, world, place.0, place.1)
+  }
+
+  group.candidates(world)
+    .flat_map(id => alterable(world, group, labeled, id).map(name => (id, name)))
+}
+
 // Returns the object's fields that the group covers. It leaves out the labels that any target rests
 // on, or an object's owner could lose the right to repair it.
 fn alterable(world: World, group: Rulebook, labeled: Rulebook, id: Str) -> List<Text> {
@@ -195,9 +209,20 @@ fn alterable(world: World, group: Rulebook, labeled: Rulebook, id: Str) -> List<
     grants => Set.of(grants.flat_map(grant => grant.names_in(fields))).keys()
   }
 
-  for grant in labeled.grants_for(id, fields) {
-    names.retain(name => grant.selector.labels.all(label => label.field != name))
+  prove every field: Text {
+    names.has(field)
+      == (world.field(id, field) is not none and is_target(group.rules, world, id, field))
   }
+
+  selecting = labeled.grants_for(id, fields)
+  prove every field: Text {
+    selecting.any(grant => rulebook.has_label(grant.selector, field))
+      == is_label(labeled.rules, world, id, field)
+  }
+
+  names.retain(name => {
+    not selecting.any(grant => grant.selector.labels.any(label => label.field == name))
+  })
 
   names
 }
@@ -223,10 +248,24 @@ fn altered(value: Value, edit rng: Rng) -> Value {
 
 // The rest is for claims.
 
-spec fn Targets.are_made_of(self, rules: [Rule]) -> Bool {
-  (every group in @groups {
-    every rule in group.rules { rules.has(rule) }
-  }) and every rule in rules { rule.labels.size == 0 or @labeled.rules.has(rule) }
+spec fn Targets.rules(self) -> List<Rule> { @groups.flat_map(group => group.rules) }
+
+// What the group offers of this object, the targets as a whole allow.
+spec fn is_within(group: Rulebook, targets: Targets, world: World, id: Str) -> Bool {
+  (if is_target(group.rules, world, id, none) { is_target(targets.rules(), world, id, none) })
+    and every field: Text {
+      if is_alterable(group.rules, targets.labeled.rules, world, id, field) {
+        may_alter(targets.rules(), world, id, field)
+      }
+    }
+}
+
+proof fn a_group_is_fair(targets: Targets, group: Frozen<Rulebook>, world: World, id: Str) {
+  require any other in targets.groups { identical(other, group) }
+  claim is_within(group, targets, world, id)
+
+  prove every rule in group.rules { targets.rules().has(rule) }
+  prove every rule in targets.rules() { rule.labels.size == 0 or targets.labeled.rules.has(rule) }
 }
 
 // From this start, the script does nothing that these options rule out.
@@ -271,7 +310,7 @@ spec fn may_alter(targets: [Rule], world: World, id: Str, field: Text) -> Bool {
 
 spec fn is_label(targets: [Rule], world: World, id: Str, field: Text) -> Bool {
   any rule in targets {
-    is_selected(rule, id, world.get(id)) and any label in rule.labels { label.field == field }
+    is_selected(rule, id, world.get(id)) and rulebook.has_label(rule, field)
   }
 }
 
@@ -283,6 +322,8 @@ spec fn is_alterable(group: [Rule], all: [Rule], world: World, id: Str, field: T
 
 // Taken by itself, the rule offers an object to remove or a field to alter.
 pub spec fn offers_damage(rule: Rule, world: World) -> Bool {
+  opaque
+
   (any id: Text { world.has(id) and is_target([rule], world, id, none) })
     or any id: Text, field: Text { is_alterable([rule], [rule], world, id, field) }
 }

@@ -52,6 +52,16 @@ pub fn Directory.remove(edit self, name: Str) {
   if @find(name) is some(at) { _ = @entries.remove(at) }
 }
 
+pub fn Directory.any(self, test: fn(V) -> Bool) -> Bool {
+  claim result == any name: Text { @get(name) is some(value) and test(value) }
+
+  prove every entry in @entries {
+    @get(entry.name) is some(value) and identical(value, entry.value)
+  }
+
+  @entries.any(entry => test(entry.value))
+}
+
 pub fn Directory.with_prefix(self, prefix: Str) -> [Entry<V>] {
   rest = @entries[@position(prefix)..]
   rest[..rest.partition_point(entry => entry.name.starts_with(prefix))]

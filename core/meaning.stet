@@ -190,7 +190,23 @@ pub proof fn left_alone(scene: Scene, log: [List<Event>], end: State) {
   require every name: Text { scene.due_crash(name) is none }
   require keeps_time(scene.controllers, scene.state.phase, scene.log.size)
   require settling.leads_to(scene.controllers, scene.state, log, end)
-  claim identical(scene.after_rounds(log.size), Scene { ..scene, state: end, log: scene.log + log })
+  require not scene.is_oversized and every at in 0..log.size - 1 {
+    not settling.is_oversized_round(scene.controllers, scene.state, at, scene.max_value_size)
+  }
+
+  claim identical(scene.after_rounds(log.size), Scene {
+    ..scene,
+    state: end,
+    log: scene.log + log,
+    is_oversized: log.size > 0
+      and settling.is_oversized_round(
+        scene.controllers,
+        scene.state,
+        log.size - 1,
+        scene.max_value_size,
+      ),
+  })
+
   claim keeps_time(scene.controllers, end.phase, scene.log.size + log.size)
 
   if log.size > 0
@@ -207,6 +223,16 @@ pub proof fn left_alone(scene: Scene, log: [List<Event>], end: State) {
       }),
     )
   }
+}
+
+// No round follows one that has passed max_value_size.
+pub proof fn nothing_follows(scene: Scene, count: Int, more: Int) {
+  require 0 <= count <= max(more, 0)
+  claim if scene.after_rounds(count) is some(end) and end.is_oversized {
+    identical(scene.after_rounds(more), end)
+  }
+
+  if more > count { nothing_follows(scene, count, more - 1) }
 }
 
 pub proof fn a_miss_is_final(scene: Scene, script: [Step], count: Int, max_rounds: Int) {

@@ -47,6 +47,7 @@ pub fn conclude(take trial: Trial, script: [Step], goals: [Goal]) -> Report {
   }
 
   claim if result.passed_max_value_size { result.outcome is :undecided(_, _) }
+  claim rounds.stops_in_time(result.log, old trial.max_value_size, result.passed_max_value_size)
   claim is_judged_after_its_crashes(result)
   claim names_its_churn(result, old trial.max_rounds)
   claim if result.outcome is :endless(_, churn) { churn.size > 0 }

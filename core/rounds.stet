@@ -83,10 +83,9 @@ pub const default_max_value_size: SizeLimit = 100_000
 pub fn Round.passes(self, limit: SizeLimit) -> Bool {
   claim result == passes_limit(@events, @after.memories, limit)
 
-  @after.memories.entries.any(memory => memory.value.has_value_over(limit))
-    or @events.any(event => {
-      event.changes.any(change => change.after is :holds(value) and value.size() > limit)
-    })
+  @after.memories.any(memory => memory.has_value_over(limit)) or @events.any(event => {
+    event.changes.any(change => change.after is :holds(value) and value.size() > limit)
+  })
 }
 
 // Names the controllers whose memory differs between the two.
@@ -236,12 +235,26 @@ pub fn has_changes(events: [Event]) -> Bool { events.any(event => not event.chan
 
 // The round changed a field of the world to a value over the limit, or left one in a memory.
 pub spec fn passes_limit(events: [Event], memories: Directory<Fields>, limit: Int) -> Bool {
+  opaque
+
   (any name: Text {
     memories.get(name) is some(memory) and holds_more_than(memory, limit)
-  })
-    or any event in events {
-      any change in event.changes { change.after is :holds(value) and size_of(value) > limit }
-    }
+  }) or writes_more_than(events, limit)
+}
+
+pub spec fn writes_more_than(events: [Event], limit: Int) -> Bool {
+  opaque
+
+  any event in events {
+    any change in event.changes { change.after is :holds(value) and size_of(value) > limit }
+  }
+}
+
+// Only the last round may change the world to a value over the limit, and then the run is over.
+pub spec fn stops_in_time(log: [List<Event>], limit: Int, is_over: Bool) -> Bool {
+  every at, events in log {
+    if writes_more_than(events, limit) { is_over and at == log.size - 1 }
+  }
 }
 
 spec fn memory_of(controller: Controller, memories: Directory<Fields>) -> Fields {

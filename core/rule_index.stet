@@ -31,8 +31,16 @@ fn Shelf.collect(self, fields: read Fields?, edit found: List<Size>) {
 
   found.extend(@unlabeled)
   for field, by_value in @labeled {
+    invariant every number in old found { found.has(number) }
+    invariant every number in @unlabeled { found.has(number) }
+    invariant every label: Label, number: Size {
+      if @holds(label, number) and fits(label, fields) and not _rest.has(label.field) {
+        found.has(number)
+      }
+    }
+
     if fields is none {
-      for _, numbers in by_value { found.extend(numbers) }
+      found.append(by_value.values().flatten())
     } else if fields?.get(field) is some(value) and by_value.get(value) is some(numbers) {
       found.extend(numbers)
     }
@@ -62,6 +70,18 @@ pub fn RuleIndex.find(self, id: Str, fields: read Fields?) -> List<Size> {
   var found = List<Size>()
   if @shelves.get(id) is some(shelf) { shelf.collect(fields, edit found) }
   for size in @prefix_sizes {
+    invariant every rule: Rule, number: Size {
+      if @holds(rule, number) and is_selected(rule, id, fields) {
+        found.has(number) or (text_of(rule).size < id.size and _rest.has(text_of(rule).size))
+      }
+    }
+
+    prove every prefix: Text {
+      if prefix.size == size and id.starts_with(prefix) { id.first_bytes(size) == prefix }
+    } by {
+      utf8_match(id.bytes, prefix.bytes, 0)
+    }
+
     if size < id.size and @shelves.get(id.first_bytes(size)) is some(shelf) {
       shelf.collect(fields, edit found)
     }
@@ -79,6 +99,8 @@ fn text_of(rule: Rule) -> Str {
 // The rest is for claims.
 
 pub spec fn RuleIndex.holds(self, rule: Rule, number: Size) -> Bool {
+  opaque
+
   @shelves.get(text_of(rule)) is some(shelf)
     and shelf.holds(rule.labels.last(), number)
     and if rule.ids is :starting_with(prefix) { @prefix_sizes.has(prefix.size) }

@@ -58,12 +58,42 @@ pub type Rulebook { pub readonly rules: List<Rule>, grants: List<Frozen<Grant>>,
 pub fn Rulebook.new(rules: [Rule]) -> Rulebook {
   claim result.rules == rules
 
-  grants = rules
-    .group_by(rule => (rule.ids, rule.labels))
-    .map(((ids, labels), alike) => Frozen.of(Grant(ids, labels, alike)))
+  grants = merged(rules)
   var index = RuleIndex()
-  for at, grant in grants { index.add(grant.selector, at) }
+  for at, grant in grants {
+    invariant every done in 0..at { index.holds(grants[done].selector, done) }
+
+    index.add(grant.selector, at)
+  }
+
   Rulebook { rules, grants, index }
+}
+
+fn merged(rules: [Rule]) -> List<Frozen<Grant>> {
+  claim every grant in result { grant.merges(rules) }
+  claim every rule in rules {
+    any grant in result { is_alike(rule, grant.selector) }
+  }
+
+  groups = rules.group_by(rule => (rule.ids, rule.labels))
+  var grants = List<Frozen<Grant>>()
+  for key, alike in groups {
+    invariant every grant in grants { grant.merges(rules) }
+    invariant every rule in rules {
+      _rest.has((rule.ids, rule.labels)) or any grant in grants { is_alike(rule, grant.selector) }
+    }
+
+    grant = Grant(key.0, key.1, alike)
+    prove every rule: Rule {
+      alike.has(rule) == (rules.has(rule) and is_alike(rule, grant.selector))
+    }
+
+    prove alike.size > 0 and alike.has(alike[0])
+    prove grant.merges(rules)
+    grants.push(Frozen.of(grant))
+  }
+
+  grants
 }
 
 // Lists, in order and once each, the ids that the rules name and the world's that have a prefix of
@@ -75,7 +105,16 @@ pub fn Rulebook.candidates(self, world: World) -> List<Text> {
 
   if @grants is [grant] { return grant.selector.ids.candidates(world) }
   var found = List<Text>()
-  for ids in Set.of(@grants.map(grant => grant.selector.ids)) {
+  distinct = Set.of(@grants.map(grant => grant.selector.ids))
+  for ids in distinct {
+    invariant every grant in @grants {
+      every id: Text {
+        if world.has(id) and is_selected(Rule { ids: grant.selector.ids }, id, none) {
+          found.has(id) or _rest.has(grant.selector.ids)
+        }
+      }
+    }
+
     found.append(ids.candidates(world))
   }
 
@@ -88,9 +127,28 @@ pub fn Rulebook.candidates(self, world: World) -> List<Text> {
 pub fn Rulebook.grants_for(self, id: Str, fields: read Fields?) -> List<Frozen<Grant>> {
   claim stand_for(result, @rules, id, fields)
 
-  @index.find(id, fields).filter_map(at => {
+  found = @index.find(id, fields).filter_map(at => {
     if @grants[at].selector.selects(id, fields) { @grants[at] } else { none }
   })
+
+  prove every grant in found {
+    is_selected(grant.selector, id, fields) and grant.merges(@rules)
+  }
+
+  prove every grant in @grants {
+    if is_selected(grant.selector, id, fields) {
+      any other in found { identical(other, grant) }
+    }
+  }
+
+  prove every rule in @rules {
+    if is_selected(rule, id, fields) {
+      any grant in found { is_alike(rule, grant.selector) }
+    }
+  }
+
+  proof grants_stand_for_rules(found, @rules, id, fields)
+  found
 }
 
 // The rest is for claims.
@@ -99,6 +157,8 @@ spec fn is_alike(a: Rule, b: Rule) -> Bool { a.ids == b.ids and a.labels == b.la
 
 // Some of the rules have its ids and labels, and it gives just what those do.
 spec fn Grant.merges(self, rules: [Rule]) -> Bool {
+  opaque
+
   (any rule in rules { is_alike(rule, @selector) }) and every field: Text? {
     @includes(field)
       == any rule in rules { is_alike(rule, @selector) and is_in_scope(rule.scope, field) }
@@ -107,13 +167,42 @@ spec fn Grant.merges(self, rules: [Rule]) -> Bool {
 
 // The grants give just what the rules that select the object do, and have just their labels.
 pub spec fn stand_for(grants: [Frozen<Grant>], rules: [Rule], id: Str, fields: Fields?) -> Bool {
-  (every field: Text? {
-    grants.any(grant => grant.includes(field)) == any rule in rules {
-      is_selected(rule, id, fields) and is_in_scope(rule.scope, field)
+  grants.is_empty() == (not any rule in rules { is_selected(rule, id, fields) })
+    and (every field: Text? {
+      grants.any(grant => grant.includes(field)) == any rule in rules {
+        is_selected(rule, id, fields) and is_in_scope(rule.scope, field)
+      }
+    })
+    and every name: Text {
+      grants.any(grant => has_label(grant.selector, name))
+        == any rule in rules { is_selected(rule, id, fields) and has_label(rule, name) }
     }
-  })
-    and every labels: List<Label> {
-      grants.any(grant => grant.selector.labels == labels)
-        == any rule in rules { is_selected(rule, id, fields) and rule.labels == labels }
+}
+
+pub spec fn has_label(rule: Rule, name: Text) -> Bool {
+  any label in rule.labels { label.field == name }
+}
+
+proof fn grants_stand_for_rules(grants: [Frozen<Grant>], rules: [Rule], id: Str, fields: Fields?) {
+  require every grant in grants {
+    is_selected(grant.selector, id, fields) and grant.merges(rules)
+  }
+
+  require every rule in rules {
+    if is_selected(rule, id, fields) {
+      any grant in grants { is_alike(rule, grant.selector) }
     }
+  }
+
+  claim stand_for(grants, rules, id, fields)
+
+  prove every grant in grants {
+    every rule in rules {
+      if is_alike(rule, grant.selector) { is_selected(rule, id, fields) }
+    }
+  }
+
+  prove every grant in grants {
+    any rule in rules { is_alike(rule, grant.selector) }
+  }
 }

@@ -62,18 +62,34 @@ pub fn explore(system: System, search: Search) -> Survey {
     invariant survey.is_sound(system, search.chaos) and survey.sums_up(system, search, index)
     invariant every group: List<Rule> {
       unused.has(group)
-        == (judged_groups(system, search.chaos).has(group)
+        == (is_judged(group, system, search.chaos)
           and every rule in group { not is_used(rule, system, search, index) })
     }
 
     run = random_run(system, search, index)
+    proof one_more_run(system, search, index, run)
     survey.add(run)
     unused = unused_in(run, unused, system)
   }
 
+  spec counted = survey
   survey.unused_targets = unused.flatten()
+  prove every run: Report {
+    if counted.covers(run) { survey.covers(run) }
+  }
+
+  prove survey.sums_up(system, search, search.runs)
+  proof unused_groups_make_the_list(survey, unused, system, search)
+  spec unshrunk = survey
   survey.shrink_slowest_repair(system, search.chaos)
   survey.shrink_findings(system, search.chaos)
+  prove survey.builds_on(unshrunk)
+  prove every run: Report {
+    if unshrunk.covers(run) { survey.covers(run) }
+  } by {
+    still_covers(unshrunk, survey, run)
+  }
+
   survey
 }
 
@@ -181,6 +197,8 @@ fn Survey.add(edit self, run: Report) {
 // Each given target is judged by itself. A controller's rules are judged together, since it may own
 // some things that never appear.
 fn judged_groups(system: System, options: Chaos) -> List<List<Rule>> {
+  claim every group: List<Rule> { result.has(group) == is_judged(group, system, options) }
+
   if options.targets is some(given) { return given.map(rule => List.filled(1, rule)) }
   system.controllers.map(controller => controller.owns).filter(owns => not owns.is_empty())
 }
@@ -198,18 +216,27 @@ fn unused_in(run: Report, groups: [List<Rule>], system: System) -> List<List<Rul
   if unused.is_empty() { return unused }
 
   var trial = system.begin()
+  prove every rule: Rule {
+    is_used_along(run.script[..0], rule, system) == chaos.offers_damage(rule, trial.state.world)
+  }
+
   unused.retain(group => has_no_aim(group, trial.state.world))
   for at, step in run.script {
     invariant identical(system.begin().after(run.script[..at]), trial)
     invariant every group: List<Rule> {
       unused.has(group)
-        == (groups.has(group) and every rule in group {
-          not chaos.offers_damage(rule, run.world)
-            and not is_used_along(run.script[..at], rule, system)
-        })
+        == (groups.has(group)
+          and offer_nothing(group, run.world)
+          and are_unused_along(run.script[..at], group, system))
     }
 
     trial.perform(step) catch _ { panic("a script that has run once runs again") }
+    prove every group: List<Rule> {
+      are_unused_along(run.script[..at + 1], group, system)
+        == (are_unused_along(run.script[..at], group, system)
+          and offer_nothing(group, trial.state.world))
+    }
+
     unused.retain(group => has_no_aim(group, trial.state.world))
   }
 
@@ -217,7 +244,7 @@ fn unused_in(run: Report, groups: [List<Rule>], system: System) -> List<List<Rul
 }
 
 fn has_no_aim(group: [Rule], world: World) -> Bool {
-  claim result == every rule in group { not chaos.offers_damage(rule, world) }
+  claim result == offer_nothing(group, world)
 
   not group.any(rule => chaos.has_aim(rule, world))
 }
@@ -244,7 +271,14 @@ fn Survey.note_problems(edit self, run: Report) {
     @findings.push(Finding { problem, report: run })
   }
 
-  for key in run.trespassed_places() {
+  places = run.trespassed_places()
+  for at, key in places {
+    invariant every other: (Text, Place) {
+      @trespasses.get(other)
+        == ((old @trespasses).get(other)
+          else if places[..at].has(other) { some(run.script) } else { none })
+    }
+
     if not @trespasses.has(key) { @trespasses[key] = run.script }
   }
 }
@@ -449,6 +483,8 @@ spec fn Survey.has_problems_of(self, run: Report) -> Bool {
 
 // The rule offers some damage in the undisturbed run, or in that many of the search's random ones.
 pub spec fn is_used(rule: Rule, system: System, search: Search, count: Size) -> Bool {
+  opaque
+
   (system.report_of([]) is some(undisturbed) and is_used_in(undisturbed, rule, system))
     or any index in 0..count {
       drawn(system, search, index) is some(run) and is_used_in(run, rule, system)
@@ -456,6 +492,8 @@ pub spec fn is_used(rule: Rule, system: System, search: Search, count: Size) -> 
 }
 
 spec fn is_used_in(run: Report, rule: Rule, system: System) -> Bool {
+  opaque
+
   chaos.offers_damage(rule, run.world) or is_used_along(run.script, rule, system)
 }
 
@@ -463,6 +501,14 @@ spec fn is_used_in(run: Report, rule: Rule, system: System) -> Bool {
 spec fn is_used_along(script: [Step], rule: Rule, system: System) -> Bool {
   (system.begin().after(script) is some(trial) and chaos.offers_damage(rule, trial.state.world))
     or (script.size > 0 and is_used_along(script[..script.size - 1], rule, system))
+}
+
+spec fn offer_nothing(group: [Rule], world: World) -> Bool {
+  every rule in group { not chaos.offers_damage(rule, world) }
+}
+
+spec fn are_unused_along(script: [Step], group: [Rule], system: System) -> Bool {
+  every rule in group { not is_used_along(script, rule, system) }
 }
 
 // It lists just those of the caller's targets that aren't used or, if none were given, just the
@@ -479,6 +525,61 @@ pub spec fn Survey.lists_unused_targets(self, system: System, search: Search, co
         }
       }
   }
+}
+
+proof fn one_more_run(system: System, search: Search, index: Size, run: Report) {
+  require index < search.runs, identical(drawn(system, search, index), some(run))
+  claim every rule: Rule {
+    is_used(rule, system, search, index + 1)
+      == (is_used(rule, system, search, index) or is_used_in(run, rule, system))
+  }
+}
+
+proof fn unused_groups_make_the_list(
+  survey: Survey,
+  unused: [List<Rule>],
+  system: System,
+  search: Search,
+) {
+  require survey.unused_targets == unused.flatten()
+  require every group: List<Rule> {
+    unused.has(group)
+      == (is_judged(group, system, search.chaos)
+        and every rule in group { not is_used(rule, system, search, search.runs) })
+  }
+
+  claim survey.lists_unused_targets(system, search, search.runs)
+
+  prove every rule: Rule {
+    survey.unused_targets.has(rule) == any group in unused { group.has(rule) }
+  }
+
+  if search.chaos.targets is some(given) {
+    prove every rule in given {
+      is_used(rule, system, search, search.runs) or survey.unused_targets.has(rule)
+    } by {
+      spec alone: List<Rule> = [rule]
+      prove is_judged(alone, system, search.chaos)
+      prove unused.has(alone) == not is_used(rule, system, search, search.runs)
+    }
+
+    prove every group in unused {
+      group.size == 1 and given.has(group[0]) and not is_used(group[0], system, search, search.runs)
+    }
+  } else {
+    prove every controller in system.controllers {
+      controller.owns.size == 0 or is_judged(controller.owns, system, search.chaos)
+    }
+  }
+}
+
+spec fn is_judged(group: [Rule], system: System, options: Chaos) -> Bool {
+  if options.targets is some(given) { return group.size == 1 and given.has(group[0]) }
+  group.size > 0 and any controller in system.controllers { controller.owns == group }
+}
+
+proof fn still_covers(earlier: Survey, later: Survey, run: Report) {
+  claim if later.builds_on(earlier) and earlier.covers(run) { later.covers(run) }
 }
 
 spec fn repair_count(run: Report?) -> Int {

@@ -129,6 +129,11 @@ pub fn System.run(self, script: [Step] = []) -> Report fails ScriptError {
 
   claim if succeeds and result.passed_max_value_size { result.outcome is :undecided(_, _) }
 
+  // No value that is written gets another round to grow in, once it is over the limit.
+  claim if succeeds {
+    rounds.stops_in_time(result.log, @max_value_size, result.passed_max_value_size)
+  }
+
   // In any other, every crash has happened. None is in the rounds of repair or in those that
   // repeat.
   claim if succeeds and not result.passed_max_value_size {

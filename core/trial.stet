@@ -32,6 +32,8 @@ pub type Trial {
   claim @disturbed_rounds <= @log.size
   claim every _, view in @outdated { view.rounds_left > 0 }
   claim every crash in @crashes { crash.round <= @disturbed_rounds }
+  claim rounds.stops_in_time(@log, @max_value_size, @oversized is not none)
+  claim @oversized is none or @log.size > 0
 
 pub fn Trial.new(
   controllers: [Controller],
@@ -54,7 +56,7 @@ pub fn Trial.is_over(self) -> Bool { @oversized is not none }
 pub fn Trial.perform(edit self, step: Step) fails ScriptError {
   claim every controller in old @controllers { is_among(controller, @controllers) }
   claim if are_distinct(old @controllers) { are_distinct(@controllers) }
-  claim @max_rounds == old @max_rounds
+  claim @max_rounds == old @max_rounds and @max_value_size == old @max_value_size
   claim every scene: Scene {
     if (old self).is_at(scene) {
       if succeeds {
@@ -73,7 +75,16 @@ pub fn Trial.perform(edit self, step: Step) fails ScriptError {
         if (old self).is_at(scene) { @is_at(scene.after_rounds(played)) }
       }
 
-      if @is_over() { break }
+      if @is_over() {
+        prove every scene: Scene {
+          if (old self).is_at(scene) { @is_at(scene.after_rounds(count)) }
+        } by {
+          meaning.nothing_follows(scene, played, count)
+        }
+
+        break
+      }
+
       @play_round()
     }
     :settle => _ = @settle()
@@ -112,7 +123,7 @@ pub fn Trial.settle(edit self) -> Verdict {
   claim settling.is_justified(result, @controllers, @state, @log)
   claim if result is :settled(period) | :endless(period) { @disturbed_rounds <= @log.size - period }
   claim if result is :undecided(_) { @log.size >= @max_rounds }
-  claim @max_rounds == old @max_rounds
+  claim @max_rounds == old @max_rounds and @max_value_size == old @max_value_size
   claim every scene: Scene {
     if (old self).is_at(scene) {
       scene.after_settling(@max_rounds) is some(end)
@@ -129,10 +140,32 @@ pub fn Trial.settle(edit self) -> Verdict {
       }
     }
 
+    // This isn't needed, but makes the proof quicker and steadier.
+    prove every scene: Scene {
+      if @is_at(scene) { @log.size < scene.calm_from }
+    }
+
     @play_round()
   }
 
-  if @oversized is some(restless) { return :oversized(restless) }
+  if @oversized is some(restless) {
+    prove every scene: Scene {
+      if (old self).is_at(scene) {
+        scene.after_settling(@max_rounds) is some(end) and @is_at(end) and not end.is_decided
+      }
+    } by {
+      meaning.nothing_follows(scene, @log.size - scene.log.size, scene.calm_from - scene.log.size)
+      if scene.after_rounds(scene.calm_from - scene.log.size) is some(calm) {
+        meaning.nothing_follows(
+          calm,
+          0,
+          settling.rounds_to_verdict(calm.controllers, calm.state, @max_rounds),
+        )
+      }
+    }
+
+    return :oversized(restless)
+  }
 
   spec waited = self
   ending = settling.settle(@controllers, @state, @max_rounds, @max_value_size)
@@ -153,10 +186,14 @@ pub fn Trial.settle(edit self) -> Verdict {
     }
   } by {
     if scene.after_rounds(scene.calm_from - scene.log.size) is some(calm) {
-      // These two aren't needed, but make the proof quicker and steadier.
+      // This isn't needed, but makes the proof quicker and steadier.
       prove waited.is_at(calm) and every name: Text { calm.due_crash(name) is none }
-      prove settling.rounds_to_verdict(calm.controllers, calm.state, @max_rounds) == ending.log.size
       meaning.left_alone(calm, ending.log, ending.last)
+      meaning.nothing_follows(
+        calm,
+        ending.log.size,
+        settling.rounds_to_verdict(calm.controllers, calm.state, @max_rounds),
+      )
     }
   }
 
@@ -169,7 +206,7 @@ pub fn Trial.settle(edit self) -> Verdict {
 fn Trial.play_round(edit self) {
   proved require not @is_over()
   claim identical(@controllers, old @controllers) and @max_rounds == old @max_rounds
-  claim @log.size == old @log.size + 1
+  claim @log.size == old @log.size + 1 and @max_value_size == old @max_value_size
   claim every scene: Scene {
     if (old self).is_at(scene) { @is_at(scene.after_round()) }
   }
@@ -203,6 +240,12 @@ fn Trial.play_round(edit self) {
           crashes_after: @crashing.get(controller.name),
         }),
       )
+    }
+  }
+
+  prove every scene: Scene {
+    if (old self).is_at(scene) {
+      (views.size > 0 or @crashing.size > 0) == (scene.calm_from > @log.size)
     }
   }
 

@@ -58,7 +58,7 @@ internal fn Fields.count(self) -> Size { @values.entries.size }
 internal fn Fields.has_value_over(self, limit: Int) -> Bool {
   claim result == holds_more_than(self, limit)
 
-  @values.entries.any(entry => entry.value.size() > limit)
+  @values.any(value => value.size() > limit)
 }
 
 // Returns the names in order.
