@@ -28,8 +28,8 @@ None.
     again.
 14. `check_sweep` never passes if its script is refused, or there was no write to crash after.
 15. A controller is asked in just the rounds that its interval gives, whatever the script does.
-16. A system whose intervals are all 1 gives the same reports and sweeps' findings as it did before
-    there were intervals, as fast. A seed may draw other scripts than in an earlier version.
+16. Apart from rules 3 and 17, a system whose intervals are all 1 gives the same reports and sweeps
+    as it did before there were intervals, as fast. A random search may draw other scripts.
 17. A run that passes `max_value_size` plays no further round, and is never called settled or
     endless.
 
@@ -84,7 +84,7 @@ None.
 - A step that is dropped stays in the report's script, and isn't refused even if it names something
   that is missing. A random or shrunk script has no such step, and a sweep of a script that passes
   `max_value_size` has no write to crash after.
-- A round that passes both `max_value_size` and `max_rounds` is put down to the first.
+- A round that passes both `max_value_size` and `max_rounds` is put down to `max_value_size`.
 - Random scripts never add a field, alter a label that a target rule selects the object by, or
   outdate a view that is still outdated.
 - A target that is given twice is picked twice as often. A place that two of one controller's rules

@@ -227,6 +227,10 @@ three times as long. A round of settling costs its copy of the state even if nob
 200 random runs on 2,000 objects take about 12 seconds with an interval of 300. A crash waits for
 its turn whatever `max_rounds` is, at about 25 bytes a round, so keep intervals under some millions.
 
+Rules are indexed by id, label and field. In bench/listing.stet, a search of 5,000 objects or fields
+with a rule for each takes 2 to 4 seconds, against about 2 with one rule for all. Rules that differ
+only in a label that isn't their last are still read one by one, so give the narrowest label last.
+
 ## What's proved
 
 These hold in runs that finish, and say nothing of one in which a controller or a goal panics or
@@ -257,7 +261,11 @@ and its lost writes.
 - When a run is settled, no controller would ask for a change in any later round, going on from the
   memory that it really ended with.
 - Settling stops at the first repeat or standstill, so a run is undecided only if there was none in
-  `max_rounds`. With long or mixed intervals, that can be so of a sound system or a plain fight.
+  `max_rounds`, or it passed `max_value_size`. With long or mixed intervals, the first can be so of a
+  sound system or a plain fight.
+- A run passes `max_value_size` exactly when a round changes a field of the world to a value over
+  it, or leaves such a value in a memory. It then plays no further round, takes no further step, and
+  is undecided.
 - The rounds of repair run from when disturbances stopped to the last change. They leave out any
   repair that is made while a view is outdated or a crash waits for its turn, whoever makes it.
 - A settled run's `unmet` is empty exactly when every goal is met.
@@ -279,8 +287,8 @@ and its lost writes.
 - It counts the idle writes of each controller and place, and calls them endless just if one is in
   the rounds that repeat, or in the standstill.
 - `churn` has just the changes that were made in the rounds that repeat or, for an undecided run, in
-  the second half of its settling. It may only leave out a field that was changed by nothing but
-  creating or deleting its object.
+  the second half of its settling or the round that passed `max_value_size`. It may only leave out a
+  field that was changed by nothing but creating or deleting its object.
 - `problems()` has just the report's trespasses, endless idle writes, unmet goals, fights and
   endless rewrites, and whether it is undecided.
 - In an endless run, each place in `churn` that two or more controllers change gives a fight that
@@ -315,7 +323,7 @@ and its lost writes.
 - `check_sweep` returns only if the script is accepted, and its sweep tried a crash and found
   nothing.
 
-A `System` keeps the objects, controllers, goals and limit that it is given, and is refused exactly
+A `System` keeps the objects, controllers, goals and limits that it is given, and is refused exactly
 when an id or a controller's name is used twice.
 
 ## What's only tested
@@ -341,5 +349,5 @@ Other tests cover that random scripts are varied, follow their seed, keep to `ma
 reach every target and cut a turn after any write, even a slow controller's; that they share damage
 evenly among controllers or targets, and within each; that `check` and `check_sweep` pass sound controllers;
 which error a refusal gives; building `Fields` and reading a view; and the text of reports and
-surveys, including that it shows every changing place. The claims read a world through `get`, `has`
-and `field`, as the code does.
+surveys, including that it shows every changing place. test/listing.sh times long lists of rules. The
+claims read a world through `get`, `has` and `field`, as the code does.
