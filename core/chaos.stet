@@ -136,9 +136,7 @@ fn Chaos.could_draw(self, step: Step, trial: Trial, targets: Targets) -> Bool {
 
   world = trial.state.world
   proof if step is :remove(id) | :alter(id, _, _) | :erase(id, _) {
-    prove every group in targets.groups { is_within(group, targets, world, id) } by {
-      a_group_is_fair(targets, group, world, id)
-    }
+    prove every group in targets.groups { is_within(group, targets, world, id) }
   }
 
   match step {
@@ -265,7 +263,6 @@ proof fn a_group_is_fair(targets: Targets, group: Frozen<Rulebook>, world: World
   claim is_within(group, targets, world, id)
 
   prove every rule in group.rules { targets.rules().has(rule) }
-  prove every rule in targets.rules() { rule.labels.size == 0 or targets.labeled.rules.has(rule) }
 }
 
 // From this start, the script does nothing that these options rule out.

@@ -31,8 +31,6 @@ fn Shelf.collect(self, fields: read Fields?, edit found: List<Size>) {
 
   found.extend(@unlabeled)
   for field, by_value in @labeled {
-    invariant every number in old found { found.has(number) }
-    invariant every number in @unlabeled { found.has(number) }
     invariant every label: Label, number: Size {
       if @holds(label, number) and fits(label, fields) and not _rest.has(label.field) {
         found.has(number)

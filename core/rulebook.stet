@@ -79,16 +79,12 @@ fn merged(rules: [Rule]) -> List<Frozen<Grant>> {
   var grants = List<Frozen<Grant>>()
   for key, alike in groups {
     invariant every grant in grants { grant.merges(rules) }
-    invariant every rule in rules {
-      _rest.has((rule.ids, rule.labels)) or any grant in grants { is_alike(rule, grant.selector) }
-    }
 
     grant = Grant(key.0, key.1, alike)
     prove every rule: Rule {
       alike.has(rule) == (rules.has(rule) and is_alike(rule, grant.selector))
     }
 
-    prove alike.size > 0 and alike.has(alike[0])
     prove grant.merges(rules)
     grants.push(Frozen.of(grant))
   }
@@ -133,18 +129,6 @@ pub fn Rulebook.grants_for(self, id: Str, fields: read Fields?) -> List<Frozen<G
 
   prove every grant in found {
     is_selected(grant.selector, id, fields) and grant.merges(@rules)
-  }
-
-  prove every grant in @grants {
-    if is_selected(grant.selector, id, fields) {
-      any other in found { identical(other, grant) }
-    }
-  }
-
-  prove every rule in @rules {
-    if is_selected(rule, id, fields) {
-      any grant in found { is_alike(rule, grant.selector) }
-    }
   }
 
   proof grants_stand_for_rules(found, @rules, id, fields)
@@ -195,14 +179,4 @@ proof fn grants_stand_for_rules(grants: [Frozen<Grant>], rules: [Rule], id: Str,
   }
 
   claim stand_for(grants, rules, id, fields)
-
-  prove every grant in grants {
-    every rule in rules {
-      if is_alike(rule, grant.selector) { is_selected(rule, id, fields) }
-    }
-  }
-
-  prove every grant in grants {
-    any rule in rules { is_alike(rule, grant.selector) }
-  }
 }

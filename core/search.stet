@@ -72,11 +72,7 @@ pub fn explore(system: System, search: Search) -> Survey {
     unused = unused_in(run, unused, system)
   }
 
-  spec counted = survey
   survey.unused_targets = unused.flatten()
-  prove every run: Report {
-    if counted.covers(run) { survey.covers(run) }
-  }
 
   prove survey.sums_up(system, search, search.runs)
   proof unused_groups_make_the_list(survey, unused, system, search)
@@ -560,15 +556,6 @@ proof fn unused_groups_make_the_list(
     } by {
       spec alone: List<Rule> = [rule]
       prove is_judged(alone, system, search.chaos)
-      prove unused.has(alone) == not is_used(rule, system, search, search.runs)
-    }
-
-    prove every group in unused {
-      group.size == 1 and given.has(group[0]) and not is_used(group[0], system, search, search.runs)
-    }
-  } else {
-    prove every controller in system.controllers {
-      controller.owns.size == 0 or is_judged(controller.owns, system, search.chaos)
     }
   }
 }
