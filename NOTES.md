@@ -82,8 +82,8 @@ None.
   starting value. A write that leaves the field as it was doesn't, and nor does a lost one. A memory
   is judged as its turn leaves it, so not if a crash empties it.
 - A step that is dropped stays in the report's script, and isn't refused even if it names something
-  that is missing. A random or shrunk script has no such step, and a sweep of a script that passes
-  `max_value_size` has no write to crash after.
+  that is missing. A random or shrunk script has no such step. If a run passes `max_value_size`
+  before its script is done, a sweep of it has no write to crash after.
 - A round that passes both `max_value_size` and `max_rounds` is put down to `max_value_size`.
 - Random scripts never add a field, alter a label that a target rule selects the object by, or
   outdate a view that is still outdated.

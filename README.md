@@ -137,7 +137,7 @@ every field in it. A write outside ownership is reported, and is still applied.
 | Step | Does |
 |-|-|
 | `:play(rounds)` | Lets the controllers work for that many rounds. |
-| `:settle` | Lets them work until they have settled, the state repeats, or `max_rounds` is reached. Only the last settling of a run is judged, which is the one after the script. A fight or an unmet goal here isn't reported if a later step ends it. |
+| `:settle` | Lets them work until they have settled, the state repeats, or a limit is reached. Only the last settling of a run is judged, which is the one after the script. A fight or an unmet goal here isn't reported if a later step ends it. |
 | `:remove(id)`, `:alter(id, field, value)`, `:erase(id, field)` | Damages the world. |
 | `:outdate(controller, rounds)` | Freezes its view as it is now, for that many rounds. |
 | `:move_first(controller)` | Changes the order of turns. |
@@ -196,9 +196,9 @@ problems and its unused targets. To read the rest, print what `explore` returns.
 **A value that runs away** is stopped by the system's `max_value_size`, which is at least 1, and
 100,000 by default. A value's size is 1, plus a text's bytes or the sizes of a list's items. If a
 turn changes a field, in the world or in its memory, to a value over that limit, the run ends with
-that round, and any remaining steps, outdated views and waiting crashes are dropped. Starting objects
-and a script's alterations aren't judged. The report has `passed_max_value_size`, and its outcome
-names what changed in that round:
+that round, and any remaining steps, outdated views and waiting crashes are dropped. Starting
+objects and a script's alterations aren't judged. The report has `passed_max_value_size`, and its
+outcome names what changed in that round:
 
 ```text
 Undecided: max_value_size was passed in round 11.
@@ -261,8 +261,8 @@ and its lost writes.
 - When a run is settled, no controller would ask for a change in any later round, going on from the
   memory that it really ended with.
 - Settling stops at the first repeat or standstill, so a run is undecided only if there was none in
-  `max_rounds`, or it passed `max_value_size`. With long or mixed intervals, the first can be so of a
-  sound system or a plain fight.
+  `max_rounds`, or it passed `max_value_size`. With long or mixed intervals, the first can be so of
+  a sound system or a plain fight.
 - A run passes `max_value_size` exactly when a round changes a field of the world to a value over
   it, or leaves such a value in a memory. It then plays no further round, takes no further step, and
   is undecided.
