@@ -347,7 +347,7 @@ tests/targets.tests). They check most of the above again, and these, which no pr
 
 Other tests cover that random scripts are varied, follow their seed, keep to `max_disturbances`,
 reach every target and cut a turn after any write, even a slow controller's; that they share damage
-evenly among controllers or targets, and within each; that `check` and `check_sweep` pass sound controllers;
-which error a refusal gives; building `Fields` and reading a view; and the text of reports and
-surveys, including that it shows every changing place. test/listing.sh times long lists of rules. The
-claims read a world through `get`, `has` and `field`, as the code does.
+evenly among controllers or targets, and within each; that `check` and `check_sweep` pass sound
+controllers; which error a refusal gives; building `Fields` and reading a view; and the text of
+reports and surveys, including that it shows every changing place. test/listing.sh times long lists
+of rules. The claims read a world through `get`, `has` and `field`, as the code does.
