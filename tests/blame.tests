@@ -1,6 +1,7 @@
 // Who is blamed in a run that never settles.
 
 import converge { Controller, Fields, Object, Rule, System, World, Write }
+import ../core/samples { repeater }
 
 fn keep_replicas(view: World, wanted: Int) -> List<Write> {
   if view.field("web", "replicas") == :int(wanted) { return [] }
@@ -63,6 +64,22 @@ test "a follower's place is still shown, after the fight" {
 test "a follower still answers for its trespasses" {
   expect service([scaler(), sync(), Controller("mirror", [], show_replicas)]).run().problems()
     == [:fight(["scaler", "sync"]), :trespass("mirror")]
+}
+
+fn mark_ready(view: World) -> List<Write> {
+  if view.field("pod", "ready") is none { [:set("pod", "ready", :flag(true))] } else { [] }
+}
+
+test "a follower is in the fight if it shares a changing place" {
+  deploy = repeater("deploy", [Rule.object("pod")], [:delete("pod"), :create(Object("pod"))])
+  status = Controller("status", just("pod", "ready"), mark_ready)
+  report = System([Object("pod")], [deploy, status]).run()
+  expect report.problems() == [:fight(["deploy", "status"])]
+  expect "{report}".lines()[2..].map(line => "{line.cut(':').0}") == [
+    "  pod.ready, by deploy and status",
+    "Also changing, perhaps because of the fight",
+    "  pod, by deploy",
+  ]
 }
 
 fn is_on(view: World, id: Str) -> Bool { view.field(id, "on") == :flag(true) }

@@ -16,6 +16,6 @@ pub fn keeps(objects: [Object], owns: [Rule] = [Rule.prefix("cfg/")]) -> Control
   Controller("configs", owns, restore(_, objects))
 }
 
-fn restore(view: World, wanted: [Object]) -> List<Write> {
+pub fn restore(view: World, wanted: [Object]) -> List<Write> {
   wanted.filter(object => view.get(object.id) != object.fields).map(object => Write.put(object))
 }

@@ -3,7 +3,7 @@
 import converge { Controller, Fields, Object, Report, Rule, Step, System, Value, World, Write }
 import random
 import ../core/samples { box, repeater, ticker }
-import ./configs { web }
+import ./configs { restore, web }
 
 // Adds one list to the other, and forgets to leave out what is there already.
 fn merge(view: World, from: Str, to: Str) -> List<Write> {
@@ -107,6 +107,45 @@ test "only a write that changes a field is judged" {
     == :settled(1, [])
   expect run_with(wanted, limit: 7, script: [:crash("r", 0)]).log.size == 2
   expect run_with([:delete("box")], limit: 7, start: large).outcome == :settled(1, [])
+}
+
+// It starts with a name whose size is one over the limit.
+fn long_named() -> System {
+  start: List<Object> = [Object("web", [("name", :text("abcde"))])]
+  System(start, [Controller("keeper", [Rule.object("web")], restore(_, start))], max_value_size: 5)
+}
+
+test "a large starting value only passes the limit when it is put back" {
+  expect long_named().run().outcome == :settled(0, [])
+  expect "{long_named().run([:erase("web", "name")])}".lines()[1..] == [
+    "Undecided: max_value_size was passed in round 1.",
+    "Still changing:",
+    "  web.name, by keeper",
+  ]
+}
+
+test "a sweep keeps a dropped step, doesn't refuse it, and has no write to crash after" {
+  script: List<Step> = [:erase("web", "name"), :play(1), :remove("wbe")]
+  survey = long_named().sweep(script)
+  expect survey.runs == 1 and "{survey}".lines().has("No write to crash after.")
+  expect survey.findings is [finding]
+    and finding.problem == :undecided
+    and finding.report.script == script
+}
+
+fn take_note(_view: World, edit memory: Fields) -> List<Write> {
+  memory.set("note", :text("abcde"))
+  []
+}
+
+test "a memory that a crash empties isn't judged" {
+  (script, round): (List<Step>, Int) = each(([], 1), ([:crash("noter", 0)], 2))
+  system = System([], [Controller.with_memory("noter", [], take_note)], max_value_size: 5)
+  expect "{system.run(script)}".lines()[1..4] == [
+    "Undecided: max_value_size was passed in round {round}.",
+    "Still changing:",
+    "  noter's memory",
+  ]
 }
 
 // The ways in which a controller can keep a value.

@@ -143,6 +143,22 @@ test "the rounds in which a crash waits don't count toward max_rounds" {
   expect report.outcome == :settled(0, []) and report.log.size == 7
 }
 
+fn raise_to_ten(view: World) -> List<Write> {
+  replicas = view.get("web")?.int("replicas") else return []
+  if replicas < 10 { [:set("web", "replicas", :int(replicas + 1))] } else { [] }
+}
+
+test "nor are they rounds of repair, even for another controller" {
+  up = Controller("up", [Rule.object("web")], raise_to_ten)
+  system = System([web(10)], [up, repeater("slow", [], []).with_interval(20)])
+  drop = Step.alter("web", "replicas", :int(0))
+  expect system.run([:play(1), drop]).outcome == :settled(10, [])
+
+  report = system.run([:play(1), :crash("slow", 0), drop])
+  expect report.outcome == :settled(0, [])
+  expect report.crashes.map(crash => (crash.controller, crash.round)) == [("slow", 21)]
+}
+
 test "crashes are listed as their turns come" {
   system = System([box()], [keeper("slow", "a", 1).with_interval(5), keeper("fast", "b", 1)])
   report = system.run([:play(1), :crash("slow", 0), :crash("fast", 0)])

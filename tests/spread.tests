@@ -1,6 +1,6 @@
 // Random damage is shared evenly among controllers or targets, however much each of them covers.
 
-import converge { Chaos, Controller, Object, Rule, Search, System, World, Write }
+import converge { Chaos, Controller, Object, Repair, Rule, Search, Step, System, World, Write }
 import random
 import ../core/search { random_run }
 import ./configs { configs, keeps, scaler, web }
@@ -12,8 +12,8 @@ fn finds_the_neglect(system: System, search: Search) -> Bool {
     and finding.report.script is [:remove("web") | :alter("web", _, _) | :erase("web", _)]
 }
 
-fn lopsided(owns: [Rule]) -> System {
-  objects = configs(2000)
+fn lopsided(owns: [Rule], count: Size = 2000) -> System {
+  objects = configs(count)
   System([web()] + objects, [keeps(objects, owns), scaler([Rule.object("web")])], [:has(web())])
 }
 
@@ -40,6 +40,21 @@ test "what isn't a target is still left alone" {
   search = Search { chaos: Chaos { targets: [Rule.prefix("cfg/")] } }
   system.check(search)
   expect system.explore(search).repaired_runs == 201
+}
+
+test "these seeds draw the scripts that they always have" {
+  (seed, repaired, slowest, shown): (Int, Int, Step, Step) = each(
+    (0, 72, :erase("cfg/3", "size"), :remove("web")),
+    (1, 99, :erase("cfg/7", "up"), :erase("web", "replicas")),
+    (2, 98, :remove("cfg/5"), :remove("web")),
+  )
+
+  survey = lopsided([Rule.prefix("cfg/")], count: 10).explore(Search { seed })
+  expect survey.runs == 201 and survey.repaired_runs == repaired
+  expect survey.slowest_repair == Repair { rounds: 1, script: [slowest] }
+  expect survey.findings is [finding]
+    and finding.problem == :unmet_goal
+    and finding.report.script == [shown]
 }
 
 fn Grant.selects(self, table: Table, id: Text) -> Bool {

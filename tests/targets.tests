@@ -4,6 +4,7 @@ import converge { Chaos, Controller, Object, Rule, Search, Survey, System, World
 import random
 import sim
 import tasks
+import ../core/samples { repeater }
 import ../core/search { random_run }
 import ./configs { configs, keeps, scaler, web }
 import ./robots { Grant, Table, random_design, random_grant, table_of }
@@ -114,6 +115,13 @@ test "check fails on misspelled ownership, even beside a sound controller" {
   expect survey.findings == [] and survey.unused_targets == [Rule.object("wbe")]
   expect "{survey}".lines()[1..3] == ["Targets that matched nothing:", `  object "wbe"`]
   expect passes_check(system, aimed_at([]))
+}
+
+test "unused rules are listed by controller, even if two controllers have the same one" {
+  typo = Rule.object("wbe")
+  controllers = [repeater("a", [typo], []), repeater("b", [Rule.prefix("pod/"), typo], [])]
+  survey = System([Object("web")], controllers).explore()
+  expect survey.findings == [] and survey.unused_targets == [typo, Rule.prefix("pod/"), typo]
 }
 
 test "a misspelled rule beside a good one isn't noticed, and the good one is searched" {

@@ -43,6 +43,17 @@ test "the section is left out if the findings show every place" {
   expect survey.problems() == [:trespass("s")] and not "{survey}".contains("Other writes")
 }
 
+fn wipe_status(view: World) -> List<Write> {
+  if view.field("web", "status") is none { [] } else { [:delete("web"), :create(Object("web"))] }
+}
+
+test "a field that is wiped by deleting and creating its object is no trespass" {
+  wiper = Controller("w", [Rule.object("web").all_but(["status"])], wipe_status)
+  report = System([Object("web", [("status", :int(1))])], [wiper]).run()
+  expect report.outcome == :settled(1, []) and report.trespasses == [] and report.problems() == []
+  expect report.world == World([Object("web")])
+}
+
 // The survey and sweep tests call these two with the runs that they made one by one.
 pub fn first_trespasses(runs: [Report]) -> Map<(Text, Place), List<Step>> {
   Map.of(Set.of(runs.flat_map(places_in)).keys(), key => {
