@@ -5,9 +5,9 @@ pub module
 import ./core/audit
 import ./core/chaos
 import ./core/goals
-import ./core/ownership
 import ./core/report
 import ./core/rounds
+import ./core/rules
 import ./core/script
 import ./core/search
 import ./core/settling
@@ -26,10 +26,10 @@ pub type World = world.World
 pub type Controller = rounds.Controller
 pub type Interval = rounds.Interval
 pub type Write = writes.Write
-pub type Rule = ownership.Rule
-pub type Ids = ownership.Ids
-pub type Label = ownership.Label
-pub type Scope = ownership.Scope
+pub type Rule = rules.Rule
+pub type Ids = rules.Ids
+pub type Label = rules.Label
+pub type Scope = rules.Scope
 
 // Running them.
 pub type System = setup.System

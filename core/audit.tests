@@ -1,5 +1,5 @@
-import ./ownership { Rule }
 import ./rounds { Controller, State }
+import ./rules { Rule }
 import ./samples { box, keeper, repeater }
 import ./world { World }
 

@@ -1,83 +1,9 @@
-// What a controller may write.
+// Judges each write by what its controller owns.
 
 import ./rulebook { Grant, Rulebook }
-import ./world { Fields, Value, World }
+import ./rules { Rule, is_in_scope, is_selected }
+import ./world { Fields, World }
 import ./writes { Change, Place, Write }
-
-pub type Ids = exactly(Text) | starting_with(Text)
-
-// `only` gives no right to create or delete an object. `all_but` does.
-pub type Scope = only(List<Text>) | all_but(List<Text>)
-
-pub data Label { field: Text, value: Value }
-
-// Gives a controller some objects, or some of their fields. It owns what any of its rules gives.
-pub data Rule { ids: Ids, labels: List<Label> = [], scope: Scope = :all_but([]) }
-
-pub fn Rule.object(id: Str) -> Rule { Rule { ids: :exactly(id) } }
-
-pub fn Rule.prefix(prefix: Str) -> Rule { Rule { ids: :starting_with(prefix) } }
-
-// Narrows the rule to the objects whose field has this value.
-pub fn Rule.labeled(self, field: Str, value: Value) -> Rule {
-  claim result.scope == @scope
-  claim every id: Text, fields: Fields {
-    is_selected(result, id, fields)
-      == (is_selected(self, id, fields) and fields.get(field) == value)
-  }
-
-  Rule { ..self, labels: @labels + [Label { field, value }] }
-}
-
-// Narrows the rule to those of its fields that are listed.
-pub fn Rule.only(self, fields: [Text]) -> Rule {
-  claim is_narrowed(result, self, :only(fields))
-
-  Rule { ..self, scope: :only(fields.filter(field => @scope.includes(field))) }
-}
-
-// Narrows the rule to those of its fields that aren't listed.
-pub fn Rule.all_but(self, fields: [Text]) -> Rule {
-  claim is_narrowed(result, self, :all_but(fields))
-
-  scope: Scope = match @scope {
-    :only(names) => :only(names.filter(name => not fields.has(name)))
-    :all_but(names) => :all_but(names + fields)
-  }
-
-  Rule { ..self, scope }
-}
-
-// Lists the one id, whether or not the world has it, or else the world's that have the prefix.
-internal fn Ids.candidates(self, world: World) -> List<Text> {
-  claim every id: Text {
-    if world.has(id) and is_selected(Rule { ids: self }, id, none) { result.has(id) }
-  }
-
-  match self {
-    :exactly(id) => [id]
-    :starting_with(prefix) => world.ids(prefix)
-  }
-}
-
-// An object that doesn't exist has no labels to say that it is someone else's, so its id decides.
-pub fn Rule.selects(self, id: Str, fields: read Fields?) -> Bool {
-  has_id = match @ids {
-    :exactly(wanted) => id == wanted
-    :starting_with(prefix) => id.starts_with(prefix)
-  }
-
-  existing = fields else return has_id
-  has_id and @labels.all(label => existing.get(label.field) == label.value)
-}
-
-// With no field, this asks about creating and deleting the object.
-pub fn Scope.includes(self, field: Text?) -> Bool {
-  match self {
-    :only(names) => field is some(name) and names.has(name)
-    :all_but(names) => not (field is some(name) and names.has(name))
-  }
-}
 
 // Applies a write, whoever owns what it touches. Returns its changes, and then the places that it
 // touched without owning them.
@@ -111,7 +37,7 @@ pub fn apply_as(book: Rulebook, edit world: World, write: Write) -> (List<Change
   }
 
   // Labels are read before the write, or a controller could take an object by relabeling it.
-  grants = grants_for(book, world, write)
+  grants = book.grants_for(write.place().id, fields_to_judge(world, write))
   changes = writes.apply(edit world, write)
   prove if write is :create(_) and not changes.is_empty() {
     writes.differs_at(write.place(), old world, world)
@@ -131,17 +57,13 @@ pub fn apply_as(book: Rulebook, edit world: World, write: Write) -> (List<Change
   (changes, trespasses(grants, write, changes))
 }
 
-// Returns what is given by the rules that select the write's object. A new object is judged by the
-// labels that it is given.
-fn grants_for(book: Rulebook, world: World, write: Write) -> List<Frozen<Grant>> {
-  claim rulebook.stand_for(result, book.rules, write.place().id, judged_by(world, write))
+// Returns the fields that a write's labels are read from. A new object has those that it is given.
+fn fields_to_judge(world: World, write: Write) -> read Fields? {
+  claim result == judged_by(world, write)
 
   id = write.place().id
-  if not world.has(id) and write is :create(object) | :put(object) {
-    book.grants_for(id, object.fields)
-  } else {
-    book.grants_for(id, world.get(id))
-  }
+  if not world.has(id) and write is :create(object) | :put(object) { return object.fields }
+  world.get(id)
 }
 
 fn trespasses(grants: [Frozen<Grant>], write: Write, changes: [Change]) -> List<Place> {
@@ -183,30 +105,6 @@ fn touched(write: Write, changes: [Change]) -> List<Place> {
 pub spec fn judged_by(world: World, write: Write) -> Fields? {
   if world.get(write.place().id) is some(existing) { return existing }
   if write is :create(object) | :put(object) { object.fields } else { none }
-}
-
-pub spec fn is_selected(rule: Rule, id: Str, fields: Fields?) -> Bool {
-  (rule.ids == :exactly(id) or (rule.ids is :starting_with(prefix) and id.starts_with(prefix)))
-    and every label in rule.labels {
-      if fields is some(existing) { existing.get(label.field) == label.value }
-    }
-}
-
-pub spec fn is_in_scope(scope: Scope, field: Text?) -> Bool {
-  match (scope, field) {
-    (:only(_), none) => false
-    (:all_but(_), none) => true
-    (:only(names), some(name)) => names.has(name)
-    (:all_but(names), some(name)) => not names.has(name)
-  }
-}
-
-// The rule is for the same objects as the wider one, and gives what both that and the limit do.
-spec fn is_narrowed(rule: Rule, wider: Rule, limit: Scope) -> Bool {
-  rule.ids == wider.ids and rule.labels == wider.labels and every field: Text? {
-    is_in_scope(rule.scope, field)
-      == (is_in_scope(wider.scope, field) and is_in_scope(limit, field))
-  }
 }
 
 pub spec fn owns(rules: [Rule], place: Place, fields: Fields?) -> Bool {

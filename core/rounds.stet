@@ -1,8 +1,9 @@
 // Controllers, and one round of their turns.
 
 import ./directory { Directory }
-import ./ownership { Rule }
+import ./ownership
 import ./rulebook { Rulebook }
+import ./rules { Rule }
 import ./world { Fields, World, holds_more_than, size_of }
 import ./writes { Change, Place, Write }
 

@@ -1,6 +1,6 @@
 // Finds the few rules that might select an object, by their id or prefix and their last label.
 
-import ./ownership { Label, Rule, is_selected }
+import ./rules { Label, Rule, is_selected }
 import ./world { Fields, Value }
 
 // The numbers of the rules that have one id or prefix.

@@ -1,7 +1,7 @@
 // A list of rules, indexed so that asking about one place doesn't read all of them.
 
-import ./ownership { Ids, Label, Rule, is_in_scope, is_selected }
 import ./rule_index { RuleIndex }
+import ./rules { Ids, Label, Rule, has_label, is_in_scope, is_selected }
 import ./world { Fields, World }
 
 // What the rules that have these ids and labels give between them.
@@ -161,10 +161,6 @@ pub spec fn stand_for(grants: [Frozen<Grant>], rules: [Rule], id: Str, fields: F
       grants.any(grant => has_label(grant.selector, name))
         == any rule in rules { is_selected(rule, id, fields) and has_label(rule, name) }
     }
-}
-
-pub spec fn has_label(rule: Rule, name: Text) -> Bool {
-  any label in rule.labels { label.field == name }
 }
 
 proof fn grants_stand_for_rules(grants: [Frozen<Grant>], rules: [Rule], id: Str, fields: Fields?) {

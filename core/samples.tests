@@ -1,7 +1,7 @@
 // Small controllers for the tests. Most work on the numbers in one object, "box".
 
-import ./ownership { Rule }
 import ./rounds { Controller }
+import ./rules { Rule }
 import ./world { Fields, Object, World }
 import ./writes { Write }
 

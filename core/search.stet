@@ -3,9 +3,9 @@
 
 import random
 import ./chaos { Chaos }
-import ./ownership { Rule }
 import ./report { Problem, Report }
 import ./rounds { Event }
+import ./rules { Rule }
 import ./script { ScriptError, Step }
 import ./setup { System }
 import ./trial { a_refusal_is_final }

@@ -1,7 +1,7 @@
 import sim
 import tasks
-import ./ownership { Rule }
 import ./rounds { Controller }
+import ./rules { Rule }
 import ./samples { box, follower, keeper, number, repeater }
 import ./world { Fields, Object, World }
 import ./writes { Write }

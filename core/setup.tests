@@ -1,4 +1,4 @@
-import ./ownership { Rule }
+import ./rules { Rule }
 import ./samples { box, follower, keeper, number, repeater, ticker, waiter }
 
 fn run(controllers: [Controller], script: [Step] = [], goals: [Goal] = []) -> Report {

@@ -2,10 +2,10 @@
 
 import json
 import ./audit { Churn, IdleWrites, Trespass }
-import ./ownership { Rule }
 import ./report { Problem, Report }
-import ./search { Repair, Survey }
+import ./rules { Rule }
 import ./script { Step }
+import ./search { Repair, Survey }
 import ./trial { Crash }
 import ./writes { Place }
 

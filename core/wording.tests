@@ -1,4 +1,4 @@
-import ./ownership { Rule }
+import ./rules { Rule }
 import ./samples { box, follower, keeper, repeater, ticker, waiter }
 import ./script { ScriptError }
 import ./search { Search }
