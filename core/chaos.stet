@@ -214,7 +214,7 @@ fn alterable(world: World, group: Rulebook, labeled: Rulebook, id: Str) -> List<
 
   selecting = labeled.grants_for(id, fields)
   prove every field: Text {
-    selecting.any(grant => has_label(grant.selector, field))
+    selecting.any(grant => has_label(grant.selector.labels, field))
       == is_label(labeled.rules, world, id, field)
   }
 
@@ -307,7 +307,7 @@ spec fn may_alter(targets: [Rule], world: World, id: Str, field: Text) -> Bool {
 
 spec fn is_label(targets: [Rule], world: World, id: Str, field: Text) -> Bool {
   any rule in targets {
-    is_selected(rule, id, world.get(id)) and has_label(rule, field)
+    is_selected(rule, id, world.get(id)) and has_label(rule.labels, field)
   }
 }
 

@@ -67,11 +67,6 @@ fn fields_to_judge(world: World, write: Write) -> read Fields? {
 }
 
 fn trespasses(grants: [Frozen<Grant>], write: Write, changes: [Change]) -> List<Place> {
-  claim every place in result {
-    (place == write.place() or changes.any(change => change.place == place))
-      and not grants.any(grant => grant.includes(place.field))
-  }
-
   claim every place: Place {
     result.has(place)
       == if grants.is_empty() {
@@ -79,11 +74,6 @@ fn trespasses(grants: [Frozen<Grant>], write: Write, changes: [Change]) -> List<
       } else {
         touched(write, changes).has(place) and not grants.any(grant => grant.includes(place.field))
       }
-  }
-
-  claim if result.is_empty() { not grants.is_empty() }
-  claim if result.is_empty() {
-    every place in touched(write, changes) { grants.any(grant => grant.includes(place.field)) }
   }
 
   if grants.is_empty() { return [write.place()] }

@@ -1,9 +1,9 @@
-// Finds the few rules that might select an object, by their id or prefix and their last label.
+// Finds the few selectors that might fit an object, by their id or prefix and their last label.
 
-import ./rules { Label, Rule, is_selected }
+import ./rules { Label, Selector, fits }
 import ./world { Fields, Value }
 
-// The numbers of the rules that have one id or prefix.
+// The numbers of the selectors that have one id or prefix.
 type Shelf {
   unlabeled: List<Size> = [],
   labeled: Map<Text, Map<Value, List<Size>>> = Map(),  // By their last label's field and value.
@@ -22,17 +22,17 @@ fn Shelf.add(edit self, label: Label?, number: Size) {
   }
 }
 
-// A missing object is selected whatever a rule's labels are.
+// A missing object fits whatever a selector's labels are.
 fn Shelf.collect(self, fields: read Fields?, edit found: List<Size>) {
   claim every number in old found { found.has(number) }
   claim every label: Label?, number: Size {
-    if @holds(label, number) and fits(label, fields) { found.has(number) }
+    if @holds(label, number) and is_met(label, fields) { found.has(number) }
   }
 
   found.extend(@unlabeled)
   for field, by_value in @labeled {
     invariant every label: Label, number: Size {
-      if @holds(label, number) and fits(label, fields) and not _rest.has(label.field) {
+      if @holds(label, number) and is_met(label, fields) and not _rest.has(label.field) {
         found.has(number)
       }
     }
@@ -49,28 +49,29 @@ pub type RuleIndex { shelves: Map<Text, Shelf> = Map(), prefix_sizes: Set<Int> =
 
 pub fn RuleIndex.new() -> RuleIndex { RuleIndex {} }
 
-pub fn RuleIndex.add(edit self, rule: Rule, number: Size) {
-  claim @holds(rule, number)
-  claim every other: Rule, earlier: Size {
+pub fn RuleIndex.add(edit self, selector: Selector, number: Size) {
+  claim @holds(selector, number)
+  claim every other: Selector, earlier: Size {
     if (old self).holds(other, earlier) { @holds(other, earlier) }
   }
 
-  @shelves.get_or_insert(text_of(rule), Shelf {}).add(rule.labels.last(), number)
-  if rule.ids is :starting_with(prefix) { @prefix_sizes.add(prefix.size) }
+  @shelves.get_or_insert(text_of(selector), Shelf {}).add(selector.labels.last(), number)
+  if selector.ids is :starting_with(prefix) { @prefix_sizes.add(prefix.size) }
 }
 
-// Returns the number of every rule that selects the object, and perhaps some others.
+// Returns the number of every selector that fits the object, and perhaps some others.
 pub fn RuleIndex.find(self, id: Str, fields: read Fields?) -> List<Size> {
-  claim every rule: Rule, number: Size {
-    if @holds(rule, number) and is_selected(rule, id, fields) { result.has(number) }
+  claim every selector: Selector, number: Size {
+    if @holds(selector, number) and fits(selector, id, fields) { result.has(number) }
   }
 
   var found = List<Size>()
   if @shelves.get(id) is some(shelf) { shelf.collect(fields, edit found) }
   for size in @prefix_sizes {
-    invariant every rule: Rule, number: Size {
-      if @holds(rule, number) and is_selected(rule, id, fields) {
-        found.has(number) or (text_of(rule).size < id.size and _rest.has(text_of(rule).size))
+    invariant every selector: Selector, number: Size {
+      if @holds(selector, number) and fits(selector, id, fields) {
+        found.has(number)
+          or (text_of(selector).size < id.size and _rest.has(text_of(selector).size))
       }
     }
 
@@ -88,20 +89,20 @@ pub fn RuleIndex.find(self, id: Str, fields: read Fields?) -> List<Size> {
   found
 }
 
-fn text_of(rule: Rule) -> Str {
-  match rule.ids {
+fn text_of(selector: Selector) -> Str {
+  match selector.ids {
     :exactly(text) | :starting_with(text) => text
   }
 }
 
 // The rest is for claims.
 
-pub spec fn RuleIndex.holds(self, rule: Rule, number: Size) -> Bool {
+pub spec fn RuleIndex.holds(self, selector: Selector, number: Size) -> Bool {
   opaque
 
-  @shelves.get(text_of(rule)) is some(shelf)
-    and shelf.holds(rule.labels.last(), number)
-    and if rule.ids is :starting_with(prefix) { @prefix_sizes.has(prefix.size) }
+  @shelves.get(text_of(selector)) is some(shelf)
+    and shelf.holds(selector.labels.last(), number)
+    and if selector.ids is :starting_with(prefix) { @prefix_sizes.has(prefix.size) }
 }
 
 spec fn Shelf.holds(self, label: Label?, number: Size) -> Bool {
@@ -111,6 +112,6 @@ spec fn Shelf.holds(self, label: Label?, number: Size) -> Bool {
     and numbers.has(number)
 }
 
-spec fn fits(label: Label?, fields: Fields?) -> Bool {
+spec fn is_met(label: Label?, fields: Fields?) -> Bool {
   if label is some(last) and fields is some(existing) { existing.get(last.field) == last.value }
 }

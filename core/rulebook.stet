@@ -1,23 +1,23 @@
 // A list of rules, indexed so that asking about one place doesn't read all of them.
 
 import ./rule_index { RuleIndex }
-import ./rules { Ids, Label, Rule, has_label, is_in_scope, is_selected }
+import ./rules { Rule, Selector, fits, has_label, is_in_scope, is_selected, selector_of }
 import ./world { Fields, World }
 
-// What the rules that have these ids and labels give between them.
+// What the rules that have this selector give between them.
 pub type Grant {
-  pub readonly selector: Rule,
+  pub readonly selector: Selector,
   listed: Set<Text> = Set(),         // By any `only`.
   exceptions: List<Set<Text>> = [],  // One for each `all_but`.
 }
 
-fn Grant.new(ids: Ids, labels: [Label], rules: [Rule]) -> Grant {
-  claim result.selector == Rule { ids, labels }
+fn Grant.new(selector: Selector, rules: [Rule]) -> Grant {
+  claim result.selector == selector
   claim every field: Text? {
     result.includes(field) == any rule in rules { is_in_scope(rule.scope, field) }
   }
 
-  var grant = Grant { selector: Rule { ids, labels } }
+  var grant = Grant { selector }
   for rule in rules {
     match rule.scope {
       :only(names) => grant.listed.extend(names)
@@ -52,7 +52,7 @@ pub fn Grant.names_in(self, fields: Fields) -> List<Text> {
 pub type Rulebook { pub readonly rules: List<Rule>, grants: List<Frozen<Grant>>, index: RuleIndex }
   claim every at, grant in @grants { @index.holds(grant.selector, at) and grant.merges(@rules) }
   claim every rule in @rules {
-    any grant in @grants { is_alike(rule, grant.selector) }
+    any grant in @grants { selector_of(rule) == grant.selector }
   }
 
 pub fn Rulebook.new(rules: [Rule]) -> Rulebook {
@@ -72,17 +72,17 @@ pub fn Rulebook.new(rules: [Rule]) -> Rulebook {
 fn merged(rules: [Rule]) -> List<Frozen<Grant>> {
   claim every grant in result { grant.merges(rules) }
   claim every rule in rules {
-    any grant in result { is_alike(rule, grant.selector) }
+    any grant in result { selector_of(rule) == grant.selector }
   }
 
-  groups = rules.group_by(rule => (rule.ids, rule.labels))
+  groups = rules.group_by(rule => rule.selector())
   var grants = List<Frozen<Grant>>()
-  for key, alike in groups {
+  for selector, alike in groups {
     invariant every grant in grants { grant.merges(rules) }
 
-    grant = Grant(key.0, key.1, alike)
+    grant = Grant(selector, alike)
     prove every rule: Rule {
-      alike.has(rule) == (rules.has(rule) and is_alike(rule, grant.selector))
+      alike.has(rule) == (rules.has(rule) and selector_of(rule) == grant.selector)
     }
 
     prove grant.merges(rules)
@@ -105,7 +105,7 @@ pub fn Rulebook.candidates(self, world: World) -> List<Text> {
   for ids in distinct {
     invariant every grant in @grants {
       every id: Text {
-        if world.has(id) and is_selected(Rule { ids: grant.selector.ids }, id, none) {
+        if world.has(id) and fits(Selector { ids: grant.selector.ids }, id, none) {
           found.has(id) or _rest.has(grant.selector.ids)
         }
       }
@@ -127,9 +127,7 @@ pub fn Rulebook.grants_for(self, id: Str, fields: read Fields?) -> List<Frozen<G
     if @grants[at].selector.selects(id, fields) { @grants[at] } else { none }
   })
 
-  prove every grant in found {
-    is_selected(grant.selector, id, fields) and grant.merges(@rules)
-  }
+  prove every grant in found { fits(grant.selector, id, fields) and grant.merges(@rules) }
 
   proof grants_stand_for_rules(found, @rules, id, fields)
   found
@@ -137,15 +135,14 @@ pub fn Rulebook.grants_for(self, id: Str, fields: read Fields?) -> List<Frozen<G
 
 // The rest is for claims.
 
-spec fn is_alike(a: Rule, b: Rule) -> Bool { a.ids == b.ids and a.labels == b.labels }
-
-// Some of the rules have its ids and labels, and it gives just what those do.
+// Some of the rules have its selector, and it gives just what those do.
 spec fn Grant.merges(self, rules: [Rule]) -> Bool {
   opaque
 
-  (any rule in rules { is_alike(rule, @selector) }) and every field: Text? {
-    @includes(field)
-      == any rule in rules { is_alike(rule, @selector) and is_in_scope(rule.scope, field) }
+  (any rule in rules { selector_of(rule) == @selector }) and every field: Text? {
+    @includes(field) == any rule in rules {
+      selector_of(rule) == @selector and is_in_scope(rule.scope, field)
+    }
   }
 }
 
@@ -158,19 +155,18 @@ pub spec fn stand_for(grants: [Frozen<Grant>], rules: [Rule], id: Str, fields: F
       }
     })
     and every name: Text {
-      grants.any(grant => has_label(grant.selector, name))
-        == any rule in rules { is_selected(rule, id, fields) and has_label(rule, name) }
+      grants.any(grant => has_label(grant.selector.labels, name)) == any rule in rules {
+        is_selected(rule, id, fields) and has_label(rule.labels, name)
+      }
     }
 }
 
 proof fn grants_stand_for_rules(grants: [Frozen<Grant>], rules: [Rule], id: Str, fields: Fields?) {
-  require every grant in grants {
-    is_selected(grant.selector, id, fields) and grant.merges(rules)
-  }
+  require every grant in grants { fits(grant.selector, id, fields) and grant.merges(rules) }
 
   require every rule in rules {
     if is_selected(rule, id, fields) {
-      any grant in grants { is_alike(rule, grant.selector) }
+      any grant in grants { selector_of(rule) == grant.selector }
     }
   }
 

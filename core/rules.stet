@@ -46,27 +46,9 @@ pub fn Rule.all_but(self, fields: [Text]) -> Rule {
   Rule { ..self, scope }
 }
 
-// Lists the one id, whether or not the world has it, or else the world's that have the prefix.
-internal fn Ids.candidates(self, world: World) -> List<Text> {
-  claim every id: Text {
-    if world.has(id) and is_selected(Rule { ids: self }, id, none) { result.has(id) }
-  }
-
-  match self {
-    :exactly(id) => [id]
-    :starting_with(prefix) => world.ids(prefix)
-  }
-}
-
 // An object that doesn't exist has no labels to say that it is someone else's, so its id decides.
 pub fn Rule.selects(self, id: Str, fields: read Fields?) -> Bool {
-  has_id = match @ids {
-    :exactly(wanted) => id == wanted
-    :starting_with(prefix) => id.starts_with(prefix)
-  }
-
-  existing = fields else return has_id
-  has_id and @labels.all(label => existing.get(label.field) == label.value)
+  selects(@ids, @labels, id, fields)
 }
 
 // With no field, this asks about creating and deleting the object.
@@ -77,11 +59,51 @@ pub fn Scope.includes(self, field: Text?) -> Bool {
   }
 }
 
+// The part of a rule that says which objects it is for.
+internal data Selector { ids: Ids, labels: List<Label> = [] }
+
+internal fn Rule.selector(self) -> Selector { Selector { ids: @ids, labels: @labels } }
+
+internal fn Selector.selects(self, id: Str, fields: read Fields?) -> Bool {
+  selects(@ids, @labels, id, fields)
+}
+
+fn selects(ids: Ids, labels: [Label], id: Str, fields: read Fields?) -> Bool {
+  has_id = match ids {
+    :exactly(wanted) => id == wanted
+    :starting_with(prefix) => id.starts_with(prefix)
+  }
+
+  existing = fields else return has_id
+  has_id and labels.all(label => existing.get(label.field) == label.value)
+}
+
+// Lists the one id, whether or not the world has it, or else the world's that have the prefix.
+internal fn Ids.candidates(self, world: World) -> List<Text> {
+  claim every id: Text {
+    if world.has(id) and fits(Selector { ids: self }, id, none) { result.has(id) }
+  }
+
+  match self {
+    :exactly(id) => [id]
+    :starting_with(prefix) => world.ids(prefix)
+  }
+}
+
 // The claims' own account of rules, which shares no code with the rest of this file.
 
 pub spec fn is_selected(rule: Rule, id: Str, fields: Fields?) -> Bool {
-  (rule.ids == :exactly(id) or (rule.ids is :starting_with(prefix) and id.starts_with(prefix)))
-    and every label in rule.labels {
+  fits(selector_of(rule), id, fields)
+}
+
+internal spec fn selector_of(rule: Rule) -> Selector {
+  Selector { ids: rule.ids, labels: rule.labels }
+}
+
+internal spec fn fits(selector: Selector, id: Str, fields: Fields?) -> Bool {
+  (selector.ids == :exactly(id)
+      or (selector.ids is :starting_with(prefix) and id.starts_with(prefix)))
+    and every label in selector.labels {
       if fields is some(existing) { existing.get(label.field) == label.value }
     }
 }
@@ -95,8 +117,8 @@ pub spec fn is_in_scope(scope: Scope, field: Text?) -> Bool {
   }
 }
 
-pub spec fn has_label(rule: Rule, name: Text) -> Bool {
-  any label in rule.labels { label.field == name }
+pub spec fn has_label(labels: [Label], name: Text) -> Bool {
+  any label in labels { label.field == name }
 }
 
 // The rule is for the same objects as the wider one, and gives what both that and the limit do.
