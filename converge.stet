@@ -9,9 +9,9 @@ import ./core/report
 import ./core/rounds
 import ./core/rules
 import ./core/script
-import ./core/search
 import ./core/settling
 import ./core/setup
+import ./core/survey
 import ./core/trial
 import ./core/world
 import ./core/writes
@@ -56,9 +56,9 @@ pub type Place = writes.Place
 pub type Content = writes.Content
 
 // Searching for problems.
-pub type Search = search.Search
+pub type Search = survey.Search
 pub type Chaos = chaos.Chaos
 pub type Positive = chaos.Positive
-pub type Survey = search.Survey
-pub type Finding = search.Finding
-pub type Repair = search.Repair
+pub type Survey = survey.Survey
+pub type Finding = survey.Finding
+pub type Repair = survey.Repair

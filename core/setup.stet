@@ -7,8 +7,8 @@ import ./meaning { Scene }
 import ./report { Report }
 import ./rounds { Controller, SizeLimit, State, are_distinct, is_among }
 import ./script { ScriptError, Step }
-import ./search { Search, Survey }
 import ./settling { RoundLimit }
+import ./survey { Search, Survey, explore, is_used, sweep }
 import ./trial { Trial, a_refusal_is_final, lists_crashes }
 import ./world { Object, World }
 
@@ -180,7 +180,7 @@ pub fn System.explore(self, options: Search = Search {}) -> Survey {
   // any other rule of its controller.
   claim result.lists_unused_targets(self, options, options.runs)
 
-  search.explore(self, options)
+  explore(self, options)
 }
 
 // An assertion for a test, which panics if exploring finds a problem or an unused target. It
@@ -191,14 +191,14 @@ pub fn System.check(self, options: Search = Search {}) {
 
   // Nobody is left believing that a target was tested, if it never offered anything to damage.
   claim if options.chaos.targets is some(targets) {
-    every rule in targets { search.is_used(rule, self, options, options.runs) }
+    every rule in targets { is_used(rule, self, options, options.runs) }
   }
 
   // Nor that a controller was, if nothing that it owns could ever be damaged.
   claim if options.chaos.targets is none {
     every controller in @controllers {
       controller.owns.size == 0
-        or any rule in controller.owns { search.is_used(rule, self, options, options.runs) }
+        or any rule in controller.owns { is_used(rule, self, options, options.runs) }
     }
   }
 
@@ -219,7 +219,7 @@ pub fn System.sweep(self, script: [Step] = []) -> Survey fails ScriptError {
     }
   }
 
-  search.sweep(self, script)
+  sweep(self, script)
 }
 
 // An assertion for a test, like `check`. It panics if the sweep has a problem or had no write to

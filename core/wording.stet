@@ -5,7 +5,7 @@ import ./audit { Churn, IdleWrites, Trespass }
 import ./report { Problem, Report }
 import ./rules { Rule }
 import ./script { Step }
-import ./search { Repair, Survey }
+import ./survey { Repair, Survey }
 import ./trial { Crash }
 import ./writes { Place }
 

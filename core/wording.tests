@@ -1,8 +1,8 @@
 import ./rules { Rule }
 import ./samples { box, follower, keeper, repeater, ticker, waiter }
 import ./script { ScriptError }
-import ./search { Search }
 import ./setup { SetupError, System }
+import ./survey { Search }
 
 test "a settled run shows its script, its idle writes and its unmet goals" {
   system = System([box([("a", 0), ("b", 0)])], [keeper("k", "a", 0)], [:has(box([("b", 0)]))])

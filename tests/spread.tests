@@ -2,7 +2,7 @@
 
 import converge { Chaos, Controller, Object, Repair, Rule, Search, Step, System, World, Write }
 import random
-import ../core/search { random_run }
+import ../core/survey { random_run }
 import ./configs { configs, keeps, scaler, web }
 import ./robots { Cell, Grant, Table, random_design, table_of }
 

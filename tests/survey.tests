@@ -2,7 +2,7 @@
 
 import converge { Chaos, Finding, Report, Search, Step, Survey }
 import random
-import ../core/search { random_run }
+import ../core/survey { random_run }
 import ./robots { Design, Table, random_design, table_of }
 import ./trespass { expect_every_trespass }
 

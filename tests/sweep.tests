@@ -8,7 +8,7 @@ import random
 import sim
 import tasks
 import ../core/samples { repeater }
-import ../core/search { random_run }
+import ../core/survey { random_run }
 import ./disks { leaky, leaky_disks, mended, one_disk }
 import ./robots { random_design }
 import ./trespass { expect_every_trespass, first_trespasses }

@@ -5,7 +5,7 @@ import random
 import sim
 import tasks
 import ../core/samples { repeater }
-import ../core/search { random_run }
+import ../core/survey { random_run }
 import ./configs { configs, keeps, scaler, web }
 import ./robots { Grant, Table, random_design, random_grant, table_of }
 
