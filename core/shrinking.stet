@@ -33,7 +33,7 @@ fn Survey.shrink_findings(edit self, system: System, options: Chaos) {
 }
 
 // Returns the report of a slightly simpler script that still shows the same, if there is one. The
-// problems of every script that it tries are noted.
+// problems and trespasses of every script that it tries are noted.
 fn Survey.simplify(
   edit self,
   system: System,
@@ -42,7 +42,7 @@ fn Survey.simplify(
   still_shows: fn(Report) -> Bool,
 ) -> Report? {
   claim if result is some(run) {
-    is_fair_run(system, options, run) and still_shows(run) and @has_problems_of(run)
+    is_fair_run(system, options, run) and still_shows(run) and @has_noted(run)
   }
 
   claim @builds_on(old self)
@@ -55,7 +55,7 @@ fn Survey.simplify(
     var trial = system.begin()
     taken = options.follow(edit trial, candidate) else continue
     run = report.conclude(trial, taken, system.goals)
-    @note_problems(run)
+    @note(run)
     if still_shows(run) { return run }
   }
 

@@ -45,6 +45,7 @@ internal fn Survey.is_clean(self) -> Bool {
   @findings.is_empty() and @unused_targets.is_empty() and not @had_no_write_to_crash_after
 }
 
+// Counts the run, and keeps what is new in it.
 fn Survey.add(edit self, run: Report) {
   claim @runs == old @runs + 1 and @repaired_runs == old @repaired_runs + repair_count(run)
   claim @covers(run)
@@ -59,7 +60,7 @@ fn Survey.add(edit self, run: Report) {
 
   claim @unused_targets == old @unused_targets
 
-  @note_problems(run)
+  @note(run)
   @runs += 1
   @idle_writes += run.idle_writes.sum(idle => idle.count)
   if run.outcome is :settled(rounds, []) {
@@ -70,26 +71,38 @@ fn Survey.add(edit self, run: Report) {
   }
 }
 
-// Adds a finding for each of the run's problems that is new, and each new place that it trespassed
-// on.
+// Keeps whatever is new among the run's problems and trespasses, without counting the run.
+fn Survey.note(edit self, run: Report) {
+  claim @has_noted(run) and @builds_on(old self) and @stays_sound(old self, run)
+  claim every system: System {
+    if (old self).is_backed_by(system) and replays(system, run) { @is_backed_by(system) }
+  }
+
+  @note_problems(run)
+  @note_trespasses(run)
+}
+
 fn Survey.note_problems(edit self, run: Report) {
   claim @has_problems_of(run)
-  claim identical(self, Survey { ..old self, findings: @findings, trespasses: @trespasses })
+  claim identical(self, Survey { ..old self, findings: @findings })
   claim (old @findings).size <= @findings.size
     and @findings[..(old @findings).size] == old @findings
   claim every finding in @findings[(old @findings).size..] {
     finding.report == run and run.shows(finding.problem)
   }
 
+  for problem in run.problems() {
+    if @findings.any(finding => finding.problem == problem) { continue }
+    @findings.push(Finding { problem, report: run })
+  }
+}
+
+fn Survey.note_trespasses(edit self, run: Report) {
+  claim identical(self, Survey { ..old self, trespasses: @trespasses })
   claim every key: (Text, Place) {
     @trespasses.get(key)
       == ((old @trespasses).get(key)
         else if run.trespasses_on(key) { some(run.script) } else { none })
-  }
-
-  for problem in run.problems() {
-    if @findings.any(finding => finding.problem == problem) { continue }
-    @findings.push(Finding { problem, report: run })
   }
 
   places = run.trespassed_places()
@@ -139,12 +152,12 @@ spec fn Survey.builds_on(self, earlier: Survey) -> Bool {
 }
 
 // Each finding, and the slowest repair, has a script that shows it again, and that shows no problem
-// which the survey lacks. Each trespass has a script that shows it again too.
+// or trespass which the survey lacks. Each trespass has a script that shows it again too.
 pub spec fn Survey.is_backed_by(self, system: System) -> Bool {
   (every finding in @findings {
     replays(system, finding.report)
       and finding.report.shows(finding.problem)
-      and @has_problems_of(finding.report)
+      and @has_noted(finding.report)
   })
     and (every key, script in @trespasses {
       system.report_of(script) is some(run) and run.trespasses_on(key)
@@ -152,7 +165,7 @@ pub spec fn Survey.is_backed_by(self, system: System) -> Bool {
     and if @slowest_repair is some(slowest) {
       system.report_of(slowest.script) is some(run)
         and run.outcome == :settled(slowest.rounds, [])
-        and @has_problems_of(run)
+        and @has_noted(run)
     }
 }
 
@@ -163,22 +176,28 @@ internal spec fn Survey.keeps_to(self, options: Chaos, system: System) -> Bool {
     and if @slowest_repair is some(slowest) { options.permits(slowest.script, system.begin()) }
 }
 
-// Each of the run's problems was found, and its repair is no slower than the slowest.
+// It has the run's problems and trespasses, and the run's repair is no slower than the slowest.
 pub spec fn Survey.covers(self, run: Report) -> Bool {
-  @has_problems_of(run)
+  @has_noted(run)
     and if run.outcome is :settled(rounds, []) {
       @slowest_repair is some(slowest) and slowest.rounds >= rounds
     }
 }
 
-// It has each of the run's problems, and each place that the run wrote outside ownership.
+spec fn Survey.has_noted(self, run: Report) -> Bool {
+  @has_problems_of(run) and @has_trespasses_of(run)
+}
+
 spec fn Survey.has_problems_of(self, run: Report) -> Bool {
-  (every problem: Problem {
+  every problem: Problem {
     if run.shows(problem) { @findings.any(finding => finding.problem == problem) }
-  })
-    and every key: (Text, Place) {
-      if run.trespasses_on(key) { @trespasses.has(key) }
-    }
+  }
+}
+
+spec fn Survey.has_trespasses_of(self, run: Report) -> Bool {
+  every key: (Text, Place) {
+    if run.trespasses_on(key) { @trespasses.has(key) }
+  }
 }
 
 spec fn repair_count(run: Report?) -> Int {
