@@ -15,25 +15,21 @@ pub fn explore(system: System, search: Search) -> Survey {
   var survey = Survey {}
   undisturbed = report.conclude(system.begin(), [], system.goals)
   survey.add(undisturbed)
-  var unused = unused_in(undisturbed, judged_groups(system, search.chaos), system)
+  var unused = unused_in_run(targets_to_judge(system, search.chaos), undisturbed, system)
   for index in 0..search.runs {
     invariant survey.is_sound(system, search.chaos) and survey.sums_up(system, search, index)
-    invariant every group: List<Rule> {
-      unused.has(group)
-        == (is_judged(group, system, search.chaos)
-          and every rule in group { not is_used(rule, system, search, index) })
-    }
+    invariant remain_after(unused, system, search, index)
 
     run = random_run(system, search, index)
     proof one_more_run(system, search, index, run)
     survey.add(run)
-    unused = unused_in(run, unused, system)
+    unused = unused_in_run(unused, run, system)
   }
 
-  survey.unused_targets = unused.flatten()
+  survey.unused_targets = unused.flat_map(target => target.rules)
 
   prove survey.sums_up(system, search, search.runs)
-  proof unused_groups_make_the_list(survey, unused, system, search)
+  proof the_rest_make_the_list(survey, unused, system, search)
   spec unshrunk = survey
   survey.shrink_slowest_repair(system, search.chaos)
   survey.shrink_findings(system, search.chaos)

@@ -7,6 +7,7 @@ import ./rounds { Event }
 import ./rules { Rule }
 import ./script { ScriptError, Step }
 import ./setup { System }
+import ./targets { Target, has_target, is_used_in_world, makes_a_target, offers_damage, targets_of }
 import ./trial { a_refusal_is_final }
 import ./wording
 import ./world { World }

@@ -2,92 +2,66 @@
 
 part of survey
 
-// Each given target is judged by itself. A controller's rules are judged together, since it may own
-// some things that never appear.
-fn judged_groups(system: System, options: Chaos) -> List<List<Rule>> {
-  claim every group: List<Rule> { result.has(group) == is_judged(group, system, options) }
-
-  if options.targets is some(given) { return given.map(rule => List.filled(1, rule)) }
-  system.controllers.map(controller => controller.owns).filter(owns => not owns.is_empty())
-}
-
-// Returns the groups in which no rule offers damage at the run's start, after any of its steps, or
-// at its end. A report only has the last of those worlds, so the script is played again for the
-// others.
-fn unused_in(run: Report, groups: [List<Rule>], system: System) -> List<List<Rule>> {
-  claim every group: List<Rule> {
-    result.has(group)
-      == (groups.has(group) and every rule in group { not is_used_in(run, rule, system) })
+// Leaves out the controllers that have no rules, which would have every script played again.
+fn targets_to_judge(system: System, options: Chaos) -> List<Target> {
+  claim every rules: List<Rule> {
+    has_target(result, rules) == is_judged(rules, system, options)
   }
 
-  var unused = groups.filter(group => has_no_aim(group, run.world))
+  targets_of(options.targets, system.controllers).filter(target => not target.rules.is_empty())
+}
+
+// Returns the targets that aren't used at the run's start, after any of its steps, or at its end.
+// A report only has the last of those worlds, so the script is played again for the others.
+fn unused_in_run(targets: [Target], run: Report, system: System) -> List<Target> {
+  claim every rules: List<Rule> {
+    has_target(result, rules)
+      == (has_target(targets, rules)
+        and every rule in rules { not is_used_in_run(rule, run, system) })
+  }
+
+  var unused = unused_in_world(targets, run.world)
   if unused.is_empty() { return unused }
 
   var trial = system.begin()
   prove every rule: Rule {
-    is_used_along(run.script[..0], rule, system) == chaos.offers_damage(rule, trial.state.world)
+    is_used_along(rule, run.script[..0], system) == is_used_in_world(rule, trial.state.world)
   }
 
-  unused.retain(group => has_no_aim(group, trial.state.world))
+  unused = unused_in_world(unused, trial.state.world)
   for at, step in run.script {
     invariant identical(system.begin().after(run.script[..at]), trial)
-    invariant every group: List<Rule> {
-      unused.has(group)
-        == (groups.has(group)
-          and offer_nothing(group, run.world)
-          and are_unused_along(run.script[..at], group, system))
+    invariant every rules: List<Rule> {
+      has_target(unused, rules)
+        == (has_target(targets, rules) and every rule in rules {
+          not is_used_in_world(rule, run.world)
+            and not is_used_along(rule, run.script[..at], system)
+        })
     }
 
     trial.perform(step) catch _ { panic("a script that has run once runs again") }
-    prove every group: List<Rule> {
-      are_unused_along(run.script[..at + 1], group, system)
-        == (are_unused_along(run.script[..at], group, system)
-          and offer_nothing(group, trial.state.world))
+    prove every rule: Rule {
+      is_used_along(rule, run.script[..at + 1], system)
+        == (is_used_along(rule, run.script[..at], system)
+          or is_used_in_world(rule, trial.state.world))
     }
 
-    unused.retain(group => has_no_aim(group, trial.state.world))
+    unused = unused_in_world(unused, trial.state.world)
   }
 
   unused
 }
 
-fn has_no_aim(group: [Rule], world: World) -> Bool {
-  claim result == offer_nothing(group, world)
+fn unused_in_world(targets: [Target], world: World) -> List<Target> {
+  claim every rules: List<Rule> {
+    has_target(result, rules)
+      == (has_target(targets, rules) and every rule in rules { not is_used_in_world(rule, world) })
+  }
 
-  not group.any(rule => chaos.has_aim(rule, world))
+  targets.filter(target => not target.rules.any(rule => offers_damage(rule, world)))
 }
 
 // The rest is for claims.
-
-// The rule offers some damage in the undisturbed run, or in that many of the search's random ones.
-pub spec fn is_used(rule: Rule, system: System, search: Search, count: Size) -> Bool {
-  opaque
-
-  (system.report_of([]) is some(undisturbed) and is_used_in(undisturbed, rule, system))
-    or any index in 0..count {
-      drawn(system, search, index) is some(run) and is_used_in(run, rule, system)
-    }
-}
-
-spec fn is_used_in(run: Report, rule: Rule, system: System) -> Bool {
-  opaque
-
-  chaos.offers_damage(rule, run.world) or is_used_along(run.script, rule, system)
-}
-
-// It does so in the starting world, or after one of these steps.
-spec fn is_used_along(script: [Step], rule: Rule, system: System) -> Bool {
-  (system.begin().after(script) is some(trial) and chaos.offers_damage(rule, trial.state.world))
-    or (script.size > 0 and is_used_along(script[..script.size - 1], rule, system))
-}
-
-spec fn offer_nothing(group: [Rule], world: World) -> Bool {
-  every rule in group { not chaos.offers_damage(rule, world) }
-}
-
-spec fn are_unused_along(script: [Step], group: [Rule], system: System) -> Bool {
-  every rule in group { not is_used_along(script, rule, system) }
-}
 
 // It lists just those of the caller's targets that aren't used or, if none were given, just the
 // rules of each controller that has no used one.
@@ -105,32 +79,59 @@ pub spec fn Survey.lists_unused_targets(self, system: System, search: Search, co
   }
 }
 
+// The rule is used in the undisturbed run, or in that many of the search's random ones.
+pub spec fn is_used(rule: Rule, system: System, search: Search, count: Size) -> Bool {
+  opaque
+
+  (system.report_of([]) is some(undisturbed) and is_used_in_run(rule, undisturbed, system))
+    or any index in 0..count {
+      drawn(system, search, index) is some(run) and is_used_in_run(rule, run, system)
+    }
+}
+
+spec fn is_used_in_run(rule: Rule, run: Report, system: System) -> Bool {
+  opaque
+
+  is_used_in_world(rule, run.world) or is_used_along(rule, run.script, system)
+}
+
+// It is used in the starting world, or after one of these steps.
+spec fn is_used_along(rule: Rule, script: [Step], system: System) -> Bool {
+  (system.begin().after(script) is some(trial) and is_used_in_world(rule, trial.state.world))
+    or (script.size > 0 and is_used_along(rule, script[..script.size - 1], system))
+}
+
+spec fn is_judged(rules: [Rule], system: System, options: Chaos) -> Bool {
+  rules.size > 0 and makes_a_target(rules, options.targets, system.controllers)
+}
+
+// These are just the targets that have no used rule after that many random runs.
+spec fn remain_after(targets: [Target], system: System, search: Search, count: Size) -> Bool {
+  every rules: List<Rule> {
+    has_target(targets, rules)
+      == (is_judged(rules, system, search.chaos)
+        and every rule in rules { not is_used(rule, system, search, count) })
+  }
+}
+
 proof fn one_more_run(system: System, search: Search, index: Size, run: Report) {
   require index < search.runs, identical(drawn(system, search, index), some(run))
   claim every rule: Rule {
     is_used(rule, system, search, index + 1)
-      == (is_used(rule, system, search, index) or is_used_in(run, rule, system))
+      == (is_used(rule, system, search, index) or is_used_in_run(rule, run, system))
   }
 }
 
-proof fn unused_groups_make_the_list(
-  survey: Survey,
-  unused: [List<Rule>],
-  system: System,
-  search: Search,
-) {
-  require survey.unused_targets == unused.flatten()
-  require every group: List<Rule> {
-    unused.has(group)
-      == (is_judged(group, system, search.chaos)
-        and every rule in group { not is_used(rule, system, search, search.runs) })
-  }
-
+proof fn the_rest_make_the_list(survey: Survey, unused: [Target], system: System, search: Search) {
+  require survey.unused_targets == unused.flat_map(target => target.rules)
+  require remain_after(unused, system, search, search.runs)
   claim survey.lists_unused_targets(system, search, search.runs)
 
   prove every rule: Rule {
-    survey.unused_targets.has(rule) == any group in unused { group.has(rule) }
+    survey.unused_targets.has(rule) == any target in unused { target.rules.has(rule) }
   }
+
+  prove every target in unused { has_target(unused, target.rules) }
 
   if search.chaos.targets is some(given) {
     prove every rule in given {
@@ -140,9 +141,4 @@ proof fn unused_groups_make_the_list(
       prove is_judged(alone, system, search.chaos)
     }
   }
-}
-
-spec fn is_judged(group: [Rule], system: System, options: Chaos) -> Bool {
-  if options.targets is some(given) { return group.size == 1 and given.has(group[0]) }
-  group.size > 0 and any controller in system.controllers { controller.owns == group }
 }
