@@ -72,26 +72,50 @@ fn pause(is_first: Bool, edit rng: Rng) -> Step? {
   if rng.chance(0.5) { :play(rng.between(1, 3)) } else { none }
 }
 
-// Returns none if the kind that it draws has nothing to aim at.
+type Kind = removal | alteration | outdating | reordering | crash
+
+// Changing these, or the order of the kinds, changes every seed's scripts.
+table odds(kind: Kind, crashes: Bool) -> Int {
+  :removal    | _     => 3
+  :alteration | _     => 3
+  :outdating  | _     => 3
+  :reordering | _     => 1
+  :crash      | true  => 3
+  :crash      | false => 0
+}
+
+fn Chaos.draw_kind(self, edit rng: Rng) -> Kind {
+  claim if result is :crash { @crashes }
+
+  var ticket = rng.below(Kind.all.sum(kind => odds(kind, @crashes)))
+  for kind in Kind.all {
+    if ticket < odds(kind, @crashes) { return kind }
+    ticket -= odds(kind, @crashes)
+  }
+
+  panic("a ticket is below the sum of the odds")
+}
+
+// Returns none if the kind that it draws has nothing to disturb.
 fn Chaos.disturbance(self, trial: Trial, targets: Targets, edit rng: Rng) -> Step? {
   claim if result is some(step) { @is_fair(step, trial, targets.rules()) }
 
   world = trial.state.world
   names = trial.controllers.map(controller => controller.name)
-  match rng.below(if @crashes { 13 } else { 10 }) {
-    0..=2 => :remove(try targets.pick_object(world, edit rng))
-    3..=5 => {
+  match @draw_kind(edit rng) {
+    :removal => :remove(try targets.pick_object(world, edit rng))
+    :alteration => {
       (id, field) = try targets.pick_field(world, edit rng)
       if rng.chance(0.25) { return :erase(id, field) }
       :alter(id, field, altered(try world.field(id, field), edit rng))
     }
-    6..=8 => {
+    :outdating => {
       // Outdating a view again would keep the older one, and take its age past the limit.
       name = try rng.choice(names.filter(other => not trial.is_outdated(other)))
       :outdate(name, rng.between(1, @max_outdated_rounds))
     }
-    9 => :move_first(try rng.choice(names))
-    else => {
+    :reordering => :move_first(try rng.choice(names))
+    :crash => {
       controller = try rng.choice(trial.controllers)
       :crash(controller.name, rng.between(0, trial.writes_due(controller)))
     }
