@@ -11,6 +11,7 @@ import ./core/rules
 import ./core/script
 import ./core/settling
 import ./core/setup
+import ./core/size_limit
 import ./core/survey
 import ./core/trial
 import ./core/world
@@ -35,7 +36,7 @@ pub type Scope = rules.Scope
 pub type System = setup.System
 pub type Goal = goals.Goal
 pub type RoundLimit = settling.RoundLimit
-pub type SizeLimit = rounds.SizeLimit
+pub type SizeLimit = size_limit.SizeLimit
 pub type Step = script.Step
 pub type SetupError = setup.SetupError
 pub type ScriptError = script.ScriptError

@@ -33,7 +33,7 @@ internal fn Chaos.disturb(self, edit trial: Trial, edit rng: Rng) -> List<Step> 
       perform(edit trial, step, edit steps)
     }
 
-    if trial.is_over() { break }
+    if trial.is_oversized() { break }
     if @disturbance(trial, targets, edit rng) is some(step) {
       perform(edit trial, step, edit steps)
     }
@@ -42,8 +42,8 @@ internal fn Chaos.disturb(self, edit trial: Trial, edit rng: Rng) -> List<Step> 
   steps
 }
 
-// Takes a trial through a given script, and returns the steps that it took before the run was over.
-// Returns none at a step that couldn't have been drawn.
+// Takes a trial through a given script, and returns the steps that it took before it became
+// oversized, if it did. Returns none at a step that couldn't have been drawn.
 internal fn Chaos.follow(self, edit trial: Trial, script: [Step]) -> List<Step>? {
   claim if result is some(taken) {
     identical((old trial).after(taken), trial) and @permits(taken, old trial)
@@ -53,7 +53,7 @@ internal fn Chaos.follow(self, edit trial: Trial, script: [Step]) -> List<Step>?
   for at, step in script {
     invariant identical((old trial).after(script[..at]), trial)
 
-    if trial.is_over() { return script[..at] }
+    if trial.is_oversized() { return script[..at] }
     if not @could_draw(step, trial, targets) { return none }
     trial.perform(step) catch _ { panic("a shrunk script names the same controllers") }
   }

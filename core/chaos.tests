@@ -3,10 +3,14 @@ import ./samples { box, keeper, repeater }
 import ./world { Object }
 import ./writes { Write }
 
+fn trial_of(controllers: [Controller], start: [Object]) -> Trial {
+  Trial(controllers, World(start), max_rounds: 9, max_value_size: 100_000)
+}
+
 fn fresh_trial() -> Trial {
   pods = ["web", "db"].map(app => Object("pod/{app}", [("app", :text(app)), ("up", :flag(true))]))
   owns = [Rule.object("box").only(["a"]), Rule.prefix("pod/").labeled("app", :text("web"))]
-  Trial([repeater("r", owns, [])], World(pods.list() + [box([("a", 0), ("b", 0)])]), max_rounds: 9)
+  trial_of([repeater("r", owns, [])], pods.list() + [box([("a", 0), ("b", 0)])])
 }
 
 // Lists what 200 scripts do, without the values and the pauses.
@@ -94,7 +98,7 @@ test "a script keeps to its limit, and does the same again" (seed: Int) {
 fn crashes_drawn(controllers: [Controller], chaos: Chaos) -> Set<Step> {
   var rng = random.new(1), found = Set<Step>()
   for _ in 0..3000 {
-    var trial = Trial(controllers, World([box([("a", 0)])]), max_rounds: 9)
+    var trial = trial_of(controllers, [box([("a", 0)])])
     found.extend(chaos.disturb(edit trial, edit rng).filter(step => step is :crash(_, _)))
   }
 

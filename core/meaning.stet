@@ -6,6 +6,7 @@ import ./rounds {
 }
 import ./script { Step }
 import ./settling
+import ./size_limit
 import ./world { Value, World }
 
 // A view that a controller is shown until the log has that many rounds.
@@ -27,7 +28,7 @@ pub spec data Scene {
   // The rounds before the last disturbance, or the end of the last outdated view or crash.
   calm_from: Int = 0,
   is_decided: Bool = false,    // Whether the last settling found a repeat or a standstill.
-  is_oversized: Bool = false,  // Whether the last round passed max_value_size, which ends the run.
+  is_oversized: Bool = false,  // Whether the last round was oversized, which ends the run.
 }
 
 pub spec fn Scene.outdated_view(self, name: Text) -> World? {
@@ -58,7 +59,7 @@ pub spec fn Scene.after_round(self) -> Scene? {
     state: State { ..state, phase: try Size.of(rounds.phase_after(@controllers, @state.phase)) },
     log: @log + [events],
     cuts: @cuts + cuts.map(cut => (@log.size + 1, cut)),
-    is_oversized: rounds.passes_limit(events, state.memories, @max_value_size),
+    is_oversized: size_limit.has_oversized_value(events, state.memories, @max_value_size),
   }
 }
 
@@ -225,7 +226,7 @@ pub proof fn left_alone(scene: Scene, log: [List<Event>], end: State) {
   }
 }
 
-// No round follows one that has passed max_value_size.
+// No round follows an oversized one.
 pub proof fn nothing_follows(scene: Scene, count: Int, more: Int) {
   require 0 <= count <= max(more, 0)
   claim if scene.after_rounds(count) is some(end) and end.is_oversized {

@@ -6,6 +6,7 @@ import ./meaning { Scene }
 import ./rounds { Controller, Event, State, are_distinct, has_changes, is_at_rest }
 import ./script { Step }
 import ./settling
+import ./size_limit
 import ./trial { Crash, Trial, lists_crashes }
 import ./wording
 import ./world { World }
@@ -47,7 +48,11 @@ pub fn conclude(take trial: Trial, script: [Step], goals: [Goal]) -> Report {
   }
 
   claim if result.passed_max_value_size { result.outcome is :undecided(_, _) }
-  claim rounds.stops_in_time(result.log, old trial.max_value_size, result.passed_max_value_size)
+  claim size_limit.ends_at_oversized_write(
+    result.log,
+    old trial.max_value_size,
+    result.passed_max_value_size,
+  )
   claim is_judged_after_its_crashes(result)
   claim names_its_churn(result, old trial.max_rounds)
   claim if result.outcome is :endless(_, churn) { churn.size > 0 }
@@ -259,8 +264,8 @@ spec fn Report.has_endless_fight(self) -> Bool {
   @outcome is :endless(_, churn) and audit.has_fight(churn)
 }
 
-// A run that didn't settle names what changed in its loop, in the round that passed max_value_size,
-// or else in the second half of its settling.
+// A run that didn't settle names what changed in its loop, in its oversized round, or else in the
+// second half of its settling.
 pub spec fn names_its_churn(report: Report, max_rounds: Int) -> Bool {
   (count, churn) = match report.outcome {
     :settled(_, _) => return true

@@ -4,7 +4,7 @@ import ./directory { Directory }
 import ./ownership
 import ./rulebook { Rulebook }
 import ./rules { Rule }
-import ./world { Fields, World, holds_more_than, size_of }
+import ./world { Fields, World }
 import ./writes { Change, Place, Write }
 
 // A stored function can't use a port, so its answer depends on nothing but its arguments. That is
@@ -74,20 +74,6 @@ pub data Event {
 pub data Cut { controller: Text, made: Size, lost: List<Write> }
 
 pub data Round { after: State, events: List<Event>, cuts: List<Cut> }
-
-pub type SizeLimit = Int where it >= 1
-
-pub const default_max_value_size: SizeLimit = 100_000
-
-// Whether a turn changed a field to a value over the limit. A memory starts empty, and no round
-// follows one that passes the limit, so any such value in it is new.
-pub fn Round.passes(self, limit: SizeLimit) -> Bool {
-  claim result == passes_limit(@events, @after.memories, limit)
-
-  @after.memories.any(memory => memory.has_value_over(limit)) or @events.any(event => {
-    event.changes.any(change => change.after is :holds(value) and value.size() > limit)
-  })
-}
 
 // Names the controllers whose memory differs between the two.
 pub fn restless(controllers: [Controller], before: State, after: State) -> List<Text> {
@@ -233,30 +219,6 @@ fn Controller.reconcile(self, view: World, edit memories: Directory<Fields>) -> 
 pub fn has_changes(events: [Event]) -> Bool { events.any(event => not event.changes.is_empty()) }
 
 // The rest is for claims.
-
-// The round changed a field of the world to a value over the limit, or left one in a memory.
-pub spec fn passes_limit(events: [Event], memories: Directory<Fields>, limit: Int) -> Bool {
-  opaque
-
-  (any name: Text {
-    memories.get(name) is some(memory) and holds_more_than(memory, limit)
-  }) or writes_more_than(events, limit)
-}
-
-pub spec fn writes_more_than(events: [Event], limit: Int) -> Bool {
-  opaque
-
-  any event in events {
-    any change in event.changes { change.after is :holds(value) and size_of(value) > limit }
-  }
-}
-
-// Only the last round may change the world to a value over the limit, and then the run is over.
-pub spec fn stops_in_time(log: [List<Event>], limit: Int, is_over: Bool) -> Bool {
-  every at, events in log {
-    if writes_more_than(events, limit) { is_over and at == log.size - 1 }
-  }
-}
 
 spec fn memory_of(controller: Controller, memories: Directory<Fields>) -> Fields {
   memories.get(controller.name) else Fields()

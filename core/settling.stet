@@ -1,9 +1,10 @@
 // Leaves controllers alone until they have settled, or are sure never to.
 
 import ./rounds {
-  Controller, Event, Round, SizeLimit, State, are_distinct, has_changes, is_at_rest, is_content,
-  is_due, keeps_time, rounds_to_turn,
+  Controller, Event, Round, State, are_distinct, has_changes, is_at_rest, is_content, is_due,
+  keeps_time, rounds_to_turn,
 }
+import ./size_limit { SizeLimit }
 
 pub type RoundLimit = Int where it >= 1
 
@@ -12,8 +13,7 @@ pub type RoundLimit = Int where it >= 1
 // A run is also `settled` if the world and every memory have stood still for the longest interval,
 // which is then its `period`. Everyone has had a turn in those rounds, and will only repeat it.
 // One that is `undecided` names the controllers whose memory changed in its recent rounds.
-// One that is `oversized` passed the limit on a value's size in its last round, and names those
-// whose memory changed in that one.
+// One that is `oversized` had an oversized last round, and names those whose memory changed in it.
 pub type Verdict =
   | settled(period: Size)
   | endless(period: Size)
@@ -41,7 +41,7 @@ pub fn settle(
       and (result.verdict is :undecided(_)) == not is_decided(controllers, start, result.log.size)
   }
 
-  // It stops sooner just if a round passes the limit on a value's size.
+  // It stops sooner just if a round is oversized.
   claim every at in 0..result.log.size {
     is_oversized_round(controllers, start, at, max_value_size)
       == (result.verdict is :oversized(_) and at == result.log.size - 1)
@@ -75,7 +75,7 @@ pub fn settle(
 
     round = rounds.play(controllers, state, Map())
     prove next_round(controllers, state) == round
-    if round.passes(max_value_size) {
+    if size_limit.is_oversized(round, max_value_size) {
       verdict = Verdict.oversized(rounds.restless(controllers, state, round.after))
       log.push(round.events)
       return Settling { verdict, last: round.after, log }
@@ -181,7 +181,7 @@ pub spec fn is_oversized_round(
 ) -> Bool {
   state_after(controllers, start, count) is some(state)
     and next_round(controllers, state) is some(round)
-    and rounds.passes_limit(round.events, round.after.memories, limit)
+    and size_limit.has_oversized_value(round.events, round.after.memories, limit)
 }
 
 spec fn slowest(controllers: [Controller]) -> Int {

@@ -5,9 +5,10 @@ import ./audit
 import ./goals { Goal }
 import ./meaning { Scene }
 import ./report { Report }
-import ./rounds { Controller, SizeLimit, State, are_distinct, is_among }
+import ./rounds { Controller, State, are_distinct, is_among }
 import ./script { ScriptError, Step }
 import ./settling { RoundLimit }
+import ./size_limit { SizeLimit }
 import ./survey { Search, Survey, explore, is_used, sweep }
 import ./trial { Trial, a_refusal_is_final, lists_crashes }
 import ./world { Object, World }
@@ -41,7 +42,7 @@ pub fn System.new(
   controllers: [Controller],
   goals: [Goal] = [],
   max_rounds: RoundLimit = 100,
-  max_value_size: SizeLimit = rounds.default_max_value_size,
+  max_value_size: SizeLimit = 100_000,
 ) -> System fails SetupError {
   claim succeeds
     == (are_distinct(controllers) and every j in 0..start.size {
@@ -122,16 +123,16 @@ pub fn System.run(self, script: [Step] = []) -> Report fails ScriptError {
       and every controller in @controllers { is_among(controller, end.controllers) }
   }
 
-  // A run that passes max_value_size says so, and is never called settled or endless.
+  // An oversized run says so, and is never called settled or endless.
   claim if succeeds {
     @ending(script) is some(end) and result.passed_max_value_size == end.is_oversized
   }
 
   claim if succeeds and result.passed_max_value_size { result.outcome is :undecided(_, _) }
 
-  // No value that is written gets another round to grow in, once it is over the limit.
+  // No value that is written gets another round to grow in, once it is oversized.
   claim if succeeds {
-    rounds.stops_in_time(result.log, @max_value_size, result.passed_max_value_size)
+    size_limit.ends_at_oversized_write(result.log, @max_value_size, result.passed_max_value_size)
   }
 
   // In any other, every crash has happened. None is in the rounds of repair or in those that

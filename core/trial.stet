@@ -1,13 +1,17 @@
 // One run: the steps of a script, and then a verdict.
 
 import ./meaning { Scene }
-import ./rounds { Controller, Cut, Event, Seat, SizeLimit, State, are_distinct, is_among, is_due }
+import ./rounds { Controller, Cut, Event, Seat, State, are_distinct, is_among, is_due }
 import ./script { ScriptError, Step }
 import ./settling { RoundLimit, Verdict }
+import ./size_limit { SizeLimit }
 import ./world { World }
 import ./writes { Write }
 
 type OutdatedView { world: World, rounds_left: Size }
+
+// An oversized trial names the controllers whose memory changed in its last round.
+type Status = running | oversized(restless: List<Text>)
 
 pub data Crash {
   round: Int,  // The first is 1.
@@ -26,20 +30,19 @@ pub type Trial {
   pub readonly log: List<List<Event>> = [],  // The writes of each round.
   pub readonly crashes: List<Crash> = [],
   pub readonly disturbed_rounds: Size = 0,  // How many had been played when disturbances stopped.
-  // Set by a round that passes max_value_size, to the controllers whose memory changed in it.
-  oversized: List<Text>? = none,
+  status: Status = :running,
 }
   claim @disturbed_rounds <= @log.size
   claim every _, view in @outdated { view.rounds_left > 0 }
   claim every crash in @crashes { crash.round <= @disturbed_rounds }
-  claim rounds.stops_in_time(@log, @max_value_size, @oversized is not none)
-  claim @oversized is none or @log.size > 0
+  claim size_limit.ends_at_oversized_write(@log, @max_value_size, @status is :oversized(_))
+  claim @status is :running or @log.size > 0
 
 pub fn Trial.new(
   controllers: [Controller],
   start: World,
   max_rounds: RoundLimit,
-  max_value_size: SizeLimit = rounds.default_max_value_size,
+  max_value_size: SizeLimit,
 ) -> Trial {
   claim if are_distinct(controllers) {
     result.is_at(Scene { controllers, state: State { world: start }, max_value_size })
@@ -50,8 +53,8 @@ pub fn Trial.new(
   Trial { max_rounds, max_value_size, controllers, state: State { world: start } }
 }
 
-// Once a round has passed max_value_size, no other is played, and any further step is dropped.
-pub fn Trial.is_over(self) -> Bool { @oversized is not none }
+// Once a round has been oversized, no other is played, and any further step is dropped.
+pub fn Trial.is_oversized(self) -> Bool { @status is :oversized(_) }
 
 pub fn Trial.perform(edit self, step: Step) fails ScriptError {
   claim every controller in old @controllers { is_among(controller, @controllers) }
@@ -67,7 +70,7 @@ pub fn Trial.perform(edit self, step: Step) fails ScriptError {
     }
   }
 
-  if @is_over() { return }
+  if @is_oversized() { return }
   match step {
     :play(count) => for played in 0..count {
       invariant identical(@controllers, old @controllers) and @max_rounds == old @max_rounds
@@ -75,7 +78,7 @@ pub fn Trial.perform(edit self, step: Step) fails ScriptError {
         if (old self).is_at(scene) { @is_at(scene.after_rounds(played)) }
       }
 
-      if @is_over() {
+      if @is_oversized() {
         prove every scene: Scene {
           if (old self).is_at(scene) { @is_at(scene.after_rounds(count)) }
         } by {
@@ -118,8 +121,8 @@ pub fn Trial.perform(edit self, step: Step) fails ScriptError {
 // Waits for every view to be current and every crash to happen, since no verdict can be given
 // before that.
 pub fn Trial.settle(edit self) -> Verdict {
-  claim identical(@controllers, old @controllers) and @is_over() == (result is :oversized(_))
-  claim @is_over() or (@outdated.is_empty() and @crashing.is_empty())
+  claim identical(@controllers, old @controllers) and @is_oversized() == (result is :oversized(_))
+  claim @is_oversized() or (@outdated.is_empty() and @crashing.is_empty())
   claim settling.is_justified(result, @controllers, @state, @log)
   claim if result is :settled(period) | :endless(period) { @disturbed_rounds <= @log.size - period }
   claim if result is :undecided(_) { @log.size >= @max_rounds }
@@ -132,7 +135,7 @@ pub fn Trial.settle(edit self) -> Verdict {
     }
   }
 
-  while not @is_over() and (not @outdated.is_empty() or not @crashing.is_empty()) {
+  while not @is_oversized() and (not @outdated.is_empty() or not @crashing.is_empty()) {
     invariant every scene: Scene {
       if (old self).is_at(scene) {
         @is_at(scene.after_rounds(@log.size - scene.log.size))
@@ -148,7 +151,7 @@ pub fn Trial.settle(edit self) -> Verdict {
     @play_round()
   }
 
-  if @oversized is some(restless) {
+  if @status is :oversized(restless) {
     prove every scene: Scene {
       if (old self).is_at(scene) {
         scene.after_settling(@max_rounds) is some(end) and @is_at(end) and not end.is_decided
@@ -199,12 +202,12 @@ pub fn Trial.settle(edit self) -> Verdict {
 
   @state = ending.last
   @log.append(ending.log)
-  if ending.verdict is :oversized(restless) { @oversized = restless }
+  if ending.verdict is :oversized(restless) { @status = :oversized(restless) }
   ending.verdict
 }
 
 fn Trial.play_round(edit self) {
-  proved require not @is_over()
+  proved require not @is_oversized()
   claim identical(@controllers, old @controllers) and @max_rounds == old @max_rounds
   claim @log.size == old @log.size + 1 and @max_value_size == old @max_value_size
   claim every scene: Scene {
@@ -261,8 +264,8 @@ fn Trial.play_round(edit self) {
     meaning.a_round_keeps_the_schedule(scene)
   }
 
-  if round.passes(@max_value_size) {
-    @oversized = rounds.restless(@controllers, @state, round.after)
+  if size_limit.is_oversized(round, @max_value_size) {
+    @status = :oversized(rounds.restless(@controllers, @state, round.after))
   }
 
   @state = round.after
@@ -291,12 +294,15 @@ pub fn Trial.is_outdated(self, name: Str) -> Bool { @outdated.has(name) }
 pub fn Trial.writes_due(self, controller: Controller) -> Size {
   if controller.has_turn(@state.phase) { return @writes_in_next_round(controller.name) }
   var ahead = copy self
-  while not ahead.is_over() and not controller.has_turn(ahead.state.phase) { ahead.play_round() }
+  while not ahead.is_oversized() and not controller.has_turn(ahead.state.phase) {
+    ahead.play_round()
+  }
+
   ahead.writes_in_next_round(controller.name)
 }
 
 fn Trial.writes_in_next_round(self, name: Str) -> Size {
-  if @is_over() { return 0 }
+  if @is_oversized() { return 0 }
   views = Map<Text, World>.of_pairs(@outdated.map((other, view) => (other, view.world)))
   rounds.play(@controllers, @state, views, @crashing).events
     .count(event => event.controller == name)
@@ -321,7 +327,7 @@ pub spec fn Trial.is_at(self, point: Scene?) -> Bool {
     and @state == scene.state
     and @log == scene.log
     and @max_value_size == scene.max_value_size
-    and @is_over() == scene.is_oversized
+    and @is_oversized() == scene.is_oversized
     and lists_crashes(@crashes, scene)
     and @disturbed_rounds == min(scene.calm_from, @log.size)
     and (every name: Text { @outdated.get(name)?.world == scene.outdated_view(name) })

@@ -1,7 +1,8 @@
 import ./samples { box, follower, keeper, number }
 
 fn after(controllers: [Controller], steps: [Step]) -> Trial {
-  var trial = Trial(controllers, World([box([("a", 0), ("b", 0)])]), max_rounds: 50)
+  var trial =
+    Trial(controllers, World([box([("a", 0), ("b", 0)])]), max_rounds: 50, max_value_size: 100_000)
   for step in steps { trial.perform(step) }
   trial
 }

@@ -36,8 +36,8 @@ type Model {
   last_disturbed: Int = 0,
   deeds: List<Deed> = [],
   crashes: List<Crash> = [],
-  is_over: Bool = false,      // A value has passed its limit.
-  restless: List<Text> = [],  // Whose clock changed in the last round.
+  is_oversized: Bool = false,  // A value has passed its limit.
+  restless: List<Text> = [],   // Whose clock changed in the last round.
 }
 
 fn written(table: Table, reflex: Reflex) -> Table {
@@ -99,7 +99,7 @@ fn Model.is_too_large(self, number: Int?) -> Bool {
 }
 
 fn Model.play(edit self) {
-  if @is_over { return }
+  if @is_oversized { return }
   @round += 1
   @restless = []
   for robot in @robots {
@@ -137,7 +137,10 @@ fn Model.play(edit self) {
         was_misled,
       })
 
-      if differences(@table, next).any(cell => @is_too_large(next.get(cell))) { @is_over = true }
+      if differences(@table, next).any(cell => @is_too_large(next.get(cell))) {
+        @is_oversized = true
+      }
+
       @table = next
     }
 
@@ -148,7 +151,7 @@ fn Model.play(edit self) {
     }
 
     if @clocks[robot.name] != clock { @restless.push(robot.name) }
-    if @is_too_large(@clocks[robot.name]) { @is_over = true }
+    if @is_too_large(@clocks[robot.name]) { @is_oversized = true }
   }
 }
 
@@ -156,14 +159,14 @@ fn Model.play(edit self) {
 // time.
 fn Model.settle(edit self) -> Int? {
   while @frozen.any((_, view) => view.1 > @round) or @doomed.any(doom => doom.1 > @round) {
-    if @is_over { return none }
+    if @is_oversized { return none }
     @play()
   }
 
   longest = @robots.map(robot => robot.interval).max() else panic("there are robots")
   var history = List<Snapshot>()
   loop {
-    if @is_over { return none }
+    if @is_oversized { return none }
     now = Snapshot {
       table: @table,
       clocks: @robots.map(robot => @clocks.get(robot.name) else 0),
@@ -186,7 +189,7 @@ fn Model.settle(edit self) -> Int? {
 // Makes up a step, and takes it. Returns none if the step that it drew would miss.
 fn Model.improvise(edit self, edit rng: Rng) -> Step? {
   // The step is dropped, so it can be one that would miss.
-  if @is_over {
+  if @is_oversized {
     return pick([Step.play(2), :settle, :remove("a"), :crash("p", 0), :move_first("r")], edit rng)
   }
 
@@ -333,7 +336,7 @@ fn compare(
   period = model.settle()
 
   expect report.script == script and table_of(report.world) == model.table
-  expect report.crashes == model.crashes and report.passed_max_value_size == model.is_over
+  expect report.crashes == model.crashes and report.passed_max_value_size == model.is_oversized
   compare_writes(report, model, loop_start: model.round - (period else 0))
   compare_outcome(report, model, period, design.wishes)
   report
@@ -367,7 +370,7 @@ fn compare_writes(report: Report, model: Model, loop_start: Int) {
 }
 
 fn compare_outcome(report: Report, model: Model, period: Int?, wishes: [Wish]) {
-  last_rounds = if model.is_over {
+  last_rounds = if model.is_oversized {
     1
   } else {
     period else (model.max_rounds - model.max_rounds / 2)
@@ -376,7 +379,7 @@ fn compare_outcome(report: Report, model: Model, period: Int?, wishes: [Wish]) {
   last_deeds = model.deeds.filter(deed => deed.round > model.round - last_rounds)
   churn = churn_of(last_deeds)
   var problems = List<Problem>()
-  if model.is_over {
+  if model.is_oversized {
     expect report.outcome == :undecided(churn, model.restless)
     expect churn.all(found => "{report}".contains("  {found.place}, by "))
     problems.push(:undecided)

@@ -75,7 +75,7 @@ fn is_fair(design: Design, chaos: Chaos, script: [Step]) -> Bool {
   var frozen = Map<Text, (Int, Int)>()  // The rounds after which a view was taken, and is given up.
   var trial = design.trial()
   for step in script {
-    if trial.is_over() { return false }
+    if trial.is_oversized() { return false }
     table = table_of(trial.state.world)
     if step is :crash(_, _) and not chaos.crashes { return false }
     if step is :remove(id) and not is_target(design, table, id, "") { return false }
