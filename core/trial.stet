@@ -1,12 +1,16 @@
 // One run: the steps of a script, and then a verdict.
 
 import ./meaning { Scene }
-import ./rounds { Controller, Cut, Event, Seat, State, are_distinct, is_among, is_due }
+import ./rounds {
+  Controller, Cut, Event, Progress, Round, Seat, State, are_distinct, is_among, is_due,
+}
 import ./script { ScriptError, Step }
-import ./settling { RoundLimit, Verdict }
+import ./settling { RoundLimit, Settling, Verdict }
 import ./size_limit { SizeLimit }
 import ./world { World }
 import ./writes { Write }
+
+part trial_proofs
 
 type OutdatedView { world: World, rounds_left: Size }
 
@@ -79,12 +83,7 @@ pub fn Trial.perform(edit self, step: Step) fails ScriptError {
       }
 
       if @is_oversized() {
-        prove every scene: Scene {
-          if (old self).is_at(scene) { @is_at(scene.after_rounds(count)) }
-        } by {
-          meaning.nothing_follows(scene, played, count)
-        }
-
+        proof no_round_is_left_to_play(old self, self, played, count)
         break
       }
 
@@ -135,75 +134,33 @@ pub fn Trial.settle(edit self) -> Verdict {
     }
   }
 
-  while not @is_oversized() and (not @outdated.is_empty() or not @crashing.is_empty()) {
-    invariant every scene: Scene {
-      if (old self).is_at(scene) {
-        @is_at(scene.after_rounds(@log.size - scene.log.size))
-          and @log.size <= max(scene.calm_from, scene.log.size)
-      }
-    }
-
-    // This isn't needed, but makes the proof quicker and steadier.
-    prove every scene: Scene {
-      if @is_at(scene) { @log.size < scene.calm_from }
-    }
-
-    @play_round()
-  }
-
+  @wait_for_calm()
   if @status is :oversized(restless) {
-    prove every scene: Scene {
-      if (old self).is_at(scene) {
-        scene.after_settling(@max_rounds) is some(end) and @is_at(end) and not end.is_decided
-      }
-    } by {
-      meaning.nothing_follows(scene, @log.size - scene.log.size, scene.calm_from - scene.log.size)
-      if scene.after_rounds(scene.calm_from - scene.log.size) is some(calm) {
-        meaning.nothing_follows(
-          calm,
-          0,
-          settling.rounds_to_verdict(calm.controllers, calm.state, @max_rounds),
-        )
-      }
-    }
-
+    proof nothing_is_left_to_settle(old self, self)
     return :oversized(restless)
   }
 
-  spec waited = self
   ending = settling.settle(@controllers, @state, @max_rounds, @max_value_size)
-
-  // Nothing is disturbed now, so the scene plays the same rounds as that did.
-  prove every scene: Scene {
-    if (old self).is_at(scene) {
-      scene.after_settling(@max_rounds) is some(end)
-        and scene.after_rounds(scene.calm_from - scene.log.size) is some(calm)
-        and waited.is_at(calm)
-        and identical(end, Scene {
-          ..calm,
-          state: ending.last,
-          log: calm.log + ending.log,
-          is_decided: ending.verdict is :settled(_) | :endless(_),
-          is_oversized: ending.verdict is :oversized(_),
-        })
-    }
-  } by {
-    if scene.after_rounds(scene.calm_from - scene.log.size) is some(calm) {
-      // This isn't needed, but makes the proof quicker and steadier.
-      prove waited.is_at(calm) and every name: Text { calm.due_crash(name) is none }
-      meaning.left_alone(calm, ending.log, ending.last)
-      meaning.nothing_follows(
-        calm,
-        ending.log.size,
-        settling.rounds_to_verdict(calm.controllers, calm.state, @max_rounds),
-      )
-    }
-  }
-
+  proof the_scene_settles_alike(old self, self, ending)
   @state = ending.last
   @log.append(ending.log)
   if ending.verdict is :oversized(restless) { @status = :oversized(restless) }
   ending.verdict
+}
+
+fn Trial.is_disturbed(self) -> Bool { not @outdated.is_empty() or not @crashing.is_empty() }
+
+fn Trial.wait_for_calm(edit self) {
+  claim identical(@controllers, old @controllers) and (@is_oversized() or not @is_disturbed())
+  claim @max_rounds == old @max_rounds and @max_value_size == old @max_value_size
+  claim @has_waited_since(old self) by { the_wait_is_over(old self, self) }
+
+  while not @is_oversized() and @is_disturbed() {
+    invariant @is_waiting_since(old self)
+
+    proof a_disturbance_is_ahead(self)
+    @play_round()
+  }
 }
 
 fn Trial.play_round(edit self) {
@@ -214,56 +171,9 @@ fn Trial.play_round(edit self) {
     if (old self).is_at(scene) { @is_at(scene.after_round()) }
   }
 
-  var views = Map<Text, World>()
-  for name, edit view in @outdated {
-    views[name] = view.world
-    view.rounds_left -= 1
-  }
-
-  @outdated.retain((_, view) => view.rounds_left > 0)
-  prove every name: Text { views.get(name) == (old @outdated).get(name)?.world }
-  prove every name: Text {
-    if (old @outdated).get(name) is some(view) and view.rounds_left > 1 {
-      @outdated.get(name) is some(now)
-        and now.world == view.world
-        and now.rounds_left == view.rounds_left - 1
-    } else {
-      not @outdated.has(name)
-    }
-  }
-
-  prove every scene: Scene {
-    if (old self).is_at(scene) {
-      identical(
-        scene.seats(),
-        @controllers.map(controller => Seat {
-          controller,
-          has_turn: is_due(controller, @state.phase),
-          view: views.get(controller.name),
-          crashes_after: @crashing.get(controller.name),
-        }),
-      )
-    }
-  }
-
-  prove every scene: Scene {
-    if (old self).is_at(scene) {
-      (views.size > 0 or @crashing.size > 0) == (scene.calm_from > @log.size)
-    }
-  }
-
-  round = rounds.play(@controllers, @state, views, @crashing)
-  prove every scene: Scene {
-    if (old self).is_at(scene) {
-      scene.after_round() is some(next) and next.is_on_schedule() and every name: Text {
-        round.cuts.any(cut => cut.controller == name)
-          == (scene.dooms.get(name)?.round == @log.size + 1)
-      }
-    }
-  } by {
-    meaning.a_round_keeps_the_schedule(scene)
-  }
-
+  was_disturbed = @is_disturbed()
+  round = @next_round()
+  spec played = round
   if size_limit.is_oversized(round, @max_value_size) {
     @status = :oversized(rounds.restless(@controllers, @state, round.after))
   }
@@ -277,8 +187,29 @@ fn Trial.play_round(edit self) {
     lost: cut.lost,
   })
 
-  if not views.is_empty() or not @crashing.is_empty() { @disturbed_rounds = @log.size }
+  if was_disturbed { @disturbed_rounds = @log.size }
   @crashing.retain((name, _) => not round.cuts.any(cut => cut.controller == name))
+  count_down(edit @outdated)
+  proof the_scene_moves_on(old self, played, self)
+}
+
+// Works out the next round, and leaves the trial as it is.
+fn Trial.next_round(self) -> Round {
+  claim @comes_next(result)
+
+  var views = Map<Text, World>()
+  for name, view in @outdated { views[name] = view.world }
+  proof the_seats_agree(self, views)
+  rounds.play(@controllers, @state, views, @crashing)
+}
+
+// Takes a round off each view, and drops those that have run their course.
+fn count_down(edit views: Map<Text, OutdatedView>) {
+  proved require every _, view in views { view.rounds_left > 0 }
+  claim are_a_round_older(views, old views)
+
+  for _, edit view in views { view.rounds_left -= 1 }
+  views.retain((_, view) => view.rounds_left > 0)
 }
 
 fn Trial.outdate(edit self, name: Str, count: Size) fails ScriptError {
@@ -303,9 +234,7 @@ pub fn Trial.writes_due(self, controller: Controller) -> Size {
 
 fn Trial.writes_in_next_round(self, name: Str) -> Size {
   if @is_oversized() { return 0 }
-  views = Map<Text, World>.of_pairs(@outdated.map((other, view) => (other, view.world)))
-  rounds.play(@controllers, @state, views, @crashing).events
-    .count(event => event.controller == name)
+  @next_round().events.count(event => event.controller == name)
 }
 
 fn Trial.turn_of(self, name: Str) -> Size fails ScriptError {
