@@ -1,6 +1,6 @@
+import ../tests/helpers/samples { box, keeper, repeater }
 import ./rounds { Controller, State }
 import ./rules { Rule }
-import ./samples { box, keeper, repeater }
 import ./world { World }
 
 fn log_of(controllers: [Controller], count: Size) -> List<List<Event>> {

@@ -1,5 +1,5 @@
+import ../tests/helpers/samples { box, keeper, repeater }
 import ./rounds { Controller }
-import ./samples { box, keeper, repeater }
 import ./world { Object }
 import ./writes { Write }
 

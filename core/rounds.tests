@@ -1,4 +1,4 @@
-import ./samples { box, follower, keeper, number, repeater, waiter }
+import ../tests/helpers/samples { box, follower, keeper, number, repeater, waiter }
 
 fn start() -> State { State { world: World([box([("a", 0), ("b", 0)])]) } }
 

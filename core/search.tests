@@ -1,8 +1,9 @@
 import sim
 import tasks
+import ../tests/helpers/checks { passes_check }
+import ../tests/helpers/samples { box, follower, keeper, number, repeater }
 import ./rounds { Controller }
 import ./rules { Rule }
-import ./samples { box, follower, keeper, number, repeater }
 import ./world { Fields, Object, World }
 import ./writes { Write }
 
@@ -55,12 +56,6 @@ test "check panics if there is a problem" {
   sim.allow_panics(1)
   system = careless()
   expect tasks.isolated(() => system.check()) fails tasks.StopReport { .. }
-}
-
-fn passes_check(system: System, search: Search) -> Bool {
-  sim.allow_panics(1)
-  tasks.isolated(() => system.check(search)) catch tasks.StopReport { .. } { return false }
-  true
 }
 
 test "check searches as it is told to" {

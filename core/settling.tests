@@ -1,5 +1,5 @@
+import ../tests/helpers/samples { box, follower, keeper, number, repeater, ticker, waiter }
 import ./rules { Rule }
-import ./samples { box, follower, keeper, number, repeater, ticker, waiter }
 import ./world { World }
 
 fn settled(controllers: [Controller], max_rounds: RoundLimit = 50) -> Settling {

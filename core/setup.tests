@@ -1,5 +1,5 @@
+import ../tests/helpers/samples { box, follower, keeper, number, repeater, ticker, waiter }
 import ./rules { Rule }
-import ./samples { box, follower, keeper, number, repeater, ticker, waiter }
 
 fn run(controllers: [Controller], script: [Step] = [], goals: [Goal] = []) -> Report {
   System([box([("a", 0), ("b", 0), ("c", 0)])], controllers, goals).run(script)

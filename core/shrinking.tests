@@ -1,5 +1,5 @@
+import ../tests/helpers/samples { box }
 import ./rounds { Controller }
-import ./samples { box }
 import ./world { Fields, Object }
 import ./writes { Write }
 

@@ -1,4 +1,4 @@
-import ./samples { box, follower, keeper, number }
+import ../tests/helpers/samples { box, follower, keeper, number }
 
 fn after(controllers: [Controller], steps: [Step]) -> Trial {
   var trial =

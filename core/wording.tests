@@ -1,5 +1,5 @@
+import ../tests/helpers/samples { box, follower, keeper, repeater, ticker, waiter }
 import ./rules { Rule }
-import ./samples { box, follower, keeper, repeater, ticker, waiter }
 import ./script { ScriptError }
 import ./setup { SetupError, System }
 import ./survey { Search }

@@ -1,23 +1,14 @@
 // Who is blamed in a run that never settles.
 
 import converge { Controller, Fields, Object, Rule, System, World, Write }
-import ../core/samples { repeater }
-
-fn keep_replicas(view: World, wanted: Int) -> List<Write> {
-  if view.field("web", "replicas") == :int(wanted) { return [] }
-  [:set("web", "replicas", :int(wanted))]
-}
+import ./helpers/replicas { keep_replicas, show_replicas, web }
+import ./helpers/samples { repeater }
 
 // Acts on its first turn, its third, and so on.
 fn sync_replicas(view: World, edit memory: Fields) -> List<Write> {
   is_odd = not (memory.flag("was_odd") else false)
   memory.set("was_odd", :flag(is_odd))
   if is_odd { keep_replicas(view, 2) } else { [] }
-}
-
-fn show_replicas(view: World) -> List<Write> {
-  replicas = view.field("web", "replicas") else return []
-  if view.field("dash", "shown") == replicas { [] } else { [:set("dash", "shown", replicas)] }
 }
 
 fn just(id: Str, field: Str) -> List<Rule> { [Rule.object(id).only([field])] }
@@ -30,11 +21,13 @@ fn sync() -> Controller {
   Controller.with_memory("sync", just("web", "replicas"), sync_replicas)
 }
 
-fn mirror() -> Controller { Controller("mirror", just("dash", "shown"), show_replicas) }
+fn mirror() -> Controller {
+  Controller("mirror", just("dash", "shown"), show_replicas(_, "dash"))
+}
 
 fn service(controllers: [Controller]) -> System {
   start: List<Object> = [
-    Object("web", [("replicas", :int(3))]),
+    web(),
     Object("dash", [("shown", :int(3))]),
     Object("lamp", [("on", :flag(false))]),
   ]
@@ -62,7 +55,9 @@ test "a follower's place is still shown, after the fight" {
 }
 
 test "a follower still answers for its trespasses" {
-  expect service([scaler(), sync(), Controller("mirror", [], show_replicas)]).run().problems()
+  expect service([scaler(), sync(), Controller("mirror", [], show_replicas(_, "dash"))])
+      .run()
+      .problems()
     == [:fight(["scaler", "sync"]), :trespass("mirror")]
 }
 

@@ -3,8 +3,9 @@
 import converge {
   Chaos, Controller, Crash, Fields, Object, Rule, Search, Step, System, World, Write,
 }
-import ../core/samples { box, keeper, repeater, waiter }
-import ./disks { leaky, leaky_disks, one_disk }
+import ./helpers/disks { leaky, leaky_disks, one_disk }
+import ./helpers/replicas { keep_replicas, web }
+import ./helpers/samples { box, keeper, repeater, waiter }
 
 test "a crash between two writes leaks a disk" {
   report = leaky().run([:crash("disks", 1)])
@@ -100,10 +101,6 @@ test "the others keep their turns and their memories" {
     == [["k"], ["k"], ["w"], [], ["v"], []]
 }
 
-fn scale(view: World) -> List<Write> {
-  if view.field("web", "replicas") == :int(3) { [] } else { [:set("web", "replicas", :int(3))] }
-}
-
 fn migrate(_view: World, edit memory: Fields) -> List<Write> {
   if memory != Fields() { return [] }
   memory.set("is_done", :flag(true))
@@ -112,12 +109,12 @@ fn migrate(_view: World, edit memory: Fields) -> List<Write> {
 
 fn scaling(has_migrator: Bool) -> System {
   owns = [Rule.object("web").only(["replicas"])]
-  var controllers: List<Controller> = [Controller("scaler", owns, scale)]
+  var controllers: List<Controller> = [Controller("scaler", owns, keep_replicas(_, 3))]
   if has_migrator {
     controllers.push(Controller.with_memory("migrator", owns, migrate))
   }
 
-  System([Object("web", [("replicas", :int(2))])], controllers)
+  System([web(2)], controllers)
 }
 
 test "a state that a crash brings back is no endless fight" {

@@ -2,8 +2,9 @@
 
 import converge { Controller, Fields, Object, Report, Rule, Step, System, Value, World, Write }
 import random
-import ../core/samples { box, repeater, ticker }
-import ./configs { restore, web }
+import ./helpers/configs { restore }
+import ./helpers/replicas { web }
+import ./helpers/samples { box, repeater, ticker }
 
 // Adds one list to the other, and forgets to leave out what is there already.
 fn merge(view: World, from: Str, to: Str) -> List<Write> {

@@ -3,17 +3,12 @@
 import converge {
   Chaos, Controller, Fields, Object, Report, Rule, Search, Step, System, World, Write,
 }
-import ../core/samples { box, keeper, repeater, ticker, waiter }
-import ./disks { leaky_disks, one_disk }
-
-fn web(replicas: Int) -> Object { Object("web", [("replicas", :int(replicas))]) }
-
-fn keep_three(view: World) -> List<Write> {
-  if view.field("web", "replicas") == :int(3) { [] } else { [:set("web", "replicas", :int(3))] }
-}
+import ./helpers/disks { leaky_disks, one_disk }
+import ./helpers/replicas { keep_replicas, show_replicas, web }
+import ./helpers/samples { box, keeper, repeater, ticker, waiter }
 
 fn sync() -> Controller {
-  Controller("sync", [Rule.object("web")], keep_three).with_interval(3)
+  Controller("sync", [Rule.object("web")], keep_replicas(_, 3)).with_interval(3)
 }
 
 fn service(controllers: [Controller], replicas: Int = 3, max_rounds: Int = 100) -> System {
@@ -64,13 +59,8 @@ test "a memory is left alone between turns, and moving first doesn't shift them"
   expect rounds_of("counter", report) == [1, 3, 5] and report.outcome == :settled(repair, [])
 }
 
-fn show_replicas(view: World) -> List<Write> {
-  replicas = view.field("web", "replicas") else return []
-  if view.field("web", "shown") == replicas { [] } else { [:set("web", "shown", replicas)] }
-}
-
 test "a slow controller has its usual place in the order of turns" {
-  mirror = Controller("mirror", [Rule.object("web")], show_replicas)
+  mirror = Controller("mirror", [Rule.object("web")], show_replicas(_, "web"))
   script: List<Step> = [:play(1), damage(), :play(3)]
   after = service([sync(), mirror]).run(script)
   expect rounds_of("mirror", after) == [1, 2, 4] and after.outcome == :settled(3, [])

@@ -6,7 +6,7 @@ import converge {
   Trespass, World, Write,
 }
 import random { Rng }
-import ./robots {
+import ./helpers/robots {
   Cell, Grant, Reflex, Robot, Table, Wish, field_names, ids, pick, random_design, robot_names,
   table_of, value_of,
 }

@@ -3,8 +3,9 @@
 import converge { Chaos, Controller, Object, Repair, Rule, Search, Step, System, World, Write }
 import random
 import ../core/survey { random_run }
-import ./configs { configs, keeps, scaler, web }
-import ./robots { Cell, Grant, Table, random_design, table_of }
+import ./helpers/configs { configs, keeps, scaler }
+import ./helpers/replicas { web }
+import ./helpers/robots { Cell, Grant, Table, random_design, table_of }
 
 fn finds_the_neglect(system: System, search: Search) -> Bool {
   system.explore(search).findings is [finding]

@@ -3,8 +3,8 @@
 import converge { Chaos, Finding, Report, Search, Step, Survey }
 import random
 import ../core/survey { random_run }
-import ./robots { Design, Table, random_design, table_of }
-import ./trespass { expect_every_trespass }
+import ./helpers/robots { Design, Table, random_design, table_of }
+import ./helpers/trespasses { expect_every_trespass }
 
 fn compare(seed: Int, has_intervals: Bool = false, has_large_values: Bool = false) -> Survey {
   var rng = random.new(seed)

@@ -5,13 +5,12 @@ import converge {
   Write,
 }
 import random
-import sim
-import tasks
-import ../core/samples { repeater }
 import ../core/survey { random_run }
-import ./disks { leaky, leaky_disks, mended, one_disk }
-import ./robots { random_design }
-import ./trespass { expect_every_trespass, first_trespasses }
+import ./helpers/checks { passes_check_sweep }
+import ./helpers/disks { leaky, leaky_disks, mended, one_disk }
+import ./helpers/robots { random_design }
+import ./helpers/samples { repeater }
+import ./helpers/trespasses { expect_every_trespass, first_trespasses }
 
 fn make_web(view: World) -> List<Write> {
   if view.has("web") { [] } else { [:create(Object("web"))] }
@@ -68,21 +67,15 @@ test "writes that change nothing or trespass are swept too" {
   expect System([], [vandal]).sweep().runs == 3
 }
 
-fn passes_check(system: System, script: [Step] = []) -> Bool {
-  sim.allow_panics(1)
-  tasks.isolated(() => system.check_sweep(script)) catch tasks.StopReport { .. } { return false }
-  true
-}
-
 test "check_sweep passes a mended controller" {
-  expect passes_check(mended())
-  expect passes_check(mended(), [:settle, :erase("web", "disk")])
+  expect passes_check_sweep(mended())
+  expect passes_check_sweep(mended(), [:settle, :erase("web", "disk")])
 }
 
 test "check_sweep fails on a problem, on no write to crash after, and on a refused script" {
-  expect not passes_check(late_start())
-  expect not passes_check(mended(), [:settle])
-  expect not passes_check(mended(), [:crash("disk", 1)])
+  expect not passes_check_sweep(late_start())
+  expect not passes_check_sweep(mended(), [:settle])
+  expect not passes_check_sweep(mended(), [:crash("disk", 1)])
 }
 
 // Makes a sweep's runs one by one, on a random system and script, and sums them up.

@@ -2,12 +2,12 @@
 
 import converge { Chaos, Controller, Object, Rule, Search, Survey, System, World, Write }
 import random
-import sim
-import tasks
-import ../core/samples { repeater }
 import ../core/survey { random_run }
-import ./configs { configs, keeps, scaler, web }
-import ./robots { Grant, Table, random_design, random_grant, table_of }
+import ./helpers/checks { passes_check }
+import ./helpers/configs { configs, keeps, scaler }
+import ./helpers/replicas { web }
+import ./helpers/robots { Grant, Table, random_design, random_grant, table_of }
+import ./helpers/samples { repeater }
 
 // Its only controller repairs nothing.
 fn neglected() -> System {
@@ -15,12 +15,6 @@ fn neglected() -> System {
 }
 
 fn aimed_at(targets: [Rule]) -> Search { Search { chaos: Chaos { targets: copy targets } } }
-
-fn passes_check(system: System, search: Search) -> Bool {
-  sim.allow_panics(1)
-  tasks.isolated(() => system.check(search)) catch tasks.StopReport { .. } { return false }
-  true
-}
 
 test "check fails on a misspelled id or field" {
   target = each(Rule.object("wbe"), Rule.object("web").only(["replica"]))

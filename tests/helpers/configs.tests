@@ -2,8 +2,6 @@
 
 import converge { Controller, Object, Rule, World, Write }
 
-pub fn web() -> Object { Object("web", [("replicas", :int(3))]) }
-
 pub fn scaler(owns: [Rule]) -> Controller { Controller("scaler", owns, do_nothing) }
 
 fn do_nothing(_view: World) -> List<Write> { [] }

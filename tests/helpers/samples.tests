@@ -1,9 +1,9 @@
 // Small controllers for the tests. Most work on the numbers in one object, "box".
 
-import ./rounds { Controller }
-import ./rules { Rule }
-import ./world { Fields, Object, World }
-import ./writes { Write }
+import ../../core/rounds { Controller }
+import ../../core/rules { Rule }
+import ../../core/world { Fields, Object, World }
+import ../../core/writes { Write }
 
 pub fn box(numbers: [(Text, Int)] = []) -> Object {
   Object("box", numbers.map(((field, number)) => (field, :int(number))))

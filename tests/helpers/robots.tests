@@ -2,7 +2,7 @@
 
 import converge { Controller, Fields, Goal, Object, Rule, System, Value, World, Write }
 import random { Rng }
-import ../core/trial { Trial }
+import ../../core/trial { Trial }
 
 pub const ids: List<Text> = ["a", "ab", "b"]
 pub const field_names: List<Text> = ["x", "y"]
