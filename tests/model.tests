@@ -7,7 +7,7 @@ import converge {
 }
 import random { Rng }
 import ./helpers/robots {
-  Cell, Grant, Reflex, Robot, Table, Wish, field_names, ids, pick, random_design, robot_names,
+  Cell, Permit, Reflex, Robot, Table, Wish, field_names, ids, pick, random_design, robot_names,
   table_of, value_of,
 }
 
@@ -62,15 +62,10 @@ fn Reflex.aim(self) -> Cell {
   (@id, if @verb is :set | :unset { @field } else { "" })
 }
 
-fn trespassed(grants: [Grant], reflex: Reflex, before: Table, after: Table) -> List<Cell> {
+fn trespassed(permits: [Permit], reflex: Reflex, before: Table, after: Table) -> List<Cell> {
   id = reflex.id
   judged = if before.has((id, "")) { before } else { after }
-  mine = grants.filter(grant => {
-    (grant.id == id or (grant.is_prefix and id.starts_with(grant.id)))
-      and (not judged.has((id, ""))
-        or grant.labels.all(((field, number)) => judged.get((id, field)) == number))
-  })
-
+  mine = permits.filter(permit => permit.selects(judged, id))
   changed = differences(before, after).map(cell => cell.1)
   needed: List<Text> = match reflex.verb {
     :set | :unset => [reflex.field]
@@ -83,7 +78,7 @@ fn trespassed(grants: [Grant], reflex: Reflex, before: Table, after: Table) -> L
   Set.of(needed)
     .keys()
     .sorted()
-    .filter(field => not mine.any(grant => grant.fields.has(field) == grant.is_only))
+    .filter(field => not mine.any(permit => permit.covers(field)))
     .map(field => (id, field))
 }
 
@@ -133,7 +128,7 @@ fn Model.play(edit self) {
           differences(@table, next),
           cell => (cell, (@table.get(cell), next.get(cell))),
         ),
-        trespasses: trespassed(robot.grants, reflex, @table, next),
+        trespasses: trespassed(robot.permits, reflex, @table, next),
         was_misled,
       })
 
@@ -310,7 +305,7 @@ fn turn_to(number: Int, id: Text, field: Text) -> Reflex {
 }
 
 // With `is_stirred_up`, two robots also fight over b.y, and the third flips a.x.
-fn compare(
+fn compare_run_with_model(
   seed: Int,
   is_stirred_up: Bool = false,
   has_intervals: Bool = false,
@@ -453,12 +448,12 @@ fn compare_endless_text(report: Report, churn: [Churn]) {
 }
 
 test "it agrees with the model" (seed: Int, has_intervals: Bool, has_large_values: Bool) {
-  _ = compare(seed, has_intervals: has_intervals, has_large_values: has_large_values)
+  _ = compare_run_with_model(seed, has_intervals: has_intervals, has_large_values: has_large_values)
 }
 
 test "it agrees with the model on runs that have every kind of problem" {
   set_time_limit(120s)
-  problems = List.filled_by(3000, seed => compare(seed).problems())
+  problems = List.filled_by(3000, seed => compare_run_with_model(seed).problems())
   all = problems.flatten()
   expect problems.count(found => found.is_empty()) >= 30
   expect all.count(problem => problem is :fight(_)) >= 30
@@ -472,13 +467,13 @@ test "it agrees with the model on runs that have every kind of problem" {
 
 test "it agrees with the model on runs where something else changes beside a fight" {
   set_time_limit(120s)
-  reports = List.filled_by(1500, seed => compare(seed, is_stirred_up: true))
+  reports = List.filled_by(1500, seed => compare_run_with_model(seed, is_stirred_up: true))
   expect reports.count(report => "{report}".contains(also_changing)) >= 30
 }
 
 test "it agrees with the model on runs that have every kind of crash" {
   set_time_limit(120s)
-  reports = List.filled_by(3000, seed => compare(seed))
+  reports = List.filled_by(3000, seed => compare_run_with_model(seed))
   crashes = reports.flat_map(report => report.crashes)
   expect crashes.count(crash => crash.made > 0 and crash.lost.size > 0) >= 30
   expect crashes.count(crash => crash.made == 0 and crash.lost.size > 0) >= 30
@@ -489,8 +484,10 @@ test "it agrees with the model on runs that have every kind of crash" {
 
 test "it agrees with the model on runs of every kind that have intervals" {
   set_time_limit(120s)
-  reports =
-    List.filled_by(3000, seed => compare(seed, is_stirred_up: seed % 5 == 0, has_intervals: true))
+  reports = List.filled_by(
+    3000,
+    seed => compare_run_with_model(seed, is_stirred_up: seed % 5 == 0, has_intervals: true),
+  )
   problems = reports.flat_map(report => report.problems())
   expect reports.count(report => report.outcome is :settled(rounds, _) and rounds > 3) >= 30
   expect reports.count(report => report.crashes.any(crash => crash.lost.size > 0)) >= 30
@@ -504,7 +501,7 @@ test "it agrees with the model on runs that pass max_value_size" {
   set_time_limit(120s)
   reports = List.filled_by(
     3000,
-    seed => compare(seed, has_intervals: seed % 2 == 0, has_large_values: true),
+    seed => compare_run_with_model(seed, has_intervals: seed % 2 == 0, has_large_values: true),
   )
   passing = reports.filter(report => report.passed_max_value_size)
   expect reports.size - passing.size >= 300

@@ -5,7 +5,7 @@ import random
 import ../core/survey { random_run }
 import ./helpers/configs { configs, keeps, scaler }
 import ./helpers/replicas { web }
-import ./helpers/robots { Cell, Grant, Table, random_design, table_of }
+import ./helpers/robots { Cell, Permit, Table, random_design, table_of }
 
 fn finds_the_neglect(system: System, search: Search) -> Bool {
   system.explore(search).findings is [finding]
@@ -58,22 +58,17 @@ test "these seeds draw the scripts that they always have" {
     and finding.report.script == [shown]
 }
 
-fn Grant.selects(self, table: Table, id: Text) -> Bool {
-  (@id == id or (@is_prefix and id.starts_with(@id)))
-    and @labels.all(((label, number)) => table.get((id, label)) == number)
-}
-
 // Returns each cell's chance of being the one that is removed, or else altered or erased.
-fn chances(table: Table, groups: [List<Grant>], is_removal: Bool) -> Map<Cell, F64> {
+fn chances(table: Table, targets: [List<Permit>], is_removal: Bool) -> Map<Cell, F64> {
+  permits = targets.flatten()
   cells = table.keys().filter(((id, field)) => {
-    (field == "") == is_removal and not groups.flatten().any(grant => {
-      grant.selects(table, id) and grant.labels.any(((label, _)) => label == field)
-    })
+    (field == "") == is_removal
+      and not permits.any(permit => permit.selects(table, id) and permit.has_label(field))
   })
 
-  offers = groups
-    .map(group => cells.filter(((id, field)) => {
-      group.any(grant => grant.selects(table, id) and grant.fields.has(field) == grant.is_only)
+  offers = targets
+    .map(target => cells.filter(((id, field)) => {
+      target.any(permit => permit.selects(table, id) and permit.covers(field))
     }))
     .filter(offer => not offer.is_empty())
 
@@ -88,18 +83,18 @@ fn chances(table: Table, groups: [List<Grant>], is_removal: Bool) -> Map<Cell, F
 }
 
 // Nobody writes, and a script has one disturbance, so every draw is from the starting world.
-fn compare(seed: Int, are_targets_given: Bool) {
+fn compare_damage_with_chances(seed: Int, are_targets_given: Bool) {
   var rng = random.new(seed), design = random_design(edit rng)
   for edit robot in design.robots {
     robot.reflexes = []
     robot.cycle = 1
   }
 
-  grants = design.robots.flat_map(robot => robot.grants)
-  var groups = design.robots.map(robot => robot.grants), chaos = Chaos { max_disturbances: 1 }
+  permits = design.robots.flat_map(robot => robot.permits)
+  var targets = design.robots.map(robot => robot.permits), chaos = Chaos { max_disturbances: 1 }
   if are_targets_given {
-    groups = grants.map(grant => List.filled(1, grant))
-    chaos.targets = grants.map(grant => grant.rule())
+    targets = permits.map(permit => List.filled(1, permit))
+    chaos.targets = permits.map(permit => permit.rule())
   }
 
   system = design.system()
@@ -112,7 +107,7 @@ fn compare(seed: Int, are_targets_given: Bool) {
   }
 
   for (hits, is_removal) in [(removed, true), (altered, false)] {
-    expected = chances(table_of(World(design.start)), groups, is_removal)
+    expected = chances(table_of(World(design.start)), targets, is_removal)
     expect Set.of(hits) == Set.of(expected.keys())
     for cell, chance in expected {
       // A fair draw is hardly ever off by four standard deviations.
@@ -124,5 +119,5 @@ fn compare(seed: Int, are_targets_given: Bool) {
 
 test "each place is damaged as often as two even picks would have it" {
   set_time_limit(120s)
-  compare(each(0..40), are_targets_given: each(false, true))
+  compare_damage_with_chances(each(0..40), are_targets_given: each(false, true))
 }

@@ -6,7 +6,11 @@ import ../core/survey { random_run }
 import ./helpers/robots { Design, Table, random_design, table_of }
 import ./helpers/trespasses { expect_every_trespass }
 
-fn compare(seed: Int, has_intervals: Bool = false, has_large_values: Bool = false) -> Survey {
+fn compare_survey_with_runs(
+  seed: Int,
+  has_intervals: Bool = false,
+  has_large_values: Bool = false,
+) -> Survey {
   var rng = random.new(seed)
   design = random_design(edit rng, has_intervals, has_large_values)
   system = design.system()
@@ -98,14 +102,11 @@ fn is_fair(design: Design, chaos: Chaos, script: [Step]) -> Bool {
 }
 
 fn is_target(design: Design, table: Table, id: Text, field: Text) -> Bool {
-  grants = design.robots.flat_map(robot => robot.grants).filter(grant => {
-    (grant.id == id or (grant.is_prefix and id.starts_with(grant.id)))
-      and grant.labels.all(((label, number)) => table.get((id, label)) == number)
-  })
-
+  permits =
+    design.robots.flat_map(robot => robot.permits).filter(permit => permit.selects(table, id))
   table.has((id, field))
-    and grants.any(grant => grant.fields.has(field) == grant.is_only)
-    and not grants.any(grant => grant.labels.any(((label, _)) => label == field))
+    and permits.any(permit => permit.covers(field))
+    and not permits.any(permit => permit.has_label(field))
 }
 
 // Runs the script with each step left out, and with each step one round or write shorter, if it
@@ -130,7 +131,11 @@ fn neighbors(design: Design, chaos: Chaos, script: [Step]) -> List<Report> {
 }
 
 test "a survey agrees with its runs" (seed: Int, has_intervals: Bool, has_large_values: Bool) {
-  _ = compare(seed, has_intervals, has_large_values)
+  _ = compare_survey_with_runs(
+    seed,
+    has_intervals: has_intervals,
+    has_large_values: has_large_values,
+  )
 }
 
 // A script or a report can be of any length, and a failed test only shows the start of the text.
@@ -144,7 +149,7 @@ test "a survey's text names every problem before any script" (seed: Int) {
 
 test "surveys of every kind agree with their runs" {
   set_time_limit(120s)
-  surveys = List.filled_by(800, seed => compare(seed))
+  surveys = List.filled_by(800, seed => compare_survey_with_runs(seed))
   findings = surveys.flat_map(survey => survey.findings)
   expect surveys.count(survey => survey.findings.is_empty()) >= 5
   expect surveys.count(survey => survey.findings.size >= 7) >= 5
@@ -158,14 +163,23 @@ test "surveys of every kind agree with their runs" {
 
 test "surveys of controllers with intervals agree with their runs" {
   set_time_limit(120s)
-  findings = List.filled_by(800, seed => compare(seed, has_intervals: true).findings).flatten()
+  findings = List
+    .filled_by(800, seed => compare_survey_with_runs(seed, has_intervals: true).findings)
+    .flatten()
   expect findings.count(finding => finding.report.crashes != []) >= 10
 }
 
 test "surveys of runs that pass max_value_size agree with their runs" {
   set_time_limit(120s)
   findings = List
-    .filled_by(500, seed => compare(seed, seed % 2 == 0, has_large_values: true).findings)
+    .filled_by(
+      500,
+      seed => compare_survey_with_runs(
+        seed,
+        has_intervals: seed % 2 == 0,
+        has_large_values: true,
+      ).findings,
+    )
     .flatten()
   expect findings.count(
     finding => finding.report.passed_max_value_size and finding.report.script != []

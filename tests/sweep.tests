@@ -79,7 +79,11 @@ test "check_sweep fails on a problem, on no write to crash after, and on a refus
 }
 
 // Makes a sweep's runs one by one, on a random system and script, and sums them up.
-fn compare(seed: Int, has_intervals: Bool = false, has_large_values: Bool = false) -> Survey {
+fn compare_sweep_with_runs(
+  seed: Int,
+  has_intervals: Bool = false,
+  has_large_values: Bool = false,
+) -> Survey {
   var rng = random.new(seed)
   design = random_design(edit rng, has_intervals, has_large_values)
   system = design.system()
@@ -133,12 +137,16 @@ fn compare(seed: Int, has_intervals: Bool = false, has_large_values: Bool = fals
 }
 
 test "a sweep agrees with its runs" (seed: Int, has_intervals: Bool, has_large_values: Bool) {
-  _ = compare(seed, has_intervals, has_large_values)
+  _ = compare_sweep_with_runs(
+    seed,
+    has_intervals: has_intervals,
+    has_large_values: has_large_values,
+  )
 }
 
 test "sweeps of every kind agree with their runs" {
   set_time_limit(120s)
-  surveys = List.filled_by(1000, seed => compare(seed))
+  surveys = List.filled_by(1000, seed => compare_sweep_with_runs(seed))
   expect surveys.count(survey => survey.had_no_write_to_crash_after) >= 30
   expect surveys.count(survey => survey.runs >= 10) >= 30
   expect surveys.count(survey => 0 < survey.repaired_runs < survey.runs) >= 3
@@ -149,13 +157,16 @@ test "sweeps of every kind agree with their runs" {
 
 test "sweeps of controllers with intervals agree with their runs" {
   set_time_limit(120s)
-  surveys = List.filled_by(500, seed => compare(seed, has_intervals: true))
+  surveys = List.filled_by(500, seed => compare_sweep_with_runs(seed, has_intervals: true))
   expect surveys.count(survey => survey.runs >= 10) >= 30
 }
 
 test "sweeps of runs that pass max_value_size agree with their runs" {
   set_time_limit(120s)
-  surveys = List.filled_by(500, seed => compare(seed, seed % 2 == 0, has_large_values: true))
+  surveys = List.filled_by(
+    500,
+    seed => compare_sweep_with_runs(seed, has_intervals: seed % 2 == 0, has_large_values: true),
+  )
   expect surveys.count(
     survey => survey.runs > 1
       and survey.findings.any(finding => finding.report.passed_max_value_size)

@@ -6,7 +6,7 @@ import ../core/survey { random_run }
 import ./helpers/checks { passes_check }
 import ./helpers/configs { configs, keeps, scaler }
 import ./helpers/replicas { web }
-import ./helpers/robots { Grant, Table, random_design, random_grant, table_of }
+import ./helpers/robots { Permit, Table, random_design, random_permit, table_of }
 import ./helpers/samples { repeater }
 
 // Its only controller repairs nothing.
@@ -148,9 +148,9 @@ fn draw(seed: Int, are_targets_given: Bool = true) -> Drawn {
   var rng = random.new(seed)
   design = random_design(edit rng)
   system = design.system()
-  grants = List.filled_by(rng.below(4), _ => random_grant(edit rng))
+  permits = List.filled_by(rng.below(4), _ => random_permit(edit rng))
   var search = Search { seed, runs: rng.below(6) }
-  if are_targets_given { search.chaos.targets = grants.map(grant => grant.rule()) }
+  if are_targets_given { search.chaos.targets = permits.map(permit => permit.rule()) }
 
   var tables: List<Table> = [table_of(World(design.start)), table_of(system.run().world)]
   for index in 0..search.runs {
@@ -165,25 +165,23 @@ fn draw(seed: Int, are_targets_given: Bool = true) -> Drawn {
   }
 
   unused = if are_targets_given {
-    grants.filter(grant => not is_used(grant, tables))
+    permits.filter(permit => not is_used(permit, tables))
   } else {
     design.robots
-      .filter(robot => not robot.grants.any(grant => is_used(grant, tables)))
-      .flat_map(robot => robot.grants)
+      .filter(robot => not robot.permits.any(permit => is_used(permit, tables)))
+      .flat_map(robot => robot.permits)
   }
 
-  Drawn { system, search, unused: unused.map(grant => grant.rule()) }
+  Drawn { system, search, unused: unused.map(permit => permit.rule()) }
 }
 
-fn is_used(grant: Grant, tables: [Table]) -> Bool {
-  tables.any(table => has_a_cell_in(table, grant))
+fn is_used(permit: Permit, tables: [Table]) -> Bool {
+  tables.any(table => has_a_cell_in(table, permit))
 }
 
-fn has_a_cell_in(table: Table, grant: Grant) -> Bool {
+fn has_a_cell_in(table: Table, permit: Permit) -> Bool {
   table.any(((id, field), _) => {
-    (grant.id == id or (grant.is_prefix and id.starts_with(grant.id)))
-      and grant.labels.all(((label, number)) => label != field and table.get((id, label)) == number)
-      and grant.fields.has(field) == grant.is_only
+    permit.selects(table, id) and permit.covers(field) and not permit.has_label(field)
   })
 }
 
@@ -191,7 +189,7 @@ test "check passes a search with no findings exactly when all of its targets are
   set_time_limit(120s)
   are_targets_given = each(true, false)
   searches = List
-    .filled_by(3000, seed => draw(seed, are_targets_given))
+    .filled_by(3000, seed => draw(seed, are_targets_given: are_targets_given))
     .filter(drawn => drawn.system.explore(drawn.search).findings.is_empty())
   expect searches.count(drawn => drawn.unused.is_empty()) >= 10
   expect searches.count(drawn => not drawn.unused.is_empty()) >= 10
@@ -200,7 +198,7 @@ test "check passes a search with no findings exactly when all of its targets are
   }
 }
 
-fn compare(seed: Int) {
+fn compare_unused_with_model(seed: Int) {
   Drawn { system, search, unused } = draw(seed)
   survey = system.explore(search)
   expect survey.unused_targets == unused
@@ -212,11 +210,11 @@ fn compare(seed: Int) {
     == Survey { ..survey, unused_targets: [typo] + unused }
 }
 
-test "a survey's unused targets are the model's" (seed: Int) { compare(seed) }
+test "a survey's unused targets are the model's" (seed: Int) { compare_unused_with_model(seed) }
 
 test "a survey's unused targets are the model's in many searches" {
   set_time_limit(120s)
-  for seed in 0..1000 { compare(seed) }
+  for seed in 0..1000 { compare_unused_with_model(seed) }
 }
 
 test "with no targets given, they are the rules of each controller that has no used one" {

@@ -17,7 +17,8 @@ pub type Verb = create | put | set | unset | delete
 // When the cell holds this and the controller's clock is at 0, it writes.
 pub data Reflex { watched: Cell, holds: Int?, verb: Verb, id: Text, field: Text, number: Int }
 
-pub data Grant {
+// The models' own account of a Rule, which shares no code with the package's.
+pub data Permit {
   id: Text,
   is_prefix: Bool,
   labels: List<(Text, Int)>,
@@ -25,11 +26,22 @@ pub data Grant {
   fields: List<Text>,
 }
 
+// An object that isn't in the table is judged by its id alone.
+pub fn Permit.selects(self, table: Table, id: Text) -> Bool {
+  (@id == id or (@is_prefix and id.starts_with(@id)))
+    and (not table.has((id, ""))
+      or @labels.all(((field, number)) => table.get((id, field)) == number))
+}
+
+pub fn Permit.covers(self, field: Text) -> Bool { @fields.has(field) == @is_only }
+
+pub fn Permit.has_label(self, field: Text) -> Bool { @labels.any(((label, _)) => label == field) }
+
 // Its clock counts its turns, and starts again at `cycle`.
 pub data Robot {
   name: Text,
   reflexes: List<Reflex>,
-  grants: List<Grant>,
+  permits: List<Permit>,
   cycle: Int,
   interval: Int = 1,
 }
@@ -105,12 +117,12 @@ fn random_robot(name: Str, edit rng: Rng) -> Robot {
     number: rng.below(2),
   })
 
-  grants = List.filled_by(rng.below(4), _ => random_grant(edit rng))
-  Robot { name, reflexes, grants, cycle: pick([1, 1, 1, 1, 2, 3, 5], edit rng) }
+  permits = List.filled_by(rng.below(4), _ => random_permit(edit rng))
+  Robot { name, reflexes, permits, cycle: pick([1, 1, 1, 1, 2, 3, 5], edit rng) }
 }
 
-pub fn random_grant(edit rng: Rng) -> Grant {
-  Grant {
+pub fn random_permit(edit rng: Rng) -> Permit {
+  Permit {
     id: pick(ids + [""], edit rng),
     is_prefix: rng.chance(0.7),
     labels: field_names.filter(_ => rng.chance(0.4)).map(field => (field, rng.below(2))),
@@ -136,11 +148,11 @@ fn Wish.goal(self) -> Goal {
 }
 
 fn Robot.controller(self) -> Controller {
-  Controller.with_memory(@name, @grants.map(grant => grant.rule()), react(_, _, self))
+  Controller.with_memory(@name, @permits.map(permit => permit.rule()), react(_, _, self))
     .with_interval(@interval)
 }
 
-pub fn Grant.rule(self) -> Rule {
+pub fn Permit.rule(self) -> Rule {
   var rule = if @is_prefix { Rule.prefix(@id) } else { Rule.object(@id) }
   for (field, number) in @labels { rule = rule.labeled(field, :int(number)) }
   if @is_only { rule.only(@fields) } else { rule.all_but(@fields) }
