@@ -1,14 +1,17 @@
 # converge
 
-A Stet package that tests controllers which repair a world toward a declared goal. You give it
-controllers, what each one owns, and some starting objects. It applies their writes while it removes
-objects, alters fields, outdates their views and crashes them, and then lets them settle. It reports
-how many rounds the repair took, writes that change nothing, writes outside ownership, and fights
-that never end, by field and controller.
+converge is a Stet package for testing controllers. A controller is code that compares what exists
+with what should exist, and makes corrections, as provisioning and synchronization code does.
 
-## Start
+You give the package your controllers, what each one owns, and some starting objects. It applies
+their writes while it removes objects, alters fields, outdates their views and crashes them, and
+then lets them settle. It reports how many rounds the repair took, writes that change nothing,
+writes outside ownership, and fights that never end, by field and controller.
 
-Add it with `stet add PATH/TO/converge local/converge`. Then:
+## Test your controllers
+
+In your own project, add the package with `stet add PATH/TO/converge local/converge`. Then save this
+as tests/scaler.tests, and run `stet test`:
 
 ```stet
 import local/converge { Controller, Object, Rule, System, World, Write }
@@ -19,15 +22,37 @@ fn keep_replicas(view: World, wanted: Int) -> List<Write> {
   [:set("web", "replicas", :int(wanted))]
 }
 
-fn main() {
+test "the scaler repairs web" {
   web = Object("web", [("replicas", :int(3))])
   owns = [Rule.object("web").only(["replicas"])]
   scaler = Controller("scaler", owns, keep_replicas(_, 3))
+  expect System([web], [scaler], goals: [:has(web)]).check() succeeds
+}
+```
 
-  // In a test, this is all you need. It tries 200 random scripts, and panics if it finds a problem.
-  System([web], [scaler], goals: [:has(web)]).check()
+`check` runs the system once undisturbed, and then through 200 random scripts of disturbances. If it
+finds a problem, the test fails with a survey that names the problem and gives a short script that
+shows it. To get that survey without failing, call `explore` in place of `check`.
 
-  // Or write a script of your own. Here a second controller wants another number.
+In this package's folder, `stet run demo/main.stet` prints the surveys of three different bugs in a
+small service, and then that of their mended versions.
+
+## Run one script
+
+`run` follows a script from a survey, or one of your own, and returns a report. Here a second
+controller wants another number of replicas. Save this as fight.stet, and run `stet run fight.stet`:
+
+```stet
+import local/converge { Controller, Object, Rule, System, World, Write }
+
+fn keep_replicas(view: World, wanted: Int) -> List<Write> {
+  if view.field("web", "replicas") == :int(wanted) { return [] }
+  [:set("web", "replicas", :int(wanted))]
+}
+
+fn main() {
+  web = Object("web", [("replicas", :int(3))])
+  scaler = Controller("scaler", [Rule.object("web").only(["replicas"])], keep_replicas(_, 3))
   rival = Controller("sync", [], keep_replicas(_, 2))
   report = System([web], [scaler, rival]).run([:outdate("scaler", 2), :erase("web", "replicas")])
   Console.print("{report}")
@@ -42,15 +67,16 @@ Writes outside ownership:
   sync wrote web.replicas 2 times, starting in round 1
 ```
 
-demo/main.stet finds three different bugs in a small service, and then passes their mended versions.
-
-## A crash after every write
+## Crash after every write
 
 A sweep runs a script, and then runs it again for each write that came after its last step, crashing
 the writer straight after that write. Nothing in it is random. This provisioner creates a disk and
-then records it:
+then records it, so a crash in between leaks one. Save it as disks.stet, and run
+`stet run disks.stet`:
 
 ```stet
+import local/converge { Controller, Object, Rule, System, World, Write }
+
 fn provision(view: World) -> List<Write> {
   if not view.has("web") or view.field("web", "disk") is not none { return [] }
   id = "disk/{view.ids("disk/").size}"
@@ -83,17 +109,12 @@ Problem: the world settles short of its goal.
     disks crashed in round 1, after 1 of 2 writes
 ```
 
-The limit is that each run adds just one crash, and always straight after a write. For a bug that
-needs two, put the first in the script. For one that needs a crash before a turn's first write, or
-in a turn with none, write that script or use `explore`. To sweep a repair, end the script with the
-damage, as in `[:settle, :erase("web", "disk")]`.
+To sweep a repair, end the script with the damage, as in `[:settle, :erase("web", "disk")]`.
 
-The cost is one whole run for each write, so it grows at least with the square of their number. In
-bench/main.stet, 1,000 writes on 2,000 objects take about a second. Twice as many of each take 7
-seconds, and five times as many take over a minute. A controller that never stops writing adds runs
-for every round that was played, up to `max_rounds`.
+## Describe a system
 
-## The parts
+A `System` is made from the starting objects, the controllers and any goals. It is refused if two
+objects have one id, or two controllers have one name.
 
 **The world** is a set of objects, each with an id and fields. A value is a `:text`, an `:int`, a
 `:flag` or a `:list`. Read a view with `get(id)`, `has(id)`, `field(id, name)`, `ids(prefix)` and
@@ -102,20 +123,7 @@ for every round that was played, up to `max_rounds`.
 **A controller** is a named function that uses no ports. If it keeps something between turns, use
 `Controller.with_memory`, whose function also takes `edit memory: Fields`. In a round, each
 controller has one turn, in order, and sees the writes of those before it. It has to cope with
-missing objects and fields, since a panic in it ends the test.
-
-**An interval** slows a controller down. `Controller("sync", owns, sync).with_interval(3)` is the
-same controller, with or without a memory, but has its turns only in rounds 1, 4, 7 and so on. In
-the others it isn't asked, and its memory is left alone. An interval is at least 1, which is the
-default, and if it is given twice, the later one stands. No step shifts the schedule, not even a
-crash. A round is still a round, whoever has a turn in it: for `:play`, for an outdated view, for
-`max_rounds` and for the rounds of repair.
-
-So give `max_rounds` room. A slow controller may take one interval to see damage, and another to
-see that it is mended. A fight, or a memory that goes round in a loop, only gets its verdict once
-all the intervals have lined up again, which takes 1,001 rounds for 7, 11 and 13. Until then the run
-is undecided. And a random script's pauses are `:settle` or 1 to 3 rounds, so to be sure that an
-outdated view covers a slow controller's turn, raise `max_outdated_rounds` or write that script.
+missing objects and fields, since a panic in it ends the test. It returns a list of these writes:
 
 | Write | Does |
 |-|-|
@@ -129,10 +137,21 @@ it with `.labeled(field, value)`, and with `.only(fields)` or `.all_but(fields)`
 gives no right to create or delete. Any other lets its controller delete the object, along with
 every field in it. A write outside ownership is reported, and is still applied.
 
-**Goals** are checked once a run has settled: `:has(object)`, `:lacks(id)` or
-`:passes(name, function)`. Give some, because a controller that does nothing settles too.
+**Goals** are optional, and are checked once a run has settled. A goal is `:has(object)`,
+`:lacks(id)` or `:passes(name, function)`. Give some, because without them a world that settles
+broken can't be told from a repaired one.
 
-**A script** is a list of steps, after which the controllers are left to settle.
+**An interval** slows a controller down. `Controller("sync", owns, sync).with_interval(3)` is the
+same controller, with or without a memory, but has its turns only in rounds 1, 4, 7 and so on. In
+the others it isn't asked, and its memory is left alone. An interval is at least 1, which is the
+default, and if it is given twice, the later one stands. No step shifts the schedule, not even a
+crash. A round is still a round, whoever has a turn in it: for `:play`, for an outdated view, for
+`max_rounds` and for the rounds of repair.
+
+## Scripts and outcomes
+
+A script is a list of steps, after which the controllers are left to settle. It is refused if a step
+names an object, a field or a controller that isn't there, though `:alter` may add a field.
 
 | Step | Does |
 |-|-|
@@ -143,6 +162,37 @@ every field in it. A write outside ownership is reported, and is still applied.
 | `:move_first(controller)` | Changes the order of turns. |
 | `:crash(controller, writes)` | At its next turn, makes only that many of its writes, counting any that change nothing or trespass. The rest are lost, and its memory is emptied, even if it asked for no more. It is back for the turn after that. A crash isn't a problem by itself. |
 
+Each run has one of three outcomes.
+
+| Outcome | Means |
+|-|-|
+| `:settled(rounds, unmet)` | Every controller has seen the current world, and none will change it again. `rounds` runs from when disturbances stopped to the last change. |
+| `:endless(period, churn)` | The world and all memories have repeated, with the same turns ahead and with changes in between. `churn` says who changes what. |
+| `:undecided(churn, restless)` | It neither settled nor repeated within the system's `max_rounds`, which is 100 by default. Either raise that, or look for a field or a memory that grows for ever. A run that passes `max_value_size` is undecided too. |
+
+In the rounds that repeat, a place that two or more controllers change is a **fight**, and one that
+a single controller changes is an **endless rewrite**. But a run can't show why a controller wrote,
+and it may only be following a fight. So if those rounds have a fight, the other places aren't
+problems. They stay in `churn`, and the text lists them under "Also changing, perhaps because of the
+fight".
+
+**A value that runs away** is stopped by the system's `max_value_size`, which is at least 1, and
+100,000 by default. A value's size is 1, plus a text's bytes or the sizes of a list's items. If a
+turn changes a field, in the world or in its memory, to a value over that limit, the run ends with
+that round, and any remaining steps, outdated views and waiting crashes are dropped. Starting
+objects and a script's alterations aren't judged. The report has `passed_max_value_size`, and its
+outcome names what changed in that round, as in this part of a
+report:
+
+```text
+Undecided: max_value_size was passed in round 11.
+Still changing:
+  b.members, by push
+  a.members, by pull
+```
+
+## Reports and surveys
+
 | On a `System` | Gives |
 |-|-|
 | `run(script)` | A `Report`: the outcome, `trespasses`, `idle_writes`, `crashes` with their lost writes, the final `world`, the `log` of every write that was made, and `problems()`. |
@@ -151,15 +201,18 @@ every field in it. A write outside ownership is reported, and is still applied.
 | `sweep(script)` | A `Survey` of the script and of a crash after each later write. Each finding is the first run that shows it, and isn't shrunk. If there was no such write, `had_no_write_to_crash_after` is true. |
 | `check_sweep(script)` | Nothing. It panics if that survey has a problem or had no write to crash after, or if the script is refused. |
 
-All of one controller's trespasses are one problem, so its finding may not show them all. A survey's
-`trespasses` maps each controller and place that any run wrote outside ownership, even while
-shrinking, to the unshrunk script of the first run that did, in the order first seen. The text ends
-with those that no finding's report shows:
+A write outside ownership is called a **trespass**. All of one controller's trespasses are one
+problem, so its finding may not show them all. A survey's `trespasses` maps each controller and
+place that any run wrote outside ownership, even while shrinking, to the unshrunk script of the
+first run that did, in the order first seen. The survey's text ends with those that no finding's
+report shows:
 
 ```text
 Other writes outside ownership:
   s wrote secret, after: crash s after 1 write
 ```
+
+## Choose what a search damages
 
 A `Search` sets the `seed`, the number of `runs` and the `chaos`. By default, random scripts only
 aim at what some controller owns, though an object that is removed loses all of its fields. To
@@ -169,75 +222,91 @@ Random scripts crash controllers whatever the targets are, unless you set its `c
 
 Each removal, alteration or erasure first picks evenly among the controllers whose ownership offers
 one, or among your targets if you gave any, and then evenly within that. So a controller with many
-objects doesn't hide one with few. The limit is that one neglected object among a controller's many
-may still be missed. To aim at it, make it a target of its own.
+objects doesn't hide one with few.
 
 A target that you give is **unused** if, by itself, it offers no object to remove and no field to
 alter: not in the starting world, nor after any step or at the end of any run that the survey
 counts. That is usually a misspelling, so `check` fails, though the search still runs in full. An
-empty list means "do no damage". The limit is that one misspelled field in a rule that also has a
-good one isn't noticed. And a target that is used may still never be hit, as when it only appears as
-a run ends, or its one field is another target's label.
+empty list of targets means "do no damage".
 
 If you give no targets, each controller's rules are judged in the same way, and if none of them is
-used, they are all unused targets. A controller with one used rule, or with no rules, is fine. So
-the limit is that one misspelled rule beside a good one isn't noticed. Giving targets turns this
-off, which is also the way to pass a controller that only owns things that never appear.
+used, they are all unused targets. A controller with one used rule, or with no rules, is fine.
+Giving targets turns this off, which is also the way to pass a controller that only owns things that
+never appear.
 
-A failed test shows only the first 2,000 bytes or so of a survey, which begins with a list of its
-problems and its unused targets. To read the rest, print what `explore` returns.
+## Limits and costs
 
-| Outcome | Means |
-|-|-|
-| `:settled(rounds, unmet)` | Every controller has seen the current world, and none will change it again. `rounds` runs from when disturbances stopped to the last change. |
-| `:endless(period, churn)` | The world and all memories have repeated, with the same turns ahead and with changes in between. `churn` says who changes what. |
-| `:undecided(churn, restless)` | It neither settled nor repeated within the system's `max_rounds`, which is 100 by default. Either raise that, or look for a field or a memory that grows for ever. A run that passes `max_value_size` is undecided too. |
+### What a search or a sweep can miss
 
-**A value that runs away** is stopped by the system's `max_value_size`, which is at least 1, and
-100,000 by default. A value's size is 1, plus a text's bytes or the sizes of a list's items. If a
-turn changes a field, in the world or in its memory, to a value over that limit, the run ends with
-that round, and any remaining steps, outdated views and waiting crashes are dropped. Starting
-objects and a script's alterations aren't judged. The report has `passed_max_value_size`, and its
-outcome names what changed in that round:
+- Random scripts never add an object or a field, and goals are checked only at the end of a run.
+- One neglected object among a controller's many may be missed. To aim at it, make it a target of
+  its own.
+- A target that is used may still never be hit, as when it only appears as a run ends, or its one
+  field is another target's label.
+- One misspelled field in a rule that also has a good one isn't noticed. With no targets given, nor
+  is one misspelled rule beside a good one.
+- A random script's pauses are `:settle` or 1 to 3 rounds, so to be sure that an outdated view
+  covers a slow controller's turn, raise `max_outdated_rounds` or write that script. A bug that
+  needs one outdated view over two turns is missed from an interval of 3 up, unless you raise
+  `max_outdated_rounds`. The largest Int there makes the search panic.
+- Each run of a sweep adds just one crash, and always straight after a write. For a bug that needs
+  two, put the first in the script. For one that needs a crash before a turn's first write, or in a
+  turn with none, write that script or use `explore`.
 
-```text
-Undecided: max_value_size was passed in round 11.
-Still changing:
-  b.members, by push
-  a.members, by pull
-```
+### What a report or a survey can hide
 
-The limit is that the number of objects and fields isn't bounded, so a controller that keeps
-doubling those can still use up the machine's memory.
+- A controller may wipe a field that it doesn't own, unreported, by deleting and creating its
+  object.
+- A survey has one finding for all unmet goals, so one may hide another.
+- A real endless rewrite only becomes a problem in a run without a fight. A controller that only
+  follows another is still named if it follows an endless rewrite, or shares a changing place with
+  another controller.
+- The rounds of repair leave out those in which a view is outdated or a crash waits for its turn, so
+  a slow controller's crash can hide the time that another took.
+- A failed test shows only the first 2,000 bytes or so of a survey, which begins with a list of its
+  problems and its unused targets. To read the rest, print what `explore` returns.
 
-In the rounds that repeat, a place that two or more controllers change is a **fight**, and one that
-a single controller changes is an **endless rewrite**. But a run can't show why a controller wrote,
-and it may only be following a fight. So if those rounds have a fight, the other places aren't
-problems. They stay in `churn`, and the text lists them under "Also changing, perhaps because of the
-fight". The limit is that a real endless rewrite only becomes a problem in a run without a fight,
-and that a follower is still named if it follows an endless rewrite, or shares a changing place with
-another controller.
+### Runs that stay undecided
 
-A run keeps every write, and the state of every round of settling. In bench/main.stet, 200 random
-runs on 2,000 objects take about a second, and 100 rounds on 100,000 take 8 seconds and 600 MB.
-Adding or deleting an object moves all those with later ids, so adding 100,000 in reverse order, or
-deleting them in order, takes 4 seconds, and twice as many take over 20. While a target is still
-unused, each script is played a second time to look for it, which can make a search take two or
-three times as long. A round of settling costs its copy of the state even if nobody has a turn, so
-200 random runs on 2,000 objects take about 12 seconds with an interval of 300. A crash waits for
-its turn whatever `max_rounds` is, at about 25 bytes a round, so keep intervals under some millions.
+- A heartbeat, or a fight that raises a counter, is only ever undecided, since its state never
+  repeats.
+- Intervals need room in `max_rounds`. A slow controller may take one interval to see damage, and
+  another to see that it is mended. A fight, or a memory that goes round in a loop, only gets its
+  verdict once all the intervals have lined up again, which takes 1,001 rounds for 7, 11 and 13.
+  Until then the run is undecided.
 
-Rules are indexed by id, label and field. In bench/listing.stet, a search of 5,000 objects or fields
-with a rule for each takes 2 to 4 seconds, against about 2 with one rule for all. Rules that differ
-only in a label that isn't their last are still read one by one, so give the narrowest label last.
+### Time and memory
+
+- A run keeps every write, and the state of every round of settling. In bench/main.stet, 200 random
+  runs on 2,000 objects take about a second, and 100 rounds on 100,000 take 8 seconds and 600 MB.
+- The number of objects and fields isn't bounded. A search on objects that multiply can take minutes
+  and gigabytes, and a controller that keeps doubling them can use up the machine's memory.
+- Adding or deleting an object moves all those with later ids, so adding 100,000 in reverse order,
+  or deleting them in order, takes 4 seconds, and twice as many take over 20.
+- A sweep costs one whole run for each write, so it grows at least with the square of their number.
+  In bench/main.stet, 1,000 writes in one round on 2,000 objects take about a second. Twice as many
+  of each take 7 seconds, and five times as many take over a minute. A sweep of 1,000 writes, one in
+  each round, takes about a minute. A controller that never stops writing adds runs for every round
+  that was played, up to `max_rounds`.
+- Shrinking an outdated view of hundreds of rounds can take minutes.
+- While a target is still unused, each script is played a second time to look for it, which can make
+  a search take two or three times as long.
+- A round of settling costs its copy of the state even if nobody has a turn, so 200 random runs on
+  2,000 objects take about 12 seconds with an interval of 300.
+- A crash waits for its turn whatever `max_rounds` is, at about 25 bytes a round, so keep intervals
+  under some millions.
+- Rules are indexed by id, label and field. In bench/listing.stet, a search of 5,000 objects or
+  fields with a rule for each takes 2 to 4 seconds, against about 2 with one rule for all. Rules
+  that differ only in a label that isn't their last are still read one by one, so give the narrowest
+  label last.
 
 ## What's proved
 
-These hold in runs that finish, and say nothing of one in which a controller or a goal panics or
-never returns. No claim or proof step assumes anything else about a controller. But Stet proves a
-claim for the functions that a program stores, which here are those of demo/ and bench/, and proves
-it again for yours if a claim of your own relies on it. Most are on `System.run` and
-`System.explore`, in core/setup.stet.
+Stet's prover checks the statements below for every script and every world. They hold in runs that
+finish, and say nothing of one in which a controller or a goal panics or never returns. No claim or
+proof step assumes anything else about a controller. But Stet proves a claim for the functions that
+a program stores, which here are those of demo/ and bench/, and proves it again for yours if a claim
+of your own relies on it. Most of the claims are on the methods of `System`, in core/setup.stet.
 
 **A run.** Its log and final world are just what the script leads to, as core/meaning.stet defines
 each step. Each controller has its turns in just the rounds that its interval gives, with its own
@@ -270,7 +339,8 @@ and its lost writes.
   repair that is made while a view is outdated or a crash waits for its turn, whoever makes it.
 - A settled run's `unmet` is empty exactly when every goal is met.
 
-**A rule.** `labeled`, `only` and `all_but` each narrow it by just what they say, and never widen it.
+**A rule.** `labeled`, `only` and `all_but` each narrow it by just what they say, and never widen
+it.
 
 **A write.**
 - It does what the table of writes says, and nothing else. Its changes name just the places that
@@ -329,8 +399,9 @@ when an id or a controller's name is used twice.
 ## What's only tested
 
 A separate model is compared with the package on random controllers and scripts (tests/model.tests),
-and surveys with their own runs on random systems (tests/survey.tests, tests/sweep.tests and
-tests/targets.tests). They check most of the above again, and these, which no proof covers:
+and surveys are compared with their own runs on random systems (tests/survey.tests,
+tests/sweep.tests and tests/targets.tests). Those tests check most of the above again. They also
+check the following, which no proof covers:
 - Which fields a fight leaves out for only coming and going with their object, and which memories an
   undecided run names.
 - What an unmet goal says is wrong, and the order of a report's lists and of unused targets.
@@ -345,9 +416,13 @@ tests/targets.tests). They check most of the above again, and these, which no pr
 - That `Rule.object`, `Rule.prefix`, `Controller.new` and `Controller.with_memory` build what they
   are asked to.
 
-Other tests cover that random scripts are varied, follow their seed, keep to `max_disturbances`,
-reach every target and cut a turn after any write, even a slow controller's; that they share damage
-evenly among controllers or targets, and within each; that `check` and `check_sweep` pass sound
-controllers; which error a refusal gives; building `Fields` and reading a view; and the text of
-reports and surveys, including that it shows every changing place. test/listing.sh times long lists
-of rules. The claims read a world through `get`, `has` and `field`, as the code does.
+Other tests cover these:
+- Random scripts are varied, follow their seed, keep to `max_disturbances`, reach every target, and
+  cut a turn after any write, even a slow controller's.
+- Damage is shared evenly among controllers or targets, and within each.
+- `check` and `check_sweep` pass sound controllers, and a refusal gives the right error.
+- `Fields` are built, and a view is read, as they should be. The claims read a world through `get`,
+  `has` and `field`, as the code does.
+- Reports and surveys have the right text, which shows every changing place.
+- Long lists of rules aren't much slower than one rule (test/listing.sh).
+- This page's three examples run as shown (test/readme.sh).
