@@ -72,29 +72,18 @@ fn pause(is_first: Bool, edit rng: Rng) -> Step? {
   if rng.chance(0.5) { :play(rng.between(1, 3)) } else { none }
 }
 
-type Kind = removal | alteration | outdating | reordering | crash
-
-// Changing these, or the order of the kinds, changes every seed's scripts.
-table odds(kind: Kind, crashes: Bool) -> Int {
-  :removal    | _     => 3
-  :alteration | _     => 3
-  :outdating  | _     => 3
-  :reordering | _     => 1
-  :crash      | true  => 3
-  :crash      | false => 0
+// Changing the odds, or the order of the rows, changes every seed's scripts.
+table Kind   | odds: Size {
+  removal    | 3
+  alteration | 3
+  outdating  | 3
+  reordering | 1
+  crash      | 3
 }
 
-fn Chaos.draw_kind(self, edit rng: Rng) -> Kind {
-  claim if result is :crash { @crashes }
-
-  var ticket = rng.below(Kind.all.sum(kind => odds(kind, @crashes)))
-  for kind in Kind.all {
-    if ticket < odds(kind, @crashes) { return kind }
-    ticket -= odds(kind, @crashes)
-  }
-
-  panic("a ticket is below the sum of the odds")
-}
+// Each kind is there as many times as its odds.
+const deck: List<Kind> = Kind.all.flat_map(kind => List.filled(kind.odds, kind))
+const deck_without_crashes: List<Kind> = deck.filter(kind => kind is not :crash)
 
 // Returns none if the kind that it draws has nothing to disturb.
 fn Chaos.disturbance(self, trial: Trial, targets: Targets, edit rng: Rng) -> Step? {
@@ -102,7 +91,7 @@ fn Chaos.disturbance(self, trial: Trial, targets: Targets, edit rng: Rng) -> Ste
 
   world = trial.state.world
   names = trial.controllers.map(controller => controller.name)
-  match @draw_kind(edit rng) {
+  match try rng.choice(if @crashes { deck } else { deck_without_crashes }) {
     :removal => :remove(try targets.pick_object(world, edit rng))
     :alteration => {
       (id, field) = try targets.pick_field(world, edit rng)
