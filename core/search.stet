@@ -21,9 +21,10 @@ pub fn explore(system: System, search: Search) -> Survey {
     invariant remain_after(unused, system, search, index)
 
     run = random_run(system, search, index)
-    proof one_more_run(system, search, index, run)
-    survey.add(run)
+    spec earlier = unused
     unused = unused_in_run(unused, run, system)
+    proof the_rest_remain(earlier, unused, system, search, index, run)
+    survey.add(run)
   }
 
   survey.unused_targets = unused.flat_map(target => target.rules)

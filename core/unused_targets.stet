@@ -14,11 +14,7 @@ fn targets_to_judge(system: System, options: Chaos) -> List<Target> {
 // Returns the targets that aren't used at the run's start, after any of its steps, or at its end.
 // A report only has the last of those worlds, so the script is played again for the others.
 fn unused_in_run(targets: [Target], run: Report, system: System) -> List<Target> {
-  claim every rules: List<Rule> {
-    has_target(result, rules)
-      == (has_target(targets, rules)
-        and every rule in rules { not is_used_in_run(rule, run, system) })
-  }
+  claim are_left_by(result, targets, run, system)
 
   var unused = unused_in_world(targets, run.world)
   if unused.is_empty() { return unused }
@@ -105,8 +101,21 @@ spec fn is_judged(rules: [Rule], system: System, options: Chaos) -> Bool {
   rules.size > 0 and makes_a_target(rules, options.targets, system.controllers)
 }
 
+// These are just the earlier targets that have no rule which is used in the run.
+spec fn are_left_by(targets: [Target], earlier: [Target], run: Report, system: System) -> Bool {
+  opaque
+
+  every rules: List<Rule> {
+    has_target(targets, rules)
+      == (has_target(earlier, rules)
+        and every rule in rules { not is_used_in_run(rule, run, system) })
+  }
+}
+
 // These are just the targets that have no used rule after that many random runs.
 spec fn remain_after(targets: [Target], system: System, search: Search, count: Size) -> Bool {
+  opaque
+
   every rules: List<Rule> {
     has_target(targets, rules)
       == (is_judged(rules, system, search.chaos)
@@ -120,6 +129,21 @@ proof fn one_more_run(system: System, search: Search, index: Size, run: Report) 
     is_used(rule, system, search, index + 1)
       == (is_used(rule, system, search, index) or is_used_in_run(rule, run, system))
   }
+}
+
+proof fn the_rest_remain(
+  earlier: [Target],
+  later: [Target],
+  system: System,
+  search: Search,
+  index: Size,
+  run: Report,
+) {
+  require index < search.runs, identical(drawn(system, search, index), some(run))
+  require remain_after(earlier, system, search, index), are_left_by(later, earlier, run, system)
+  claim remain_after(later, system, search, index + 1)
+
+  one_more_run(system, search, index, run)
 }
 
 proof fn the_rest_make_the_list(survey: Survey, unused: [Target], system: System, search: Search) {
