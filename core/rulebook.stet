@@ -60,11 +60,7 @@ pub fn Rulebook.new(rules: [Rule]) -> Rulebook {
 
   grants = merged(rules)
   var index = RuleIndex()
-  for at, grant in grants {
-    invariant every done in 0..at { index.holds(grants[done].selector, done) }
-
-    index.add(grant.selector, at)
-  }
+  for at, grant in grants { index.add(grant.selector, at) }
 
   Rulebook { rules, grants, index }
 }
@@ -85,7 +81,6 @@ fn merged(rules: [Rule]) -> List<Frozen<Grant>> {
       alike.has(rule) == (rules.has(rule) and selector_of(rule) == grant.selector)
     }
 
-    prove grant.merges(rules)
     grants.push(Frozen.of(grant))
   }
 

@@ -61,7 +61,6 @@ pub fn Targets.pick_field(self, world: World, edit rng: Rng) -> (Text, Text)? {
 pub fn Targets.offer_object(self, world: World, id: Str) -> Bool {
   claim if result { is_covered(@rules(), world, id, none) }
 
-  prove every target in @all { is_within(target, self, world, id) }
   @all.any(target => is_removable(world, target, id))
 }
 

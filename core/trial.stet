@@ -156,6 +156,7 @@ fn Trial.wait_for_calm(edit self) {
   claim @has_waited_since(old self) by { the_wait_is_over(old self, self) }
 
   while not @is_oversized() and @is_disturbed() {
+    // The prover can find this by itself, but it says why the loop is right.
     invariant @is_waiting_since(old self)
 
     proof a_disturbance_is_ahead(self)

@@ -105,16 +105,12 @@ proof fn the_scene_moves_on(earlier: Trial, round: Round, later: Trial) {
     a_disturbance_is_ahead(earlier)
     the_due_crashes_happen(earlier, round)
     if scene.after_round() is some(next) {
-      prove lists_crashes(later.crashes, next)
       prove every name: Text { later.outdated.get(name)?.world == next.outdated_view(name) }
       prove every name, view in later.outdated {
         next.freezes.get(name)?.until == later.log.size + view.rounds_left
       }
 
       prove every name: Text { later.crashing.get(name) == next.due_crash(name) }
-      prove next.calm_from <= later.log.size
-        or (any name, _ in later.crashing { next.dooms.get(name)?.round == next.calm_from })
-        or any _, view in later.outdated { later.log.size + view.rounds_left == next.calm_from }
     }
   }
 }
@@ -127,8 +123,6 @@ proof fn no_round_is_left_to_play(start: Trial, trial: Trial, played: Size, coun
 
   claim every scene: Scene {
     if start.is_at(scene) { trial.is_at(scene.after_rounds(count)) }
-  } by {
-    meaning.nothing_follows(scene, played, count)
   }
 }
 
@@ -160,7 +154,6 @@ proof fn the_wait_is_over(start: Trial, trial: Trial) {
       trial.is_at(scene.after_rounds(scene.calm_from - scene.log.size))
     }
   } by {
-    a_disturbance_is_ahead(trial)
     meaning.nothing_follows(
       scene,
       trial.log.size - scene.log.size,

@@ -151,10 +151,6 @@ proof fn the_rest_make_the_list(survey: Survey, unused: [Target], system: System
   require remain_after(unused, system, search, search.runs)
   claim survey.lists_unused_targets(system, search, search.runs)
 
-  prove every rule: Rule {
-    survey.unused_targets.has(rule) == any target in unused { target.rules.has(rule) }
-  }
-
   prove every target in unused { has_target(unused, target.rules) }
 
   if search.chaos.targets is some(given) {
