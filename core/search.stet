@@ -15,7 +15,7 @@ pub fn explore(system: System, search: Search) -> Survey {
   var survey = Survey {}
   undisturbed = report.conclude(system.begin(), [], system.goals)
   survey.add(undisturbed)
-  var unused = unused_in_run(targets_to_judge(system, search.chaos), undisturbed, system)
+  var unused = unused_at_first(undisturbed, system, search)
   for index in 0..search.runs {
     invariant survey.is_sound(system, search.chaos) and survey.sums_up(system, search, index)
     invariant remain_after(unused, system, search, index)

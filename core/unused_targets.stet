@@ -2,13 +2,24 @@
 
 part of survey
 
-// Leaves out the controllers that have no rules, which would have every script played again.
-fn targets_to_judge(system: System, options: Chaos) -> List<Target> {
-  claim every rules: List<Rule> {
-    has_target(result, rules) == is_judged(rules, system, options)
+// Returns the targets that the undisturbed run doesn't use. It leaves out the controllers that have
+// no rules, which would have every script played again.
+fn unused_at_first(undisturbed: Report, system: System, search: Search) -> List<Target> {
+  claim if system.report_of([]) == undisturbed { remain_after(result, system, search, 0) }
+
+  judged = targets_of(search.chaos.targets, system.controllers)
+    .filter(target => not target.rules.is_empty())
+  prove every rules: List<Rule> {
+    has_target(judged, rules) == is_judged(rules, system, search.chaos)
   }
 
-  targets_of(options.targets, system.controllers).filter(target => not target.rules.is_empty())
+  prove if system.report_of([]) == undisturbed {
+    every rule: Rule {
+      is_used(rule, system, search, 0) == is_used_in_run(rule, undisturbed, system)
+    }
+  }
+
+  unused_in_run(judged, undisturbed, system)
 }
 
 // Returns the targets that aren't used at the run's start, after any of its steps, or at its end.
